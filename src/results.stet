@@ -1,0 +1,62 @@
+// A trial's results: a row for each variety, and a column for each thing that was measured.
+import time
+import zone
+import ./amount { Amount, Places }
+import ./words
+
+// Only varieties compete for "highest". A mean can be compared with one, and the rest only quoted.
+pub type Role = variety | mean | threshold | statistic
+
+// In a column of dates, a value is a day's number, and the threshold is a count of days.
+pub data Column { name: Text, holds_dates: Bool, values: List<Amount?>, threshold: Amount? }
+pub data Row { name: Text, role: Role }
+
+// `warnings` says what couldn't be read, and was taken as missing.
+pub data Results { rows: List<Row>, columns: List<Column>, warnings: List<Text> = [] }
+
+// Returns none if the result is missing.
+pub fn Column.value(self, row: Size) -> Amount? { try @values.get(row) }
+
+pub fn Results.find_row(self, name: Str) -> Size? {
+  wanted = words.key(name)
+  @rows.find_where(row => row.name == name)
+    else @rows.find_where(row => words.key(row.name) == wanted)
+}
+
+pub fn Results.find_column(self, name: Str) -> Size? {
+  wanted = words.key(name)
+  @columns.find_where(column => column.name == name)
+    else @columns.find_where(column => words.key(column.name) == wanted)
+}
+
+pub fn Results.is_date(self, row: Size, column: Size) -> Bool {
+  @columns[column].holds_dates and @rows[row].role is :variety | :mean
+}
+
+// Writes a result as the report shows it.
+pub fn Results.figure(self, row: Size, column: Size, places: Places) -> Text? {
+  value = try @columns[column].value(row)
+  if @is_date(row, column) {
+    date_text("%-d %B", value)
+  } else {
+    amount.rounded_text(value, places)
+  }
+}
+
+// Writes a result as it's judged.
+pub fn Results.unrounded(self, row: Size, column: Size) -> Text? {
+  value = try @columns[column].value(row)
+  if @is_date(row, column) { date_text("%F", value) } else { amount.exact_text(value) }
+}
+
+fn date_text(pattern: Str, day: Amount) -> Text {
+  zone.format(pattern, time.Date.from_day_number(Int(amount.steps_in(day, 0))).start_of_day())
+}
+
+// Splits "Yield (t/ha)" into "Yield" and "t/ha".
+pub fn split_label(label: Str) -> (Str, Str) {
+  bracket = label.find('(') else label.find('[') else return (label.trim_suffix("%").trim(), "")
+  (label[..bracket].trim(), label[bracket..].trim_chars(brackets))
+}
+
+const brackets = ascii_set("()[] ")

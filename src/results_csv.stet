@@ -1,0 +1,143 @@
+// Reads a results table as a spreadsheet exports it.
+import csv
+import time
+import unicode
+import ./amount { Amount }
+import ./results { Column, Results, Role, Row }
+import ./words
+
+// A table that can't be used at all.
+pub data BadTable { reason: Text }
+
+const name_headings = ["variety", "cultivar", "genotype", "hybrid", "name"]
+const missing_marks = ["", "na", "n/a", "#n/a", "nan", "nd", "-", "–", "—", "*", "."]
+const threshold_labels = ["lsd", "lsdp", "lsdat", "hsd", "threshold", "leastsignificantdifference"]
+
+const statistic_labels = [
+  "cv", "sd", "se", "sed", "sem", "df", "pvalue", "fpr", "significance", "minimum", "maximum",
+  "median",
+]
+
+pub fn parse(bytes: [u8]) -> Results {
+  text = bytes.utf8()
+    else fail BadTable { reason: "it isn't UTF-8 text, so export it as CSV UTF-8" }
+  separator = csv.guess_separator(text)
+  (headings, lines) = read_cells(text, separator)
+  name_at = headings.find_where(heading => name_headings.has(words.key(heading))) else 0
+  rows = read_rows(lines.map(cells => cells[name_at]))
+
+  // Where semicolons separate the cells, the comma may be the decimal mark.
+  has_decimal_comma = separator == ';'
+    and lines.any(cells => cells.any(cell => cell.has(',') and read_number(cell, true) is not none))
+
+  var loaded = Results { rows, columns: [] }
+  for at, heading in headings {
+    if at == name_at or heading.is_empty() { continue }
+    add_column(edit loaded, heading, lines.map(cells => cells[at]), has_decimal_comma)
+  }
+
+  if loaded.columns.is_empty() {
+    fail BadTable { reason: "it has no column of numbers or dates" }
+  }
+
+  if not rows.any(row => row.role is :threshold) {
+    loaded.warnings.push("There's no LSD row, so no claim can be checked.")
+  }
+
+  loaded
+}
+
+// Returns the headings and the lines below them, which all have the same number of cells.
+fn read_cells(text: Str, separator: csv.Separator) -> (List<Text>, List<List<Text>>) {
+  var reader = csv.reader(text, separator), lines = List<List<Text>>()
+  while reader.next() catch e { fail BadTable { reason: "{e}" } } {
+    cells = reader.row.map(tidy)
+    if cells.all(cell => cell.is_empty()) { continue }
+    if lines.first() is some(headings) and headings.size != cells.size {
+      fail BadTable {
+        reason: "line {reader.line} has {cells.size.with_noun("cell", "cells")}, and not {headings.size}",
+      }
+    }
+
+    lines.push(cells)
+  }
+
+  if lines.is_empty() { fail BadTable { reason: "it's empty" } }
+  headings = lines.remove(0)
+  (headings, lines)
+}
+
+// A name has to fit in a link, which is one line with its own uses for braces and bars.
+fn tidy(cell: Str) -> Text {
+  unicode.words(cell).join(" ").replace("\{", "(").replace("}", ")").replace("|", "/")
+}
+
+fn read_rows(names: [Text]) -> List<Row> {
+  var seen = Set<Text>()
+  for name in names {
+    key = words.key(name)
+    if key.is_empty() { fail BadTable { reason: "a row has no name" } }
+    if seen.has(key) { fail BadTable { reason: "it has two rows for {name}" } }
+    seen.add(key)
+  }
+
+  rows = names.map(name => Row { name, role: role_of(name) })
+  if not rows.any(row => row.role is :variety) { fail BadTable { reason: "it has no varieties" } }
+  if rows.count(row => row.role is :threshold) > 1 {
+    fail BadTable { reason: "it has more than one row of thresholds, so keep the one to judge by" }
+  }
+
+  rows
+}
+
+fn role_of(name: Str) -> Role {
+  label = results.split_label(name).0
+  letters = label.lower_ascii().bytes.filter(byte => byte.is_letter())
+  if threshold_labels.any(known => known.bytes == letters) { return :threshold }
+  if words.of(label).any(word => word is "mean" | "average") { return :mean }
+
+  // "SE 14" is a breeder's line, and not a standard error.
+  has_digit = label.bytes.any(byte => byte.is_digit())
+  if not has_digit and statistic_labels.any(known => known.bytes == letters) {
+    :statistic
+  } else {
+    :variety
+  }
+}
+
+fn add_column(edit loaded: Results, name: Str, cells: [Text], has_decimal_comma: Bool) {
+  holds_dates = cells.any(cell => read_date(cell) is not none)
+  var column = Column { name, holds_dates, values: [], threshold: none }, warnings = List<Text>()
+  for at, row in loaded.rows {
+    cell = cells[at]
+    is_date = holds_dates and row.role is :variety | :mean
+    var value = if is_date { read_date(cell) } else { read_number(cell, has_decimal_comma) }
+    if row.role is :threshold {
+      if value is some(threshold) and threshold < 0 { value = none }
+      column.threshold = value
+    }
+
+    column.values.push(value)
+    if value is none and row.role is not :statistic and not missing_marks.has(cell.lower_ascii()) {
+      warnings.push("{row.name}, {name}: “{cell}” can't be read, so it counts as missing.")
+    }
+  }
+
+  // A column with words and no numbers, such as the breeder, isn't a result.
+  if not warnings.is_empty() and column.values.all(value => value is none) { return }
+  if loaded.find_column(name) is not none {
+    fail BadTable { reason: "it has two columns for {name}" }
+  }
+
+  loaded.columns.push(column)
+  loaded.warnings.append(warnings)
+}
+
+fn read_date(cell: Str) -> Amount? { amount.whole(i32((try time.Date.parse(cell)).day_number())) }
+
+fn read_number(cell: Str, has_decimal_comma: Bool) -> Amount? {
+  if not has_decimal_comma { return amount.parse(cell) }
+
+  // Beside decimal commas, a point may separate thousands.
+  if cell.has('.') { none } else { amount.parse(cell.replace(",", ".")) }
+}

@@ -1,0 +1,26 @@
+// The trial that most tests share.
+import ./results { Results }
+import ./results_csv
+
+pub const trial_csv = """
+  Variety,Yield (t/ha),Height (cm),Heading,Protein (%)
+  Avalon,9.45,88,2026-06-02,11.2
+  Brio,9.10,95,2026-06-06,12.4
+  Cora,8.92,81,2026-06-03,NA
+  KWS Dune,8.40,90,2026-06-09,11.5
+  Trial mean,8.9675,88.5,2026-06-05,11.7
+  LSD (5%),0.35,4,2,0.5
+  CV%,3.1,2.2,,1.9
+  """
+
+pub fn results_of(text: Str) -> Results {
+  results_csv.parse(text) catch e { panic("{e.reason}") }
+}
+
+pub fn trial() -> Results { results_of(trial_csv) }
+
+// Returns the trial with one piece of its CSV replaced.
+pub fn corrected(before: Str, after: Str) -> Results {
+  if not trial_csv.contains(before) { panic("the trial doesn't have {before}") }
+  results_of(trial_csv.replace(before, after))
+}
