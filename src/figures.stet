@@ -1,0 +1,84 @@
+// A report is plain text in which each figure is a link, such as {Avalon | Yield (t/ha) | 1}. The
+// text holds no values, so new results never have to rewrite it.
+import ./amount { Places }
+import ./results { Results }
+
+pub data Link { row: Text, column: Text, places: Places }
+
+// A link, or a run of the author's words. `start` and `end` are byte offsets in the report.
+pub data Piece { start: Size, end: Size, link: Link? = none }
+
+const missing_figure = "[missing]"
+const link_stops = ascii_set("\{}\n")
+
+pub fn Link.markup(self) -> Text { "\{{@row} | {@column} | {@places}}" }
+
+// Returns the row and the column, or none if the table lacks either.
+pub fn Link.cell(self, loaded: Results) -> (Size, Size)? {
+  (try loaded.find_row(@row), try loaded.find_column(@column))
+}
+
+pub fn Link.figure(self, loaded: Results) -> Text? {
+  (row, column) = try @cell(loaded)
+  loaded.figure(row, column, @places)
+}
+
+pub fn Link.shown(self, loaded: Results) -> Text { @figure(loaded) else missing_figure }
+
+// Braces that don't hold a link are just words, so nothing needs escaping.
+pub fn pieces(text: Str) -> List<Piece> {
+  // Every byte of the report is in one piece, in order, and a link is something in braces.
+  claim covers(result, text.size)
+  claim every piece in result {
+    if piece.link is not none {
+      text.get(piece.start) == '{' and text.get(piece.end - 1) == '}'
+    }
+  }
+
+  var found = List<Piece>(), done: Size = 0
+  for at, byte in text.bytes {
+    invariant covers(found, done) and done <= text.size
+    invariant every piece in found {
+      if piece.link is not none {
+        text.get(piece.start) == '{' and text.get(piece.end - 1) == '}'
+      }
+    }
+
+    if byte != '{' or at < done { continue }
+    close = at + 1 + (text.bytes[at + 1..].find_in(link_stops) else continue)
+    if text[close] != '}' { continue }
+    link = parse_link(text[at + 1..close]) else continue
+    if done < at { found.push(Piece { start: done, end: at }) }
+    found.push(Piece { start: at, end: close + 1, link })
+    done = close + 1
+  }
+
+  if done < text.size { found.push(Piece { start: done, end: text.size }) }
+  found
+}
+
+spec fn covers(parts: [Piece], size: Int) -> Bool {
+  if parts.size == 0 { return size == 0 }
+  parts[0].start == 0
+    and parts[parts.size - 1].end == size
+    and (every part in parts { part.start < part.end <= size })
+    and every at in 1..parts.size { parts[at - 1].end == parts[at].start }
+}
+
+fn parse_link(inside: Str) -> Link? {
+  [row, column, places] = inside.split('|').map(part => part.trim()) else return none
+  if row.is_empty() or column.is_empty() { return none }
+  Link { row, column, places: try Places.of(try places.to_int()) }
+}
+
+pub fn Piece.shown(self, text: Str, loaded: Results) -> Text {
+  // Whatever the results are, the author's words are shown as she wrote them.
+  claim if @link is none { result == text[@start..@end] }
+
+  if @link is some(link) { link.shown(loaded) } else { text[@start..@end] }
+}
+
+// Returns the text as its readers will see it.
+pub fn render(text: Str, loaded: Results) -> Text {
+  pieces(text).map(piece => piece.shown(text, loaded)).join("")
+}
