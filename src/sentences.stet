@@ -1,0 +1,91 @@
+// Splits a report into sentences of known terms.
+import ./figures { Link }
+import ./vocabulary { Term, Vocabulary }
+import ./words { Word }
+
+// A phrase, a figure or a mark, and its byte offsets in the report.
+pub data Token { start: Size, end: Size, term: Term, is_capitalized: Bool = false }
+
+// `tokens` leaves out the full stop.
+pub data Sentence { start: Size, end: Size, tokens: List<Token>, links: List<Link> }
+
+pub fn split(text: Str, known: Vocabulary) -> List<Sentence> {
+  var found = List<Sentence>(), current: Sentence? = none
+  for (token, link) in tokenize(text, known) {
+    if current is some(open) and starts_afresh(text, open, token) {
+      found.push(open)
+      current = none
+    }
+
+    if current is none {
+      if token.term is :stop | :close { continue }
+      current = Sentence { start: token.start, end: token.end, tokens: [], links: [] }
+    }
+
+    edit sentence = current else panic("it was just started")
+    sentence.end = token.end
+    if link is some(figure) { sentence.links.push(figure) }
+    if token.term is not :stop {
+      sentence.tokens.push(token)
+    } else if text.get(token.end) is some(next) and next.is_letter() {
+      sentence.tokens.push(Token { ..token, term: :unknown })  // as in a file's name
+    } else {
+      found.push(sentence)
+      current = none
+    }
+  }
+
+  if current is some(open) { found.push(open) }
+  found
+}
+
+// A title or a list's item needs no full stop, but a sentence may also be wrapped by hand.
+fn starts_afresh(text: Str, sentence: Sentence, next: Token) -> Bool {
+  gap = text[sentence.end..max(sentence.end, next.start)]
+  if not gap.has('\n') { return false }
+  if gap.count("\n") > 1 or gap.contains("* ") or text[next.start] is '-' | '#' { return true }
+
+  is_unfinished = match sentence.tokens.last()?.term else :unknown {
+    :cue(cue) => cue.form is not :superlative
+    :rows(_) | :measure(_) | :ambiguous | :all_others | :noun | :pronoun | :baseline => false
+    :close | :number | :figure | :unknown | :joiner(:contrast) => false
+    else => true
+  }
+
+  carries_on = not next.is_capitalized and next.term is not :number | :joiner(:contrast)
+  not is_unfinished and not carries_on
+}
+
+fn tokenize(text: Str, known: Vocabulary) -> List<(Token, Link?)> {
+  var tokens = List<(Token, Link?)>()
+  for piece in figures.pieces(text) {
+    if piece.link is not none {
+      tokens.push((Token { start: piece.start, end: piece.end, term: :figure }, piece.link))
+    } else {
+      add_words(edit tokens, words.split(text, piece.start, piece.end), known)
+    }
+  }
+
+  tokens
+}
+
+fn add_words(edit tokens: List<(Token, Link?)>, run: [Word], known: Vocabulary) {
+  var at: Size = 0
+  while at < run.size {
+    var (term, size) = known.look_up(run[at..])
+    previous = tokens.last()?.0.term
+
+    // A unit counts as part of its number.
+    unit_size = if previous is some(:number | :figure) { known.unit_size(run[at..]) } else { 0 }
+    if unit_size >= size { (term, size) = (:number, unit_size) }
+
+    // "Avalon 2" may be a variety that has left the table, so it mustn't be read as Avalon.
+    if term is :number and previous is some(:rows(_)) { term = :unknown }
+
+    is_capitalized = run[at].is_capitalized
+    tokens.push(
+      (Token { start: run[at].start, end: run[at + size - 1].end, term, is_capitalized }, none)
+    )
+    at += size
+  }
+}
