@@ -1,0 +1,131 @@
+// Splits a sentence into clauses, in which a list of varieties is one token.
+import ./sentences { Token }
+import ./vocabulary { Cue, Joiner }
+
+// `joiner` is what comes between this clause and the one before it.
+pub data Clause { joiner: Joiner, tokens: List<Token>, has_verb: Bool }
+
+pub fn Clause.cues(self) -> List<(Size, Cue)> {
+  var found = List<(Size, Cue)>()
+  for at, token in @tokens {
+    if token.term is :cue(cue) { found.push((at, cue)) }
+  }
+
+  found
+}
+
+pub fn Clause.is_negated(self) -> Bool { @tokens.any(token => token.term is :negation) }
+
+// A fragment says nothing by itself, so it's part of what a clause beside it says.
+pub fn Clause.is_fragment(self) -> Bool { not @has_verb and @cues().is_empty() }
+
+// Returns each name, or list of names, among the tokens.
+pub fn groups(tokens: [Token]) -> List<List<Size>> {
+  tokens.filter_map(token => if token.term is :rows(rows) { rows } else { none })
+}
+
+pub fn split(text: Str, sentence: [Token]) -> List<Clause> {
+  tokens = without_asides(sentence)
+  var found = List<Clause>(), clause = Clause { joiner: :contrast, tokens: [], has_verb: false }
+  var at: Size = 0
+  while at < tokens.size {
+    token = tokens[at]
+    joiner: Joiner? = match token.term {
+      :joiner(written) => written
+      :open | :close | :which => :comma
+      else => none
+    }
+
+    if joiner is some(next) {
+      if not clause.tokens.is_empty() {
+        found.push(replace(edit clause, Clause { joiner: next, tokens: [], has_verb: false }))
+      } else if next is not :comma {
+        clause.joiner = next  // as in ", and"
+      }
+
+      if token.term is :which { clause.tokens.push(token) }
+      at += 1
+    } else if token.term is :rows(_) {
+      list =
+        tokens[at..at + list_size(text, tokens[at..], follows_cue: not clause.cues().is_empty())]
+      clause.tokens.push(Token {
+        ..token,
+        end: list[list.size - 1].end,
+        term: :rows(groups(list).flat_map(rows => rows)),
+      })
+
+      at += list.size
+    } else {
+      clause.has_verb = clause.has_verb or is_verb(text, tokens, at)
+      clause.tokens.push(token)
+      at += 1
+    }
+  }
+
+  if not clause.tokens.is_empty() { found.push(clause) }
+  found
+}
+
+// Drops brackets such as "(9.4 t/ha)" and "(Table 2)", which don't change a claim.
+fn without_asides(tokens: [Token]) -> List<Token> {
+  var kept = List<Token>(), opened: Size? = none
+  for token in tokens {
+    if token.term is :open { opened = kept.size }
+    kept.push(token)
+    if token.term is :close and opened.take() is some(start) and is_aside(kept[start..]) {
+      kept.truncate(start)
+    }
+  }
+
+  kept
+}
+
+fn is_aside(tokens: [Token]) -> Bool {
+  tokens.any(token => token.term is :number | :figure)
+    and not tokens.any(token => token.term is :cue(_) | :negation | :rows(_))
+}
+
+// Any word that ends in "ed" counts, unless it's placed like the one in "the untreated control".
+pub fn is_verb(text: Str, tokens: [Token], at: Size) -> Bool {
+  token = tokens[at]
+  match token.term {
+    :verb => true
+    :cue(cue) => cue.form is :transitive
+    :measure(_) | :unknown => text[token.start..token.end].ends_with("ed")
+      and not token.is_capitalized
+      and not (at > 0 and text[tokens[at - 1].start..tokens[at - 1].end] is "the" | "a" | "an")
+      and tokens.get(at + 1)?.term is not some(:rows(_) | :noun)
+    else => false
+  }
+}
+
+// Returns how many tokens make up the list of names that `ahead` starts with, as in "A, B and C".
+fn list_size(text: Str, ahead: [Token], follows_cue: Bool) -> Size {
+  // Each "and" or "or", as where it starts and whether it has a comma.
+  var conjunctions = List<(Size, Bool)>(), size: Size = 1, at: Size = 1
+  loop {
+    start = at
+    has_comma = ahead.get(at)?.term is some(:joiner(:comma))
+    if has_comma { at += 1 }
+    has_conjunction = ahead.get(at)?.term is some(:joiner(:addition) | :alternative)
+    if has_conjunction { at += 1 }
+    if at == start { break }
+    if ahead.get(at)?.term is some(:filler) { at += 1 }
+    if ahead.get(at)?.term is not some(:rows(_)) { break }
+    at += 1
+    if has_conjunction {
+      conjunctions.push((start, has_comma))
+      size = at
+    }
+  }
+
+  // In "outyielded A and B was tallest", B starts a new clause.
+  next = ahead[size..].find_where(token => token.term is not :filler) else return size
+  if not follows_cue
+      or not (is_verb(text, ahead, size + next) or ahead[size + next].term is :cue(_)) {
+    return size
+  }
+
+  if conjunctions is [(only, _)] { return only }
+  if conjunctions.filter(((_, has_comma)) => has_comma) is [(only, _)] { only } else { size }
+}
