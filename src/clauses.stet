@@ -46,8 +46,14 @@ pub fn split(text: Str, sentence: [Token]) -> List<Clause> {
       if token.term is :which { clause.tokens.push(token) }
       at += 1
     } else if token.term is :rows(_) {
-      list =
-        tokens[at..at + list_size(text, tokens[at..], follows_cue: not clause.cues().is_empty())]
+      list = tokens[
+        at
+          ..at + list_size(
+            text,
+            tokens[at..],
+            is_object: clause.has_verb and not clause.cues().is_empty(),
+          )
+      ]
       clause.tokens.push(Token {
         ..token,
         end: list[list.size - 1].end,
@@ -100,7 +106,7 @@ pub fn is_verb(text: Str, tokens: [Token], at: Size) -> Bool {
 }
 
 // Returns how many tokens make up the list of names that `ahead` starts with, as in "A, B and C".
-fn list_size(text: Str, ahead: [Token], follows_cue: Bool) -> Size {
+fn list_size(text: Str, ahead: [Token], is_object: Bool) -> Size {
   // Each "and" or "or", as where it starts and whether it has a comma.
   var conjunctions = List<(Size, Bool)>(), size: Size = 1, at: Size = 1
   loop {
@@ -121,7 +127,7 @@ fn list_size(text: Str, ahead: [Token], follows_cue: Bool) -> Size {
 
   // In "outyielded A and B was tallest", B starts a new clause.
   next = ahead[size..].find_where(token => token.term is not :filler) else return size
-  if not follows_cue
+  if not is_object
       or not (is_verb(text, ahead, size + next) or ahead[size + next].term is :cue(_)) {
     return size
   }

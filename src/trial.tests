@@ -1,4 +1,5 @@
 // The trial that most tests share.
+import ./comparison { Comparison }
 import ./results { Results }
 import ./results_csv
 
@@ -23,4 +24,18 @@ pub fn trial() -> Results { results_of(trial_csv) }
 pub fn corrected(before: Str, after: Str) -> Results {
   if not trial_csv.contains(before) { panic("the trial doesn't have {before}") }
   results_of(trial_csv.replace(before, after))
+}
+
+// Writes a comparison briefly, as in "Avalon higher Brio+Cora: Yield".
+pub fn brief(read: Comparison, loaded: Results) -> Text {
+  rivals: Text = match read.stated.rivals {
+    :named(rows) => rows.map(row => loaded.rows[row].name).join("+")
+    :each_other => "each other"
+    :all_others => "all"
+  }
+
+  subjects = read.stated.subjects.map(row => loaded.rows[row].name).join("+")
+  denial = if read.stated.is_negated { "NOT " } else { "" }
+  measure = results.split_label(loaded.columns[read.column].name).0
+  "{subjects} {denial}{read.stated.relation.name} {rivals}: {measure}"
 }

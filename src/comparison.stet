@@ -1,0 +1,177 @@
+// Reads the comparison in one clause. Any word that isn't understood could change its meaning, as
+// "second" does before "highest", so this gives up rather than guess.
+import ./clauses { Clause, groups }
+import ./judge { Claim, Relation, Rivals }
+import ./measures { Quality }
+import ./results { Results }
+import ./sentences { Token }
+import ./vocabulary { Cue }
+
+pub data Comparison { stated: Claim, column: Size }
+
+// Why a comparison can't be read, in words for the author.
+pub data Doubt { reason: Text }
+
+// What a clause takes from the ones before it, if it doesn't say.
+pub data Context { subjects: List<Size>? = none, column: Size? = none }
+
+pub fn read(text: Str, clause: Clause, context: Context, loaded: Results) -> Comparison {
+  tokens = clause.tokens
+  for token in tokens { check_known(text, token) }
+  [(at, cue)] = clause.cues()
+    else fail Doubt { reason: "Put each comparison in a clause of its own." }
+  check_modifiers(tokens, at, cue)
+
+  var stated = if cue.form is :superlative {
+    read_superlative(tokens, at, cue, context)
+  } else {
+    read_pair(text, tokens, at, cue, context)
+  }
+
+  stated.is_negated = clause.is_negated()
+  Comparison { stated, column: choose_column(tokens, cue.quality, context, loaded) }
+}
+
+pub fn quoted(text: Str, start: Size, end: Size) -> Text {
+  "“{text[start..end].words().list().join(" ")}”"
+}
+
+fn check_known(text: Str, token: Token) {
+  problem = match token.term {
+    :unknown | :baseline => "isn't in the table or the vocabulary"
+    :ambiguous => "could be more than one row of the table"
+    :pronoun => "could be anything, so name the variety"
+    :alternative => "leaves it open what's claimed"
+    else => return
+  }
+
+  fail Doubt { reason: "{quoted(text, token.start, token.end)} {problem}." }
+}
+
+fn check_modifiers(tokens: [Token], cue_at: Size, cue: Cue) {
+  for at, token in tokens {
+    if token.term is :among and not (at + 1 == cue_at and cue.form is :superlative) {
+      fail Doubt { reason: "It isn't clear which varieties are compared." }
+    }
+
+    // "Not much taller" and "not taller than the rest" can each be taken two ways.
+    if token.term is :negation
+        and (at > cue_at
+          or tokens[at + 1..].any(later => later.term is :negation | :degree | :all_others)) {
+      fail Doubt { reason: "It isn't clear what's being denied." }
+    }
+  }
+}
+
+fn read_superlative(tokens: [Token], at: Size, cue: Cue, context: Context) -> Claim {
+  // In "the tallest of A and B", those are the field and not the winners.
+  for next in at + 1..tokens.size {
+    if tokens[next - 1].term is :of and tokens[next].term is :rows(_) {
+      fail Doubt { reason: "Only a ranking of the whole trial can be checked." }
+    }
+  }
+
+  is_among = at > 0 and tokens[at - 1].term is :among
+  relation: Relation = if not is_among {
+    cue.relation
+  } else if cue.relation is :higher {
+    :not_lower
+  } else {
+    :not_higher
+  }
+
+  if tokens[..at].any(token => token.term is :all_others) { fail no_subject() }
+  Claim { subjects: subjects_in(tokens, context), relation, rivals: :all_others }
+}
+
+fn read_pair(text: Str, tokens: [Token], at: Size, cue: Cue, context: Context) -> Claim {
+  no_rival = Doubt { reason: "It doesn't name a variety to compare with." }
+  divider = find_divider(tokens, at, cue) else {
+    [group] = groups(tokens) else fail no_rival
+    if cue.form is not :likeness
+        or group.size < 2
+        or tokens.any(token => token.term is :all_others) {
+      fail no_rival
+    }
+
+    return Claim { subjects: group, relation: :similar, rivals: :each_other }
+  }
+
+  rivals_at = divider + (tokens[divider..].find_where(is_party) else fail no_rival)
+
+  // "Than in Brio" names a rival, but "than 9 t/ha with Brio at 8" doesn't.
+  if tokens[..divider].any(token => token.term is :all_others)
+      or (any between in divider + 2..rivals_at { tokens[between].term is :preposition })
+      or any later in rivals_at + 1..tokens.size {
+        is_party(tokens[later]) or clauses.is_verb(text, tokens, later)
+      } {
+    fail Doubt { reason: "It isn't clear which varieties are compared." }
+  }
+
+  subjects = subjects_in(tokens[..divider], context)
+  rivals: Rivals = if tokens[rivals_at].term is :rows(rows) { :named(rows) } else { :all_others }
+  if rivals is :named(rows) and rows.any(row => subjects.has(row)) {
+    fail Doubt { reason: "It compares a variety with itself." }
+  }
+
+  is_passive = cue.form is :transitive
+    and tokens[..rivals_at].last_where(token => token.term is not :filler | :noun)?.term
+      is some(:by)
+  Claim { subjects, relation: if is_passive { :lower } else { cue.relation }, rivals }
+}
+
+// Returns where the word is that parts the subjects from their rivals.
+fn find_divider(tokens: [Token], cue_at: Size, cue: Cue) -> Size? {
+  if cue.form is :transitive { return cue_at }
+  cue_at + try tokens[cue_at..].find_where(
+    token => token.term is :than or (token.term is :to and cue.form is :likeness)
+  )
+}
+
+pub fn is_party(token: Token) -> Bool { token.term is :rows(_) | :all_others }
+
+fn subjects_in(tokens: [Token], context: Context) -> List<Size> {
+  match groups(tokens) {
+    [] => context.subjects else fail no_subject()
+    [group] => group
+    else => fail no_subject()
+  }
+}
+
+fn no_subject() -> Doubt {
+  Doubt { reason: "It isn't clear which variety this is about." }
+}
+
+// Returns the columns that every measure among the tokens could mean, or none if there's no
+// measure.
+pub fn named_columns(tokens: [Token]) -> List<Size>? {
+  mentions =
+    tokens.filter_map(token => if token.term is :measure(columns) { columns } else { none })
+  (try mentions.first()).filter(column => mentions.all(mention => mention.has(column)))
+}
+
+fn choose_column(tokens: [Token], quality: Quality, context: Context, loaded: Results) -> Size {
+  named = named_columns(tokens)
+  if named is none and context.column is some(earlier) {
+    if quality is :anything or quality.implies(loaded.columns[earlier]) { return earlier }
+  }
+
+  candidates: List<Size> = if named is some(columns) {
+    columns.filter(column => quality.suits(loaded.columns[column]))
+  } else {
+    List
+      .filled_by(loaded.columns.size, at => Size(at))
+      .filter(column => quality.implies(loaded.columns[column]))
+  }
+
+  if candidates is [column] { return column }
+  reason: Text = if not candidates.is_empty() {
+    "Say which: {candidates.map(column => loaded.columns[column].name).join(" or ")}."
+  } else if named is some([]) {
+    "It names more than one measure."
+  } else {
+    "It needs to name {quality.description}."
+  }
+
+  fail Doubt { reason }
+}
