@@ -1,0 +1,250 @@
+// Reads all the comparisons in a sentence. A clause can take its subject and its measure from the
+// ones before it, and the words around it can put it in doubt.
+import ./clauses { Clause, groups }
+import ./comparison { Comparison, Context, Doubt, is_party, quoted }
+import ./judge { Claim }
+import ./results { Results }
+import ./sentences { Token }
+
+pub type Meaning = clear(Comparison) | unclear(Doubt)
+
+// `start` and `end` are the offsets of the word that makes the claim.
+pub data Reading { start: Size, end: Size, meaning: Meaning }
+
+pub fn read(text: Str, sentence: [Token], loaded: Results) -> List<Reading> {
+  if not compares_varieties(sentence) { return [] }
+  parts = with_shared_rivals(clauses.split(text, sentence))
+  var readings = List<Reading>(), topic: List<Size>? = none, column: Size? = none, at: Size = 0
+  while at < parts.size {
+    clause = parts[at]
+    context = Context { subjects: implied_subjects(text, parts, at, topic), column }
+    topic = next_topic(text, parts, at, topic, context.subjects)
+    column = if clause.tokens.any(token => token.term is :unknown) {
+      none
+    } else {
+      sole_column(clause)
+    }
+
+    at += 1
+    (cue_at, _) = clause.cues().first() else continue
+    cue = clause.tokens[cue_at]
+
+    (found, tail_size) = read_in_place(text, parts, at - 1, context, loaded) catch doubt {
+      readings.push(Reading { start: cue.start, end: cue.end, meaning: :unclear(doubt) })
+      column = none
+      continue
+    }
+
+    readings.push(Reading { start: cue.start, end: cue.end, meaning: :clear(found) })
+    readings.extend(parts[at..at + tail_size].filter_map(part => exception(part, found)))
+    column = found.column
+  }
+
+  readings
+}
+
+// "Sowing was later than usual" isn't a claim about the table. But a sentence is still one after
+// its varieties have left the table, when all that's known of them is their capitals.
+fn compares_varieties(sentence: [Token]) -> Bool {
+  if sentence.any(token => is_party(token) or token.term is :ambiguous) { return true }
+  if sentence.any(token => token.term is :cue(cue) and cue.form is :transitive) { return true }
+  if sentence.any(token => token.term is :cue(cue) and cue.form is not :comparative) {
+    return sentence.any(
+      token => token.term is :measure(_) | :pronoun
+        or (token.term is :unknown and token.is_capitalized)
+    )
+  }
+
+  any at in 1..sentence.size {
+    sentence[at - 1].term is :than and sentence[at].term is not :baseline | :number
+  }
+}
+
+// In "taller and later than Brio", the first clause shares the second's rival.
+fn with_shared_rivals(take parts: List<Clause>) -> List<Clause> {
+  for at in reverse 1..parts.size {
+    next = parts[at].tokens
+    than = next.find_where(token => token.term is :than) else continue
+    if parts[at - 1].cues() is [(_, cue)]
+        and cue.form is :comparative
+        and not parts[at - 1].tokens.any(token => token.term is :than)
+        and parts[at].cues().size == 1
+        and not next[..than].any(is_party) {
+      parts[at - 1].tokens.extend(next[than..])
+    }
+  }
+
+  parts
+}
+
+// Returns the clause's comparison, and how many fragments follow it.
+fn read_in_place(
+  text: Str,
+  parts: [Clause],
+  at: Size,
+  context: Context,
+  loaded: Results,
+) -> (Comparison, Size) {
+  found = comparison.read(text, parts[at], context, loaded)
+  if context.subjects != found.stated.subjects and stray_lead(parts, at) is some(lead) {
+    fail in_doubt(text, lead)
+  }
+
+  tail = fragments_after(parts, at)
+  for part in tail {
+    if not is_aside(part) and exception(part, found) is none { fail in_doubt(text, part) }
+  }
+
+  (found, tail.size)
+}
+
+fn in_doubt(text: Str, part: Clause) -> Doubt {
+  wording = quoted(text, part.tokens[0].start, part.tokens[part.tokens.size - 1].end)
+  Doubt { reason: "{wording} may be part of the claim, and can't be checked." }
+}
+
+fn fragments_after(parts: [Clause], at: Size) -> [Clause] {
+  rest = parts[at + 1..]
+  next_clause = rest.find_where(part => not part.is_fragment()) else return rest
+
+  // In "…; Brio, the control, lodged", those belong to the next clause.
+  rest[
+    ..rest[..next_clause].find_where(
+      part => part.joiner is :contrast and part.tokens[0].term is :rows(_)
+    ) else next_clause
+  ]
+}
+
+// Such as ", at 9.4 t/ha" or ", however".
+fn is_aside(part: Clause) -> Bool {
+  has_number = part.tokens.any(token => token.term is :number | :figure)
+  part.tokens.all(token => match token.term {
+    :filler | :preposition | :of | :by | :number | :figure => true
+    :noun => part.joiner is :comma
+    :measure(_) => has_number
+    else => false
+  })
+}
+
+// Such as "but not Cora".
+fn is_exception(part: Clause) -> Bool {
+  part.joiner is :contrast
+    and part.tokens.filter(token => token.term is not :filler | :than | :to | :by)
+      is [denial, names]
+    and denial.term is :negation
+    and names.term is :rows(_)
+}
+
+// An exception denies of other rivals what `found` says of its own.
+fn exception(part: Clause, found: Comparison) -> Reading? {
+  if not is_exception(part) or found.stated.is_negated or found.stated.rivals is not :named(_) {
+    return none
+  }
+
+  stated = Claim { ..found.stated, rivals: :named(groups(part.tokens)[0]), is_negated: true }
+  denial = try part.tokens.first_where(token => token.term is :negation)
+  Reading { start: denial.start, end: denial.end, meaning: :clear(Comparison { ..found, stated }) }
+}
+
+// Returns words before a clause that may change whom it's about, such as "Apart from Brio," or the
+// name of a variety that has left the table.
+fn stray_lead(parts: [Clause], at: Size) -> Clause? {
+  clause = parts[at]
+  if at > 0 and clause.joiner is :report and parts[at - 1].is_negated() { return parts[at - 1] }
+  has_list = groups(clause.tokens).first() is some(names) and names.size > 1
+  is_ranking = clause.cues().any(((_, cue)) => cue.form is :superlative)
+  for before in reverse 0..at {
+    part = parts[before]
+    joiner = parts[before + 1].joiner
+    if not part.is_fragment() or joiner is :contrast | :report { break }
+    if before > 0
+        and (is_exception(part) or (is_aside(part) and not parts[before - 1].is_fragment())) {
+      break
+    }
+
+    narrows_field =
+      part.tokens[0].term is not :preposition and part.tokens.any(token => token.term is :noun)
+    if joiner is :addition
+        or part.tokens.any(
+          token => is_party(token) or token.term is :negation | :among | :ambiguous
+        )
+        or (has_list and part.tokens.all(token => token.term is :unknown | :number))
+        or (is_ranking and narrows_field) {
+      return part
+    }
+  }
+
+  none
+}
+
+// Returns whom a clause is about if it doesn't say. `topic` is whom the sentence was last about.
+fn implied_subjects(text: Str, parts: [Clause], at: Size, topic: List<Size>?) -> List<Size>? {
+  if at == 0 { return none }
+  (previous, clause) = (parts[at - 1], parts[at])
+  if describes_previous(clause) {
+    return match previous.tokens[previous.tokens.size - 1].term {
+      :rows(names) if names.size == 1 and clause.tokens[0].term is not :preposition => names
+      :rows(_) | :number | :figure | :measure(_)
+        if groups(previous.tokens).all(names => names == topic) => topic
+      else => none
+    }
+  }
+
+  // In "was not taller and later than Brio", the denial may cover both.
+  if previous.is_negated() and clause.joiner is :addition and not clause.has_verb { return none }
+  if lacks_subject(text, clause) { topic } else { none }
+}
+
+// Such as ", which was taller" or ", the tallest variety".
+fn describes_previous(clause: Clause) -> Bool {
+  clause.tokens[0].term is :which
+    or (clause.joiner is :comma
+      and not clause.has_verb
+      and clause.cues() is [(_, cue)]
+      and cue.form is :superlative)
+}
+
+// Whether the clause goes straight to its verb or its comparison, as "but was later" does.
+fn lacks_subject(text: Str, clause: Clause) -> Bool {
+  tokens = clause.tokens
+  first = tokens.find_where(
+    token => token.term is not :filler | :negation | :degree | :preposition | :among | :number
+      | :figure
+  ) else return true
+  clauses.is_verb(text, tokens, first) or (tokens[first].term is :cue(_) and not clause.has_verb)
+}
+
+fn next_topic(
+  text: Str,
+  parts: [Clause],
+  at: Size,
+  topic: List<Size>?,
+  implied: List<Size>?,
+) -> List<Size>? {
+  clause = parts[at]
+  if leading_names(text, clause) is some(names) {
+    return if stray_lead(parts, at) is none { names } else { none }
+  }
+
+  // A remark straight after a name, as in "Avalon, a newcomer, …", doesn't change the subject.
+  is_remark =
+    at > 0 and clause.joiner is :comma and parts[at - 1].tokens is [only] and only.term is :rows(_)
+  if is_remark or implied == topic { topic } else { none }
+}
+
+// Returns the varieties that are the subject of the clause. In "Avalon's parent", none is.
+fn leading_names(text: Str, clause: Clause) -> List<Size>? {
+  tokens = clause.tokens
+  first = try tokens.find_where(
+    token => token.term is not :filler | :noun | :preposition | :measure(_) | :of
+  )
+  :rows(names) = tokens[first].term else return none
+  next = first
+    + 1
+    + (tokens[first + 1..].find_where(token => token.term is not :filler) else return names)
+  if tokens[next].term is :measure(_) or clauses.is_verb(text, tokens, next) { names } else { none }
+}
+
+fn sole_column(clause: Clause) -> Size? {
+  if comparison.named_columns(clause.tokens) is some([column]) { column } else { none }
+}

@@ -1,0 +1,139 @@
+import ./sentences
+import ./trial { brief, corrected, trial }
+import ./vocabulary { Vocabulary }
+
+// Returns each claim in the sentence, or "?" for one that can't be read.
+fn claims_in(text: Str, loaded: Results) -> List<Text> {
+  sentence = sentences.split(text, Vocabulary.new(loaded))[0]
+  read(text, sentence.tokens, loaded).map(reading => match reading.meaning {
+    :clear(found) => brief(found, loaded)
+    :unclear(_) => "?"
+  })
+}
+
+const understood: List<(Str, Str)> = [
+  (
+    "Avalon outyielded Brio but was shorter than Cora.",
+    "Avalon higher Brio: Yield; Avalon lower Cora: Height",
+  ),
+  (
+    "Avalon outyielded Brio and was similar to Cora.",
+    "Avalon higher Brio: Yield; Avalon similar Cora: Yield",
+  ),
+  (
+    "Avalon outyielded Brio but not Cora.",
+    "Avalon higher Brio: Yield; Avalon NOT higher Cora: Yield",
+  ),
+  (
+    "Avalon was shorter and earlier than Brio.",
+    "Avalon lower Brio: Height; Avalon lower Brio: Heading",
+  ),
+  (
+    "Avalon had the highest yield, and Brio the lowest.",
+    "Avalon higher all: Yield; Brio lower all: Yield",
+  ),
+  (
+    "Avalon outyielded Brio and Cora was the shortest.",
+    "Avalon higher Brio: Yield; Cora lower all: Height",
+  ),
+  (
+    "Avalon outyielded Brio, which was the tallest.",
+    "Avalon higher Brio: Yield; Brio higher all: Height",
+  ),
+  (
+    "Avalon outyielded Brio, the tallest variety.",
+    "Avalon higher Brio: Yield; Brio higher all: Height",
+  ),
+  ("Brio, the tallest, was later than Cora.", "Brio higher all: Height; Brio higher Cora: Heading"),
+  ("Avalon yielded 9.4 t/ha, which was higher than Brio.", "Avalon higher Brio: Yield"),
+  (
+    "Avalon, a newcomer, outyielded Brio, Cora and KWS Dune.",
+    "Avalon higher Brio+Cora+KWS Dune: Yield",
+  ),
+  ("Avalon lodged badly but still outyielded Brio, the control.", "Avalon higher Brio: Yield"),
+  ("In Norfolk, Avalon and Brio outyielded Cora.", "Avalon+Brio higher Cora: Yield"),
+  ("The results show that Avalon had the highest yield, at 9.4 t/ha.", "Avalon higher all: Yield"),
+  ("For protein, Brio was higher than Avalon.", "Brio higher Avalon: Protein"),
+  (
+    "Brio was the tallest; Cora, the control, was the shortest.",
+    "Brio higher all: Height; Cora lower all: Height",
+  ),
+]
+
+test "a claim is read in the light of its sentence" {
+  (text, expected) = each(understood)
+  expect claims_in(text, trial()).join("; ") == expected
+}
+
+test "words around a claim that may change it put it in doubt" {
+  text = each(
+    "Avalon outyielded Brio, but not significantly.",
+    "Avalon outyielded Brio (not significant).",
+    "Avalon outyielded Brio and the untreated control.",
+    "Avalon outyielded all the others, except Brio.",
+    "Avalon was higher than Brio in yield and protein.",
+    "Apart from Brio, however, Avalon was the tallest.",
+    "Of the early varieties, Avalon was the tallest.",
+    "The data don't show that Avalon outyielded Brio.",
+    "Avalon outyielded Brio or was taller.",
+    "Avalon's parent lodged but outyielded Brio.",
+    "Avalon lodged, but the control stood and was taller than Brio.",
+    "Avalon lodged but, however, Elan stood and was taller than Brio.",
+    "Brio lodged, and no variety outyielded Avalon.",
+    "Brio lodged, and the highest yield was 9.4 t/ha.",
+  )
+  expect claims_in(text, trial()) == ["?"]
+}
+
+test "a denial isn't dropped from the clause after it" {
+  expect claims_in("Avalon was not taller and later than Brio.", trial())[1] == "?"
+}
+
+test "a remark that could be about either variety isn't given to one" {
+  expect claims_in("Avalon outyielded Brio, with the highest yield.", trial())[1] == "?"
+}
+
+test "a sentence that isn't about varieties has no claims" {
+  text = each(
+    "Sowing was later than usual.",
+    "More than half of the plots were resown later.",
+    "Yields were more than 2 t/ha down.",
+    "The latest rain fell in summer.",
+    "Avalon is a new variety.",
+  )
+  expect claims_in(text, trial()).is_empty()
+}
+
+test "a claim is still noticed when all its varieties have left the table" {
+  text = each(
+    "Elan outyielded Fife.",
+    "Elan was the tallest.",
+    "Elan was earlier than Fife.",
+    "It was the latest.",
+  )
+  expect claims_in(text, trial()) == ["?"]
+}
+
+test "a variety that leaves the table is never dropped from a claim, or taken for another" {
+  (text, expected) = each(understood)
+  gone = each("Avalon", "Brio", "Cora", "KWS Dune")
+  before = expected.split_text("; ").list()
+  after = claims_in(text, corrected(gone, "Elan"))
+  expect after.has("?") or not expected.contains(gone)
+  expect after.all(read => read == "?" or (before.has(read) and not read.contains(gone)))
+}
+
+const loose_words: List<Str> = [
+  "Avalon", "Brio", "Cora", "Elan", "outyielded", "higher", "than", "similar", "to", "tallest",
+  "among the", "yield", "was", "not", "and", "but", "or", ",", "(", ")", "which", "by", "the", "9",
+  "the rest", "of",
+]
+
+test "any jumble of words is read without comparing a variety with itself" (picks: List<u8>) {
+  text = "So " + picks.map(pick => loose_words[pick % loose_words.size]).join(" ")
+  for reading in read(text, sentences.split(text, Vocabulary.new(trial()))[0].tokens, trial()) {
+    if reading.meaning is :clear(found) and found.stated.rivals is :named(rivals) {
+      expect not rivals.any(rival => found.stated.subjects.has(rival))
+    }
+  }
+}
