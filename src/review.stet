@@ -1,0 +1,52 @@
+// Checks every sentence of a report against the results.
+import ./figures { Link }
+import ./judge { Verdict }
+import ./reading { Meaning, Reading }
+import ./results { Results }
+import ./sentences
+import ./vocabulary { Vocabulary }
+
+pub data Check { reading: Reading, verdict: Verdict }
+
+// A sentence that has a claim, or a figure that the results can't supply.
+pub data Finding { start: Size, end: Size, checks: List<Check>, missing: List<Link> }
+
+pub fn Finding.verdict(self) -> Verdict {
+  // A sentence passes only if all of it does, and a false claim is never hidden by a doubt.
+  claim (result is :holds)
+    == (@missing.size == 0 and every check in @checks { check.verdict is :holds })
+  claim (result is :untrue) == any check in @checks { check.verdict is :untrue }
+
+  if @checks.any(check => check.verdict is :untrue) { return :untrue }
+  if @missing.is_empty() and @checks.all(check => check.verdict is :holds) {
+    :holds
+  } else {
+    :uncheckable
+  }
+}
+
+fn verdict_on(meaning: Meaning, loaded: Results) -> Verdict {
+  claim if meaning is :unclear(_) { result is :uncheckable }
+  claim if meaning is :clear(found) {
+    result == found.stated.verdict(loaded.rows, loaded.columns[found.column])
+  }
+
+  match meaning {
+    :clear(found) => found.stated.verdict(loaded.rows, loaded.columns[found.column])
+    :unclear(_) => :uncheckable
+  }
+}
+
+pub fn findings(text: Str, loaded: Results) -> List<Finding> {
+  var found = List<Finding>()
+  for sentence in sentences.split(text, Vocabulary.new(loaded)) {
+    checks = reading.read(text, sentence.tokens, loaded)
+      .map(read => Check { reading: read, verdict: verdict_on(read.meaning, loaded) })
+    missing = sentence.links.filter(link => link.figure(loaded) is none)
+    if not checks.is_empty() or not missing.is_empty() {
+      found.push(Finding { start: sentence.start, end: sentence.end, checks, missing })
+    }
+  }
+
+  found
+}
