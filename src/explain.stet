@@ -1,0 +1,126 @@
+// Says how a claim was read and why it got its verdict, so that the author can check the checker.
+import ./amount
+import ./comparison { Comparison }
+import ./figures { Link }
+import ./judge { Claim, Relation, Verdict }
+import ./measures { Quality }
+import ./results { Results }
+import ./review { Check, Finding }
+
+pub table mark(verdict: Verdict) -> Str {
+  :holds       => "✓"
+  :untrue      => "✗"
+  :uncheckable => "?"
+}
+
+// Returns a line for each claim and each missing figure, with the worst first.
+pub fn lines(finding: Finding, loaded: Results) -> List<(Verdict, Text)> {
+  var all = finding.checks.map(check => (check.verdict, of_check(check, loaded)))
+  for link in finding.missing { all.push((:uncheckable, of_link(link, loaded))) }
+  all.sorted_by(((verdict, _)) => match verdict {
+    :untrue => 0
+    :uncheckable => 1
+    :holds => 2
+  })
+}
+
+pub fn of_link(link: Link, loaded: Results) -> Text {
+  if loaded.find_row(link.row) is none { return "The table has no row for {link.row}." }
+  (row, column) = link.cell(loaded) else return "The table has no column for {link.column}."
+  value = loaded.unrounded(row, column) else return "{link.row} has no result for {link.column}."
+  "{link.row}, {link.column}: {value}"
+}
+
+fn of_check(check: Check, loaded: Results) -> Text {
+  match check.reading.meaning {
+    :unclear(doubt) => doubt.reason
+    :clear(found) => {
+      evidence = if check.verdict is :uncheckable {
+        whats_missing(found, loaded)
+      } else {
+        deciding_gap(found, check.verdict, loaded)
+      }
+
+      "{loaded.columns[found.column].name}: {restated(found, loaded)}? {evidence}"
+    }
+  }
+}
+
+table phrase(relation: Relation, is_timing: Bool) -> Str {
+  :similar    | _     => "similar to"
+  :higher     | false => "higher than"
+  :lower      | false => "lower than"
+  :not_higher | false => "no higher than"
+  :not_lower  | false => "no lower than"
+  :higher     | true  => "later than"
+  :lower      | true  => "earlier than"
+  :not_higher | true  => "no later than"
+  :not_lower  | true  => "no earlier than"
+}
+
+fn restated(found: Comparison, loaded: Results) -> Text {
+  stated = found.stated
+  relation = phrase(stated.relation, Quality.timing.suits(loaded.columns[found.column]))
+  rivals: Text = match stated.rivals {
+    :named(rows) => names(rows, loaded)
+    :each_other => "each other"
+    :all_others => "all others"
+  }
+
+  denial = if stated.is_negated { "not " } else { "" }
+  "{names(stated.subjects, loaded)} {denial}{relation} {rivals}"
+}
+
+fn names(rows: [Size], loaded: Results) -> Text {
+  rows.map(row => loaded.rows[row].name).join(", ")
+}
+
+fn pairs(stated: Claim, loaded: Results) -> List<(Size, Size)> {
+  stated.subjects.flat_map(
+    subject => stated.rivals_of(subject, loaded.rows).map(rival => (subject, rival))
+  )
+}
+
+fn whats_missing(found: Comparison, loaded: Results) -> Text {
+  column = loaded.columns[found.column]
+  if column.threshold is none { return "The column has no threshold." }
+  for (subject, rival) in pairs(found.stated, loaded) {
+    for row in [subject, rival] {
+      if column.value(row) is none { return "{loaded.rows[row].name} has no result." }
+    }
+  }
+
+  "There's no other variety."
+}
+
+// Shows the pair that comes nearest to contradicting the claim, or that contradicts it most.
+fn deciding_gap(found: Comparison, verdict: Verdict, loaded: Results) -> Text {
+  (stated, column) = (found.stated, loaded.columns[found.column])
+  threshold = column.threshold else panic("a claim that was judged has a threshold")
+  at_fault = pairs(stated, loaded)
+    .filter(((subject, _)) => stated.verdict_for(subject, loaded.rows, column) == verdict)
+  needs_every_miss = stated.is_negated and stated.rivals is not :all_others
+  (subject, rival) = at_fault.min_by(pair => {
+    gap = gap_between(pair, column)
+    support = match stated.relation {
+      :higher | :not_lower => gap
+      :lower | :not_higher => -gap
+      :similar => -gap.abs()
+    }
+
+    if needs_every_miss { -support } else { support }
+  }) else panic("a claim that was judged has a pair")
+
+  gap = amount.exact_text(gap_between((subject, rival), column).abs())
+  "{result_of(subject, found.column, loaded)}, {result_of(rival, found.column, loaded)}: gap {gap}, threshold {amount.exact_text(threshold)}."
+}
+
+fn gap_between(pair: (Size, Size), column: results.Column) -> i128 {
+  (some(value), some(other)) = (column.value(pair.0), column.value(pair.1))
+    else panic("a claim that was judged has its results")
+  value - other
+}
+
+fn result_of(row: Size, column: Size, loaded: Results) -> Text {
+  "{loaded.rows[row].name} {loaded.unrounded(row, column) else panic("a claim that was judged has its results")}"
+}
