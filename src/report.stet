@@ -1,0 +1,84 @@
+// The author's text together with the results that it's checked against.
+import ./figures { Link }
+import ./results { Results }
+import ./review { Finding }
+
+pub type Report {
+  pub readonly text: Text,
+  pub readonly loaded: Frozen<Results>,
+  pub readonly findings: Frozen<List<Finding>>,
+
+  // What each figure showed before the last reload, if that changed it.
+  pub readonly former_figures: Map<Link, Text> = Map(),
+
+  // The wording of the sentences that were true of earlier results, and aren't of these.
+  lapsed: Set<Text> = Set(),
+}
+  // The verdicts are never stale.
+  claim @findings == Frozen.of(review.findings(@text, @loaded))
+
+pub fn Report.new(text: Str, take loaded: Results) -> Report {
+  claim result.text == text
+
+  findings = Frozen.of(review.findings(text, loaded))
+  Report { text, loaded: Frozen.of(loaded), findings }
+}
+
+// Replaces the text between two offsets.
+pub fn Report.splice(edit self, start: Size, end: Size, inserted: Str) {
+  @text = "{@text[..start]}{inserted}{@text[end..]}"
+  @findings = Frozen.of(review.findings(@text, @loaded))
+}
+
+pub fn Report.reload(edit self, take corrected: Results) {
+  // The new results take over, and not a byte of the report changes.
+  claim @text == old @text and @loaded == Frozen.of(corrected)
+
+  var lapsed = copy @lapsed
+  for finding in @findings {
+    if finding.verdict() is :holds { lapsed.add(@text[finding.start..finding.end]) }
+  }
+
+  @former_figures = changed_figures(@text, @loaded, corrected)
+  @findings = Frozen.of(review.findings(@text, corrected))
+  @loaded = Frozen.of(corrected)
+  @lapsed =
+    lapsed.intersection(Set.of(@problems().map(finding => "{@text[finding.start..finding.end]}")))
+}
+
+fn changed_figures(text: Str, before: Results, after: Results) -> Map<Link, Text> {
+  var changed = Map<Link, Text>()
+  for piece in figures.pieces(text) {
+    link = piece.link else continue
+    former = link.shown(before)
+    if former != link.shown(after) { changed[link] = former }
+  }
+
+  changed
+}
+
+// Returns the sentences that need the author's attention, in the report's order.
+pub fn Report.problems(self) -> List<Finding> {
+  // A sentence is listed exactly when it doesn't pass.
+  claim every finding in @findings { result.has(finding) == (finding.verdict() is not :holds) }
+
+  @findings.filter(finding => finding.verdict() is not :holds)
+}
+
+// Whether this sentence, as it's now worded, was true until a reload.
+pub fn Report.was_true(self, finding: Finding) -> Bool {
+  @lapsed.has(@text[finding.start..finding.end])
+}
+
+// Returns a sentence on one line, as its readers will see it.
+pub fn Report.wording(self, finding: Finding) -> Text {
+  figures.render(@text[finding.start..finding.end], @loaded).words().list().join(" ")
+}
+
+pub fn Report.status(self, finding: Finding) -> Str {
+  match finding.verdict() {
+    :holds => "true"
+    :untrue => if @was_true(finding) { "no longer true" } else { "not true" }
+    :uncheckable => if @was_true(finding) { "no longer checkable" } else { "uncheckable" }
+  }
+}

@@ -1,0 +1,40 @@
+import ./trial { corrected, trial }
+
+const draft = `Avalon ({Avalon | Yield (t/ha) | 1}) outyielded Brio.  Brio was the tallest. Cora was the latest.`
+
+fn listed(report: Report) -> List<Text> {
+  report.problems().map(finding => "{report.status(finding)}: {report.wording(finding)}")
+}
+
+test "a reload updates the figures, and lists what's no longer true" {
+  var report = Report.new(draft, trial())
+  expect listed(report) == ["not true: Cora was the latest."]
+  report.reload(corrected("9.45,88", "9.21,"))
+  expect report.text == draft and report.former_figures.values() == ["9.5"]
+  expect listed(report) == [
+    "no longer true: Avalon (9.2) outyielded Brio.",
+    "no longer checkable: Brio was the tallest.",
+    "not true: Cora was the latest.",
+  ]
+}
+
+test "a claim can fail though no figure changes" {
+  var report = Report.new(draft, trial())
+  report.reload(corrected("0.35", "0.36"))
+  expect report.former_figures.is_empty() and listed(report)[0].starts_with("no longer true")
+}
+
+test "a sentence stays marked through later reloads, until it's true again" {
+  var report = Report.new(draft, trial())
+  report.reload(corrected("9.45", "9.2"))
+  report.reload(corrected("9.45", "9.3"))
+  expect listed(report)[0] == "no longer true: Avalon (9.3) outyielded Brio."
+  report.reload(trial())
+  expect listed(report).size == 1
+}
+
+test "rewording a sentence checks it again" {
+  var report = Report.new("Brio outyielded Cora.", trial())
+  report.splice(5, 15, "was similar in yield to")
+  expect report.text == "Brio was similar in yield to Cora." and listed(report).is_empty()
+}
