@@ -1,0 +1,139 @@
+// A cursor in the report, and the edits that can be made there. A figure acts as one character.
+import unicode
+import ./figures { Link }
+import ./report { Report }
+import ./results { Results }
+
+// At offset `at`, `removed` was replaced by `inserted`.
+data Change { at: Size, removed: Text, inserted: Text }
+
+// `cursor` is a byte offset, which is never inside a character or a link.
+pub type Editor {
+  pub readonly report: Report,
+  pub readonly cursor: Size = 0,
+  done: List<Frozen<Change>> = [],
+  undone: List<Frozen<Change>> = [],
+}
+
+// What the cursor steps over: a character as a reader sees it, or a figure.
+pub data Unit { start: Size, end: Size, link: Link? = none }
+
+// Returns where the line at this offset starts and ends, without its line break.
+pub fn line_at(text: Str, at: Size) -> (Size, Size) {
+  start = if text.bytes[..at].find_last('\n') is some(before) { before + 1 } else { 0 }
+  end = at + (text.bytes[at..].find('\n') else return (start, text.size))
+  (start, if end > start and text[end - 1] == '\r' { end - 1 } else { end })
+}
+
+pub fn line_units(text: Str, at: Size) -> List<Unit> {
+  (line_start, line_end) = line_at(text, at)
+  var units = List<Unit>()
+  for piece in figures.pieces(text[line_start..line_end]) {
+    var start = line_start + piece.start
+    end = line_start + piece.end
+    if piece.link is not none {
+      units.push(Unit { start, end, link: piece.link })
+      continue
+    }
+
+    for character in unicode.graphemes(text[start..end]) {
+      units.push(Unit { start, end: start + character.size })
+      start += character.size
+    }
+  }
+
+  units
+}
+
+pub fn Editor.new(take report: Report) -> Editor { Editor { report } }
+
+pub fn Editor.reload(edit self, take corrected: Results) {
+  claim @report.text == old @report.text and @cursor == old @cursor
+
+  @report.reload(corrected)
+}
+
+// Moves to the first place at or after this offset where the cursor can be.
+pub fn Editor.move_to(edit self, at: Size) {
+  text = @report.text
+  @cursor = if at > line_at(text, at).1 {
+    at + 1  // between CR and LF
+  } else {
+    line_units(text, at).first_where(unit => unit.start < at < unit.end)?.end else at
+  }
+}
+
+pub fn Editor.previous_stop(self) -> Size {
+  if line_units(@report.text, @cursor).last_where(unit => unit.start < @cursor) is some(unit) {
+    return unit.start
+  }
+
+  if @cursor == 0 { 0 } else { line_at(@report.text, @cursor - 1).1 }
+}
+
+pub fn Editor.next_stop(self) -> Size {
+  if line_units(@report.text, @cursor).first_where(unit => unit.end > @cursor) is some(unit) {
+    return unit.end
+  }
+
+  @cursor + 1 + (@report.text[@cursor..].find('\n') else return @cursor)
+}
+
+// Returns the figure that's under the cursor, or else just before it.
+pub fn Editor.figure_here(self) -> Link? {
+  line_units(@report.text, @cursor)
+    .last_where(unit => unit.link is not none and unit.start <= @cursor <= unit.end)?.link
+}
+
+// Line breaks, however they arrive, are written as the report already has them.
+pub fn Editor.insert(edit self, typed: Str) {
+  line_break = if @report.text.contains("\r\n") { "\r\n" } else { "\n" }
+  @change(
+    @cursor,
+    @cursor,
+    typed.replace("\r\n", "\n").replace("\r", "\n").replace("\n", line_break),
+  )
+}
+
+pub fn Editor.erase_back(edit self) { @change(@previous_stop(), @cursor, "") }
+
+pub fn Editor.erase_forward(edit self) { @change(@cursor, @next_stop(), "") }
+
+fn Editor.change(edit self, start: Size, end: Size, inserted: Str) {
+  if start == end and inserted.is_empty() { return }
+  made = Change { at: start, removed: @report.text[start..end], inserted }
+  @apply(made)
+  @undone.clear()
+  if @done.last() is some(last) and continues_word(last, made) {
+    @done[@done.size - 1] =
+      Frozen.of(Change { at: last.at, removed: "", inserted: last.inserted + inserted })
+  } else {
+    @done.push(Frozen.of(made))
+  }
+}
+
+// Typing is undone a word at a time.
+fn continues_word(last: Change, next: Change) -> Bool {
+  last.removed.is_empty()
+    and next.removed.is_empty()
+    and next.at == last.at + last.inserted.size
+    and next.inserted.char_count() == 1
+    and not last.inserted.bytes.any(byte => byte.is_space())
+}
+
+fn Editor.apply(edit self, change: Change) {
+  @report.splice(change.at, change.at + change.removed.size, change.inserted)
+  @move_to(change.at + change.inserted.size)
+}
+
+pub fn Editor.undo(edit self) {
+  change = @done.pop() else return
+  @apply(Change { at: change.at, removed: change.inserted, inserted: change.removed })
+  @undone.push(change)
+}
+
+pub fn Editor.redo(edit self) {
+  change = @undone.pop() else return
+  @apply(change)
+  @done.push(change)
+}
