@@ -1,4 +1,5 @@
 // The trial that most tests share.
+import system { FakeDisk }
 import ./comparison { Comparison }
 import ./results { Results }
 import ./results_csv
@@ -38,4 +39,10 @@ pub fn brief(read: Comparison, loaded: Results) -> Text {
   denial = if read.stated.is_negated { "NOT " } else { "" }
   measure = results.split_label(loaded.columns[read.column].name).0
   "{subjects} {denial}{read.stated.relation.name} {rivals}: {measure}"
+}
+
+pub fn trial_disk() -> FakeDisk {
+  var disk = FakeDisk.new()
+  disk.files["results.csv"] = copy trial_csv.bytes
+  disk
 }

@@ -1,0 +1,84 @@
+// Reads and writes the two files.
+import io
+import ./app { App }
+import ./results { Results }
+import ./results_csv
+
+pub data Paths { report: Path, results: Path }
+
+pub data Failure { message: Text }
+
+type ChangedElsewhere {}
+
+const rescue_name = "rescued-report.txt"
+
+// A report that doesn't exist yet starts empty.
+pub fn open(paths: Paths) -> App {
+  loaded = parse_results(read_results(paths))
+  text = io.read_text(paths.report) catch e {
+    if e.reason is not :missing { fail Failure { message: "can't read the report: {e}" } }
+    return App.new("", loaded)
+  }
+
+  is_one_file = io.is_same_file(paths.report, paths.results) catch e {
+    fail Failure { message: "{e}" }
+  }
+
+  if is_one_file {
+    fail Failure { message: "the report and the results have to be different files" }
+  }
+
+  App.new(text, loaded)
+}
+
+fn read_results(paths: Paths) -> List<u8> {
+  io.read(paths.results) catch e { fail Failure { message: "can't read the results: {e}" } }
+}
+
+fn parse_results(bytes: [u8]) -> Results {
+  results_csv.parse(bytes) catch e {
+    fail Failure { message: "can't use the results: {e.reason}" }
+  }
+}
+
+// Saves the report, or says why not. If another program has changed the file, it asks first.
+pub fn save(paths: Paths, edit app: App, overwrites: Bool = false) {
+  // The report only counts as saved once it has been written.
+  claim app.saved == old app.saved or io.update returned _
+  claim app.editor.report.text == old app.editor.report.text
+
+  app.mode = :writing
+  io.update(paths.report, contents => {
+    if not overwrites
+        and contents is some(bytes)
+        and bytes != app.saved.bytes
+        and bytes != app.editor.report.text.bytes {
+      fail ChangedElsewhere {}
+    }
+
+    copy app.editor.report.text.bytes
+  }) catch e {
+    match e {
+      ChangedElsewhere(_) => app.mode = :confirming_overwrite
+      io.Error(problem) => app.warn("Not saved: {problem}")
+    }
+
+    return
+  }
+
+  app.saved = app.editor.report.text
+  app.tell("Saved.")
+}
+
+// Keeps the author's work when there's no asking her, as when the terminal is closed. Fails, saying
+// where the work went, if it couldn't go in the report.
+pub fn rescue(paths: Paths, edit app: App) {
+  if app.is_modified() { save(paths, edit app) }
+  if not app.is_modified() { return }
+  io.save_new("./{rescue_name}", app.editor.report.text) catch _ {
+    Console.print(app.editor.report.text)
+    fail Failure { message: "can't save the report, so it's printed above" }
+  }
+
+  fail Failure { message: "can't save the report, so your version is in {rescue_name}" }
+}
