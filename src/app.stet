@@ -28,6 +28,18 @@ pub fn App.tell(edit self, text: Str) { @notice = Notice { text } }
 
 pub fn App.warn(edit self, text: Str) { @notice = Notice { text, is_warning: true } }
 
+// Moves to the next or previous sentence on the list, and goes round at its end.
+pub fn App.go_to_problem(edit self, forward: Bool) {
+  starts = @editor.report.problems().map(finding => finding.start)
+  target = if forward {
+    starts.first_where(start => start > @editor.cursor) else starts.first()
+  } else {
+    starts.last_where(start => start < @editor.cursor) else starts.last()
+  }
+
+  @editor.move_to(target else return @tell("No sentence needs a look."))
+}
+
 fn table_warning(loaded: Results) -> Text? {
   first = try loaded.warnings.first()
   if loaded.warnings.size == 1 { first } else { "{first} (and {loaded.warnings.size - 1} more)" }

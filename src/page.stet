@@ -2,6 +2,7 @@
 import extra/term_ui as ui
 import extra/tui { Event, Frame, Style }
 import ./app { App }
+import ./checks_pane
 import ./editor { Unit }
 import ./layout { Row }
 import ./report { Report }
@@ -34,8 +35,21 @@ fn draw(edit frame: Frame, app: App, rows: [Row]) {
   }
 }
 
-fn style_of(_report: Report, unit: Unit) -> Style {
-  if unit.link is none { Style {} } else { Style { color: :cyan, bold: true } }
+fn style_of(report: Report, unit: Unit) -> Style {
+  if unit.link is some(link) {
+    color: tui.Color = if link.figure(report.loaded) is none { :yellow } else { :cyan }
+    return Style { color, bold: true, reverse: report.former_figures.has(link) }
+  }
+
+  finding = report.findings.get(report.findings.partition_point(each => each.end <= unit.start))
+    else return Style {}
+  check = finding.checks.first_where(each => each.reading.start <= unit.start < each.reading.end)
+    else return Style {}
+  Style {
+    color: checks_pane.color(check.verdict),
+    underline: true,
+    reverse: check.verdict is :untrue,
+  }
 }
 
 // Returns false for an event that isn't the page's.

@@ -11,6 +11,8 @@ pub data Check { reading: Reading, verdict: Verdict }
 // A sentence that has a claim, or a figure that the results can't supply.
 pub data Finding { start: Size, end: Size, checks: List<Check>, missing: List<Link> }
 
+pub fn Finding.contains(self, at: Size) -> Bool { @start <= at <= @end }
+
 pub fn Finding.verdict(self) -> Verdict {
   // A sentence passes only if all of it does, and a false claim is never hidden by a doubt.
   claim (result is :holds)

@@ -2,8 +2,12 @@
 import extra/term_ui as ui
 import extra/tui { Style }
 import ./app { App }
+import ./checks_pane
 import ./page
 import ./storage { Paths }
+
+// On a screen any shorter, the page needs all the room.
+const min_rows_for_checks = 10
 
 // This runs again after every key or timer.
 pub fn show(edit app: App, paths: Paths) {
@@ -14,7 +18,11 @@ pub fn show(edit app: App, paths: Paths) {
   })
 
   title_bar(app, paths)
-  ui.column(height: :fill, padding: (1, 0), () => page.show(edit app))
+  ui.with_size((_, rows) => {
+    ui.column(height: :fill, padding: (1, 0), () => page.show(edit app))
+    if rows >= min_rows_for_checks { checks_pane.show(app, rows) }
+  })
+
   status_line(app)
 
   match app.mode {
@@ -33,6 +41,7 @@ fn title_bar(app: App, paths: Paths) {
       "{paths.report.display()}{if app.is_modified() { " (not saved)" } else { "" }}",
       width: :fill,
     )
+    ui.label(checks_pane.tally(app.editor.report))
   })
 }
 
@@ -43,11 +52,13 @@ fn status_line(app: App) {
       bold: true,
     })
   } else {
-    ui.label("^S save  ^Q quit", style: Style { dim: true })
+    ui.label("^N next problem  ^S save  ^Q quit", style: Style { dim: true })
   }
 }
 
 fn commands(edit app: App, paths: Paths) {
+  if ui.is_pressed(:char('n'), mods: :ctrl) { app.go_to_problem(forward: true) }
+  if ui.is_pressed(:char('p'), mods: :ctrl) { app.go_to_problem(forward: false) }
   if ui.is_pressed(:char('s'), mods: :ctrl) { storage.save(paths, edit app) }
   if ui.is_pressed(:char('q'), mods: :ctrl) { ask_to_quit(edit app) }
 }
