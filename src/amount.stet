@@ -3,6 +3,7 @@
 // Enough for all 17 digits that a spreadsheet writes, down to a value of 0.00001.
 const exact_places = 22
 const whole_digits = 15
+pub const max_places = 6
 const one: i128 = 10_000_000_000_000_000_000_000
 const limit: i128 = one * 1_000_000_000_000_000
 
@@ -10,7 +11,7 @@ const limit: i128 = one * 1_000_000_000_000_000
 pub type Amount = i128 where -limit < it < limit
 
 // How many decimal places a figure shows.
-pub type Places = Int where 0 <= it <= 6
+pub type Places = Int where 0 <= it <= max_places
 
 pub fn whole(number: i32) -> Amount { i128(number) * one }
 
@@ -62,6 +63,8 @@ pub fn steps_in(value: Amount, places: Places) -> i128 {
   size = step(places)
   if value < 0 { -((size / 2 - value) / size) } else { (value + size / 2) / size }
 }
+
+pub fn is_exact_at(value: Amount, places: Places) -> Bool { value % step(places) == 0 }
 
 pub fn rounded_text(value: Amount, places: Places) -> Text {
   with_point(steps_in(value, places), places)

@@ -1,9 +1,10 @@
 // The state of the interface. There are no ports here.
 import ./editor { Editor }
+import ./picker { Picker }
 import ./report { Report }
 import ./results { Results }
 
-pub type Mode = writing | confirming_quit | confirming_overwrite
+pub type Mode = writing | picking(Picker) | confirming_quit | confirming_overwrite
 
 pub data Notice { text: Text, is_warning: Bool = false }
 

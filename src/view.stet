@@ -4,6 +4,7 @@ import extra/tui { Style }
 import ./app { App }
 import ./checks_pane
 import ./page
+import ./picker { Picker }
 import ./storage { Paths }
 
 // On a screen any shorter, the page needs all the room.
@@ -27,6 +28,7 @@ pub fn show(edit app: App, paths: Paths) {
 
   match app.mode {
     :writing => commands(edit app, paths)
+    :picking(open) => pick_figure(edit app, open)
     :confirming_quit => quit_dialog(edit app, paths)
     :confirming_overwrite => overwrite_dialog(edit app, paths)
   }
@@ -52,15 +54,20 @@ fn status_line(app: App) {
       bold: true,
     })
   } else {
-    ui.label("^N next problem  ^S save  ^Q quit", style: Style { dim: true })
+    ui.label("Tab figure  ^N next problem  ^S save  ^Q quit", style: Style { dim: true })
   }
 }
 
 fn commands(edit app: App, paths: Paths) {
+  if ui.is_pressed(:tab) { app.mode = :picking(Picker.new(app.editor)) }
   if ui.is_pressed(:char('n'), mods: :ctrl) { app.go_to_problem(forward: true) }
   if ui.is_pressed(:char('p'), mods: :ctrl) { app.go_to_problem(forward: false) }
   if ui.is_pressed(:char('s'), mods: :ctrl) { storage.save(paths, edit app) }
   if ui.is_pressed(:char('q'), mods: :ctrl) { ask_to_quit(edit app) }
+}
+
+fn pick_figure(edit app: App, take open: Picker) {
+  app.mode = if open.show(edit app.editor) { :writing } else { :picking(open) }
 }
 
 fn ask_to_quit(edit app: App) {

@@ -114,3 +114,28 @@ test "every sentence on a long list can be reached" {
   screen = desk.press(previous_problem)
   expect screen.contains("(7-9 of 9)") and screen.contains("Cora 81, Brio 95")
 }
+
+const right = "\x1b[C"
+
+test "Tab completes a figure from the sentence, or from what's typed" {
+  var desk = desk_with("")
+  expect desk.press("Brio yielded \t").contains("Insert a figure")
+  expect desk.press("\r t/ha, and Avalon \tav yi{left}\t.")
+    .contains("Brio yielded 9.10 t/ha, and Avalon 9.5.")
+  expect desk.text()
+    == `Brio yielded {Brio | Yield (t/ha) | 2} t/ha, and Avalon {Avalon | Yield (t/ha) | 1}.`
+}
+
+test "the arrows choose a figure and its places" {
+  var desk = desk_with("")
+  _ = desk.press("\theight{down}{left}{left}{right}\r")
+  expect desk.text() == `{Brio | Height (cm) | 1}`
+}
+
+test "nothing is inserted without a match, or after Esc" {
+  var desk = desk_with("")
+  expect desk.press("\toats\r").contains("Insert a figure")
+  _ = desk.press(each(escape, "\x03"))
+  _ = desk.press("a")
+  expect desk.text() == "a"
+}
