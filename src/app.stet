@@ -8,17 +8,23 @@ pub type Mode = writing | picking(Picker) | confirming_quit | confirming_overwri
 
 pub data Notice { text: Text, is_warning: Bool = false }
 
+// What reading the results' file gave.
+pub type Snapshot = contents(Frozen<List<u8>>) | unreadable(Text)
+
 pub data App {
   editor: Editor,
-  saved: Text,  // what the report's file held when it was last read or written
+  saved: Text,                    // what the report's file held when it was last read or written
+  used: Snapshot,                 // the results' file as it was at the last reload
+  glimpsed: Snapshot? = none,     // the same, at the last look
+  results_problem: Text? = none,  // why the loaded results aren't the file's
   mode: Mode = :writing,
   notice: Notice? = none,
   top: Size = 0,             // the offset of the first row on the screen
   goal_column: Int? = none,  // where a run of Up and Down began
 }
 
-pub fn App.new(text: Str, take loaded: Results) -> App {
-  var app = App { editor: Editor.new(Report.new(text, loaded)), saved: text }
+pub fn App.new(text: Str, take loaded: Results, take used: Snapshot) -> App {
+  var app = App { editor: Editor.new(Report.new(text, loaded)), saved: text, used }
   if table_warning(app.editor.report.loaded) is some(warning) { app.warn(warning) }
   app
 }
@@ -28,6 +34,24 @@ pub fn App.is_modified(self) -> Bool { @editor.report.text != @saved }
 pub fn App.tell(edit self, text: Str) { @notice = Notice { text } }
 
 pub fn App.warn(edit self, text: Str) { @notice = Notice { text, is_warning: true } }
+
+pub fn App.reload(edit self, take corrected: Results) {
+  claim @editor.report.text == old @editor.report.text
+
+  @results_problem = none
+  if Frozen.of(corrected) == @editor.report.loaded { return @tell("The results haven't changed.") }
+  @editor.reload(corrected)
+
+  report = @editor.report
+  lapsed = report.findings.filter(finding => report.was_true(finding))
+  untrue = lapsed.count(finding => finding.verdict() is :untrue)
+  var summary = "Reloaded: {report.former_figures.size.with_noun("figure", "figures")} changed"
+  summary.add(", {untrue.with_noun("sentence", "sentences")} no longer true")
+  if lapsed.size > untrue { summary.add(", {lapsed.size - untrue} no longer checkable") }
+  warning = table_warning(report.loaded)
+  if warning is some(more) { summary.add(". {more}") } else { summary.add(".") }
+  @notice = Notice { text: summary, is_warning: not lapsed.is_empty() or warning is not none }
+}
 
 // Moves to the next or previous sentence on the list, and goes round at its end.
 pub fn App.go_to_problem(edit self, forward: Bool) {

@@ -1,6 +1,6 @@
 // Reads and writes the two files.
 import io
-import ./app { App }
+import ./app { App, Snapshot }
 import ./results { Results }
 import ./results_csv
 
@@ -14,10 +14,11 @@ const rescue_name = "rescued-report.txt"
 
 // A report that doesn't exist yet starts empty.
 pub fn open(paths: Paths) -> App {
-  loaded = parse_results(read_results(paths))
+  snapshot = read_results(paths)
+  loaded = parse_results(snapshot)
   text = io.read_text(paths.report) catch e {
     if e.reason is not :missing { fail Failure { message: "can't read the report: {e}" } }
-    return App.new("", loaded)
+    return App.new("", loaded, snapshot)
   }
 
   is_one_file = io.is_same_file(paths.report, paths.results) catch e {
@@ -28,17 +29,42 @@ pub fn open(paths: Paths) -> App {
     fail Failure { message: "the report and the results have to be different files" }
   }
 
-  App.new(text, loaded)
+  App.new(text, loaded, snapshot)
 }
 
-fn read_results(paths: Paths) -> List<u8> {
-  io.read(paths.results) catch e { fail Failure { message: "can't read the results: {e}" } }
+fn read_results(paths: Paths) -> Snapshot {
+  :contents(Frozen.of(io.read(paths.results) catch e { return :unreadable("{e}") }))
 }
 
-fn parse_results(bytes: [u8]) -> Results {
-  results_csv.parse(bytes) catch e {
-    fail Failure { message: "can't use the results: {e.reason}" }
+fn parse_results(snapshot: Snapshot) -> Results {
+  match snapshot {
+    :unreadable(reason) => fail Failure { message: "can't read the results: {reason}" }
+    :contents(bytes) => results_csv.parse(bytes) catch e {
+      fail Failure { message: "can't use the results: {e.reason}" }
+    }
   }
+}
+
+pub fn reload(paths: Paths, edit app: App) { use_results(edit app, read_results(paths)) }
+
+// Reloads once the file has changed and then stayed the same, so as not to catch it half written.
+pub fn watch(paths: Paths, edit app: App) {
+  snapshot = read_results(paths)
+  if snapshot != app.used and snapshot == app.glimpsed { use_results(edit app, snapshot) }
+  app.glimpsed = snapshot
+}
+
+fn use_results(edit app: App, snapshot: Snapshot) {
+  // Whatever is in the file, the report's text is untouched.
+  claim app.editor.report.text == old app.editor.report.text
+
+  app.used = snapshot
+  corrected = parse_results(snapshot) catch e {
+    app.results_problem = e.message
+    return
+  }
+
+  app.reload(corrected)
 }
 
 // Saves the report, or says why not. If another program has changed the file, it asks first.

@@ -7,6 +7,8 @@ import ./page
 import ./picker { Picker }
 import ./storage { Paths }
 
+const watch_interval = 500ms
+
 // On a screen any shorter, the page needs all the room.
 const min_rows_for_checks = 10
 
@@ -18,7 +20,13 @@ pub fn show(edit app: App, paths: Paths) {
     false
   })
 
+  if ui.every("watch", watch_interval) { storage.watch(paths, edit app) }
+
   title_bar(app, paths)
+  if app.results_problem is some(problem) {
+    ui.text("Showing the earlier results: {problem}", style: Style { color: :red, bold: true })
+  }
+
   ui.with_size((_, rows) => {
     ui.column(height: :fill, padding: (1, 0), () => page.show(edit app))
     if rows >= min_rows_for_checks { checks_pane.show(app, rows) }
@@ -54,7 +62,7 @@ fn status_line(app: App) {
       bold: true,
     })
   } else {
-    ui.label("Tab figure  ^N next problem  ^S save  ^Q quit", style: Style { dim: true })
+    ui.label("Tab figure  ^N next problem  ^R reload  ^S save  ^Q quit", style: Style { dim: true })
   }
 }
 
@@ -62,6 +70,7 @@ fn commands(edit app: App, paths: Paths) {
   if ui.is_pressed(:tab) { app.mode = :picking(Picker.new(app.editor)) }
   if ui.is_pressed(:char('n'), mods: :ctrl) { app.go_to_problem(forward: true) }
   if ui.is_pressed(:char('p'), mods: :ctrl) { app.go_to_problem(forward: false) }
+  if ui.is_pressed(:char('r'), mods: :ctrl) { storage.reload(paths, edit app) }
   if ui.is_pressed(:char('s'), mods: :ctrl) { storage.save(paths, edit app) }
   if ui.is_pressed(:char('q'), mods: :ctrl) { ask_to_quit(edit app) }
 }

@@ -1,5 +1,5 @@
 // A Session runs the view with no terminal.
-import ./trial { trial_disk }
+import ./trial { trial_csv, trial_disk }
 
 with Fs, Disk, FileInfo, FileControl = trial_disk()
 
@@ -138,4 +138,67 @@ test "nothing is inserted without a match, or after Esc" {
   _ = desk.press(each(escape, "\x03"))
   _ = desk.press("a")
   expect desk.text() == "a"
+}
+
+const reload = "\x12"
+const draft = `Avalon ({Avalon | Yield (t/ha) | 1}) outyielded Brio. Brio was the tallest.`
+
+fn correct(before: Str, after: Str) {
+  Fs.files["results.csv"] = trial_csv.replace(before, after).into_bytes()
+}
+
+fn Desk.wait(edit self) -> Text {
+  @session.advance(watch_interval)
+  @press("")
+}
+
+test "a reload updates the figures, lists the sentences, and keeps the words and the cursor" {
+  var desk = desk_with(draft)
+  _ = desk.press("So ")
+  correct("9.45,88", "9.2,NA")
+  screen = desk.press(reload)
+  expect screen.contains(
+    "Reloaded: 1 figure changed, 1 sentence no longer true, 1 no longer checkable."
+  )
+  expect screen.contains("✗ no longer true: So Avalon (9.2) outyielded Brio.")
+  expect screen.contains("? no longer checkable: Brio was the tallest.")
+  expect desk.press(right.repeat(8)).contains("9.2 (was 9.5)")
+  expect desk.text() == "So {draft}" and Fs.files["report.txt"] == draft
+}
+
+test "a changed file is reloaded by itself, once it has settled" {
+  var desk = desk_with(draft)
+  correct("9.45", "9")
+  expect desk.wait().contains("(9.5)")
+  correct("9.45", "9.2")
+  expect desk.wait().contains("(9.5)")
+  expect desk.wait().contains("no longer true: Avalon (9.2)")
+  expect desk.press(reload).contains("haven't changed") and not desk.app.is_modified()
+}
+
+test "results that can't be used leave the earlier ones, with a warning that stays" {
+  var desk = desk_with(draft)
+  if each(true, false) {
+    correct("Brio", "Avalon")
+  } else {
+    _ = Fs.files.swap_remove("results.csv")
+  }
+
+  _ = desk.press(reload)
+  screen = desk.press(right)
+  expect screen.contains("Showing the earlier results: can't") and screen.contains("(9.5)")
+
+  correct("9.45", each("9.45", "9.6"))
+  _ = desk.wait()
+  expect not desk.wait().contains("earlier results")
+}
+
+test "a reload under the open picker doesn't change what's chosen" {
+  var desk = desk_with("")
+  _ = desk.press("\tbrio height")
+  correct("Avalon,9.45,88,2026-06-02,11.2\n", "")
+  _ = desk.wait()
+  _ = desk.wait()
+  _ = desk.press("\r")
+  expect desk.text() == `{Brio | Height (cm) | 0}`
 }

@@ -42,6 +42,8 @@ class Editor:
 results.write_text("Variety,Yield (t/ha)\nAvalon,9.45\nBrio,9.10\nLSD,0.35\n")
 editor = Editor()
 editor.press("Avalon outyielded Brio.\x13", "Saved.")
+results.write_text(results.read_text().replace("9.45", "9.44"))
+editor.press("", "longer")
 os.write(editor.keyboard, b"\x11")
 assert editor.finish() == 0
 assert report.read_text() == "Avalon outyielded Brio."
