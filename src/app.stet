@@ -1,10 +1,17 @@
 // The state of the interface. There are no ports here.
 import ./editor { Editor }
 import ./picker { Picker }
+import ./reference { TablePosition }
 import ./report { Report }
 import ./results { Results }
 
-pub type Mode = writing | picking(Picker) | confirming_quit | confirming_overwrite
+pub type Mode =
+  | writing
+  | picking(Picker)
+  | browsing(TablePosition)
+  | reading_help
+  | confirming_quit
+  | confirming_overwrite
 
 pub data Notice { text: Text, is_warning: Bool = false }
 

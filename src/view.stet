@@ -5,6 +5,7 @@ import ./app { App }
 import ./checks_pane
 import ./page
 import ./picker { Picker }
+import ./reference { TablePosition }
 import ./storage { Paths }
 
 const watch_interval = 500ms
@@ -37,6 +38,8 @@ pub fn show(edit app: App, paths: Paths) {
   match app.mode {
     :writing => commands(edit app, paths)
     :picking(open) => pick_figure(edit app, open)
+    :browsing(position) => table_dialog(edit app, position)
+    :reading_help => help_dialog(edit app)
     :confirming_quit => quit_dialog(edit app, paths)
     :confirming_overwrite => overwrite_dialog(edit app, paths)
   }
@@ -62,7 +65,10 @@ fn status_line(app: App) {
       bold: true,
     })
   } else {
-    ui.label("Tab figure  ^N next problem  ^R reload  ^S save  ^Q quit", style: Style { dim: true })
+    ui.label(
+      "Tab figure  ^N next problem  ^R reload  ^T table  ^S save  ^Q quit  F1 help",
+      style: Style { dim: true },
+    )
   }
 }
 
@@ -71,12 +77,31 @@ fn commands(edit app: App, paths: Paths) {
   if ui.is_pressed(:char('n'), mods: :ctrl) { app.go_to_problem(forward: true) }
   if ui.is_pressed(:char('p'), mods: :ctrl) { app.go_to_problem(forward: false) }
   if ui.is_pressed(:char('r'), mods: :ctrl) { storage.reload(paths, edit app) }
+  if ui.is_pressed(:char('t'), mods: :ctrl) { app.mode = :browsing(TablePosition {}) }
+  if ui.is_pressed(:function(1)) { app.mode = :reading_help }
   if ui.is_pressed(:char('s'), mods: :ctrl) { storage.save(paths, edit app) }
   if ui.is_pressed(:char('q'), mods: :ctrl) { ask_to_quit(edit app) }
 }
 
 fn pick_figure(edit app: App, take open: Picker) {
   app.mode = if open.show(edit app.editor) { :writing } else { :picking(open) }
+}
+
+fn table_dialog(edit app: App, take position: TablePosition) {
+  ui.dialog("table", "Results, unrounded", width: :percent(100), height: :percent(100), () => {
+    reference.show_table(edit position, app.editor.report.loaded)
+    app.mode = :browsing(position)
+    back_keys(edit app)
+    ui.key_help()
+  })
+}
+
+fn help_dialog(edit app: App) {
+  ui.dialog("help", "Help", width: :percent(100), height: :percent(100), () => {
+    reference.show_help()
+    back_keys(edit app)
+    ui.key_help()
+  })
 }
 
 fn ask_to_quit(edit app: App) {

@@ -202,3 +202,53 @@ test "a reload under the open picker doesn't change what's chosen" {
   _ = desk.press("\r")
   expect desk.text() == `{Brio | Height (cm) | 0}`
 }
+
+const table = "\x14"
+const help = "\x1bOP"
+
+test "the table shows the unrounded results, and scrolls sideways" {
+  var desk = desk_with("")
+  screen = desk.press(table)
+  expect screen.contains("8.9675") and not screen.contains("Protein")
+  expect desk.press(right.repeat(9)).contains("Protein (%)")
+  expect desk.press(escape).contains("Sentences to look at")
+}
+
+test "F1 shows the vocabulary" { expect desk_with("").press(help).contains("A outyielded B") }
+
+const any_keys: List<Str> = [
+  "a",
+  " ",
+  "\r",
+  "\t",
+  "\x7f",
+  "y",
+  "Brio outyielded Cora.",
+  "小",
+  up,
+  down,
+  left,
+  right,
+  end,
+  escape,
+  save,
+  quit,
+  reload,
+  table,
+  help,
+  next_problem,
+  previous_problem,
+  "\x1a",
+  "\x19",
+  "\x1b[5~",
+  "\x1b[6~",
+]
+
+type Side = Int where 0 <= it <= 40
+
+test "no keys break a screen of any size" (picks: List<u8>, columns: Side, rows: Side) {
+  var desk = desk_with(draft)
+  desk.session.resize((columns, rows))
+  for pick in picks.first_items(30) { _ = desk.press(any_keys[pick % any_keys.size]) }
+  expect desk.app.editor.cursor <= desk.text().size
+}

@@ -1,0 +1,71 @@
+// Two dialogs to look things up in: the loaded table, and the help.
+import extra/term_ui as ui
+import extra/tui { Style }
+import ./results { Results }
+
+pub data TablePosition { row: Size = 0, first_column: Size = 0 }
+
+const name_width = 22
+const value_width = 18
+
+const help_text = """
+  Tab      insert a figure       ^N ^P    next or previous sentence to look at
+  ^R       reload the results    ^T       see the results
+  ^Z ^Y    undo, redo            ^S ^Q    save, quit
+
+  Claims that are checked
+    A outyielded B               A was outyielded by B
+    A yielded more than B        A had higher (lower) protein than B and C
+    A was taller (shorter) than B, the trial mean or all the others
+    A headed earlier (later) than B
+    A was similar in yield to B  A and B had similar yields
+    A had the highest (lowest) yield
+    A was the tallest (shortest, earliest, latest)
+    A was among the highest yielding
+    A did not outyield B         A outyielded B but not C
+
+  A difference has to meet the threshold, and so does the lead of the highest. "Among the highest" means that no variety is higher by that much.
+
+  A claim is uncheckable if a result is missing, or if its clause has a word that the editor doesn't know. Put other remarks in a clause of their own, as in "In Norfolk, A outyielded B".
+  """
+
+pub fn show_help() { ui.scroll("help", () => ui.text(help_text)) }
+
+// The names stay put, while Left and Right move through the other columns.
+pub fn show_table(edit position: TablePosition, loaded: Results) {
+  if ui.is_pressed(:left, help: "left") {
+    position.first_column = max(position.first_column - 1, 0)
+  }
+
+  if ui.is_pressed(:right, help: "right") { position.first_column += 1 }
+  position.first_column = min(position.first_column, loaded.columns.size - 1)
+
+  first = position.first_column
+  ui.with_size((width, _) => {
+    in_view = loaded.columns[first..].first_items(max((width - name_width) / (value_width + 1), 1))
+    var headings: List<ui.TableColumn> = [ui.TableColumn { title: "", width: :fixed(name_width) }]
+    for column in in_view {
+      headings.push(ui.TableColumn {
+        title: column.name,
+        width: :fixed(value_width),
+        align: :right,
+      })
+    }
+
+    position.row = ui.table_list(
+      "results",
+      headings,
+      loaded.rows.size,
+      position.row,
+      (row, column) => {
+        // The rows that don't compete for "highest" are set apart.
+        style = Style { color: if loaded.rows[row].role is :variety { :usual } else { :cyan } }
+        if column == 0 {
+          ui.label(loaded.rows[row].name, style: style)
+        } else {
+          ui.label(loaded.unrounded(row, first + column - 1) else "-", style: style, align: :right)
+        }
+      },
+    )
+  })
+}
