@@ -1,4 +1,4 @@
-// sentences REPORT RESULTS
+// sentences [--print] REPORT RESULTS
 //
 // A report editor whose figures and comparisons follow a table of trial results.
 import cli
@@ -8,11 +8,17 @@ import system
 import terminal
 import extra/term_ui as ui
 import ./app { App }
+import ./explain
+import ./figures
 import ./storage { Failure, Paths }
 import ./view
 
 // Edits REPORT, a text file, and checks it against RESULTS, a CSV file.
-data Options { report: cli.File, results: cli.File }
+data Options {
+  report: cli.File,
+  results: cli.File,
+  print: Bool,  // print the finished text, and list the sentences that don't pass
+}
 
 Options is cli.Cli { report as "REPORT", results as "RESULTS" }
 
@@ -34,7 +40,8 @@ fn run_on_screen(edit app: App, paths: Paths) -> ui.Ending {
   ending
 }
 
-fn edit_report(take app: App, paths: Paths) -> u8 {
+fn edit_report(paths: Paths) -> u8 {
+  var app = storage.open(paths)
   ending = run_on_screen(edit app, paths) catch e {
     storage.rescue(paths, edit app)
     fail Failure { message: "can't use the terminal: {e}" }
@@ -45,10 +52,30 @@ fn edit_report(take app: App, paths: Paths) -> u8 {
   1
 }
 
+// Returns 1 if any sentence is untrue or uncheckable.
+fn print_report(paths: Paths) -> u8 {
+  report = storage.open(paths, may_be_new: false).editor.report
+  io.write_stdout(figures.render(report.text, report.loaded)) catch e {
+    fail Failure { message: "can't print the report: {e}" }
+  }
+
+  for warning in report.loaded.warnings { io.print_error("warning: {warning}") }
+
+  problems = report.problems()
+  for finding in problems {
+    io.print_error("{report.status(finding)}: {report.wording(finding)}")
+    for (verdict, line) in explain.lines(finding, report.loaded) {
+      io.print_error("  {explain.mark(verdict)} {line}")
+    }
+  }
+
+  if problems.is_empty() { 0 } else { 1 }
+}
+
 fn main() -> u8 {
   options = cli.read<Options>("sentences") catch e { return cli.report(e) }
   paths = Paths { report: options.report.path(), results: options.results.path() }
-  edit_report(storage.open(paths), paths) catch e {
+  (if options.print { print_report(paths) } else { edit_report(paths) }) catch e {
     io.report(2, "sentences: {system.unquoted_line(e.message)}")
   }
 }

@@ -1,13 +1,14 @@
 // These tests run the real main on a fake terminal. Time is simulated, so waiting takes no time.
 import sockets { FakeSignals }
 import system { FakeDisk, FakeEnv, FakeLog, FakeStdin, FakeStdout }
-import unix { FakeTerminal }
+import unix { FakeStderr, FakeTerminal }
 import ./trial { trial_disk }
 
 with Env = FakeEnv { vars: Map(), arguments: ["report.txt", "results.csv"] },
   Fs, Disk, FileInfo, FileControl = trial_disk(),
   Log = FakeLog.new(),
   Signals = FakeSignals.new(),
+  Stderr = FakeStderr {},
   Stdin = FakeStdin { input: [], stays_open: true },
   Stdout, Console = FakeStdout.new(),
   Terminal = FakeTerminal.new()
@@ -60,4 +61,18 @@ test "it says so if there's no terminal" {
   run_as_written()
   Terminal.attached = false
   expect main() == 2 and has_logged("can't use the terminal")
+}
+
+test "--print writes the finished text, and says by its exit code whether it all passes" {
+  run_as_written()
+  Env.arguments.push("--print")
+  expect main() == 2 and has_logged("can't read the report")
+
+  Fs.files["report.txt"] =
+    copy "\u{feff}Brio  (\{Brio | Height (cm) | 0}) was the tallest.\r\n".bytes
+  expect main() == 0 and Stdout.out == "\u{feff}Brio  (95) was the tallest.\r\n"
+
+  Fs.files["report.txt"] = copy "Cora was the tallest. Cora had the lowest protein.".bytes
+  expect main() == 1 and Stderr.bytes.contains("not true: Cora was the tallest.")
+  expect Stderr.bytes.contains("Cora has no result.")
 }

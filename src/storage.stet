@@ -12,12 +12,15 @@ type ChangedElsewhere {}
 
 const rescue_name = "rescued-report.txt"
 
-// A report that doesn't exist yet starts empty.
-pub fn open(paths: Paths) -> App {
+// A new report starts empty.
+pub fn open(paths: Paths, may_be_new: Bool = true) -> App {
   snapshot = read_results(paths)
   loaded = parse_results(snapshot)
   text = io.read_text(paths.report) catch e {
-    if e.reason is not :missing { fail Failure { message: "can't read the report: {e}" } }
+    if e.reason is not :missing or not may_be_new {
+      fail Failure { message: "can't read the report: {e}" }
+    }
+
     return App.new("", loaded, snapshot)
   }
 
