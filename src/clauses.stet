@@ -17,7 +17,11 @@ pub fn Clause.cues(self) -> List<(Size, Cue)> {
 pub fn Clause.is_negated(self) -> Bool { @tokens.any(token => token.term is :negation) }
 
 // A fragment says nothing by itself, so it's part of what a clause beside it says.
-pub fn Clause.is_fragment(self) -> Bool { not @has_verb and @cues().is_empty() }
+// "But Cora did not" is one, though it has a verb.
+pub fn Clause.is_fragment(self) -> Bool {
+  is_echo = @tokens.all(token => token.term is :rows(_) | :verb | :negation | :filler)
+  @cues().is_empty() and (is_echo or not @has_verb)
+}
 
 // Returns each name, or list of names, among the tokens.
 pub fn groups(tokens: [Token]) -> List<List<Size>> {

@@ -34,6 +34,7 @@ test "the other comparisons" {
     ("Brio was similar to Cora in days to heading.", "Brio similar Cora: Heading"),
     ("Brio and Cora had similar yields.", "Brio+Cora similar each other: Yield"),
     ("Avalon was the highest-yielding variety.", "Avalon higher all: Yield"),
+    ("Avalon had the highest yield of any variety this year.", "Avalon higher all: Yield"),
     ("The lowest protein came from Avalon.", "Avalon lower all: Protein"),
     ("Avalon and Cora were the earliest to head.", "Avalon+Cora lower all: Heading"),
     ("Brio was among the tallest.", "Brio not_lower all: Height"),

@@ -75,6 +75,9 @@ test "words around a claim that may change it put it in doubt" {
     "Apart from Brio, however, Avalon was the tallest.",
     "Of the early varieties, Avalon was the tallest.",
     "The data don't show that Avalon outyielded Brio.",
+    "Avalon outyielded Brio, as did Cora.",
+    "Avalon outyielded Brio, and so did Elan.",
+    "Avalon outyielded Brio, but Cora did not.",
     "Avalon outyielded Brio or was taller.",
     "Avalon's parent lodged but outyielded Brio.",
     "Avalon lodged, but the control stood and was taller than Brio.",

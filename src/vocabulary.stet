@@ -65,13 +65,14 @@ const fixed_terms: List<(Term, Str)> = [
   (:to, "to"),
   (:by, "by"),
   (:of, "of"),
-  (:preposition, "in|for|at|with|from|in terms of"),
+  (:preposition, "in|on|for|at|with|from|in terms of"),
   (:verb, "was|were|is|are|had|has|have|having|did|does|do|gave|gives|give|giving|came|stood"),
   (:verb, "produced|produces|showed|shows|recorded|achieved|reached|reaching|remained|proved"),
   (:noun, "variety|varieties|cultivar|cv.|entry|control|trial|this|that|those"),
   (:degree, "much|far|slightly|considerably|markedly"),
   (:filler, "the|a|an|also|still|again|both|significantly|statistically|clearly|overall|of all"),
   (:filler, "however|therefore|nevertheless|meanwhile|finally|here|on average|in contrast|tested"),
+  (:filler, "of any variety|this year|this season"),
   (:which, "which"),
   (:pronoun, "it|its|they|their"),
   (:baseline, "usual|normal|expected|planned|last year|last season|half"),
@@ -83,6 +84,9 @@ const fixed_terms: List<(Term, Str)> = [
   (:open, "(|["),
   (:close, ")|]"),
   (:stop, ".|!|?"),
+
+  // These repeat a claim of someone else, so they mustn't pass for a verb that says something new.
+  (:unknown, "as did|as was|as were|so did|so was|so were|did too"),
 
   // Their points don't end a sentence.
   (:unknown, "e.g.|i.e.|vs.|approx.|fig.|et al."),
