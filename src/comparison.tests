@@ -68,7 +68,7 @@ test "a comparison that could be taken two ways isn't read" {
     ("Avalon and Brio were similar in yield to the control.", "a variety to compare with"),
     ("Avalon yielded more than 9 t/ha with Brio at 8 t/ha.", "which varieties"),
     ("Avalon outyielded Avalon.", "with itself"),
-    ("Avalon was higher than Brio.", "needs to name a column"),
+    ("Avalon was higher than Brio.", "needs to name a measure"),
     ("Avalon yielded more protein than Brio.", "more than one measure"),
     ("Avalon yielded earlier than Brio.", "dates or days"),
     ("Avalon was not much taller than Brio.", "denied"),

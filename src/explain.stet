@@ -50,12 +50,12 @@ table phrase(relation: Relation, is_timing: Bool) -> Str {
   :similar    | _     => "similar to"
   :higher     | false => "higher than"
   :lower      | false => "lower than"
-  :not_higher | false => "no higher than"
-  :not_lower  | false => "no lower than"
+  :not_higher | false => "among the lowest"
+  :not_lower  | false => "among the highest"
   :higher     | true  => "later than"
   :lower      | true  => "earlier than"
-  :not_higher | true  => "no later than"
-  :not_lower  | true  => "no earlier than"
+  :not_higher | true  => "among the earliest"
+  :not_lower  | true  => "among the latest"
 }
 
 fn restated(found: Comparison, loaded: Results) -> Text {
@@ -64,7 +64,11 @@ fn restated(found: Comparison, loaded: Results) -> Text {
   rivals: Text = match stated.rivals {
     :named(rows) => names(rows, loaded)
     :each_other => "each other"
-    :all_others => "all others"
+    :all_others => if stated.relation is :not_higher | :not_lower {
+      "in the trial"
+    } else {
+      "all others"
+    }
   }
 
   denial = if stated.is_negated { "not " } else { "" }

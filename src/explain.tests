@@ -9,6 +9,11 @@ test "a verdict comes with its unrounded evidence" {
     == "Heading: Avalon earlier than Cora? Avalon 2026-06-02, Cora 2026-06-03: gap 1, threshold 2."
 }
 
+test "a ranking is restated in the author's terms" {
+  expect why("Cora was not among the tallest.", trial())
+    .contains("Cora not among the highest in the trial?")
+}
+
 test "the evidence is the pair that decides" {
   (text, pair) = each(
     ("Brio was the tallest.", "Brio 95, KWS Dune 90"),

@@ -4,7 +4,7 @@ import ./words
 
 // What a word of comparison is about. "Higher" can be about anything.
 pub table Quality | description: Str {
-  anything        | "a column"
+  anything        | "a measure, as in “in yield”"
   yield           | "a column for yield"
   height          | "a column for height"
   timing          | "a column of dates or days"

@@ -5,18 +5,18 @@ import ./results { Results }
 
 pub data TablePosition { row: Size = 0, first_column: Size = 0 }
 
-const name_width = 22
-const value_width = 18
+const name_width = 20
+const value_width = 17
 
 const help_text = """
-  Tab      insert a figure       ^N ^P    next or previous sentence to look at
+  Tab      insert a figure       ^N ^P    next, previous on the list
   ^R       reload the results    ^T       see the results
   ^Z ^Y    undo, redo            ^S ^Q    save, quit
 
   Claims that are checked
     A outyielded B               A was outyielded by B
     A yielded more than B        A had higher (lower) protein than B and C
-    A was taller (shorter) than B, the trial mean or all the others
+    A was taller than the mean   A was shorter than all the others
     A headed earlier (later) than B
     A was similar in yield to B  A and B had similar yields
     A had the highest (lowest) yield
@@ -33,11 +33,11 @@ pub fn show_help() { ui.scroll("help", () => ui.text(help_text)) }
 
 // The names stay put, while Left and Right move through the other columns.
 pub fn show_table(edit position: TablePosition, loaded: Results) {
-  if ui.is_pressed(:left, help: "left") {
+  if ui.is_pressed(:left, help: "earlier columns") {
     position.first_column = max(position.first_column - 1, 0)
   }
 
-  if ui.is_pressed(:right, help: "right") { position.first_column += 1 }
+  if ui.is_pressed(:right, help: "later columns") { position.first_column += 1 }
   position.first_column = min(position.first_column, loaded.columns.size - 1)
 
   first = position.first_column
