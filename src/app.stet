@@ -62,14 +62,11 @@ pub fn App.reload(edit self, take corrected: Results) {
 
 // Moves to the next or previous sentence on the list, and goes round at its end.
 pub fn App.go_to_problem(edit self, forward: Bool) {
-  starts = @editor.report.problems().map(finding => finding.start)
-  target = if forward {
-    starts.first_where(start => start > @editor.cursor) else starts.first()
-  } else {
-    starts.last_where(start => start < @editor.cursor) else starts.last()
-  }
-
-  @editor.move_to(target else return @tell("No sentence needs a look."))
+  problems = @editor.report.problems()
+  if problems.is_empty() { return @tell("No sentence needs a look.") }
+  current: Int? = problems.find_where(finding => finding.start <= @editor.cursor < finding.end)
+  target = if forward { (current else -1) + 1 } else { (current else 0) - 1 }
+  @editor.move_to(problems[target.floor_mod(problems.size)].start)
 }
 
 fn table_warning(loaded: Results) -> Text? {

@@ -7,9 +7,6 @@ import ./judge { Verdict }
 import ./report { Report }
 import ./review { Finding }
 
-// Each part keeps its height, so that the page doesn't jump as the author types.
-const reason_rows = 3
-
 pub table color(verdict: Verdict) -> tui.Color {
   :holds       => :green
   :untrue      => :red
@@ -23,9 +20,10 @@ pub fn tally(report: Report) -> Text {
   "{true_count} true  {untrue_count} not true  {verdicts.size - true_count - untrue_count} uncheckable"
 }
 
+// Each part keeps its height, so that the page doesn't jump as the author types.
 pub fn show(app: App, screen_rows: Size) {
   ui.separator()
-  ui.column(height: :fixed(reason_rows), padding: (1, 0), () => reasons(app))
+  ui.column(height: :fixed(screen_rows / 5), padding: (1, 0), () => reasons(app))
   problem_list(app, max(screen_rows / 6, 1))
 }
 
@@ -42,11 +40,11 @@ fn reasons(app: App) {
   }
 }
 
-// Shows the part of the list that's nearest the cursor.
+// Shows the part of the list that has the cursor's sentence, or else its top.
 fn problem_list(app: App, rows: Size) {
   problems = app.editor.report.problems()
-  nearest = problems.count(finding => finding.end < app.editor.cursor)
-  first = (nearest - rows / 2).clamp(0, max(problems.size - rows, 0))
+  current = problems.find_where(finding => finding.contains(app.editor.cursor)) else 0
+  first = (current - rows / 2).clamp(0, max(problems.size - rows, 0))
   shown = problems[first..].first_items(rows)
   title: Text = if shown.size < problems.size {
     "Sentences to look at ({first + 1}-{first + shown.size} of {problems.size})"

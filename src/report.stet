@@ -57,12 +57,19 @@ fn changed_figures(text: Str, before: Results, after: Results) -> Map<Link, Text
   changed
 }
 
-// Returns the sentences that need the author's attention, in the report's order.
+// Returns the sentences that need the author's attention, the most urgent first.
 pub fn Report.problems(self) -> List<Finding> {
   // A sentence is listed exactly when it doesn't pass.
   claim every finding in @findings { result.has(finding) == (finding.verdict() is not :holds) }
 
-  @findings.filter(finding => finding.verdict() is not :holds)
+  @findings
+    .filter(finding => finding.verdict() is not :holds)
+    .sorted_by(finding => @place_on_list(finding))
+}
+
+// What a reload has broken comes before what was already wrong, and false before uncheckable.
+fn Report.place_on_list(self, finding: Finding) -> (Bool, Bool) {
+  (not @was_true(finding), finding.verdict() is not :untrue)
 }
 
 // Whether this sentence, as it's now worded, was true until a reload.

@@ -18,6 +18,14 @@ test "a reload updates the figures, and lists what's no longer true" {
   ]
 }
 
+test "what a reload breaks goes to the top of the list" {
+  var report =
+    Report.new("It was the latest. Cora was the tallest. Avalon outyielded Brio.", trial())
+  report.reload(corrected("9.45", "9.2"))
+  expect report.problems().map(finding => report.status(finding))
+    == ["no longer true", "not true", "uncheckable"]
+}
+
 test "a claim can fail though no figure changes" {
   var report = Report.new(draft, trial())
   report.reload(corrected("0.35", "0.36"))
