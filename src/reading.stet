@@ -43,21 +43,27 @@ pub fn read(text: Str, sentence: [Token], loaded: Results) -> List<Reading> {
   readings
 }
 
-// "Sowing was later than usual" isn't a claim about the table. But a sentence is still one after
-// its varieties have left the table, when all that's known of them is their capitals.
+// "Later than usual" and "the latest rain" aren't claims about the table. But a sentence is still
+// one after its varieties have left the table, so any other comparison counts.
 fn compares_varieties(sentence: [Token]) -> Bool {
-  if sentence.any(token => is_party(token) or token.term is :ambiguous) { return true }
-  if sentence.any(token => token.term is :cue(cue) and cue.form is :transitive) { return true }
-  if sentence.any(token => token.term is :cue(cue) and cue.form is not :comparative) {
-    return sentence.any(
-      token => token.term is :measure(_) | :pronoun
-        or (token.term is :unknown and token.is_capitalized)
-    )
+  may_name_one = sentence.any(token => token.term is :unknown and token.is_capitalized)
+  for at, token in sentence {
+    next = sentence.get(at + 1)?.term
+    counts = match token.term {
+      :rows(_) | :all_others | :ambiguous => true
+      :than => next is not some(:baseline | :number)
+      :cue(cue) => match cue.form {
+        :transitive => true
+        :comparative => false  // It's for its "than" to decide.
+        :likeness | :superlative => may_name_one or next is not some(:unknown)
+      }
+      else => false
+    }
+
+    if counts { return true }
   }
 
-  any at in 1..sentence.size {
-    sentence[at - 1].term is :than and sentence[at].term is not :baseline | :number
-  }
+  false
 }
 
 // In "taller and later than Brio", the first clause shares the second's rival.

@@ -111,6 +111,8 @@ test "a claim is still noticed when all its varieties have left the table" {
   text = each(
     "Elan outyielded Fife.",
     "Elan was the tallest.",
+    "101 was the tallest.",
+    "x7 was similar to x8.",
     "Elan was earlier than Fife.",
     "It was the latest.",
   )

@@ -44,12 +44,15 @@ pub fn key(name: Str) -> Text { of(name).join(" ") }
 
 fn is_word_char(char: Char) -> Bool {
   if Int(char) < 128 { return char is 'a'..='z' | 'A'..='Z' | '0'..='9' | '+' }
+  if unicode.is_default_ignorable(char) { return false }
   unicode.is_letter(char) or unicode.is_digit(char) or unicode.char_width(char) == 0
 }
 
-// Spaces, quotes and Markdown's emphasis make no difference to a claim.
+// Spaces, invisible marks, quotes and Markdown's emphasis make no difference to a claim.
 fn is_decoration(char: Char) -> Bool {
-  char.is_space() or char is '*' | '_' | '"' | '\'' | '‘' | '’' | '“' | '”' | '\u{a0}' | '\u{202f}'
+  char.is_space()
+    or unicode.is_default_ignorable(char)
+    or char is '*' | '_' | '"' | '\'' | '‘' | '’' | '“' | '”' | '\u{a0}' | '\u{202f}'
 }
 
 // Returns the size of the word that `text` starts with. "9.4", "1,200" and "didn't" are one each.

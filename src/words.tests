@@ -3,6 +3,10 @@ test "case, spacing, hyphens and emphasis don't change a key" {
   expect key("Émile") == key("e\u{301}mile")
 }
 
+test "an invisible mark, such as a file's byte-order mark, doesn't hide a name" {
+  expect key("\u{feff}Brio\u{200b}") == "brio"
+}
+
 test "punctuation stands alone, except inside a number" {
   expect of("Yield (t/ha): 9.4, 1,200.")
     == ["yield", "(", "t", "/", "ha", ")", ":", "9.4", ",", "1,200", "."]
