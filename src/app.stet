@@ -44,6 +44,7 @@ pub fn App.warn(edit self, text: Str) { @notice = Notice { text, is_warning: tru
 
 pub fn App.reload(edit self, take corrected: Results) {
   claim @editor.report.text == old @editor.report.text
+  claim @editor.report.loaded == Frozen.of(corrected)
 
   @results_problem = none
   if Frozen.of(corrected) == @editor.report.loaded { return @tell("The results haven't changed.") }

@@ -49,6 +49,7 @@ pub fn Editor.new(take report: Report) -> Editor { Editor { report } }
 
 pub fn Editor.reload(edit self, take corrected: Results) {
   claim @report.text == old @report.text and @cursor == old @cursor
+  claim @report.loaded == Frozen.of(corrected)
 
   @report.reload(corrected)
 }
