@@ -13,3 +13,20 @@
 5. The figures and verdicts that I see are those of the results now loaded, and every sentence that's no longer true is listed.
 6. A comparison that the editor can't fully read is uncheckable, never true.
 7. I don't lose what I wrote unless I choose to.
+
+## Other rules
+- A tie is never "higher", even with a threshold of 0.
+- Every claim is checked against the one loaded table, whatever year or site the sentence mentions.
+- "Highest" ranks the varieties that have a row. One whose row is removed leaves the ranking, while a claim that names it becomes uncheckable.
+- A row with "mean" or "average" in its name can be compared with, but isn't ranked. Rows such as CV, SED and P-value can only be quoted. Any other row is a variety, and Ctrl-T colors those that aren't.
+- "A and B were the tallest" needs each to lead all the rest. "Did not outyield A or B" is true only if it outyielded neither.
+- A claim that names no measure takes the one from the clause before it. Otherwise "outyielded", "taller" and "earlier" mean the only column for yield, height or timing. If there are several, or the word is "higher" or "similar", the claim is uncheckable until it names one.
+- "Earlier" and "later" need dates or days. A score won't do, since nothing says which end of it is early.
+- A variety that has a capital in the table needs it in the report.
+- A figure is a number without its unit. Its link names the whole heading, so if the unit changes it shows `[missing]`, and its sentence is listed as uncheckable.
+- A figure rounds halves away from zero, to at most 6 places. A date is shown as "2 June".
+- The names are in the column headed Variety, Cultivar, Genotype, Hybrid or Name, or else in the first. Columns of words are ignored. Cells may also be separated by tabs, bars or semicolons, and with semicolons the decimal mark may be a comma.
+- A cell that can't be read counts as missing, with a warning. So does a negative threshold, and a number with more than 15 digits before its point or 22 after.
+- A table with a repeated name, two threshold rows or a row of the wrong length is refused. On a reload, the earlier results stay, under a warning.
+- A sentence is "no longer true" if it passed before a reload in this session and hasn't been reworded. Those come first on the list. Any other false sentence is "not true".
+- Saving asks first if another program has changed the report. If the terminal closes or a signal stops the editor, unsaved work is saved. If that can't be done, it goes to a new rescued-report.txt in the working folder, or failing that to standard output.
