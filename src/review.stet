@@ -40,6 +40,11 @@ fn verdict_on(meaning: Meaning, loaded: Results) -> Verdict {
 }
 
 pub fn findings(text: Str, loaded: Results) -> List<Finding> {
+  // Each claim is given the judge's verdict on these results.
+  claim every finding in result {
+    every check in finding.checks { check.verdict == verdict_on(check.reading.meaning, loaded) }
+  }
+
   var found = List<Finding>()
   for sentence in sentences.split(text, Vocabulary.new(loaded)) {
     checks = reading.read(text, sentence.tokens, loaded)
