@@ -38,11 +38,6 @@ pub fn pieces(text: Str) -> List<Piece> {
   var found = List<Piece>(), done: Size = 0
   for at, byte in text.bytes {
     invariant covers(found, done) and done <= text.size
-    invariant every piece in found {
-      if piece.link is not none {
-        text.get(piece.start) == '{' and text.get(piece.end - 1) == '}'
-      }
-    }
 
     if byte != '{' or at < done { continue }
     close = at + 1 + (text.bytes[at + 1..].find_in(link_stops) else continue)

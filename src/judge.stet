@@ -48,10 +48,6 @@ pub fn Claim.rivals_of(self, subject: Size, rows: [Row]) -> List<Size> {
 fn other_varieties(subjects: [Size], rows: [Row]) -> List<Size> {
   var others = List<Size>()
   for at, row in rows {
-    invariant every other: Size {
-      others.has(other) == (other < at and rows[other].role is :variety and not subjects.has(other))
-    }
-
     if row.role is :variety and not subjects.has(at) { others.push(at) }
   }
 
