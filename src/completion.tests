@@ -23,8 +23,13 @@ test "a long result is offered to three digits" {
   expect choices("", "", loaded).map(link => link.shown(loaded)) == ["9424", "9.42", "0.0424"]
 }
 
+fn csv_cell(text: Str) -> Text { `"` + text.replace(`"`, `""`) + `"` }
+
 test "each choice links to its own cell, whatever the names" (row: Text, column: Text) {
-  loaded = results_csv.parse("Variety,\"{column}\"\nX,1\n\"{row}\",2") catch _ { return }
+  loaded = results_csv.parse("Variety,{csv_cell(column)}\nX,1\n{csv_cell(row)},2") catch _ {
+    return
+  }
+
   shown = choices("", "", loaded).map(link => figures.render(link.markup(), loaded))
   expect shown == ["1", "2"]
 }
