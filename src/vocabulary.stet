@@ -173,6 +173,8 @@ fn Vocabulary.add_name(edit self, name: Str, row: results.Row, term: Term) {
 
 // Returns what the words at the start of `ahead` mean, and how many of them that takes.
 pub fn Vocabulary.look_up(self, ahead: [Word]) -> (Term, Size) {
+  require not ahead.is_empty()
+
   common = @common.longest(ahead)
   if ahead[0].is_capitalized
       and @proper_names.longest(ahead) is some(name)

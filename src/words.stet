@@ -14,6 +14,8 @@ pub fn Word.is_punctuation(self) -> Bool { not @text.chars.any(is_word_char) }
 
 // Returns the words between two offsets.
 pub fn split(text: Str, from: Size, to: Size) -> List<Word> {
+  require from <= to <= text.size
+
   var words = List<Word>(), start = from
   while start < to {
     rest = text[start..to]
