@@ -69,14 +69,14 @@ fn compares_varieties(sentence: [Token]) -> Bool {
 // In "taller and later than Brio", the first clause shares the second's rival.
 fn with_shared_rivals(take parts: List<Clause>) -> List<Clause> {
   for at in reverse 1..parts.size {
-    next = parts[at].tokens
-    than = next.find_where(token => token.term is :than) else continue
+    than = parts[at].tokens.find_where(token => token.term is :than) else continue
     if parts[at - 1].cues() is [(_, cue)]
         and cue.form is :comparative
         and not parts[at - 1].tokens.any(token => token.term is :than)
         and parts[at].cues().size == 1
-        and not next[..than].any(is_party) {
-      parts[at - 1].tokens.extend(next[than..])
+        and not parts[at].tokens[..than].any(is_party) {
+      rivals = copy parts[at].tokens[than..]
+      parts[at - 1].tokens.append(rivals)
     }
   }
 
