@@ -43,19 +43,21 @@ pub fn read(text: Str, sentence: [Token], loaded: Results) -> List<Reading> {
   readings
 }
 
-// "Later than usual" and "the latest rain" aren't claims about the table. But a sentence is still
-// one after its varieties have left the table, so any other comparison counts.
+// "Sowing was later than usual" and "the latest rain" aren't claims about the table. But a sentence
+// is still one after its varieties and its measure have left the table, so any other comparison
+// counts.
 fn compares_varieties(sentence: [Token]) -> Bool {
-  may_name_one = sentence.any(token => token.term is :unknown and token.is_capitalized)
   for at, token in sentence {
-    next = sentence.get(at + 1)?.term
+    next = sentence.get(at + 1)
     counts = match token.term {
       :rows(_) | :all_others | :ambiguous => true
-      :than => next is not some(:baseline | :number)
+      :unknown => token.may_be_name
+      :than => next?.term is not some(:baseline | :number)
       :cue(cue) => match cue.form {
         :transitive => true
         :comparative => false  // It's for its "than" to decide.
-        :likeness | :superlative => may_name_one or next is not some(:unknown)
+        :likeness | :superlative =>
+          not (next is some(word) and word.term is :unknown and word.everyday is some(:setting))
       }
       else => false
     }

@@ -103,6 +103,10 @@ test "a sentence that isn't about varieties has no claims" {
     "Yields were more than 2 t/ha down.",
     "The latest rain fell in summer.",
     "Avalon is a new variety.",
+    "Elan is a new variety.",
+    "Harvest at Cambridge was later than planned.",
+    "There was more rain in June.",
+    "We saw the highest temperatures in July.",
   )
   expect claims_in(text, trial()).is_empty()
 }
@@ -115,6 +119,19 @@ test "a claim is still noticed when all its varieties have left the table" {
     "x7 was similar to x8.",
     "Elan was earlier than Fife.",
     "It was the latest.",
+    "Elan was later than usual.",
+    "Elan yielded more than 9 t/ha.",
+    "Yield was higher in x7.",
+  )
+  expect claims_in(text, trial()) == ["?"]
+}
+
+test "a claim is still noticed when its measure has left the table as well" {
+  text = each(
+    "101 had the highest oil.",
+    "The lowest oil came from landrace.",
+    "x7 and x8 had similar oil contents.",
+    "Elan had the highest disease score.",
   )
   expect claims_in(text, trial()) == ["?"]
 }

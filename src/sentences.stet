@@ -1,10 +1,18 @@
 // Splits a report into sentences of known terms.
+import ./everyday
 import ./figures { Link }
 import ./vocabulary { Term, Vocabulary }
 import ./words { Word }
 
 // A phrase, a figure or a mark, and its byte offsets in the report.
-pub data Token { start: Size, end: Size, term: Term, is_capitalized: Bool = false }
+pub data Token {
+  start: Size,
+  end: Size,
+  term: Term,
+  is_capitalized: Bool = false,
+  everyday: everyday.Kind? = none,
+  may_be_name: Bool = false,  // It isn't in the table, but may be a row that has left it.
+}
 
 // `tokens` leaves out the full stop.
 pub data Sentence { start: Size, end: Size, tokens: List<Token>, links: List<Link> }
@@ -82,10 +90,25 @@ fn add_words(edit tokens: List<(Token, Link?)>, run: [Word], known: Vocabulary) 
     // "Avalon 2" may be a variety that has left the table, so it mustn't be read as Avalon.
     if term is :number and previous is some(:rows(_)) { term = :unknown }
 
-    is_capitalized = run[at].is_capitalized
-    tokens.push(
-      (Token { start: run[at].start, end: run[at + size - 1].end, term, is_capitalized }, none)
-    )
+    token = Token {
+      start: run[at].start,
+      end: run[at + size - 1].end,
+      term,
+      is_capitalized: run[at].is_capitalized,
+      everyday: everyday.kind_of(run[at].text),
+      may_be_name: term is :unknown and looks_like_name(run, at),
+    }
+
+    tokens.push((token, none))
     at += size
   }
+}
+
+// What follows "at" is a place, as in "at Cambridge".
+fn looks_like_name(run: [Word], at: Size) -> Bool {
+  word = run[at]
+  if everyday.kind_of(word.text) is not none or run.get(at - 1)?.text == "at" { return false }
+  word.is_capitalized
+    or word.text.bytes.any(byte => byte.is_digit())
+    or word.text is "mean" | "average"
 }
