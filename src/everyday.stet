@@ -15,7 +15,7 @@ const settings = """
   winter january february march april may june july august september october november december
   site sites soil soils field fields plot plots replicate replicates trials crop crops disease
   sowing drilling planting harvest harvesting spraying irrigation fertilizer fertiliser nitrogen
-  fungicide herbicide pressure yields result results data details analysis variance table figure
+  fungicide herbicide pressure yields result results data details analysis variance table figure fig
   """
 
 const observations = """

@@ -145,6 +145,18 @@ test "a variety that leaves the table is never dropped from a claim, or taken fo
   expect after.all(read => read == "?" or (before.has(read) and not read.contains(gone)))
 }
 
+test "a variety that was called 101 or A isn't taken for a number or an article" {
+  gone = each("101", "A")
+  text = each(
+    "Avalon outyielded Brio and {gone}.",
+    "Avalon and {gone} outyielded Brio.",
+    "Avalon lodged, but {gone} was taller than Cora.",
+    "{gone}, Avalon and Brio outyielded Cora.",
+    "{gone} was taller than 102.",
+  )
+  expect claims_in(text, trial()) == ["?"]
+}
+
 const loose_words: List<Str> = [
   "Avalon", "Brio", "Cora", "Elan", "outyielded", "higher", "than", "similar", "to", "tallest",
   "among the", "yield", "was", "not", "and", "but", "or", ",", "(", ")", "which", "by", "the", "9",

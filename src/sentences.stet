@@ -87,8 +87,13 @@ fn add_words(edit tokens: List<(Token, Link?)>, run: [Word], known: Vocabulary) 
     unit_size = if previous is some(:number | :figure) { known.unit_size(run[at..]) } else { 0 }
     if unit_size >= size { (term, size) = (:number, unit_size) }
 
-    // "Avalon 2" may be a variety that has left the table, so it mustn't be read as Avalon.
-    if term is :number and previous is some(:rows(_)) { term = :unknown }
+    // "Avalon 2", "101" and "A" may be varieties that have left the table, so they mustn't be read
+    // as Avalon, a number and an article.
+    if term is :number and unit_size < size {
+      if previous is some(:rows(_)) or not is_quantity(run, at, known) { term = :unknown }
+    } else if run[at].text == "a" and run[at].is_capitalized and term is :filler {
+      if not follows_article(run[at + 1..], known) { term = :unknown }
+    }
 
     token = Token {
       start: run[at].start,
@@ -101,6 +106,36 @@ fn add_words(edit tokens: List<(Token, Link?)>, run: [Word], known: Vocabulary) 
 
     tokens.push((token, none))
     at += size
+  }
+}
+
+// A whole number needs something beside it to show that it isn't a name, as in "95 cm", "4 to 6
+// days", "20 plots", "by 3", "Table 2" and "in 2026".
+fn is_quantity(run: [Word], at: Size, known: Vocabulary) -> Bool {
+  if not run[at].is_whole_number() { return true }
+  before = run.get(at - 1)?.text[..] else ""
+  if before is "at" | "by" | "table" | "figure" | "=" { return true }
+  if before == "in" and run[at].text.size == 4 { return true }
+  if before == "." and run.get(at - 2)?.text == "fig" { return true }
+
+  after = match run[at + 1..] {
+    [link, number, ..] if link.text is "and" | "to" | "vs" | "–" and number.is_number() =>
+      run[at + 3..]
+    else => run[at + 1..]
+  }
+
+  known.unit_size(after) > 0
+    or (after.first() is some(word) and everyday.kind_of(word.text) is some(:setting))
+}
+
+// Whether these words could come after an article, as in "a higher yield" or "a week later".
+fn follows_article(ahead: [Word], known: Vocabulary) -> Bool {
+  if ahead.is_empty() { return false }
+  match known.look_up(ahead).0 {
+    :cue(cue) => cue.form is :comparative | :likeness and ahead.get(1)?.text != "than"
+    :degree => true
+    :filler => follows_article(ahead[1..], known)
+    else => everyday.kind_of(ahead[0].text) is some(:setting)
   }
 }
 

@@ -49,6 +49,17 @@ test "a number straight after a name isn't skipped" {
   expect terms("Avalon 2") == [:rows([0]), :unknown]
 }
 
+test "a whole number may be a name, unless its neighbors show that it's a quantity" {
+  expect terms(each("101", "and 101", "than 101 and 102", "with 2041")).last() == :unknown
+  text = each("95 cm", "4 to 6 days", "20 plots", "by 3", "Table 2", "Fig. 3", "in 2026", "9.4")
+  expect not split(text, Vocabulary.new(trial()))[0].tokens.any(token => token.may_be_name)
+}
+
+test "a capital A may be a name, unless it's placed like an article" {
+  expect terms(each("A", "A and Brio", "A was", "A also outyielded", "A yielded"))[0] is :unknown
+  expect terms(each("a", "A higher yield", "A significantly lower yield", "A week"))[0] is :filler
+}
+
 test "any text splits into sentences that don't overlap" (text: Text) {
   found = split(text, Vocabulary.new(trial()))
   for at in 1..found.size { expect found[at - 1].end <= found[at].start }

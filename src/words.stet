@@ -10,6 +10,8 @@ pub fn Word.is_number(self) -> Bool {
     and @text.bytes.all(byte => byte.is_digit() or byte is '.' | ',')
 }
 
+pub fn Word.is_whole_number(self) -> Bool { @text.bytes.all(byte => byte.is_digit()) }
+
 pub fn Word.is_punctuation(self) -> Bool { not @text.chars.any(is_word_char) }
 
 // Returns the words between two offsets.
