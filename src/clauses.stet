@@ -29,7 +29,7 @@ pub fn groups(tokens: [Token]) -> List<List<Size>> {
 }
 
 pub fn split(text: Str, sentence: [Token]) -> List<Clause> {
-  tokens = without_asides(sentence)
+  tokens = without_asides(text, sentence)
   var found = List<Clause>(), clause = Clause { joiner: :contrast, tokens: [], has_verb: false }
   var at: Size = 0
   while at < tokens.size {
@@ -77,12 +77,12 @@ pub fn split(text: Str, sentence: [Token]) -> List<Clause> {
 }
 
 // Drops brackets such as "(9.4 t/ha)" and "(Table 2)", which don't change a claim.
-fn without_asides(tokens: [Token]) -> List<Token> {
+fn without_asides(text: Str, tokens: [Token]) -> List<Token> {
   var kept = List<Token>(), opened: Size? = none
   for token in tokens {
     if token.term is :open { opened = kept.size }
     kept.push(token)
-    if token.term is :close and opened.take() is some(start) and is_aside(kept[start..]) {
+    if token.term is :close and opened.take() is some(start) and is_aside(text, kept[start..]) {
       kept.truncate(start)
     }
   }
@@ -90,10 +90,26 @@ fn without_asides(tokens: [Token]) -> List<Token> {
   kept
 }
 
-fn is_aside(tokens: [Token]) -> Bool {
+// Any other word could be part of the claim, or a name that has left the table.
+fn is_aside(text: Str, tokens: [Token]) -> Bool {
+  for at, token in tokens {
+    is_harmless = match token.term {
+      :open | :close | :number | :figure | :filler | :preposition | :of | :by | :to => true
+      :measure(_) | :joiner(:comma) => true
+      :joiner(_) => tokens.get(at - 1)?.term is some(:number | :figure)
+      :unknown =>
+        token.everyday is some(:setting) or notation.has(text[token.start..token.end].lower_ascii())
+      else => false
+    }
+
+    if not is_harmless { return false }
+  }
+
   tokens.any(token => token.term is :number | :figure)
-    and not tokens.any(token => token.term is :cue(_) | :negation | :rows(_))
 }
+
+// As in "(9.4 vs. 9.1, LSD = 0.35)".
+const notation: List<Str> = ["vs", "vs.", "see", "lsd", "se", "sed", "p", "n", "=", "<", "±"]
 
 // Any word that ends in "ed" counts, unless it's placed like the one in "the untreated control".
 pub fn is_verb(text: Str, tokens: [Token], at: Size) -> Bool {

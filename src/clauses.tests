@@ -30,6 +30,19 @@ test "a name that starts a new clause isn't in the list before it" {
     == "[0] outyielded [1, 2] / [3] was tallest"
 }
 
+test "brackets that only give numbers are dropped" {
+  aside = each(
+    "9.4 and 9.1 t/ha",
+    "95 vs. 88 cm",
+    "by 4 days",
+    "on 2 June",
+    "P < 0.05",
+    "LSD = 0.35; see Fig. 3",
+    `height {Brio | Height (cm) | 0} cm`,
+  )
+  expect outline("Avalon outyielded Brio ({aside})") == "[0] outyielded [1]"
+}
+
 test "brackets with a number are dropped, and others are clauses" {
   expect outline("Avalon (9.4 t/ha) and Brio (Table 2) led") == "[0, 1] led"
   expect outline("Avalon (the tallest, at 88 cm) led") == "[0] / the tallest / at 88 cm / led"

@@ -88,6 +88,22 @@ test "words around a claim that may change it put it in doubt" {
   expect claims_in(text, trial()) == ["?"]
 }
 
+test "brackets aren't skipped just because they have a number" {
+  aside = each(
+    "and Cora, 9.3 t/ha",
+    "and Elan, 9.3 t/ha",
+    "and landrace, 9.3 t/ha",
+    "and 101",
+    "and the control, 9.3 t/ha",
+    "and all the others, by 0.3 t/ha",
+    "and in protein, by 0.3%",
+    "only in 1 plot",
+    "P > 0.05",
+    "2025",
+  )
+  expect claims_in("Avalon outyielded Brio ({aside}).", trial()) == ["?"]
+}
+
 test "a denial isn't dropped from the clause after it" {
   expect claims_in("Avalon was not taller and later than Brio.", trial())[1] == "?"
 }

@@ -119,6 +119,7 @@ fn is_quantity(run: [Word], at: Size, known: Vocabulary) -> Bool {
   if before == "." and run.get(at - 2)?.text == "fig" { return true }
 
   after = match run[at + 1..] {
+    [link, point, _, ..] if link.text == "vs" and point.text == "." => run[at + 4..]
     [link, number, ..] if link.text is "and" | "to" | "vs" | "–" and number.is_number() =>
       run[at + 3..]
     else => run[at + 1..]
