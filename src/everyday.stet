@@ -22,7 +22,7 @@ const observations = """
   lodge lodged lodging leaned brackled sprout sprouted shattered germinated established tillered
   suffered survived recovered susceptible resistant tolerant prone affected damaged infected
   diseased healthy clean mildew rust septoria blight suited suitable recommended new newcomer
-  tall short early late weak stiff good poor well badly poorly heavily dry wet cold cool warm hot
+  tall short high low early late weak stiff good poor well badly poorly heavily dry wet cold cool warm hot
   mild sown resown drilled planted harvested
   """
 

@@ -3,6 +3,7 @@
 import ./clauses { Clause, groups }
 import ./comparison { Comparison, Context, Doubt, is_party, quoted }
 import ./judge { Claim }
+import ./remarks { is_aside }
 import ./results { Results }
 import ./sentences { Token }
 
@@ -29,14 +30,14 @@ pub fn read(text: Str, sentence: [Token], loaded: Results) -> List<Reading> {
     (cue_at, _) = clause.cues().first() else continue
     cue = clause.tokens[cue_at]
 
-    (found, tail_size) = read_in_place(text, parts, at - 1, context, loaded) catch doubt {
+    (found, exceptions) = read_in_place(text, parts, at - 1, context, loaded) catch doubt {
       readings.push(Reading { start: cue.start, end: cue.end, meaning: :unclear(doubt) })
       column = none
       continue
     }
 
     readings.push(Reading { start: cue.start, end: cue.end, meaning: :clear(found) })
-    readings.extend(parts[at..at + tail_size].filter_map(part => exception(part, found)))
+    readings.extend(exceptions)
     column = found.column
   }
 
@@ -85,25 +86,32 @@ fn with_shared_rivals(take parts: List<Clause>) -> List<Clause> {
   parts
 }
 
-// Returns the clause's comparison, and how many fragments follow it.
+// Returns the clause's comparison, and the exceptions that follow it.
 fn read_in_place(
   text: Str,
   parts: [Clause],
   at: Size,
   context: Context,
   loaded: Results,
-) -> (Comparison, Size) {
+) -> (Comparison, List<Reading>) {
   found = comparison.read(text, parts[at], context, loaded)
   if context.subjects != found.stated.subjects and stray_lead(parts, at) is some(lead) {
     fail in_doubt(text, lead)
   }
 
-  tail = fragments_after(parts, at)
-  for part in tail {
-    if not is_aside(part) and exception(part, found) is none { fail in_doubt(text, part) }
+  var exceptions = List<Reading>(), is_past_remark = false
+  for part in sequel(text, parts, at) {
+    if not part.is_fragment() {
+      if not remarks.stands_alone(text, part) { fail in_doubt(text, part) }
+      is_past_remark = true
+    } else if not is_past_remark and exception(part, found) is some(denial) {
+      exceptions.push(denial)
+    } else if not is_aside(part) and not (is_past_remark and remarks.continues_remark(part)) {
+      fail in_doubt(text, part)
+    }
   }
 
-  (found, tail.size)
+  (found, exceptions)
 }
 
 fn in_doubt(text: Str, part: Clause) -> Doubt {
@@ -111,27 +119,28 @@ fn in_doubt(text: Str, part: Clause) -> Doubt {
   Doubt { reason: "{wording} may be part of the claim, and can't be checked." }
 }
 
-fn fragments_after(parts: [Clause], at: Size) -> [Clause] {
-  rest = parts[at + 1..]
-  next_clause = rest.find_where(part => not part.is_fragment()) else return rest
+// Returns the parts between a clause and the next comparison. A variety that's only named there to
+// introduce a later clause is left out, as Brio and its title are in "…; Brio, the control,
+// lodged".
+fn sequel(text: Str, parts: [Clause], at: Size) -> List<Clause> {
+  var found = List<Clause>(), next = at + 1
+  while next < parts.size and parts[next].cues().is_empty() {
+    part = parts[next]
+    if part.joiner is :contrast
+        and part.tokens is [only]
+        and only.term is :rows(_)
+        and parts[next..].find_where(later => not later.is_fragment()) is some(size)
+        and parts[next + 1..next + size + 1].all(later => later.joiner is :comma)
+        and parts[next + size].tokens[0].term is not :which
+        and lacks_subject(text, parts[next + size]) {
+      next += size
+    } else {
+      found.push(part)
+      next += 1
+    }
+  }
 
-  // In "…; Brio, the control, lodged", those belong to the next clause.
-  rest[
-    ..rest[..next_clause].find_where(
-      part => part.joiner is :contrast and part.tokens[0].term is :rows(_)
-    ) else next_clause
-  ]
-}
-
-// Such as ", at 9.4 t/ha" or ", however".
-fn is_aside(part: Clause) -> Bool {
-  has_number = part.tokens.any(token => token.term is :number | :figure)
-  part.tokens.all(token => match token.term {
-    :filler | :preposition | :of | :by | :number | :figure => true
-    :noun => part.joiner is :comma
-    :measure(_) => has_number
-    else => false
-  })
+  found
 }
 
 // Such as "but not Cora".

@@ -54,6 +54,14 @@ const understood: List<(Str, Str)> = [
   ("In Norfolk, Avalon and Brio outyielded Cora.", "Avalon+Brio higher Cora: Yield"),
   ("The results show that Avalon had the highest yield, at 9.4 t/ha.", "Avalon higher all: Yield"),
   ("For protein, Brio was higher than Avalon.", "Brio higher Avalon: Protein"),
+  ("Avalon outyielded Brio but lodged badly after the storm.", "Avalon higher Brio: Yield"),
+  ("Avalon outyielded Brio, but Cora did not lodge.", "Avalon higher Brio: Yield"),
+  ("Avalon outyielded Brio, which suffered from mildew and rust.", "Avalon higher Brio: Yield"),
+  ("Avalon outyielded Brio, although the season was dry.", "Avalon higher Brio: Yield"),
+  ("Avalon outyielded Brio, and the gap was 0.35 t/ha.", "Avalon higher Brio: Yield"),
+  ("Avalon outyielded Brio, which yielded 9.1 t/ha.", "Avalon higher Brio: Yield"),
+  ("Brio was the tallest and headed on 6 June.", "Brio higher all: Height"),
+  ("Brio was the tallest; Cora, the control, lodged.", "Brio higher all: Height"),
   (
     "Brio was the tallest; Cora, the control, was the shortest.",
     "Brio higher all: Height; Cora lower all: Height",
@@ -86,6 +94,47 @@ test "words around a claim that may change it put it in doubt" {
     "Brio lodged, and the highest yield was 9.4 t/ha.",
   )
   expect claims_in(text, trial()) == ["?"]
+}
+
+const echoes: List<Str> = [
+  "Cora did the same",
+  "Cora did likewise",
+  "Cora did so",
+  "Cora did too",
+  "Cora did as well",
+  "Cora also did",
+  "Cora did not",
+  "Cora didn't",
+  "Cora too",
+  "so did Cora",
+  "as did Cora",
+  "likewise Cora",
+  "Cora followed suit",
+  "the same was true of Cora",
+  "the same went for Cora",
+  "this also applied to Cora",
+  "this was not the case for Cora",
+  "the reverse was true for Cora",
+]
+
+test "however a claim is extended or withdrawn later in its sentence, it's in doubt" {
+  claimed = each("Avalon outyielded Brio", "Avalon outyielded Brio, which lodged")
+  sequel = each(
+    echoes + [
+      "Cora did by 0.2 t/ha",
+      "Cora did in 2026",
+      "Cora did in protein",
+      "Cora matched it",
+      "did the same to Cora",
+      "repeated this for protein",
+      "the gap was not significant",
+      "it was a fluke",
+      "Cora did the same when it lodged",
+    ]
+  )
+  joiner = each(", and ", ", but ", "; ")
+  ending = each(".", "; KWS Dune was the shortest.")
+  expect claims_in("{claimed}{joiner}{sequel}{ending}", trial())[0] == "?"
 }
 
 test "brackets aren't skipped just because they have a number" {
