@@ -13,7 +13,12 @@ pub data Comparison { stated: Claim, column: Size }
 pub data Doubt { reason: Text }
 
 // What a clause takes from the ones before it, if it doesn't say.
-pub data Context { subjects: List<Size>? = none, column: Size? = none }
+pub data Context {
+  subjects: List<Size>? = none,
+  column: Size? = none,
+  // The clause before has a word that may be a column that has gone.
+  may_hide_measure: Bool = false,
+}
 
 pub fn read(text: Str, clause: Clause, context: Context, loaded: Results) -> Comparison {
   tokens = clause.tokens
@@ -164,7 +169,9 @@ fn choose_column(tokens: [Token], quality: Quality, context: Context, loaded: Re
       .filter(column => quality.implies(loaded.columns[column]))
   }
 
-  if candidates is [column] { return column }
+  // After "matured in 280 days", "earlier" mustn't fall to Heading because Maturity has gone.
+  is_guess = named is none and quality is :timing and context.may_hide_measure
+  if candidates is [column] and not is_guess { return column }
   reason: Text = if not candidates.is_empty() {
     "Say which: {candidates.map(column => loaded.columns[column].name).join(" or ")}."
   } else if named is some([]) {

@@ -29,7 +29,7 @@ const observations = """
 const openers = """
   we our there these some most many each all further after before during despite since when under
   across over throughout as once then now thus consequently moreover furthermore interestingly
-  surprisingly notably unfortunately importantly summary conclusion
+  surprisingly notably unfortunately importantly summary conclusion general addition
   """
 
 const kinds: Map<Text, Kind> = Map.of_pairs(

@@ -18,7 +18,12 @@ pub fn read(text: Str, sentence: [Token], loaded: Results) -> List<Reading> {
   var readings = List<Reading>(), topic: List<Size>? = none, column: Size? = none, at: Size = 0
   while at < parts.size {
     clause = parts[at]
-    context = Context { subjects: implied_subjects(text, parts, at, topic), column }
+    context = Context {
+      subjects: implied_subjects(text, parts, at, topic),
+      column,
+      may_hide_measure: at > 0 and not remarks.strange_words(text, parts[at - 1]).is_empty(),
+    }
+
     topic = next_topic(text, parts, at, topic, context.subjects)
     column = if clause.tokens.any(token => token.term is :unknown) {
       none
@@ -95,8 +100,12 @@ fn read_in_place(
   loaded: Results,
 ) -> (Comparison, List<Reading>) {
   found = comparison.read(text, parts[at], context, loaded)
-  if context.subjects != found.stated.subjects and stray_lead(parts, at) is some(lead) {
+  if context.subjects != found.stated.subjects and stray_lead(text, parts, at) is some(lead) {
     fail in_doubt(text, lead)
+  }
+
+  if at > 0 and remarks.sets_measure(parts[at - 1]) and context.column != found.column {
+    fail in_doubt(text, parts[at - 1])
   }
 
   var exceptions = List<Reading>(), is_past_remark = false
@@ -165,9 +174,9 @@ fn exception(part: Clause, found: Comparison) -> Reading? {
 
 // Returns words before a clause that may change whom it's about, such as "Apart from Brio," or the
 // name of a variety that has left the table.
-fn stray_lead(parts: [Clause], at: Size) -> Clause? {
+fn stray_lead(text: Str, parts: [Clause], at: Size) -> Clause? {
   clause = parts[at]
-  if at > 0 and clause.joiner is :report and parts[at - 1].is_negated() { return parts[at - 1] }
+  if at > 0 and may_be_disowned(text, parts[at - 1], clause) { return parts[at - 1] }
   has_list = groups(clause.tokens).first() is some(names) and names.size > 1
   is_ranking = clause.cues().any(((_, cue)) => cue.form is :superlative)
   for before in reverse 0..at {
@@ -185,13 +194,25 @@ fn stray_lead(parts: [Clause], at: Size) -> Clause? {
         or part.tokens.any(
           token => is_party(token) or token.term is :negation | :among | :ambiguous
         )
-        or (has_list and part.tokens.all(token => token.term is :unknown | :number))
+        or not remarks.sets_scene(text, part)
+        or (has_list and part.tokens.all(token => token.term is :unknown | :number | :noun))
         or (is_ranking and narrows_field) {
       return part
     }
   }
 
   none
+}
+
+// As in "We failed to show that …" and "It's doubtful, however, that …".
+fn may_be_disowned(text: Str, previous: Clause, clause: Clause) -> Bool {
+  if clause.joiner is :report {
+    return previous.is_negated() or not remarks.strange_words(text, previous).is_empty()
+  }
+
+  clause.tokens is [first, second, ..]
+    and text[first.start..first.end] == "that"
+    and second.term is not :of
 }
 
 // Returns whom a clause is about if it doesn't say. `topic` is whom the sentence was last about.
@@ -240,13 +261,19 @@ fn next_topic(
 ) -> List<Size>? {
   clause = parts[at]
   if leading_names(text, clause) is some(names) {
-    return if stray_lead(parts, at) is none { names } else { none }
+    return if stray_lead(text, parts, at) is none { names } else { none }
   }
 
   // A remark straight after a name, as in "Avalon, a newcomer, …", doesn't change the subject.
-  is_remark =
-    at > 0 and clause.joiner is :comma and parts[at - 1].tokens is [only] and only.term is :rows(_)
-  if is_remark or implied == topic { topic } else { none }
+  if at > 0
+      and clause.joiner is :comma
+      and parts[at - 1].tokens is [name]
+      and name.term is :rows(_) {
+    is_harmless = not clause.cues().is_empty() or remarks.only_describes(text, name, clause)
+    return if is_harmless { topic } else { none }
+  }
+
+  if implied == topic { topic } else { none }
 }
 
 // Returns the varieties that are the subject of the clause. In "Avalon's parent", none is.

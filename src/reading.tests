@@ -53,6 +53,12 @@ const understood: List<(Str, Str)> = [
   ("Avalon lodged badly but still outyielded Brio, the control.", "Avalon higher Brio: Yield"),
   ("In Norfolk, Avalon and Brio outyielded Cora.", "Avalon+Brio higher Cora: Yield"),
   ("The results show that Avalon had the highest yield, at 9.4 t/ha.", "Avalon higher all: Yield"),
+  ("In East Anglia, Avalon was earlier than Brio.", "Avalon lower Brio: Heading"),
+  ("Despite a slow start, Avalon outyielded Brio.", "Avalon higher Brio: Yield"),
+  ("On light land, Avalon outyielded Brio.", "Avalon higher Brio: Yield"),
+  ("Avalon, bred in Norfolk, outyielded Brio.", "Avalon higher Brio: Yield"),
+  ("With a height of 88 cm, Avalon outyielded Brio.", "Avalon higher Brio: Yield"),
+  ("Table 2 shows that Avalon outyielded Brio.", "Avalon higher Brio: Yield"),
   ("For protein, Brio was higher than Avalon.", "Brio higher Avalon: Protein"),
   ("Avalon outyielded Brio but lodged badly after the storm.", "Avalon higher Brio: Yield"),
   ("Avalon outyielded Brio, but Cora did not lodge.", "Avalon higher Brio: Yield"),
@@ -94,6 +100,37 @@ test "words around a claim that may change it put it in doubt" {
     "Brio lodged, and the highest yield was 9.4 t/ha.",
   )
   expect claims_in(text, trial()) == ["?"]
+}
+
+test "words before a claim that may add a variety to it, or disown it, put it in doubt" {
+  other = each("Cora", "Elan", "101", "landrace", "the control")
+  text = each(
+    "Like {other}, Avalon outyielded Brio.",
+    "Avalon, like {other}, outyielded Brio.",
+    "Avalon (unlike {other}) outyielded Brio.",
+    "Avalon, as well as {other}, outyielded Brio.",
+    "We failed to show that Avalon outyielded {other}.",
+    "Nobody found that Avalon outyielded {other}.",
+    "It is false, however, that Avalon outyielded {other}.",
+    "Supposedly, Avalon outyielded {other}.",
+  )
+  expect claims_in(text, trial()) == ["?"]
+}
+
+test "a claim isn't moved to another row or column because its own has gone" {
+  text = each(
+    "For maturity, Avalon was earlier than Brio.",
+    "Maturity: Avalon was earlier than Brio.",
+    "Avalon matured in 280 days and was earlier than Brio.",
+    "In straw yield, Avalon outyielded Brio.",
+    "Avalon (late) outyielded Brio.",
+  )
+  expect claims_in(text, trial()) == ["?"]
+}
+
+test "a claim isn't checked on one measure if it's introduced by another" {
+  loaded = corrected("Protein (%)", "Straw yield")
+  expect claims_in("In straw yield, Avalon outyielded Brio.", loaded) == ["?"]
 }
 
 const echoes: List<Str> = [

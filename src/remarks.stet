@@ -1,6 +1,7 @@
 // Which words around a claim are known to leave it alone. There's no end to the ways of extending
 // or withdrawing one, so whatever isn't recognized here puts the claim in doubt.
 import ./clauses { Clause }
+import ./comparison { is_party }
 import ./sentences { Token }
 
 fn has_number(tokens: [Token]) -> Bool { tokens.any(token => token.term is :number | :figure) }
@@ -44,4 +45,57 @@ pub fn continues_remark(part: Clause) -> Bool {
     token => token.term is :filler | :preposition | :to
       or token.everyday is some(:observation | :setting)
   )
+}
+
+fn spelling(text: Str, token: Token) -> Text { text[token.start..token.end].lower_ascii() }
+
+// Returns the words that the editor knows nothing about. The name of a place, as in "in East
+// Anglia", isn't one of them.
+pub fn strange_words(text: Str, part: Clause) -> List<Token> {
+  var found = List<Token>(), is_place = false
+  for token in part.tokens {
+    if is_place and token.term is :unknown and (token.is_capitalized or token.may_be_name) {
+      continue
+    }
+
+    is_place = token.term is :preposition and spelling(text, token) is "in" | "at" | "on"
+    if token.term is :unknown and token.everyday is none { found.push(token) }
+  }
+
+  found
+}
+
+// Whether the words before a claim only say where or when, as "In Norfolk" and "Despite the cold
+// start" do. "Like Elan" and "For maturity" may name a variety or a measure that has left the
+// table.
+pub fn sets_scene(text: Str, part: Clause) -> Bool {
+  strange = strange_words(text, part)
+  if strange.is_empty() { return true }
+  if strange.any(token => token.may_be_name) { return false }
+  first = part.tokens[0]
+  match spelling(text, first) {
+    "at" | "on" => true
+    "in" | "for" => part.tokens[1] != strange[0]
+    "as" => false
+    else => first.everyday is some(:opener)
+  }
+}
+
+// Such as "For protein".
+pub fn sets_measure(part: Clause) -> Bool {
+  part.is_fragment()
+    and part.tokens[0].term is :preposition
+    and part.tokens.any(token => token.term is :measure(_))
+    and not has_number(part.tokens)
+}
+
+// Whether the words between a name and its verb only describe it, as "a newcomer" does. "Like
+// Dunlin" adds a variety, and the "(late)" of "Cora (late)" may be from a row that has gone.
+pub fn only_describes(text: Str, name: Token, part: Clause) -> Bool {
+  first = part.tokens[0]
+  is_bracketed = text[name.end..first.start].trim() is "(" | "["
+  not part.tokens.any(is_party)
+    and not strange_words(text, part).any(token => token.may_be_name)
+    and (first.term is :filler | :which | :preposition | :number | :figure | :noun
+      or (not is_bracketed and (part.has_verb or first.everyday is some(:observation))))
 }
