@@ -12,10 +12,20 @@ pub type Meaning = clear(Comparison) | unclear(Doubt)
 // `start` and `end` are the offsets of the word that makes the claim.
 pub data Reading { start: Size, end: Size, meaning: Meaning }
 
-pub fn read(text: Str, sentence: [Token], loaded: Results) -> List<Reading> {
+// `follows_claim` says whether the sentence before this one made a claim.
+pub fn read(
+  text: Str,
+  sentence: [Token],
+  loaded: Results,
+  follows_claim: Bool = false,
+) -> List<Reading> {
   if not compares_varieties(sentence) { return [] }
   parts = with_shared_rivals(clauses.split(text, sentence))
   var readings = List<Reading>(), topic: List<Size>? = none, column: Size? = none, at: Size = 0
+  if follows_claim and parts.first() is some(first) and remarks.is_echo(text, first) {
+    readings.push(echo(text, first))
+  }
+
   while at < parts.size {
     clause = parts[at]
     context = Context {
@@ -72,6 +82,12 @@ fn compares_varieties(sentence: [Token]) -> Bool {
   }
 
   false
+}
+
+fn echo(text: Str, part: Clause) -> Reading {
+  (start, end) = (part.tokens[0].start, part.tokens[part.tokens.size - 1].end)
+  reason = "{quoted(text, start, end)} may repeat the claim before it, so write it out in full."
+  Reading { start, end, meaning: :unclear(Doubt { reason }) }
 }
 
 // In "taller and later than Brio", the first clause shares the second's rival.

@@ -99,3 +99,22 @@ pub fn only_describes(text: Str, name: Token, part: Clause) -> Bool {
     and (first.term is :filler | :which | :preposition | :number | :figure | :noun
       or (not is_bracketed and (part.has_verb or first.everyday is some(:observation))))
 }
+
+const echo_words: List<Str> = [
+  "same", "likewise", "too", "suit", "reverse", "opposite", "so did", "so was", "so were", "as did",
+  "as was", "as were", "did too",
+]
+
+// Whether the first clause of a sentence repeats or denies the last one for another variety, as "So
+// did Dunlin" and "Cora did not" do.
+pub fn is_echo(text: Str, clause: Clause) -> Bool {
+  tokens = clause.tokens
+  rest = tokens.filter(token => not is_party(token) and not token.may_be_name)
+  if rest.size == tokens.size or not clause.cues().is_empty() { return false }
+  if tokens.any(token => echo_words.has(spelling(text, token))) {
+    return not stands_alone(text, clause)
+  }
+
+  rest.any(token => token.term is :verb | :negation)
+    and rest.all(token => token.term is :verb | :negation | :alternative | :filler)
+}

@@ -45,10 +45,11 @@ pub fn findings(text: Str, loaded: Results) -> List<Finding> {
     every check in finding.checks { check.verdict == verdict_on(check.reading.meaning, loaded) }
   }
 
-  var found = List<Finding>()
+  var found = List<Finding>(), follows_claim = false
   for sentence in sentences.split(text, Vocabulary.new(loaded)) {
-    checks = reading.read(text, sentence.tokens, loaded)
+    checks = reading.read(text, sentence.tokens, loaded, follows_claim)
       .map(read => Check { reading: read, verdict: verdict_on(read.meaning, loaded) })
+    follows_claim = not checks.is_empty()
     missing = sentence.links.filter(link => link.figure(loaded) is none)
     if not checks.is_empty() or not missing.is_empty() {
       found.push(Finding { start: sentence.start, end: sentence.end, checks, missing })

@@ -13,6 +13,26 @@ test "a false claim outweighs an uncheckable one" {
   expect verdicts("Brio outyielded Avalon and had more protein than Cora.", trial()) == [:untrue]
 }
 
+test "a sentence that echoes a claim is uncheckable" {
+  other = each("Cora", "Elan", "101")
+  echo = each(
+    "So did {other}.",
+    "{other} did the same.",
+    "{other} did too.",
+    "{other} did not.",
+    "But not {other}.",
+    "Nor did {other}.",
+    "The same was true of {other}.",
+  )
+  expect verdicts("Avalon outyielded Brio. {echo}", trial()) == [:holds, :uncheckable]
+  expect verdicts("Avalon lodged. {echo}", trial()).is_empty()
+}
+
+test "a heading or a remark after a claim isn't an echo" {
+  next = each("Cora", "Cora lodged too.", "The same drill was used.", "Cora has a red chaff.")
+  expect verdicts("Avalon outyielded Brio.\n{next}", trial()) == [:holds]
+}
+
 test "a missing figure makes its sentence uncheckable" {
   expect verdicts(
     `Cora had {Cora | Protein (%) | 1}%. Brio had {Brio | Protein (%) | 1}%.`,
