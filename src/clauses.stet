@@ -19,7 +19,7 @@ pub fn Clause.is_negated(self) -> Bool { @tokens.any(token => token.term is :neg
 // A fragment says nothing by itself, so it's part of what a clause beside it says.
 // "But Cora did not" is one, though it has a verb.
 pub fn Clause.is_fragment(self) -> Bool {
-  is_echo = @tokens.all(token => token.term is :rows(_) | :verb | :negation | :filler)
+  is_echo = @tokens.all(token => token.is_name() or token.term is :verb | :negation | :filler)
   @cues().is_empty() and (is_echo or not @has_verb)
 }
 
@@ -120,7 +120,7 @@ pub fn is_verb(text: Str, tokens: [Token], at: Size) -> Bool {
     :measure(_) | :unknown => text[token.start..token.end].ends_with("ed")
       and not token.is_capitalized
       and not (at > 0 and text[tokens[at - 1].start..tokens[at - 1].end] is "the" | "a" | "an")
-      and tokens.get(at + 1)?.term is not some(:rows(_) | :noun)
+      and not (tokens.get(at + 1) is some(next) and (next.is_name() or next.term is :noun))
     else => false
   }
 }

@@ -22,8 +22,8 @@ pub fn read(
   if not compares_varieties(sentence) { return [] }
   parts = with_shared_rivals(clauses.split(text, sentence))
   var readings = List<Reading>(), topic: List<Size>? = none, column: Size? = none, at: Size = 0
-  if follows_claim and parts.first() is some(first) and remarks.is_echo(text, first) {
-    readings.push(echo(text, first))
+  if follows_claim and remarks.opening_echo(text, parts) is some(part) {
+    readings.push(echo(text, part))
   }
 
   while at < parts.size {

@@ -130,7 +130,8 @@ test "a claim isn't moved to another row or column because its own has gone" {
 
 test "a claim isn't checked on one measure if it's introduced by another" {
   loaded = corrected("Protein (%)", "Straw yield")
-  expect claims_in("In straw yield, Avalon outyielded Brio.", loaded) == ["?"]
+  expect claims_in(each("In straw yield,", "Straw yield:") + " Avalon outyielded Brio.", loaded)
+    == ["?"]
 }
 
 const echoes: List<Str> = [

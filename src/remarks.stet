@@ -81,10 +81,11 @@ pub fn sets_scene(text: Str, part: Clause) -> Bool {
   }
 }
 
-// Such as "For protein".
+// Such as "For protein," and "Straw yield:".
 pub fn sets_measure(part: Clause) -> Bool {
   part.is_fragment()
-    and part.tokens[0].term is :preposition
+    and (part.tokens[0].term is :preposition
+      or (part.joiner is :contrast and part.tokens[0].everyday is not some(:opener)))
     and part.tokens.any(token => token.term is :measure(_))
     and not has_number(part.tokens)
 }
@@ -105,9 +106,21 @@ const echo_words: List<Str> = [
   "as was", "as were", "did too",
 ]
 
-// Whether the first clause of a sentence repeats or denies the last one for another variety, as "So
-// did Dunlin" and "Cora did not" do.
-pub fn is_echo(text: Str, clause: Clause) -> Bool {
+// Returns the start of a sentence if it repeats or denies the last one for another variety, as "So
+// did Dunlin" and "Cora, however, did not" do.
+pub fn opening_echo(text: Str, parts: [Clause]) -> Clause? {
+  var names = List<Token>()
+  for part in parts {
+    with_subject = Clause { ..part, tokens: names + part.tokens }
+    if is_echo(text, with_subject) { return with_subject }
+    if part.has_verb or not part.cues().is_empty() { break }
+    names.extend(part.tokens.filter(token => token.is_name()))
+  }
+
+  none
+}
+
+fn is_echo(text: Str, clause: Clause) -> Bool {
   tokens = clause.tokens
   rest = tokens.filter(token => not is_party(token) and not token.may_be_name)
   if rest.size == tokens.size or not clause.cues().is_empty() { return false }

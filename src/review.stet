@@ -49,7 +49,9 @@ pub fn findings(text: Str, loaded: Results) -> List<Finding> {
   for sentence in sentences.split(text, Vocabulary.new(loaded)) {
     checks = reading.read(text, sentence.tokens, loaded, follows_claim)
       .map(read => Check { reading: read, verdict: verdict_on(read.meaning, loaded) })
-    follows_claim = not checks.is_empty()
+
+    // A lone word may be the start of a name that has left the table, such as St. Ives.
+    follows_claim = not checks.is_empty() or (follows_claim and sentence.tokens.size == 1)
     missing = sentence.links.filter(link => link.figure(loaded) is none)
     if not checks.is_empty() or not missing.is_empty() {
       found.push(Finding { start: sentence.start, end: sentence.end, checks, missing })

@@ -20,6 +20,8 @@ test "a sentence that echoes a claim is uncheckable" {
     "{other} did the same.",
     "{other} did too.",
     "{other} did not.",
+    "{other}, however, did not.",
+    "In Norfolk, {other} did likewise.",
     "But not {other}.",
     "Nor did {other}.",
     "The same was true of {other}.",

@@ -14,6 +14,9 @@ pub data Token {
   may_be_name: Bool = false,  // It isn't in the table, but may be a row that has left it.
 }
 
+// Whether it names a row, or may have done in earlier results.
+pub fn Token.is_name(self) -> Bool { @term is :rows(_) or @may_be_name }
+
 // `tokens` leaves out the full stop.
 pub data Sentence { start: Size, end: Size, tokens: List<Token>, links: List<Link> }
 

@@ -1,0 +1,163 @@
+// No sentence may pass because something that it names has left the table. What the reader finds
+// depends on the table, so these tests read each sentence both with its results and without them.
+import ./results { Results }
+import ./review
+import ./trial { brief, results_of }
+
+// A variety's name can look like a number, an article, two sentences or another variety.
+const names: List<Str> = ["Cora", "101", "A", "x7", "Red Fife", "St. Ives", "Avalon 2", "Brio (C2)"]
+
+const measures: List<Str> = ["Yield", "Height", "Heading (days)", "Protein", "Straw yield"]
+
+// Every column has Avalon above the extra variety, and that above Brio, so that most claims hold.
+fn table_of(extra: Str?, columns: [Str]) -> Results {
+  var rows: List<(Str, Int)> = [("Avalon", 9), ("Brio", 5), ("LSD", 1)]
+  if extra is some(name) { rows.push((name, 7)) }
+  lines = rows.map(((name, value)) => "{name}{",{value}".repeat(columns.size)}")
+  results_of("Variety,{columns.join(",")}\n{lines.join("\n")}")
+}
+
+// How each claim in a text was read, and whether the text as a whole passes.
+data Outcome { claims: List<Text>, passes: Bool }
+
+fn outcome(text: Str, loaded: Results) -> Outcome {
+  found = review.findings(text, loaded)
+  Outcome {
+    claims: found.flat_map(finding => finding.checks.map(check => match check.reading.meaning {
+      :clear(read) => brief(read, loaded)
+      :unclear(_) => "?"
+    })),
+    passes: found.all(finding => finding.verdict() is :holds),
+  }
+}
+
+// If a text passes now, it has to make just the claims that it made before. None of those can then
+// be about what has gone.
+fn expect_nothing_dropped(text: Str, before: Results, after: Results) {
+  now = outcome(text, after)
+  if now.passes {
+    expect "{text} {now.claims}" == "{text} {outcome(text, before).claims}"
+  }
+}
+
+// X is the variety that leaves.
+const leads: List<Str> = [
+  "",
+  "In Norfolk, ",
+  "Like X, ",
+  "With X, ",
+  "Apart from X, ",
+  "X and ",
+  "X, Avalon and ",
+  "X lodged, but ",
+  "X did not, but ",
+  "The results for X show that ",
+]
+
+const claims: List<Str> = [
+  "Avalon outyielded Brio",
+  "Avalon outyielded X",
+  "X outyielded Brio",
+  "X was outyielded by Avalon",
+  "Avalon was taller than Brio and X",
+  "Avalon did not outyield Brio or X",
+  "X was the latest",
+  "Avalon was the tallest",
+  "Avalon, like X, outyielded Brio",
+  "Avalon (and X) outyielded Brio",
+  "the highest protein came from X",
+  "protein was higher in X than in Brio",
+  "X was later than usual",
+  "X had more protein than Brio",
+  "Avalon and X had similar yields",
+  "X yielded more than 6 t/ha",
+  "Avalon lodged, but X was taller than Brio",
+]
+
+const tails: List<Str> = [
+  "",
+  " and X",
+  ", X",
+  " but not X",
+  " (and X, 7.0 t/ha)",
+  " (X 7.0 t/ha)",
+  " (X)",
+  ", as did X",
+  ", and X did the same",
+  ", with X at 7.0 t/ha",
+  ", but X lodged",
+  ", which lodged, and X",
+  " and was taller than X",
+  "; X, the control, was later than Brio",
+  ". So did X",
+  ". X did not",
+]
+
+test "no sentence passes because a variety has left the table" {
+  name = each(names)
+  (before, after) = (table_of(name, measures), table_of(none, measures))
+  for claimed in claims {
+    for wording in leads.map(lead => "{lead}{claimed}.") + tails.map(tail => "{claimed}{tail}.") {
+      if wording.has('X') {
+        expect_nothing_dropped(wording.replace("X", name), before, after)
+      }
+    }
+  }
+}
+
+test "nor does any mix of those wordings" (name: u8, lead: u8, claimed: u8, ends: [u8; 2]) {
+  gone = names[name % names.size]
+  tail = ends.map(end => tails[end % tails.size]).join("")
+  wording = "{leads[lead % leads.size]}{claims[claimed % claims.size]}{tail}."
+  expect_nothing_dropped(
+    wording.replace("X", gone),
+    table_of(gone, measures),
+    table_of(none, measures),
+  )
+}
+
+// M is the measure that leaves, with or without the variety.
+const measured_claims: List<Str> = [
+  "X had the highest M.",
+  "X had the lowest M, at 7.0.",
+  "The highest M came from X.",
+  "X had more M than Brio.",
+  "X was higher than Brio in M.",
+  "X and Brio had similar M.",
+  "For M, X was higher than Brio.",
+  "In M, X outyielded Brio.",
+  "For M, X was later than Brio.",
+  "X had a M of 7.0 and was higher than Brio.",
+  "X outyielded Brio in yield and M.",
+  "X outyielded Brio, and did the same in M.",
+  "X outyielded Brio (and in M, by 2.0).",
+]
+
+test "no sentence passes because a measure has left the table" {
+  (name, gone) = (each(names), each("Protein", "Straw yield"))
+  after =
+    table_of(if each(true, false) { name } else { none }, measures.filter(kept => kept != gone))
+  texts =
+    measured_claims.map(wording => wording.replace("M", gone.lower_ascii()).replace("X", name))
+  expect texts.filter(text => outcome(text, after).passes) == []
+}
+
+test "a claim that can be checked is uncheckable once all that it names has gone" {
+  (name, rival) = (each(names + ["landrace"]), each("Elan", "102", "local"))
+  text = each(measured_claims[..7] + ["X outyielded Brio.", "X was taller than Brio."])
+    .replace("M", "protein")
+    .replace("X", name)
+    .replace("than Brio", "than {rival}")
+  found = review.findings(text, results_of("Variety,Oil\nFife,1\nGala,2\nLSD,1"))
+  expect found.any(finding => finding.verdict() is :uncheckable)
+}
+
+// Otherwise a reader that doubted everything would pass the tests above.
+test "each kind of name can be read while it's in the table" {
+  name = each(names + ["landrace"])
+  text = "{name} had more protein than Brio. Avalon outyielded Brio and {name}, which lodged."
+  expect outcome(text, table_of(name, measures)) == Outcome {
+    claims: ["{name} higher Brio: Protein", "Avalon higher Brio+{name}: Yield"],
+    passes: true,
+  }
+}
