@@ -18,6 +18,10 @@ pub fn whole(number: i32) -> Amount { i128(number) * one }
 // Reads a number such as 9.42, -3 or 1.2e-4. Returns none if it's anything else, or if it has more
 // digits than an Amount holds, since dropping some would round it.
 pub fn parse(text: Str) -> Amount? {
+  // What's read is exactly the number that was written, and a plain decimal that fits is read.
+  claim if result is some(value) { spells(text.lower_ascii(), value) }
+  claim if is_plain_decimal(text.lower_ascii()) { result is not none }
+
   lowered = text.lower_ascii()
   (mantissa, exponent_text) = lowered.cut('e')
   exponent = if exponent_text is some(written) { try i16.of(try written.to_int()) } else { 0 }
@@ -26,21 +30,63 @@ pub fn parse(text: Str) -> Amount? {
   digits = "{before_point}{after_point else ""}"
   if digits.is_empty() { return none }
 
+  units = try units_in(digits, before_point.size + exponent)
+  Amount.of(if mantissa.starts_with("-") { -units } else { units })
+}
+
+// Returns the value of some digits, of which the first `point` are before the decimal point.
+fn units_in(digits: [u8], point: Int) -> i128? {
+  claim if result is some(units) {
+    are_digits(digits)
+      and is_scaled(units, value_of_digits(digits, 10), point - digits.size + exact_places)
+  }
+
+  claim if are_digits(digits) and point <= whole_digits and digits.size - point <= exact_places {
+    result is some(units) and 0 <= units < limit
+  }
+
   var units: i128 = 0
-  for at, byte in digits.bytes {
+  for at, byte in digits {
+    invariant are_digits(digits[..at])
+    invariant is_scaled(units, value_of_digits(digits[..at], 10), point - at + exact_places)
+    invariant 0 <= units
+    invariant if point <= whole_digits and at - point <= exact_places {
+      units + Int(10).power(point - at + exact_places) <= Int(10).power(point + exact_places)
+    }
+
     digit = try byte.to_digit(10)
+    prove value_of_digits(digits[..at + 1], 10) == 10 * value_of_digits(digits[..at], 10) + digit
+    proof one_more_digit(units, value_of_digits(digits[..at], 10), point - at + exact_places, digit)
     if digit == 0 { continue }
-    power = before_point.size - 1 - at + exponent
+    power = point - 1 - at
     if not -exact_places <= power < whole_digits { return none }
     units += i128(digit) * power_of_ten(power + exact_places)
   }
 
-  Amount.of(if mantissa.starts_with("-") { -units } else { units })
+  prove Int(10).power(37) == limit by { unfold Int(10).power(37) 38 }
+  proof if 0 <= point + exact_places <= 37 {
+    power_grows_with_exponent(10, point + exact_places, 37)
+  }
+
+  units
+}
+
+proof fn one_more_digit(units: Int, number: Int, shift: Int, digit: Int) {
+  claim if is_scaled(units, number, shift) and (digit == 0 or shift > 0) {
+    is_scaled(units + digit * Int(10).power(shift - 1), 10 * number + digit, shift - 1)
+  }
 }
 
 fn power_of_ten(exponent: Int) -> i128 {
+  claim result == Int(10).power(exponent)
+
   var power: i128 = 1
-  for _ in 0..exponent { power *= 10 }
+  for done in 0..exponent {
+    invariant power == Int(10).power(done)
+
+    power *= 10
+  }
+
   power
 }
 
@@ -78,4 +124,46 @@ fn with_point(steps: i128, places: Size) -> Text {
   digits = "{steps}".trim_prefix("-").pad_start(places + 1, '0')
   point = digits.size - places
   if places == 0 { "{sign}{digits}" } else { "{sign}{digits[..point]}.{digits[point..]}" }
+}
+
+// What a written number means. These share no code with the functions above.
+
+spec fn are_digits(bytes: [u8]) -> Bool {
+  every byte in bytes { '0' <= byte <= '9' }
+}
+
+// Whether `units` is `number` times ten to the power of `shift`, which may be negative.
+spec fn is_scaled(units: Int, number: Int, shift: Int) -> Bool {
+  if shift >= 0 {
+    units == number * Int(10).power(shift)
+  } else {
+    units * Int(10).power(-shift) == number
+  }
+}
+
+// Returns the digits on each side of the point.
+spec fn sides(number: [u8]) -> ([u8], [u8]) {
+  (left, right) = number[Int(number.get(0) is some('-' | '+'))..].cut('.')
+  (left, right else [])
+}
+
+// "-9.45e2" is the whole number 945, negated, with its point moved 2 places left and 2 right.
+pub spec fn spells(text: [u8], value: Int) -> Bool {
+  (number, suffix) = text.cut('e')
+  exponent = parsed_int(suffix else "0") else return false
+  (left, right) = sides(number)
+  magnitude = if number.get(0) == '-' { -value } else { value }
+  left.size + right.size > 0
+    and are_digits(left + right)
+    and is_scaled(magnitude, value_of_digits(left + right, 10), exponent - right.size + 22)
+}
+
+// Up to 15 digits before the point and 22 after, with no exponent.
+pub spec fn is_plain_decimal(text: [u8]) -> Bool {
+  (left, right) = sides(text)
+  not text.has('e')
+    and are_digits(left + right)
+    and left.size + right.size > 0
+    and left.size <= 15
+    and right.size <= 22
 }
