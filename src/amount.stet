@@ -105,6 +105,10 @@ table step(places: Places) -> i128 {
 pub fn steps_in(value: Amount, places: Places) -> i128 {
   // A figure is never off by more than half of its last place.
   claim -step(places) <= 2 * (result * step(places) - value) <= step(places)
+  claim rounds_to(value, places, result) by {
+    cases places
+    unfold Int(10).power(22 - places) 23
+  }
 
   size = step(places)
   if value < 0 { -((size / 2 - value) / size) } else { (value + size / 2) / size }
@@ -113,6 +117,11 @@ pub fn steps_in(value: Amount, places: Places) -> i128 {
 pub fn is_exact_at(value: Amount, places: Places) -> Bool { value % step(places) == 0 }
 
 pub fn rounded_text(value: Amount, places: Places) -> Text {
+  // The digits that are shown are those of the rounded value, with as many places as were asked
+  // for.
+  claim shows(result, steps_in(value, places), places)
+  claim rounds_to(value, places, steps_in(value, places))
+
   with_point(steps_in(value, places), places)
 }
 
@@ -120,9 +129,18 @@ pub fn rounded_text(value: Amount, places: Places) -> Text {
 pub fn exact_text(units: i128) -> Text { with_point(units, exact_places).without_trailing_zeros() }
 
 fn with_point(steps: i128, places: Size) -> Text {
+  claim shows(result, steps, places)
+
   sign = if steps < 0 { "-" } else { "" }
   digits = "{steps}".trim_prefix("-").pad_start(places + 1, '0')
   point = digits.size - places
+  spec magnitude = max(steps, -steps)
+  proof decimal_back(magnitude)
+  prove "{steps}".trim_prefix("-") == decimal(magnitude)
+  prove are_digits(decimal(magnitude))
+  proof zeros_add_nothing(places + 1 - decimal(magnitude).char_count(), decimal(magnitude))
+  prove are_digits(digits) and value_of_digits(digits, 10) == magnitude
+  prove digits[..point] + digits[point..] == digits
   if places == 0 { "{sign}{digits}" } else { "{sign}{digits[..point]}.{digits[point..]}" }
 }
 
@@ -166,4 +184,27 @@ pub spec fn is_plain_decimal(text: [u8]) -> Bool {
     and left.size + right.size > 0
     and left.size <= 15
     and right.size <= 22
+}
+
+// "-0.50" shows -50 steps at 2 places.
+pub spec fn shows(text: [u8], steps: Int, places: Int) -> Bool {
+  start = Int(steps < 0)
+  point = if places == 0 { text.size } else { text.size - places - 1 }
+  if places < 0 or point <= start { return false }
+  digits = text[start..point] + text[text.size - places..]
+  (steps >= 0 or text[0] == '-')
+    and (places == 0 or text[point] == '.')
+    and are_digits(digits)
+    and value_of_digits(digits, 10) == max(steps, -steps)
+}
+
+proof fn zeros_add_nothing(count: Int, digits: [u8]) {
+  claim value_of_digits(repeated_byte('0', count) + digits, 10) == value_of_digits(digits, 10)
+}
+
+// The nearest number of steps, or of two that are as near, the one that's further from zero.
+pub spec fn rounds_to(value: Int, places: Int, steps: Int) -> Bool {
+  size = Int(10).power(22 - places)
+  excess = 2 * (steps * size - value)
+  if value < 0 { -size <= excess < size } else { -size < excess <= size }
 }
