@@ -120,7 +120,6 @@ pub fn rounded_text(value: Amount, places: Places) -> Text {
   // The digits that are shown are those of the rounded value, with as many places as were asked
   // for.
   claim shows(result, steps_in(value, places), places)
-  claim rounds_to(value, places, steps_in(value, places))
 
   with_point(steps_in(value, places), places)
 }

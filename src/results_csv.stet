@@ -19,19 +19,54 @@ const statistic_labels = [
 ]
 
 pub fn parse(bytes: [u8]) -> Results {
+  claim if succeeds {
+    every column in result.columns { has_its_threshold(column, result.rows) }
+  }
+
   text = bytes.utf8()
     else fail BadTable { reason: "it isn't UTF-8 text, so export it as CSV UTF-8" }
   separator = csv.guess_separator(text)
   (headings, lines) = read_cells(text, separator)
   name_at = headings.find_where(heading => name_headings.has(words.key(heading))) else 0
-  rows = read_rows(lines.map(cells => cells[name_at]))
 
   // Where semicolons separate the cells, the comma may be the decimal mark.
   has_decimal_comma = separator == ';'
     and lines.any(cells => cells.any(cell => cell.has(',') and read_number(cell, true) is not none))
 
+  from_cells(headings, lines, name_at, has_decimal_comma)
+}
+
+fn from_cells(
+  headings: [Text],
+  lines: [List<Text>],
+  name_at: Size,
+  has_decimal_comma: Bool,
+) -> Results {
+  proved require every cells in lines { cells.size == headings.size }
+
+  // Each result is the one that's written on its row's line, under its column's heading.
+  claim if succeeds {
+    result.rows.size == lines.size
+      and (every at, row in result.rows { row.name == lines[at][name_at] })
+      and every column in result.columns {
+        has_its_threshold(column, result.rows) and any at in 0..headings.size {
+          column.name == headings[at]
+            and holds_cells(column, result.rows, lines.map(cells => cells[at]), has_decimal_comma)
+        }
+      }
+  }
+
+  rows = read_rows(lines.map(cells => cells[name_at]))
   var loaded = Results { rows, columns: [] }
   for at, heading in headings {
+    invariant loaded.rows == rows
+    invariant every column in loaded.columns {
+      has_its_threshold(column, rows) and any from in 0..headings.size {
+        column.name == headings[from]
+          and holds_cells(column, rows, lines.map(cells => cells[from]), has_decimal_comma)
+      }
+    }
+
     if at == name_at or heading.is_empty() { continue }
     add_column(edit loaded, heading, lines.map(cells => cells[at]), has_decimal_comma)
   }
@@ -49,6 +84,10 @@ pub fn parse(bytes: [u8]) -> Results {
 
 // Returns the headings and the lines below them, which all have the same number of cells.
 fn read_cells(text: Str, separator: csv.Separator) -> (List<Text>, List<List<Text>>) {
+  claim if succeeds {
+    every cells in result.1 { cells.size == result.0.size }
+  }
+
   var reader = csv.reader(text, separator), lines = List<List<Text>>()
   while reader.next() catch e { fail BadTable { reason: "{e}" } } {
     cells = reader.row.map(tidy)
@@ -73,6 +112,12 @@ fn tidy(cell: Str) -> Text {
 }
 
 fn read_rows(names: [Text]) -> List<Row> {
+  claim if succeeds {
+    result.size == names.size
+      and (every at, row in result { row.name == names[at] })
+      and result.count(row => row.role is :threshold) <= 1
+  }
+
   var seen = Set<Text>()
   for name in names {
     key = words.key(name)
@@ -106,9 +151,22 @@ fn role_of(name: Str) -> Role {
 }
 
 fn add_column(edit loaded: Results, name: Str, cells: [Text], has_decimal_comma: Bool) {
+  proved require loaded.rows.count(row => row.role is :threshold) <= 1
+  claim loaded.rows == old loaded.rows
+  claim loaded.columns == old loaded.columns
+    or (loaded.columns.last() is some(added)
+      and loaded.columns == old loaded.columns + [added]
+      and added.name == name
+      and has_its_threshold(added, loaded.rows)
+      and holds_cells(added, loaded.rows, cells, has_decimal_comma))
+
   holds_dates = cells.any(cell => read_date(cell) is not none)
   var column = Column { name, holds_dates, values: [], threshold: none }, warnings = List<Text>()
   for at, row in loaded.rows {
+    invariant column.name == name and column.holds_dates == holds_dates
+    invariant has_its_threshold(column, loaded.rows[..at])
+    invariant holds_cells(column, loaded.rows[..at], cells, has_decimal_comma)
+
     cell = cells[at]
     is_date = holds_dates and row.role is :variety | :mean
     var value = if is_date { read_date(cell) } else { read_number(cell, has_decimal_comma) }
@@ -140,4 +198,40 @@ fn read_number(cell: Str, has_decimal_comma: Bool) -> Amount? {
 
   // Beside decimal commas, a point may separate thousands.
   if cell.has('.') { none } else { amount.parse(cell.replace(",", ".")) }
+}
+
+// Claims are judged by the threshold that a figure would quote, and by none if there's no such row.
+pub spec fn has_its_threshold(column: Column, rows: [Row]) -> Bool {
+  column.values.size == rows.size
+    and (every at, row in rows {
+      if row.role is :threshold { column.threshold == column.values[at] }
+    })
+    and if column.threshold is some(threshold) {
+      threshold >= 0 and any row in rows { row.role is :threshold }
+    }
+}
+
+spec fn holds_cells(column: Column, rows: [Row], cells: [Text], has_decimal_comma: Bool) -> Bool {
+  column.values.size == rows.size and rows.size <= cells.size and every at, row in rows {
+    if column.holds_dates and row.role is :variety | :mean {
+      column.values[at] == read_date(cells[at])
+    } else {
+      is_read_from(column.values[at], cells[at], row.role, has_decimal_comma)
+    }
+  }
+}
+
+// A plain decimal is only missing if it's a negative threshold, or its point may separate
+// thousands.
+spec fn is_read_from(value: Amount?, cell: Str, role: Role, has_decimal_comma: Bool) -> Bool {
+  written = if has_decimal_comma {
+    cell.replace(",", ".").lower_ascii()
+  } else {
+    cell.lower_ascii()
+  }
+
+  if value is some(number) { return amount.spells(written, number) }
+  not amount.is_plain_decimal(written)
+    or (role is :threshold and written.get(0) == '-')
+    or (has_decimal_comma and cell.has('.'))
 }
