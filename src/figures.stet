@@ -2,6 +2,7 @@
 // text holds no values, so new results never have to rewrite it.
 import ./amount { Places }
 import ./results { Results }
+import ./words
 
 pub data Link { row: Text, column: Text, places: Places }
 
@@ -19,8 +20,28 @@ pub fn Link.cell(self, loaded: Results) -> (Size, Size)? {
 }
 
 pub fn Link.figure(self, loaded: Results) -> Text? {
+  // A link shows the cell that it names, and nothing if the table has no such cell.
+  claim every row in 0..loaded.rows.size {
+    every column in 0..loaded.columns.size {
+      if loaded.has_distinct_names() and @names(loaded, row, column) {
+        result == loaded.figure(row, column, @places)
+      }
+    }
+  }
+
+  claim result is none or any row in 0..loaded.rows.size {
+    any column in 0..loaded.columns.size { @names(loaded, row, column) }
+  }
+
   (row, column) = try @cell(loaded)
   loaded.figure(row, column, @places)
+}
+
+spec fn Link.names(self, loaded: Results, row: Int, column: Int) -> Bool {
+  loaded.rows.get(row) is some(named_row)
+    and loaded.columns.get(column) is some(named_column)
+    and words.key(named_row.name) == words.key(@row)
+    and words.key(named_column.name) == words.key(@column)
 }
 
 pub fn Link.shown(self, loaded: Results) -> Text { @figure(loaded) else missing_figure }

@@ -17,13 +17,39 @@ pub data Results { rows: List<Row>, columns: List<Column>, warnings: List<Text> 
 // Returns none if the result is missing.
 pub fn Column.value(self, row: Size) -> Amount? { try @values.get(row) }
 
+// No two rows or columns have names that differ only in case, spacing or hyphens.
+pub spec fn Results.has_distinct_names(self) -> Bool {
+  (every a in 0..@rows.size {
+    every b in 0..a { words.key(@rows[a].name) != words.key(@rows[b].name) }
+  })
+    and every a in 0..@columns.size {
+      every b in 0..a { words.key(@columns[a].name) != words.key(@columns[b].name) }
+    }
+}
+
 pub fn Results.find_row(self, name: Str) -> Size? {
+  claim if result is some(at) {
+    at < @rows.size and words.key(@rows[at].name) == words.key(name)
+  }
+
+  claim if result is none {
+    every row in @rows { words.key(row.name) != words.key(name) }
+  }
+
   wanted = words.key(name)
   @rows.find_where(row => row.name == name)
     else @rows.find_where(row => words.key(row.name) == wanted)
 }
 
 pub fn Results.find_column(self, name: Str) -> Size? {
+  claim if result is some(at) {
+    at < @columns.size and words.key(@columns[at].name) == words.key(name)
+  }
+
+  claim if result is none {
+    every column in @columns { words.key(column.name) != words.key(name) }
+  }
+
   wanted = words.key(name)
   @columns.find_where(column => column.name == name)
     else @columns.find_where(column => words.key(column.name) == wanted)
@@ -35,6 +61,14 @@ pub fn Results.is_date(self, row: Size, column: Size) -> Bool {
 
 // Writes a result as the report shows it.
 pub fn Results.figure(self, row: Size, column: Size, places: Places) -> Text? {
+  // There's a figure exactly when there's a result, and a number is that result, rounded.
+  claim (result is not none) == (@columns[column].values.get(row) is some(some(_)))
+  claim if result is some(text)
+      and @columns[column].values[row] is some(value)
+      and not @is_date(row, column) {
+    amount.shows(text, amount.steps_in(value, places), places)
+  }
+
   value = try @columns[column].value(row)
   if @is_date(row, column) {
     date_text("%-d %B", value)

@@ -23,6 +23,8 @@ pub fn parse(bytes: [u8]) -> Results {
     every column in result.columns { has_its_threshold(column, result.rows) }
   }
 
+  claim if succeeds { result.has_distinct_names() }
+
   text = bytes.utf8()
     else fail BadTable { reason: "it isn't UTF-8 text, so export it as CSV UTF-8" }
   separator = csv.guess_separator(text)
@@ -56,10 +58,12 @@ fn from_cells(
       }
   }
 
+  claim if succeeds { result.has_distinct_names() }
+
   rows = read_rows(lines.map(cells => cells[name_at]))
   var loaded = Results { rows, columns: [] }
   for at, heading in headings {
-    invariant loaded.rows == rows
+    invariant loaded.rows == rows and loaded.has_distinct_names()
     invariant every column in loaded.columns {
       has_its_threshold(column, rows) and any from in 0..headings.size {
         column.name == headings[from]
@@ -118,8 +122,19 @@ fn read_rows(names: [Text]) -> List<Row> {
       and result.count(row => row.role is :threshold) <= 1
   }
 
+  claim if succeeds {
+    every a in 0..names.size {
+      every b in 0..a { words.key(names[a]) != words.key(names[b]) }
+    }
+  }
+
   var seen = Set<Text>()
-  for name in names {
+  for at, name in names {
+    invariant every a in 0..at {
+      seen.has(words.key(names[a]))
+        and every b in 0..a { words.key(names[a]) != words.key(names[b]) }
+    }
+
     key = words.key(name)
     if key.is_empty() { fail BadTable { reason: "a row has no name" } }
     if seen.has(key) { fail BadTable { reason: "it has two rows for {name}" } }
@@ -153,6 +168,7 @@ fn role_of(name: Str) -> Role {
 fn add_column(edit loaded: Results, name: Str, cells: [Text], has_decimal_comma: Bool) {
   proved require loaded.rows.count(row => row.role is :threshold) <= 1
   claim loaded.rows == old loaded.rows
+  claim if (old loaded).has_distinct_names() { loaded.has_distinct_names() }
   claim loaded.columns == old loaded.columns
     or (loaded.columns.last() is some(added)
       and loaded.columns == old loaded.columns + [added]
