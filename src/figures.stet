@@ -56,6 +56,14 @@ pub fn pieces(text: Str) -> List<Piece> {
     }
   }
 
+  // A piece's link is the one that's written between its braces.
+  claim every piece in result {
+    if piece.link is some(link) {
+      piece.start + 2 <= piece.end
+        and is_written_as(link, text.bytes[piece.start + 1..piece.end - 1])
+    }
+  }
+
   var found = List<Piece>(), done: Size = 0
   for at, byte in text.bytes {
     invariant covers(found, done) and done <= text.size
@@ -81,7 +89,16 @@ spec fn covers(parts: [Piece], size: Int) -> Bool {
     and every at in 1..parts.size { parts[at - 1].end == parts[at].start }
 }
 
+spec fn is_written_as(link: Link, inside: [u8]) -> Bool {
+  inside.parts('|') is [row, column, places]
+    and link.row == row.trim()
+    and link.column == column.trim()
+    and parsed_int(places.trim()) == link.places
+}
+
 fn parse_link(inside: Str) -> Link? {
+  claim if result is some(link) { is_written_as(link, inside) }
+
   [row, column, places] = inside.split('|').map(part => part.trim()) else return none
   if row.is_empty() or column.is_empty() { return none }
   Link { row, column, places: try Places.of(try places.to_int()) }
@@ -96,5 +113,24 @@ pub fn Piece.shown(self, text: Str, loaded: Results) -> Text {
 
 // Returns the text as its readers will see it.
 pub fn render(text: Str, loaded: Results) -> Text {
-  pieces(text).map(piece => piece.shown(text, loaded)).join("")
+  // It's the author's words in their order, with each link's figure in its place.
+  claim result == pieces(text).flat_map(piece => if piece.link is some(link) {
+    (link.figure(loaded) else "[missing]").bytes
+  } else {
+    text.bytes[piece.start..piece.end]
+  })
+
+  claim if not text.bytes.has('{') { result == text }
+
+  var rendered = ""
+  parts = pieces(text)
+  for at, piece in parts {
+    invariant if not text.bytes.has('{') {
+      rendered == text.bytes[..if at == 0 { 0 } else { parts[at - 1].end }]
+    }
+
+    rendered.add(piece.shown(text, loaded))
+  }
+
+  rendered
 }

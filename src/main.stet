@@ -10,6 +10,8 @@ import extra/term_ui as ui
 import ./app { App }
 import ./explain
 import ./figures
+import ./report { Report }
+import ./review
 import ./storage { Failure, Paths }
 import ./view
 
@@ -52,9 +54,20 @@ fn edit_report(paths: Paths) -> u8 {
   1
 }
 
-// Returns 1 if any sentence is untrue or uncheckable.
-fn print_report(paths: Paths) -> u8 {
-  report = storage.open(paths, may_be_new: false).editor.report
+fn print_report(report: Report) -> u8 {
+  // It prints the rendered text and nothing else, and returns 0 exactly when every sentence passes.
+  claim if succeeds { io.printed() == figures.render(report.text, report.loaded) }
+  claim if succeeds {
+    result
+      == if every finding in review.findings(report.text, report.loaded) {
+        finding.verdict() is :holds
+      } {
+        0
+      } else {
+        1
+      }
+  }
+
   io.write_stdout(figures.render(report.text, report.loaded)) catch e {
     fail Failure { message: "can't print the report: {e}" }
   }
@@ -75,7 +88,11 @@ fn print_report(paths: Paths) -> u8 {
 fn main() -> u8 {
   options = cli.read<Options>("sentences") catch e { return cli.report(e) }
   paths = Paths { report: options.report.path(), results: options.results.path() }
-  (if options.print { print_report(paths) } else { edit_report(paths) }) catch e {
+  (if options.print {
+    print_report(storage.open(paths, may_be_new: false).editor.report)
+  } else {
+    edit_report(paths)
+  }) catch e {
     io.report(2, "sentences: {system.unquoted_line(e.message)}")
   }
 }

@@ -61,6 +61,7 @@ fn changed_figures(text: Str, before: Results, after: Results) -> Map<Link, Text
 pub fn Report.problems(self) -> List<Finding> {
   // A sentence is listed exactly when it doesn't pass.
   claim every finding in @findings { result.has(finding) == (finding.verdict() is not :holds) }
+  claim every finding in result { @findings.has(finding) }
 
   @findings
     .filter(finding => finding.verdict() is not :holds)
