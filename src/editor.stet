@@ -14,6 +14,8 @@ pub type Editor {
   done: List<Frozen<Change>> = [],
   undone: List<Frozen<Change>> = [],
 }
+  // Undo and redo only ever take out the very text that they recorded.
+  claim can_undo(@report.text, @done) and can_redo(@report.text, @undone)
 
 // What the cursor steps over: a character as a reader sees it, or a figure.
 pub data Unit { start: Size, end: Size, link: Link? = none }
@@ -56,6 +58,8 @@ pub fn Editor.reload(edit self, take corrected: Results) {
 
 // Moves to the first place at or after this offset where the cursor can be.
 pub fn Editor.move_to(edit self, at: Size) {
+  claim identical(self, Editor { ..old self, cursor: @cursor })
+
   text = @report.text
   @cursor = if at > line_at(text, at).1 {
     at + 1  // between CR and LF
@@ -88,6 +92,15 @@ pub fn Editor.figure_here(self) -> Link? {
 
 // Line breaks, however they arrive, are written as the report already has them.
 pub fn Editor.insert(edit self, typed: Str) {
+  // Typing removes nothing, and apart from its line breaks it goes in as it was typed.
+  spec before = (old @report.text).bytes[..old @cursor]
+  spec after = (old @report.text).bytes[old @cursor..]
+  claim @report.text.size >= before.size + after.size
+  claim @report.text.bytes.starts_with(before) and @report.text.bytes.ends_with(after)
+  claim if not typed.has('\r') and not typed.has('\n') {
+    @report.text == before + typed.bytes + after
+  }
+
   line_break = if @report.text.contains("\r\n") { "\r\n" } else { "\n" }
   @change(
     @cursor,
@@ -96,14 +109,31 @@ pub fn Editor.insert(edit self, typed: Str) {
   )
 }
 
-pub fn Editor.erase_back(edit self) { @change(@previous_stop(), @cursor, "") }
+pub fn Editor.erase_back(edit self) {
+  spec text = (old @report.text).bytes
+  claim @report.text == text[..(old self).previous_stop()] + text[old @cursor..]
 
-pub fn Editor.erase_forward(edit self) { @change(@cursor, @next_stop(), "") }
+  @change(@previous_stop(), @cursor, "")
+}
+
+pub fn Editor.erase_forward(edit self) {
+  spec text = (old @report.text).bytes
+  claim @report.text == text[..old @cursor] + text[(old self).next_stop()..]
+
+  @change(@cursor, @next_stop(), "")
+}
 
 fn Editor.change(edit self, start: Size, end: Size, inserted: Str) {
+  require start <= end <= @report.text.size
+
+  // An edit changes just its own part of the text, and it can always be undone.
+  claim @report.text
+    == (old @report.text).bytes[..start] + inserted.bytes + (old @report.text).bytes[end..]
+  claim @opened_text() == (old self).opened_text()
+
   if start == end and inserted.is_empty() { return }
   made = Change { at: start, removed: @report.text[start..end], inserted }
-  @apply(made)
+  apply(edit @report, made)
   @undone.clear()
   if @done.last() is some(last) and continues_word(last, made) {
     @done[@done.size - 1] =
@@ -111,6 +141,8 @@ fn Editor.change(edit self, start: Size, end: Size, inserted: Str) {
   } else {
     @done.push(Frozen.of(made))
   }
+
+  @move_to(start + inserted.size)
 }
 
 // Typing is undone a word at a time.
@@ -122,19 +154,59 @@ fn continues_word(last: Change, next: Change) -> Bool {
     and not last.inserted.bytes.any(byte => byte.is_space())
 }
 
-fn Editor.apply(edit self, change: Change) {
-  @report.splice(change.at, change.at + change.removed.size, change.inserted)
-  @move_to(change.at + change.inserted.size)
+fn apply(edit report: Report, change: Change) {
+  report.splice(change.at, change.at + change.removed.size, change.inserted)
 }
 
 pub fn Editor.undo(edit self) {
+  claim @opened_text() == (old self).opened_text()
+  claim @done.size == max((old @done).size - 1, 0)
+
   change = @done.pop() else return
-  @apply(Change { at: change.at, removed: change.inserted, inserted: change.removed })
+  apply(edit @report, Change { at: change.at, removed: change.inserted, inserted: change.removed })
   @undone.push(change)
+  @move_to(change.at + change.removed.size)
 }
 
 pub fn Editor.redo(edit self) {
+  claim @opened_text() == (old self).opened_text()
+
   change = @undone.pop() else return
-  @apply(change)
+  apply(edit @report, change)
   @done.push(change)
+  @move_to(change.at + change.inserted.size)
+}
+
+// The text that undoing every change would give.
+spec fn Editor.opened_text(self) -> [u8] { without(@report.text, @done) }
+
+spec fn without(text: [u8], changes: [Frozen<Change>]) -> [u8] {
+  decreases changes.size
+
+  last = changes.last() else return text
+  without(swapped(text, last.at, last.inserted, last.removed), changes[..changes.size - 1])
+}
+
+spec fn can_undo(text: [u8], changes: [Frozen<Change>]) -> Bool {
+  decreases changes.size
+
+  last = changes.last() else return true
+  has_at(text, last.at, last.inserted)
+    and can_undo(swapped(text, last.at, last.inserted, last.removed), changes[..changes.size - 1])
+}
+
+spec fn can_redo(text: [u8], changes: [Frozen<Change>]) -> Bool {
+  decreases changes.size
+
+  next = changes.last() else return true
+  has_at(text, next.at, next.removed)
+    and can_redo(swapped(text, next.at, next.removed, next.inserted), changes[..changes.size - 1])
+}
+
+spec fn has_at(text: [u8], at: Int, part: [u8]) -> Bool {
+  0 <= at <= text.size - part.size and text[at..at + part.size] == part
+}
+
+spec fn swapped(text: [u8], at: Int, part: [u8], other: [u8]) -> [u8] {
+  if has_at(text, at, part) { text[..at] + other + text[at + part.size..] } else { text }
 }

@@ -26,6 +26,12 @@ pub fn Report.new(text: Str, take loaded: Results) -> Report {
 
 // Replaces the text between two offsets.
 pub fn Report.splice(edit self, start: Size, end: Size, inserted: Str) {
+  require start <= end <= @text.size
+
+  // The text on either side stays as it was, and so do the results.
+  claim @text == (old @text).bytes[..start] + inserted.bytes + (old @text).bytes[end..]
+  claim @loaded == old @loaded
+
   @text = "{@text[..start]}{inserted}{@text[end..]}"
   @findings = Frozen.of(review.findings(@text, @loaded))
 }
