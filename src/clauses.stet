@@ -6,6 +6,8 @@ import ./vocabulary { Cue, Joiner }
 pub data Clause { joiner: Joiner, tokens: List<Token>, has_verb: Bool }
 
 pub fn Clause.cues(self) -> List<(Size, Cue)> {
+  claim result.size == @tokens.count(token => token.term is :cue(_))
+
   var found = List<(Size, Cue)>()
   for at, token in @tokens {
     if token.term is :cue(cue) { found.push((at, cue)) }

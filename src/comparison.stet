@@ -21,6 +21,19 @@ pub data Context {
 }
 
 pub fn read(text: Str, clause: Clause, context: Context, loaded: Results) -> Comparison {
+  // A clause is only read if it makes one comparison, and has no word that isn't understood.
+  claim if succeeds { clause.tokens.count(token => token.term is :cue(_)) == 1 }
+  claim if succeeds {
+    every token in clause.tokens {
+      token.term is not :unknown | :baseline | :ambiguous | :pronoun | :alternative
+    }
+  }
+
+  // A "not" in it is never lost.
+  claim if succeeds {
+    result.stated.is_negated == any token in clause.tokens { token.term is :negation }
+  }
+
   tokens = clause.tokens
   for token in tokens { check_known(text, token) }
   [(at, cue)] = clause.cues()

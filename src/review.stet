@@ -45,6 +45,17 @@ pub fn findings(text: Str, loaded: Results) -> List<Finding> {
     every check in finding.checks { check.verdict == verdict_on(check.reading.meaning, loaded) }
   }
 
+  // Every sentence with a figure that can't be shown is a finding.
+  claim every sentence in sentences.split(text, Vocabulary.new(loaded)) {
+    every link in sentence.links {
+      if link.figure(loaded) is none {
+        any finding in result {
+          finding.start == sentence.start and finding.missing.has(link)
+        }
+      }
+    }
+  }
+
   var found = List<Finding>(), follows_claim = false
   for sentence in sentences.split(text, Vocabulary.new(loaded)) {
     checks = reading.read(text, sentence.tokens, loaded, follows_claim)
