@@ -1,5 +1,5 @@
 // Splits a sentence into clauses, in which a list of varieties is one token.
-import ./sentences { Token }
+import ./sentences { Token, has_cue }
 import ./vocabulary { Cue, Joiner }
 
 // `joiner` is what comes between this clause and the one before it.
@@ -31,10 +31,20 @@ pub fn groups(tokens: [Token]) -> List<List<Size>> {
 }
 
 pub fn split(text: Str, sentence: [Token]) -> List<Clause> {
+  claim if has_cue(sentence) {
+    any clause in result { has_cue(clause.tokens) }
+  }
+
   tokens = without_asides(text, sentence)
   var found = List<Clause>(), clause = Clause { joiner: :contrast, tokens: [], has_verb: false }
   var at: Size = 0
   while at < tokens.size {
+    invariant if has_cue(tokens) {
+      (any later in at..tokens.size { tokens[later].term is :cue(_) })
+        or has_cue(clause.tokens)
+        or any done in found { has_cue(done.tokens) }
+    }
+
     token = tokens[at]
     joiner: Joiner? = match token.term {
       :joiner(written) => written
@@ -80,8 +90,12 @@ pub fn split(text: Str, sentence: [Token]) -> List<Clause> {
 
 // Drops brackets such as "(9.4 t/ha)" and "(Table 2)", which don't change a claim.
 fn without_asides(text: Str, tokens: [Token]) -> List<Token> {
+  claim if has_cue(tokens) { has_cue(result) }
+
   var kept = List<Token>(), opened: Size? = none
-  for token in tokens {
+  for at, token in tokens {
+    invariant if has_cue(tokens[..at]) { has_cue(kept) }
+
     if token.term is :open { opened = kept.size }
     kept.push(token)
     if token.term is :close and opened.take() is some(start) and is_aside(text, kept[start..]) {
@@ -94,6 +108,8 @@ fn without_asides(text: Str, tokens: [Token]) -> List<Token> {
 
 // Any other word could be part of the claim, or a name that has left the table.
 fn is_aside(text: Str, tokens: [Token]) -> Bool {
+  claim if result { not has_cue(tokens) }
+
   for at, token in tokens {
     is_harmless = match token.term {
       :open | :close | :number | :figure | :filler | :preposition | :of | :by | :to => true
@@ -129,9 +145,14 @@ pub fn is_verb(text: Str, tokens: [Token], at: Size) -> Bool {
 
 // Returns how many tokens make up the list of names that `ahead` starts with, as in "A, B and C".
 fn list_size(text: Str, ahead: [Token], is_object: Bool) -> Size {
+  claim every at in 1..result { ahead.get(at)?.term is not some(:cue(_)) }
+
   // Each "and" or "or", as where it starts and whether it has a comma.
   var conjunctions = List<(Size, Bool)>(), size: Size = 1, at: Size = 1
   loop {
+    invariant size <= at and every done in 1..at { ahead.get(done)?.term is not some(:cue(_)) }
+    invariant every conjunction in conjunctions { conjunction.0 <= size }
+
     start = at
     has_comma = ahead.get(at)?.term is some(:joiner(:comma))
     if has_comma { at += 1 }

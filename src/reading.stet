@@ -5,7 +5,7 @@ import ./comparison { Comparison, Context, Doubt, is_party, quoted }
 import ./judge { Claim }
 import ./remarks { is_aside }
 import ./results { Results }
-import ./sentences { Token }
+import ./sentences { Token, has_cue }
 
 pub type Meaning = clear(Comparison) | unclear(Doubt)
 
@@ -19,6 +19,8 @@ pub fn read(
   loaded: Results,
   follows_claim: Bool = false,
 ) -> List<Reading> {
+  claim if is_plainly_a_claim(sentence) { result.size > 0 }
+
   if not compares_varieties(sentence) { return [] }
   parts = with_shared_rivals(clauses.split(text, sentence))
   var readings = List<Reading>(), topic: List<Size>? = none, column: Size? = none, at: Size = 0
@@ -27,6 +29,8 @@ pub fn read(
   }
 
   while at < parts.size {
+    invariant readings.size > 0 or every done in 0..at { not has_cue(parts[done].tokens) }
+
     clause = parts[at]
     context = Context {
       subjects: implied_subjects(text, parts, at, topic),
@@ -59,6 +63,11 @@ pub fn read(
   readings
 }
 
+// It has a word of comparison, and a variety or what may be the name of one that has gone.
+pub spec fn is_plainly_a_claim(sentence: [Token]) -> Bool {
+  has_cue(sentence) and any token in sentence { token.term is :rows(_) or token.may_be_name }
+}
+
 // "Sowing was later than usual" and "the latest rain" aren't claims about the table. But a sentence
 // is still one after its varieties and its measure have left the table, so any other comparison
 // counts.
@@ -66,8 +75,7 @@ fn compares_varieties(sentence: [Token]) -> Bool {
   for at, token in sentence {
     next = sentence.get(at + 1)
     counts = match token.term {
-      :rows(_) | :all_others | :ambiguous => true
-      :unknown => token.may_be_name
+      :all_others | :ambiguous => true
       :than => next?.term is not some(:baseline | :number)
       :cue(cue) => match cue.form {
         :transitive => true
@@ -78,7 +86,7 @@ fn compares_varieties(sentence: [Token]) -> Bool {
       else => false
     }
 
-    if counts { return true }
+    if counts or token.is_name() { return true }
   }
 
   false
@@ -92,7 +100,16 @@ fn echo(text: Str, part: Clause) -> Reading {
 
 // In "taller and later than Brio", the first clause shares the second's rival.
 fn with_shared_rivals(take parts: List<Clause>) -> List<Clause> {
+  claim if any part in old parts { has_cue(part.tokens) } {
+    any part in result { has_cue(part.tokens) }
+  }
+
   for at in reverse 1..parts.size {
+    invariant parts.size == (old parts).size
+    invariant every each in 0..parts.size {
+      if has_cue((old parts)[each].tokens) { has_cue(parts[each].tokens) }
+    }
+
     than = parts[at].tokens.find_where(token => token.term is :than) else continue
     if parts[at - 1].cues() is [(_, cue)]
         and cue.form is :comparative

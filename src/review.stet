@@ -45,6 +45,13 @@ pub fn findings(text: Str, loaded: Results) -> List<Finding> {
     every check in finding.checks { check.verdict == verdict_on(check.reading.meaning, loaded) }
   }
 
+  // Every sentence that compares a variety is given a verdict, whether or not it's in the table.
+  claim every sentence in sentences.split(text, Vocabulary.new(loaded)) {
+    if reading.is_plainly_a_claim(sentence.tokens) {
+      any finding in result { finding.start == sentence.start and finding.checks.size > 0 }
+    }
+  }
+
   // Every sentence with a figure that can't be shown is a finding.
   claim every sentence in sentences.split(text, Vocabulary.new(loaded)) {
     every link in sentence.links {

@@ -17,6 +17,10 @@ pub data Token {
 // Whether it names a row, or may have done in earlier results.
 pub fn Token.is_name(self) -> Bool { @term is :rows(_) or @may_be_name }
 
+pub spec fn has_cue(tokens: [Token]) -> Bool {
+  any token in tokens { token.term is :cue(_) }
+}
+
 // `tokens` leaves out the full stop.
 pub data Sentence { start: Size, end: Size, tokens: List<Token>, links: List<Link> }
 
