@@ -252,3 +252,50 @@ test "no keys break a screen of any size" (picks: List<u8>, columns: Side, rows:
   for pick in picks.first_items(30) { _ = desk.press(any_keys[pick % any_keys.size]) }
   expect desk.app.editor.cursor <= desk.text().size
 }
+
+type Event =
+  | types
+  | saves
+  | quits
+  | agrees
+  | goes_back
+  | disk_is_full(Bool)
+  | another_saves
+  | reloads(tenths: u8)
+
+type Events = List<Event> where it.size <= 20
+
+// She never presses N to discard her work, or O to overwrite someone else's.
+test "whatever happens, no one's work is lost and the screen follows the results" (events: Events) {
+  var desk = desk_with(draft), theirs: Text? = none
+  for event in events {
+    before = desk.text()
+    match event {
+      :types => _ = desk.press("x. ")
+      :saves => _ = desk.press(save)
+      :quits => _ = desk.press(quit)
+      :agrees => if desk.app.mode is not :writing { _ = desk.press("y") }
+      :goes_back => _ = desk.press(escape)
+      :disk_is_full(is_full) => Fs.free_bytes = if is_full { 0 } else { 1_000_000 }
+      :another_saves => {
+        theirs = "theirs"
+        Fs.files["report.txt"] = copy "theirs".bytes
+      }
+      :reloads(tenths) => {
+        shown = "{tenths / 10}.{tenths % 10}"
+        correct("9.45", shown)
+        _ = desk.press(escape)
+        screen = desk.press(reload)
+        expect desk.text() == before and screen.contains("Avalon ({shown}) outyielded")
+        expect screen.contains("2 true") == (tenths >= 95)
+      }
+    }
+
+    expect desk.text().ends_with(draft) and desk.text().size >= before.size
+    if theirs is some(text) { expect Fs.files["report.txt"] == text }
+    if desk.session.has_quit() {
+      expect desk.app.saved == desk.text() and Fs.files["report.txt"] == (theirs else desk.text())
+      return
+    }
+  }
+}
