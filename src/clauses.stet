@@ -127,7 +127,9 @@ fn is_aside(text: Str, tokens: [Token]) -> Bool {
 }
 
 // As in "(9.4 vs. 9.1, LSD = 0.35)".
-const notation: List<Str> = ["vs", "vs.", "see", "lsd", "se", "sed", "p", "n", "=", "<", "±"]
+const notation: List<Str> = [
+  "v", "vs", "vs.", "against", "see", "lsd", "se", "sed", "p", "n", "=", "<", "±",
+]
 
 // Any word that ends in "ed" counts, unless it's placed like the one in "the untreated control".
 pub fn is_verb(text: Str, tokens: [Token], at: Size) -> Bool {

@@ -16,6 +16,7 @@ const settings = """
   site sites soil soils field fields plot plots replicate replicates trials crop crops disease
   sowing drilling planting harvest harvesting spraying irrigation fertilizer fertiliser nitrogen
   fungicide herbicide pressure yields result results data details analysis variance table figure fig
+  figures appendix section report trial part parts weed weeds pest pests establishment growth
   """
 
 const observations = """
@@ -29,7 +30,7 @@ const observations = """
 const openers = """
   we our there these some most many each all further after before during despite since when under
   across over throughout as once then now thus consequently moreover furthermore interestingly
-  surprisingly notably unfortunately importantly summary conclusion general addition
+  surprisingly notably unfortunately importantly summary conclusion general addition averaged
   """
 
 const kinds: Map<Text, Kind> = Map.of_pairs(

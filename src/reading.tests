@@ -55,6 +55,9 @@ const understood: List<(Str, Str)> = [
   ("The results show that Avalon had the highest yield, at 9.4 t/ha.", "Avalon higher all: Yield"),
   ("In East Anglia, Avalon was earlier than Brio.", "Avalon lower Brio: Heading"),
   ("Despite a slow start, Avalon outyielded Brio.", "Avalon higher Brio: Yield"),
+  ("In 2025/26, Avalon outyielded Brio.", "Avalon higher Brio: Yield"),
+  ("2) Avalon outyielded Brio in the 2026 trial.", "Avalon higher Brio: Yield"),
+  ("Brio was taller than Cora (95 cm against 81 cm).", "Brio higher Cora: Height"),
   ("On light land, Avalon outyielded Brio.", "Avalon higher Brio: Yield"),
   ("Avalon, bred in Norfolk, outyielded Brio.", "Avalon higher Brio: Yield"),
   ("With a height of 88 cm, Avalon outyielded Brio.", "Avalon higher Brio: Yield"),
@@ -209,6 +212,8 @@ test "a sentence that isn't about varieties has no claims" {
     "Elan is a new variety.",
     "Harvest at Cambridge was later than planned.",
     "There was more rain in June.",
+    "The trial was sown on 5 October 2025, later than planned.",
+    "The latest figures are in Appendix 2.",
     "We saw the highest temperatures in July.",
   )
   expect claims_in(text, trial()).is_empty()

@@ -102,7 +102,7 @@ pub fn only_describes(text: Str, name: Token, part: Clause) -> Bool {
 }
 
 const echo_words: List<Str> = [
-  "same", "likewise", "too", "suit", "reverse", "opposite", "so did", "so was", "so were", "as did",
+  "same", "likewise", "suit", "reverse", "opposite", "so did", "so was", "so were", "as did",
   "as was", "as were", "did too",
 ]
 
@@ -124,7 +124,8 @@ fn is_echo(text: Str, clause: Clause) -> Bool {
   tokens = clause.tokens
   rest = tokens.filter(token => not is_party(token) and not token.may_be_name)
   if rest.size == tokens.size or not clause.cues().is_empty() { return false }
-  if tokens.any(token => echo_words.has(spelling(text, token))) {
+  if tokens.any(token => echo_words.has(spelling(text, token)))
+      or spelling(text, tokens[tokens.size - 1]) == "too" {
     return not stands_alone(text, clause)
   }
 

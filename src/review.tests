@@ -19,6 +19,7 @@ test "a sentence that echoes a claim is uncheckable" {
     "So did {other}.",
     "{other} did the same.",
     "{other} did too.",
+    "{other} was too.",
     "{other} did not.",
     "{other}, however, did not.",
     "In Norfolk, {other} did likewise.",
@@ -31,7 +32,13 @@ test "a sentence that echoes a claim is uncheckable" {
 }
 
 test "a heading or a remark after a claim isn't an echo" {
-  next = each("Cora", "Cora lodged too.", "The same drill was used.", "Cora has a red chaff.")
+  next = each(
+    "Cora",
+    "Cora lodged too.",
+    "Cora was too tall.",
+    "The same drill was used.",
+    "Cora has a red chaff.",
+  )
   expect verdicts("Avalon outyielded Brio.\n{next}", trial()) == [:holds]
 }
 

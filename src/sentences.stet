@@ -121,9 +121,10 @@ fn add_words(edit tokens: List<(Token, Link?)>, run: [Word], known: Vocabulary) 
 fn is_quantity(run: [Word], at: Size, known: Vocabulary) -> Bool {
   if not run[at].is_whole_number() { return true }
   before = run.get(at - 1)?.text[..] else ""
-  if before is "at" | "by" | "table" | "figure" | "=" { return true }
-  if before == "in" and run[at].text.size == 4 { return true }
+  if before is "at" | "by" | "table" | "figure" | "appendix" | "section" | "=" { return true }
   if before == "." and run.get(at - 2)?.text == "fig" { return true }
+  if before is "" | "." and run.get(at + 1)?.text == ")" { return true }  // an item of a list
+  if is_year(run, at) or (before == "/" and at >= 2 and is_year(run, at - 2)) { return true }
 
   after = match run[at + 1..] {
     [link, point, _, ..] if link.text == "vs" and point.text == "." => run[at + 4..]
@@ -134,6 +135,14 @@ fn is_quantity(run: [Word], at: Size, known: Vocabulary) -> Bool {
 
   known.unit_size(after) > 0
     or (after.first() is some(word) and everyday.kind_of(word.text) is some(:setting))
+}
+
+// As in "in 2026" and "October 2025".
+fn is_year(run: [Word], at: Size) -> Bool {
+  before = run.get(at - 1) else return false
+  run[at].is_whole_number()
+    and run[at].text.size == 4
+    and (before.text == "in" or everyday.kind_of(before.text) is some(:setting))
 }
 
 // Whether these words could come after an article, as in "a higher yield" or "a week later".
