@@ -76,3 +76,16 @@ test "--print writes the finished text, and says by its exit code whether it all
   expect main() == 1 and Stderr.bytes.contains("not true: Cora was the tallest.")
   expect Stderr.bytes.contains("Cora has no result.")
 }
+
+test "--print doesn't pass a sentence whose results have gone, or that it only half reads" {
+  run_as_written()
+  Env.arguments.push("--print")
+  Fs.files["results.csv"] = copy "Variety,Yield\nAvalon,9.9\nBrio,9.4\nDunlin,8.7\nLSD,0.35".bytes
+  sentence = each(
+    "101 had the highest protein.",
+    "Avalon outyielded Brio (and Cora, 9.3 t/ha).",
+    "Avalon outyielded Brio, and Dunlin did the same.",
+  )
+  Fs.files["report.txt"] = copy sentence.bytes
+  expect main() == 1 and Stderr.bytes.contains("uncheckable: {sentence}")
+}
