@@ -4,6 +4,7 @@
 - **Does "highest" need a meaningful lead?** The spec tests each claim with the threshold, so here it does: the variety has to be higher than every other by the threshold. "Among the highest" is there for one that nothing beats by that much.
 - **Is a claim false or uncheckable when one result is missing and another already contradicts it?** It's uncheckable, as the spec says of any missing result.
 - **How is the threshold supplied?** The spec doesn't say. Here it's a row of the results table, such as `LSD`, with a value for each column.
+- **Is a false alarm better than a missed claim?** The editor can't tell a variety that has left the table from any other word that it doesn't know, or an echo from a remark. Here it takes the safe side, so "Germination was more even" and "A was the tallest, followed by B" are uncheckable until they're reworded. There's no way to dismiss one. The words that it passes over are in src/everyday.stet.
 
 ## Rules that must always hold
 1. "Higher" is true only if the gap meets the trial's threshold, and every other comparison is held to that threshold too.
@@ -23,6 +24,10 @@
 - A claim that names no measure takes the one from the clause before it. Otherwise "outyielded", "taller" and "earlier" mean the only column for yield, height or timing. If there are several, or the word is "higher" or "similar", the claim is uncheckable until it names one.
 - "Earlier" and "later" need dates or days. A score won't do, since nothing says which end of it is early.
 - A variety that has a capital in the table needs it in the report.
+- A word that the editor doesn't know may be a variety that has gone if it has a capital or a digit. So may a whole number, unless a unit or a word such as "by" or "Table" shows that it's a quantity. With a word of comparison, either makes its sentence uncheckable. "Sowing was later than usual" has neither, and isn't a claim.
+- Brackets in a claim are skipped only if they just give numbers, as "(9.4 t/ha)", "(P < 0.05)" and "(Table 2)" do.
+- Words before a claim put it in doubt if they may add a variety, name another measure or disown it, as "Like Cora,", "For maturity," and "We failed to show that" do. After a clause with an unknown word, "earlier" and "later" have to name their measure.
+- A sentence that echoes the claim before it, such as "So did Dunlin" or "Cora did not", is uncheckable.
 - A figure is a number without its unit. Its link names the whole heading, so if the unit changes it shows `[missing]`, and its sentence is listed as uncheckable.
 - A figure rounds halves away from zero, to at most 6 places. A date is shown as "2 June".
 - The names are in the column headed Variety, Cultivar, Genotype, Hybrid or Name, or else in the first. Columns of words are ignored. Cells may also be separated by tabs, bars or semicolons, and with semicolons the decimal mark may be a comma.
