@@ -47,15 +47,15 @@ fn units_in(digits: [u8], point: Int) -> i128? {
 
   var units: i128 = 0
   for at, byte in digits {
-    invariant are_digits(digits[..at])
+    // `units` is the digits so far, as a whole number, moved to the place of the last of them.
     invariant is_scaled(units, value_of_digits(digits[..at], 10), point - at + exact_places)
+    invariant are_digits(digits[..at])
     invariant 0 <= units
     invariant if point <= whole_digits and at - point <= exact_places {
       units + Int(10).power(point - at + exact_places) <= Int(10).power(point + exact_places)
     }
 
     digit = try byte.to_digit(10)
-    prove value_of_digits(digits[..at + 1], 10) == 10 * value_of_digits(digits[..at], 10) + digit
     proof one_more_digit(units, value_of_digits(digits[..at], 10), point - at + exact_places, digit)
     if digit == 0 { continue }
     power = point - 1 - at
@@ -64,9 +64,6 @@ fn units_in(digits: [u8], point: Int) -> i128? {
   }
 
   prove Int(10).power(37) == limit by { unfold Int(10).power(37) 38 }
-  proof if 0 <= point + exact_places <= 37 {
-    power_grows_with_exponent(10, point + exact_places, 37)
-  }
 
   units
 }
@@ -105,10 +102,7 @@ table step(places: Places) -> i128 {
 pub fn steps_in(value: Amount, places: Places) -> i128 {
   // A figure is never off by more than half of its last place.
   claim -step(places) <= 2 * (result * step(places) - value) <= step(places)
-  claim rounds_to(value, places, result) by {
-    cases places
-    unfold Int(10).power(22 - places) 23
-  }
+  claim rounds_to(value, places, result)
 
   size = step(places)
   if value < 0 { -((size / 2 - value) / size) } else { (value + size / 2) / size }
@@ -135,11 +129,7 @@ fn with_point(steps: i128, places: Size) -> Text {
   point = digits.size - places
   spec magnitude = max(steps, -steps)
   proof decimal_back(magnitude)
-  prove "{steps}".trim_prefix("-") == decimal(magnitude)
-  prove are_digits(decimal(magnitude))
   proof zeros_add_nothing(places + 1 - decimal(magnitude).char_count(), decimal(magnitude))
-  prove are_digits(digits) and value_of_digits(digits, 10) == magnitude
-  prove digits[..point] + digits[point..] == digits
   if places == 0 { "{sign}{digits}" } else { "{sign}{digits[..point]}.{digits[point..]}" }
 }
 

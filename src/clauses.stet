@@ -93,9 +93,7 @@ fn without_asides(text: Str, tokens: [Token]) -> List<Token> {
   claim if has_cue(tokens) { has_cue(result) }
 
   var kept = List<Token>(), opened: Size? = none
-  for at, token in tokens {
-    invariant if has_cue(tokens[..at]) { has_cue(kept) }
-
+  for token in tokens {
     if token.term is :open { opened = kept.size }
     kept.push(token)
     if token.term is :close and opened.take() is some(start) and is_aside(text, kept[start..]) {

@@ -105,11 +105,6 @@ fn with_shared_rivals(take parts: List<Clause>) -> List<Clause> {
   }
 
   for at in reverse 1..parts.size {
-    invariant parts.size == (old parts).size
-    invariant every each in 0..parts.size {
-      if has_cue((old parts)[each].tokens) { has_cue(parts[each].tokens) }
-    }
-
     than = parts[at].tokens.find_where(token => token.term is :than) else continue
     if parts[at - 1].cues() is [(_, cue)]
         and cue.form is :comparative

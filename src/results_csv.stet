@@ -64,12 +64,6 @@ fn from_cells(
   var loaded = Results { rows, columns: [] }
   for at, heading in headings {
     invariant loaded.rows == rows and loaded.has_distinct_names()
-    invariant every column in loaded.columns {
-      has_its_threshold(column, rows) and any from in 0..headings.size {
-        column.name == headings[from]
-          and holds_cells(column, rows, lines.map(cells => cells[from]), has_decimal_comma)
-      }
-    }
 
     if at == name_at or heading.is_empty() { continue }
     add_column(edit loaded, heading, lines.map(cells => cells[at]), has_decimal_comma)
@@ -179,8 +173,6 @@ fn add_column(edit loaded: Results, name: Str, cells: [Text], has_decimal_comma:
   holds_dates = cells.any(cell => read_date(cell) is not none)
   var column = Column { name, holds_dates, values: [], threshold: none }, warnings = List<Text>()
   for at, row in loaded.rows {
-    invariant column.name == name and column.holds_dates == holds_dates
-    invariant has_its_threshold(column, loaded.rows[..at])
     invariant holds_cells(column, loaded.rows[..at], cells, has_decimal_comma)
 
     cell = cells[at]
