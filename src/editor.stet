@@ -17,6 +17,9 @@ pub type Editor {
   // Undo and redo only ever take out the very text that they recorded.
   claim can_undo(@report.text, @done) and can_redo(@report.text, @undone)
 
+  // Whatever she does, undoing it all gives the text that she opened.
+  claim every method { @opened_text() == (old self).opened_text() }
+
 // What the cursor steps over: a character as a reader sees it, or a figure.
 pub data Unit { start: Size, end: Size, link: Link? = none }
 
@@ -47,7 +50,11 @@ pub fn line_units(text: Str, at: Size) -> List<Unit> {
   units
 }
 
-pub fn Editor.new(take report: Report) -> Editor { Editor { report } }
+pub fn Editor.new(take report: Report) -> Editor {
+  claim result.opened_text() == (old report).text
+
+  Editor { report }
+}
 
 pub fn Editor.reload(edit self, take corrected: Results) {
   claim @report.text == old @report.text and @cursor == old @cursor
@@ -126,10 +133,9 @@ pub fn Editor.erase_forward(edit self) {
 fn Editor.change(edit self, start: Size, end: Size, inserted: Str) {
   require start <= end <= @report.text.size
 
-  // An edit changes just its own part of the text, and it can always be undone.
+  // An edit changes just its own part of the text.
   claim @report.text
     == (old @report.text).bytes[..start] + inserted.bytes + (old @report.text).bytes[end..]
-  claim @opened_text() == (old self).opened_text()
 
   if start == end and inserted.is_empty() { return }
   made = Change { at: start, removed: @report.text[start..end], inserted }
@@ -159,7 +165,6 @@ fn apply(edit report: Report, change: Change) {
 }
 
 pub fn Editor.undo(edit self) {
-  claim @opened_text() == (old self).opened_text()
   claim @done.size == max((old @done).size - 1, 0)
 
   change = @done.pop() else return
@@ -169,8 +174,6 @@ pub fn Editor.undo(edit self) {
 }
 
 pub fn Editor.redo(edit self) {
-  claim @opened_text() == (old self).opened_text()
-
   change = @undone.pop() else return
   apply(edit @report, change)
   @done.push(change)
