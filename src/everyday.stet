@@ -12,19 +12,19 @@ pub type Kind =
 const settings = """
   rain rainfall frost frosts snow drought storm storms wind winds weather sunshine temperature
   temperatures conditions season seasons year years month months week weeks spring summer autumn
-  winter january february march april may june july august september october november december
-  site sites soil soils field fields plot plots replicate replicates trials crop crops disease
-  sowing drilling planting harvest harvesting spraying irrigation fertilizer fertiliser nitrogen
-  fungicide herbicide pressure yields result results data details analysis variance table figure fig
-  figures appendix section report trial part parts weed weeds pest pests establishment growth
+  winter january february march april may june july august september october november december site
+  sites soil soils field fields plot plots replicate replicates trials crop crops disease sowing
+  drilling planting harvest harvesting spraying irrigation fertilizer fertiliser nitrogen fungicide
+  herbicide pressure yields result results data details analysis variance table figure fig figures
+  appendix section report trial part parts weed weeds pest pests establishment growth
   """
 
 const observations = """
   lodge lodged lodging leaned brackled sprout sprouted shattered germinated established tillered
   suffered survived recovered susceptible resistant tolerant prone affected damaged infected
-  diseased healthy clean mildew rust septoria blight suited suitable recommended new newcomer
-  tall short high low early late weak stiff good poor well badly poorly heavily dry wet cold cool warm hot
-  mild sown resown drilled planted harvested
+  diseased healthy clean mildew rust septoria blight suited suitable recommended new newcomer tall
+  short high low early late weak stiff good poor well badly poorly heavily dry wet cold cool warm
+  hot mild sown resown drilled planted harvested
   """
 
 const openers = """
