@@ -26,7 +26,7 @@
 - A variety that has a capital in the table needs it in the report.
 - A word that the editor doesn't know may be a variety that has gone if it has a capital or a digit. So may a whole number, unless a unit or a word such as "by" or "Table" shows that it's a quantity. With a word of comparison, either makes its sentence uncheckable. "Sowing was later than usual" has neither, and isn't a claim.
 - Brackets in a claim are skipped only if they just give numbers, as "(9.4 t/ha)", "(P < 0.05)" and "(Table 2)" do.
-- Words before a claim put it in doubt if they may add a variety, name another measure or disown it, as "Like Cora,", "For maturity," and "We failed to show that" do. After a clause with an unknown word, "earlier" and "later" have to name their measure.
+- Words before a claim put it in doubt if they may add a variety, name another measure or disown it, as "Like Cora,", "For maturity," and "We failed to show that" do. After a clause with an unknown word, "earlier" and "later" have to name their measure. So does any claim after an unknown label, such as "Norfolk:".
 - A sentence that echoes the claim before it, such as "So did Dunlin" or "Cora did not", is uncheckable.
 - A figure is a number without its unit. Its link names the whole heading, so if the unit changes it shows `[missing]`, and its sentence is listed as uncheckable.
 - A figure rounds halves away from zero, to at most 6 places. A date is shown as "2 June".

@@ -30,7 +30,7 @@ const observations = """
 const openers = """
   we our there these some most many each all further after before during despite since when under
   across over throughout as once then now thus consequently moreover furthermore interestingly
-  surprisingly notably unfortunately importantly summary conclusion general addition averaged
+  surprisingly notably unfortunately importantly summary conclusion general addition averaged note
   """
 
 const kinds: Map<Text, Kind> = Map.of_pairs(

@@ -136,6 +136,12 @@ fn read_in_place(
     fail in_doubt(text, parts[at - 1])
   }
 
+  if at > 0
+      and remarks.may_be_lost_heading(text, parts[at - 1], parts[at])
+      and comparison.named_columns(parts[at].tokens) is none {
+    fail in_doubt(text, parts[at - 1])
+  }
+
   var exceptions = List<Reading>(), is_past_remark = false
   for part in sequel(text, parts, at) {
     if not part.is_fragment() {

@@ -58,6 +58,7 @@ const understood: List<(Str, Str)> = [
   ("In 2025/26, Avalon outyielded Brio.", "Avalon higher Brio: Yield"),
   ("2) Avalon outyielded Brio in the 2026 trial.", "Avalon higher Brio: Yield"),
   ("Brio was taller than Cora (95 cm against 81 cm).", "Brio higher Cora: Height"),
+  ("Norfolk: Avalon had a higher yield than Brio.", "Avalon higher Brio: Yield"),
   ("On light land, Avalon outyielded Brio.", "Avalon higher Brio: Yield"),
   ("Avalon, bred in Norfolk, outyielded Brio.", "Avalon higher Brio: Yield"),
   ("With a height of 88 cm, Avalon outyielded Brio.", "Avalon higher Brio: Yield"),

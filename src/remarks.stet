@@ -90,6 +90,11 @@ pub fn sets_measure(part: Clause) -> Bool {
     and not has_number(part.tokens)
 }
 
+// Such as "Ear length:", if that column has gone.
+pub fn may_be_lost_heading(text: Str, part: Clause, next: Clause) -> Bool {
+  part.is_fragment() and next.joiner is :contrast and not strange_words(text, part).is_empty()
+}
+
 // Whether the words between a name and its verb only describe it, as "a newcomer" does. "Like
 // Dunlin" adds a variety, and the "(late)" of "Cora (late)" may be from a row that has gone.
 pub fn only_describes(text: Str, name: Token, part: Clause) -> Bool {
