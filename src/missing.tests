@@ -127,7 +127,7 @@ const measured_claims: List<Str> = [
   "For M, X was higher than Brio.",
   "In M, X outyielded Brio.",
   "For M, X was later than Brio.",
-  "M: X was the tallest.",
+  "M: X was taller than Brio.",
   "X had a M of 7.0 and was higher than Brio.",
   "X outyielded Brio in yield and M.",
   "X outyielded Brio, and did the same in M.",
