@@ -100,3 +100,8 @@ test "from CSV and prose to verdicts, as a plain model has it" (
     loaded,
   ) == ranking
 }
+
+test "a variety isn't among the highest because it's named with the one that beat it" {
+  expect verdicts("Avalon and Brio were among the highest yielding.", trial()) == [:untrue]
+  expect verdicts("Avalon and Cora were among the earliest.", trial()) == [:holds]
+}
