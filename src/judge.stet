@@ -187,3 +187,21 @@ pub proof fn only_one_variety_is_highest(a: Size, b: Size, rows: [Row], column: 
     and Claim { subjects: [b], relation: :higher, rivals: :all_others }.verdict(rows, column)
       is :holds)
 }
+
+// However many varieties share the claim, none that's among the highest has another above it. The
+// same goes for the lowest.
+pub proof fn nothing_beats_one_among_the_best(
+  subjects: List<Size>,
+  a: Size,
+  b: Size,
+  rows: [Row],
+  column: Column,
+) {
+  require subjects.has(a) and b < rows.size and rows[b].role is :variety
+  claim not (Claim { subjects, relation: :not_lower, rivals: :all_others }.verdict(rows, column)
+      is :holds
+    and compares(:higher, column, b, a))
+  claim not (Claim { subjects, relation: :not_higher, rivals: :all_others }.verdict(rows, column)
+      is :holds
+    and compares(:lower, column, b, a))
+}
