@@ -20,7 +20,7 @@
 - Every claim is checked against the one loaded table, whatever year or site the sentence mentions.
 - "Highest" ranks the varieties that have a row. One whose row is removed leaves the ranking, while a claim that names it becomes uncheckable.
 - A row with "mean" or "average" in its name can be compared with, but isn't ranked. Rows such as CV, SED and P-value can only be quoted. Any other row is a variety, and Ctrl-T colors those that aren't.
-- "A and B were the tallest" needs each to lead all the rest. "Did not outyield A or B" is true only if it outyielded neither.
+- "A and B were the tallest" needs each to lead all the rest. "A and B were among the tallest" is false if either leads the other. "Did not outyield A or B" is true only if it outyielded neither.
 - A claim that names no measure takes the one from the clause before it. Otherwise "outyielded", "taller" and "earlier" mean the only column for yield, height or timing. If there are several, or the word is "higher" or "similar", the claim is uncheckable until it names one.
 - "Earlier" and "later" need dates or days. A score won't do, since nothing says which end of it is early.
 - A variety that has a capital in the table needs it in the report.

@@ -41,6 +41,9 @@ pub fn Claim.rivals_of(self, subject: Size, rows: [Row]) -> List<Size> {
   match @rivals {
     :named(rivals) => rivals
     :each_other => @subjects.filter(row => row != subject)
+
+    // Joint leaders needn't lead each other, but those "among the highest" have to keep up.
+    :all_others if @relation is :not_lower | :not_higher => other_varieties([subject], rows)
     :all_others => other_varieties(@subjects, rows)
   }
 }
@@ -122,8 +125,13 @@ spec fn is_rival(stated: Claim, subject: Int, row: Int, rows: [Row]) -> Bool {
   match stated.rivals {
     :named(rivals) => rivals.has(row)
     :each_other => stated.subjects.has(row) and row != subject
-    :all_others =>
-      0 <= row < rows.size and rows[row].role is :variety and not stated.subjects.has(row)
+    :all_others => 0 <= row < rows.size
+      and rows[row].role is :variety
+      and if stated.relation is :not_lower | :not_higher {
+        row != subject
+      } else {
+        not stated.subjects.has(row)
+      }
   }
 }
 
