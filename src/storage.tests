@@ -41,3 +41,11 @@ test "whatever the disk does, the report is whole, and is new if it counts as sa
   expect Fs.files["report.txt"] == "new old"
     or (app.is_modified() and Fs.files["report.txt"] == "old")
 }
+
+test "a second rescue keeps its work, and the first one's" {
+  Fs.files[rescue_name] = copy "earlier".bytes
+  var app = after_typing("my ")
+  Fs.files["report.txt"] = copy "theirs".bytes
+  expect rescue(files(), edit app) fails Failure { .. }
+  expect Fs.files[rescue_name].starts_with("earlier") and Fs.files[rescue_name].ends_with("my old")
+}
