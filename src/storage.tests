@@ -49,3 +49,32 @@ test "a second rescue keeps its work, and the first one's" {
   expect rescue(files(), edit app) fails Failure { .. }
   expect Fs.files[rescue_name].starts_with("earlier") and Fs.files[rescue_name].ends_with("my old")
 }
+
+// What's printed doesn't count, since the terminal may have closed.
+test "while the disk works, every interrupted session leaves its work in a file" (
+  conflicts: [Bool; 4],
+) {
+  var rescued = List<Text>()
+  for at, has_conflict in conflicts {
+    var app = after_typing("draft {at} ")
+    if has_conflict {
+      Fs.files["report.txt"] = copy "theirs".bytes
+      rescued.push(app.editor.report.text)
+    }
+
+    rescue(files(), edit app) catch _ {}
+    expect Fs.files["report.txt"] == if has_conflict { "theirs" } else { "draft {at} old" }
+    for text in rescued { expect Fs.files[rescue_name].contains(text) }
+  }
+}
+
+test "editors that are closed at the same time all keep their work" {
+  apps = ["a ", "b ", "c "].map(typed => after_typing(typed))
+  _ = tasks.map(apps, opened => {
+    var app = copy opened
+    rescue(files(), edit app) catch _ {}
+  })
+
+  kept = concat([Fs.files["report.txt"], Fs.files[rescue_name]])
+  expect apps.all(app => kept.contains(app.editor.report.text))
+}
