@@ -34,4 +34,4 @@
 - A cell that can't be read counts as missing, with a warning. So does a negative threshold, and a number with more than 15 digits before its point or 22 after.
 - A table with a repeated name, two threshold rows or a row of the wrong length is refused. On a reload, the earlier results stay, under a warning.
 - A sentence is "no longer true" if it passed before a reload in this session and hasn't been reworded. Those come first on the list. Any other false sentence is "not true".
-- Saving asks first if another program has changed the report. If the terminal closes or a signal stops the editor, unsaved work is saved. If that can't be done, it goes to a new rescued-report.txt in the working folder, or failing that to standard output.
+- Saving asks first if another program has changed the report. If the terminal closes or a signal stops the editor, unsaved work is saved. If that can't be done, it goes to rescued-report.txt in the working folder, after whatever that already holds, or failing that to standard output.

@@ -11,6 +11,7 @@ pub data Failure { message: Text }
 type ChangedElsewhere {}
 
 const rescue_name = "rescued-report.txt"
+const rescue_divider = "\n\n===== Rescued later =====\n\n"
 
 // A new report starts empty.
 pub fn open(paths: Paths, may_be_new: Bool = true) -> App {
@@ -104,8 +105,15 @@ pub fn save(paths: Paths, edit app: App, overwrites: Bool = false) {
 pub fn rescue(paths: Paths, edit app: App) {
   if app.is_modified() { save(paths, edit app) }
   if not app.is_modified() { return }
-  io.save_new("./{rescue_name}", app.editor.report.text) catch _ {
-    Console.print(app.editor.report.text)
+  text = app.editor.report.text
+  io.update("./{rescue_name}", contents => {
+    if contents is some(earlier) {
+      concat([earlier, rescue_divider, text])
+    } else {
+      copy text.bytes
+    }
+  }) catch _ {
+    Console.print(text)
     fail Failure { message: "can't save the report, so it's printed above" }
   }
 
