@@ -8,6 +8,7 @@ import signal
 import struct
 import subprocess
 import termios
+import threading
 from pathlib import Path
 
 report, results = Path("report.txt"), Path("results.csv")
@@ -55,3 +56,16 @@ os.close(editor.keyboard)
 editor.process.send_signal(signal.SIGHUP)
 editor.process.wait(60)
 assert report.read_text() == "*Avalon outyielded Brio."
+
+# Results from a named pipe can only be read once, so the editor mustn't wait to read them again.
+table = results.read_text()
+results.unlink()
+os.mkfifo(results)
+threading.Thread(target=results.write_text, args=[table], daemon=True).start()
+editor = Editor()
+try:
+    editor.press("\x12", "earlier")
+    editor.press("!\x13", "Saved.")
+finally:
+    editor.process.kill()
+assert report.read_text() == "!*Avalon outyielded Brio."
