@@ -49,11 +49,21 @@ fn parse_results(snapshot: Snapshot) -> Results {
   }
 }
 
-pub fn reload(paths: Paths, edit app: App) { use_results(edit app, read_results(paths)) }
+// A second read of a pipe would wait for a writer, with the screen frozen.
+fn reread_results(paths: Paths) -> Snapshot {
+  stat = io.stat(paths.results) catch e { return :unreadable("{e}") }
+  if stat is some(found) and found.kind is not :file {
+    return :unreadable("only an ordinary file can be reloaded")
+  }
+
+  read_results(paths)
+}
+
+pub fn reload(paths: Paths, edit app: App) { use_results(edit app, reread_results(paths)) }
 
 // Reloads once the file has changed and then stayed the same, so as not to catch it half written.
 pub fn watch(paths: Paths, edit app: App) {
-  snapshot = read_results(paths)
+  snapshot = reread_results(paths)
   if snapshot != app.used and snapshot == app.glimpsed { use_results(edit app, snapshot) }
   app.glimpsed = snapshot
 }
