@@ -280,3 +280,21 @@ test "any jumble of words is read without comparing a variety with itself" (pick
     }
   }
 }
+
+test "familiar words in another order aren't taken for a familiar claim" {
+  text = each(
+    "Cora lodged but was comparable in yield with Avalon and Brio.",
+    "Avalon and Brio were comparable in yield with the control.",
+    "Cora lodged but had the highest yield compared with Avalon.",
+    "Cora lodged but with Avalon outyielded Brio.",
+    "Avalon was outyielded compared with Brio.",
+    "Avalon yielded more than 120% of Brio.",
+    "Avalon was not the tallest control.",
+  )
+  expect claims_in(text, trial()) == ["?"]
+}
+
+test "a passive isn't turned round" {
+  expect claims_in("Avalon was outyielded by both of the others.", trial())
+    == ["Avalon lower all: Yield"]
+}
