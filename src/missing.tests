@@ -2,7 +2,7 @@
 // depends on the table, so these tests read each sentence both with its results and without them.
 import ./results { Results }
 import ./review
-import ./trial { brief, results_of }
+import ./trial { Outcome, outcome, results_of }
 
 // A variety's name can look like a number, an article, two sentences or another variety.
 const names: List<Str> = ["Cora", "101", "A", "x7", "Red Fife", "St. Ives", "Avalon 2", "Brio (C2)"]
@@ -15,20 +15,6 @@ fn table_of(extra: Str?, columns: [Str]) -> Results {
   if extra is some(name) { rows.push((name, 7)) }
   lines = rows.map(((name, value)) => "{name}{",{value}".repeat(columns.size)}")
   results_of("Variety,{columns.join(",")}\n{lines.join("\n")}")
-}
-
-// How each claim in a text was read, and whether the text as a whole passes.
-data Outcome { claims: List<Text>, passes: Bool }
-
-fn outcome(text: Str, loaded: Results) -> Outcome {
-  found = review.findings(text, loaded)
-  Outcome {
-    claims: found.flat_map(finding => finding.checks.map(check => match check.reading.meaning {
-      :clear(read) => brief(read, loaded)
-      :unclear(_) => "?"
-    })),
-    passes: found.all(finding => finding.verdict() is :holds),
-  }
 }
 
 // If a text passes now, it has to make just the claims that it made before. None of those can then

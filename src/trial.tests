@@ -3,6 +3,7 @@ import system { FakeDisk }
 import ./comparison { Comparison }
 import ./results { Results }
 import ./results_csv
+import ./review
 
 pub const trial_csv = """
   Variety,Yield (t/ha),Height (cm),Heading,Protein (%)
@@ -39,6 +40,20 @@ pub fn brief(read: Comparison, loaded: Results) -> Text {
   denial = if read.stated.is_negated { "NOT " } else { "" }
   measure = results.split_label(loaded.columns[read.column].name).0
   "{subjects} {denial}{read.stated.relation.name} {rivals}: {measure}"
+}
+
+// How each claim in a text was read, and whether the text as a whole passes.
+pub data Outcome { claims: List<Text>, passes: Bool }
+
+pub fn outcome(text: Str, loaded: Results) -> Outcome {
+  found = review.findings(text, loaded)
+  Outcome {
+    claims: found.flat_map(finding => finding.checks.map(check => match check.reading.meaning {
+      :clear(read) => brief(read, loaded)
+      :unclear(_) => "?"
+    })),
+    passes: found.all(finding => finding.verdict() is :holds),
+  }
 }
 
 pub fn trial_disk() -> FakeDisk {

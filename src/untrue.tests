@@ -1,0 +1,73 @@
+// No false sentence may pass, however it's worded. These tests build sentences that a person would
+// call false of one table. The editor may call each one untrue or uncheckable.
+import ./results { Results }
+import ./trial { outcome, results_of }
+
+// Avalon leads and Dunlin trails, except in straw yield. Brio and Cora are tied.
+fn ranked() -> Results {
+  results_of("""
+    Variety,Yield (t/ha),Height (cm),Heading (days),Straw yield
+    Avalon,9,9,9,1
+    Brio,5,5,5,5
+    Cora,5,5,5,5
+    Dunlin,1,1,1,9
+    LSD,1,1,1,1
+    """)
+}
+
+fn passing(texts: [Text]) -> List<Text> {
+  loaded = ranked()
+  texts.filter(text => outcome(text, loaded).passes)
+}
+
+// Returns every way to take one wording from each slot, in which bars part the wordings.
+fn wordings(slots: [Str]) -> List<Text> {
+  var texts: List<Text> = [""]
+  for slot in slots {
+    texts = texts.flat_map(start => slot.split('|').map(next => "{start}{next}"))
+  }
+
+  texts
+}
+
+test "a claim is never moved from its subject to the varieties that it's compared with" {
+  expect passing(wordings([
+    "Dunlin |Dunlin lodged but |Dunlin, a newcomer, |Dunlin is new. This variety ",
+    "was comparable in yield|had a similar height|was the tallest|had the highest yield|was taller",
+    " with| to| than| compared with| compared to",
+    " Avalon.| the control Avalon.| Brio and Cora.| both Brio and Cora.| that of Brio and Cora.",
+  ])) == []
+}
+
+test "a passive is never read as its opposite" {
+  expect passing(wordings([
+    "Avalon was |Avalon is clearly |The yield of Avalon was |Dunlin was not ",
+    "outyielded |outyielded this year |outyielded by 0.4 t/ha ",
+    "by |compared with ",
+    "|both |both of |that of |the yield of |the 5.0 t/ha of ",
+    "Brio and Cora.|the others.",
+  ])) == []
+}
+
+test "a share of a result is never taken for the whole" {
+  expect passing(wordings([
+    "Avalon yielded more than 200%|Dunlin yielded less than 10%|Cora's yield was similar to 50%",
+    " of | that of | of the yield of ",
+    "Brio.",
+  ])) == []
+}
+
+// Otherwise a reader that doubted everything would pass the other tests.
+test "true sentences in the same styles pass" {
+  text = each(
+    "Dunlin was outyielded by both of Brio and Cora.",
+    "Dunlin was clearly outyielded by 4.0 t/ha by Brio.",
+    "The highest yield was achieved with Avalon.",
+    "Yield was higher with Avalon than with Brio.",
+    "Avalon was the tallest compared with all the others.",
+    "Avalon had the highest yield with 9.0 t/ha.",
+    "Avalon's yield was higher than the 5.0 t/ha of Brio.",
+  )
+  found = outcome(text, ranked())
+  expect found.passes and not found.claims.is_empty()
+}
