@@ -143,6 +143,13 @@ pub fn is_verb(text: Str, tokens: [Token], at: Size) -> Bool {
   }
 }
 
+// Returns where the first verb is, or the end if there's none.
+pub fn verb_position(text: Str, tokens: [Token]) -> Size {
+  var at: Size = 0
+  while at < tokens.size and not is_verb(text, tokens, at) { at += 1 }
+  at
+}
+
 // Returns how many tokens make up the list of names that `ahead` starts with, as in "A, B and C".
 fn list_size(text: Str, ahead: [Token], is_object: Bool) -> Size {
   claim every at in 1..result { ahead.get(at)?.term is not some(:cue(_)) }

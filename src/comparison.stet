@@ -39,9 +39,10 @@ pub fn read(text: Str, clause: Clause, context: Context, loaded: Results) -> Com
   [(at, cue)] = clause.cues()
     else fail Doubt { reason: "Put each comparison in a clause of its own." }
   check_modifiers(tokens, at, cue)
+  if has_companion(text, tokens, cue) { fail unclear_parties() }
 
   var stated = if cue.form is :superlative {
-    read_superlative(tokens, at, cue, context)
+    read_superlative(text, tokens, at, cue, context)
   } else {
     read_pair(text, tokens, at, cue, context)
   }
@@ -69,7 +70,7 @@ fn check_known(text: Str, token: Token) {
 fn check_modifiers(tokens: [Token], cue_at: Size, cue: Cue) {
   for at, token in tokens {
     if token.term is :among and not (at + 1 == cue_at and cue.form is :superlative) {
-      fail Doubt { reason: "It isn't clear which varieties are compared." }
+      fail unclear_parties()
     }
 
     // "Not much taller" and "not taller than the rest" can each be taken two ways.
@@ -81,10 +82,32 @@ fn check_modifiers(tokens: [Token], cue_at: Size, cue: Cue) {
   }
 }
 
-fn read_superlative(tokens: [Token], at: Size, cue: Cue, context: Context) -> Claim {
-  // In "the tallest of A and B", those are the field and not the winners.
-  for next in at + 1..tokens.size {
-    if tokens[next - 1].term is :of and tokens[next].term is :rows(_) {
+// "With Brio" may add a subject or a rival. It only names the subject if the clause is about a
+// measure, as in "Yield was highest with Brio".
+fn has_companion(text: Str, tokens: [Token], cue: Cue) -> Bool {
+  opening = tokens[..clauses.verb_position(text, tokens)]
+  if cue.form is not :likeness and named_columns(opening) is not none { return false }
+  for at, token in tokens {
+    if token.spelling(text) != "with" { continue }
+    next = tokens[at + 1..].first_where(later => later.term is not :filler) else continue
+    if is_party(next) or next.term is :noun { return true }
+  }
+
+  false
+}
+
+fn read_superlative(text: Str, tokens: [Token], at: Size, cue: Cue, context: Context) -> Claim {
+  // "Of A and B", "compared with A" and "the tallest control" each give a field, and not a winner.
+  after = tokens[at..].filter(token => token.term is not :filler | :measure(_))
+  for next in 1..after.size {
+    narrows_field = match after[next - 1].term {
+      :of => after[next].term is :rows(_)
+      :than | :to => after[next].term is :rows(_) | :noun
+      :cue(_) => after[next].spelling(text) == "control"
+      else => false
+    }
+
+    if narrows_field {
       fail Doubt { reason: "Only a ranking of the whole trial can be checked." }
     }
   }
@@ -123,7 +146,7 @@ fn read_pair(text: Str, tokens: [Token], at: Size, cue: Cue, context: Context) -
       or any later in rivals_at + 1..tokens.size {
         is_party(tokens[later]) or clauses.is_verb(text, tokens, later)
       } {
-    fail Doubt { reason: "It isn't clear which varieties are compared." }
+    fail unclear_parties()
   }
 
   subjects = subjects_in(tokens[..divider], context)
@@ -132,10 +155,26 @@ fn read_pair(text: Str, tokens: [Token], at: Size, cue: Cue, context: Context) -
     fail Doubt { reason: "It compares a variety with itself." }
   }
 
-  is_passive = cue.form is :transitive
-    and tokens[..rivals_at].last_where(token => token.term is not :filler | :noun)?.term
-      is some(:by)
-  Claim { subjects, relation: if is_passive { :lower } else { cue.relation }, rivals }
+  if tokens[divider + 1].term is :number | :figure {
+    fail Doubt { reason: "A comparison with a number, or a share of a result, can't be checked." }
+  }
+
+  is_reversed =
+    cue.form is :transitive and is_passive(text, tokens[..at], tokens[at + 1..rivals_at])
+  Claim { subjects, relation: if is_reversed { :lower } else { cue.relation }, rivals }
+}
+
+// `before` leads up to "outyielded", and `between` from there to the rivals.
+fn is_passive(text: Str, before: [Token], between: [Token]) -> Bool {
+  link = between.last_where(token => token.term is not :filler | :noun | :of)
+  if link?.term is some(:by) { return true }
+  verb = before.last_where(token => token.term is :verb)
+  if link is not none
+      or (verb is some(word) and word.spelling(text) is "was" | "were" | "is" | "are") {
+    fail Doubt { reason: "It isn't clear which variety outyielded which." }
+  }
+
+  false
 }
 
 // Returns where the word is that parts the subjects from their rivals.
@@ -154,6 +193,10 @@ fn subjects_in(tokens: [Token], context: Context) -> List<Size> {
     [group] => group
     else => fail no_subject()
   }
+}
+
+fn unclear_parties() -> Doubt {
+  Doubt { reason: "It isn't clear which varieties are compared." }
 }
 
 fn no_subject() -> Doubt {

@@ -21,7 +21,7 @@ pub fn is_aside(part: Clause) -> Bool {
 // Whether a clause says something of its own, as "Dunlin lodged" and "Dunlin gave 8.7 t/ha" do.
 // "Dunlin did the same" and "the gap wasn't significant" don't.
 pub fn stands_alone(text: Str, clause: Clause) -> Bool {
-  predicate = from_verb(text, clause.tokens)
+  predicate = clause.tokens[clauses.verb_position(text, clause.tokens)..]
   head = predicate.first_where(token => token.term is not :verb | :filler | :negation | :degree)
     else return false
   if head.everyday is some(:observation) { return true }
@@ -33,12 +33,6 @@ pub fn stands_alone(text: Str, clause: Clause) -> Bool {
     })
 }
 
-fn from_verb(text: Str, tokens: [Token]) -> [Token] {
-  var at: Size = 0
-  while at < tokens.size and not clauses.is_verb(text, tokens, at) { at += 1 }
-  tokens[at..]
-}
-
 // Such as the end of "but suffered from mildew and rust".
 pub fn continues_remark(part: Clause) -> Bool {
   part.tokens.all(
@@ -46,8 +40,6 @@ pub fn continues_remark(part: Clause) -> Bool {
       or token.everyday is some(:observation | :setting)
   )
 }
-
-fn spelling(text: Str, token: Token) -> Text { text[token.start..token.end].lower_ascii() }
 
 // Returns the words that the editor knows nothing about. The name of a place, as in "in East
 // Anglia", isn't one of them.
@@ -58,7 +50,7 @@ pub fn strange_words(text: Str, part: Clause) -> List<Token> {
       continue
     }
 
-    is_place = token.term is :preposition and spelling(text, token) is "in" | "at" | "on"
+    is_place = token.term is :preposition and token.spelling(text) is "in" | "at" | "on"
     if token.term is :unknown and token.everyday is none { found.push(token) }
   }
 
@@ -73,7 +65,7 @@ pub fn sets_scene(text: Str, part: Clause) -> Bool {
   if strange.is_empty() { return true }
   if strange.any(token => token.may_be_name) { return false }
   first = part.tokens[0]
-  match spelling(text, first) {
+  match first.spelling(text) {
     "at" | "on" => true
     "in" | "for" => part.tokens[1] != strange[0]
     "as" => false
@@ -129,8 +121,8 @@ fn is_echo(text: Str, clause: Clause) -> Bool {
   tokens = clause.tokens
   rest = tokens.filter(token => not is_party(token) and not token.may_be_name)
   if rest.size == tokens.size or not clause.cues().is_empty() { return false }
-  if tokens.any(token => echo_words.has(spelling(text, token)))
-      or spelling(text, tokens[tokens.size - 1]) == "too" {
+  if tokens.any(token => echo_words.has(token.spelling(text)))
+      or tokens[tokens.size - 1].spelling(text) == "too" {
     return not stands_alone(text, clause)
   }
 

@@ -17,6 +17,8 @@ pub data Token {
 // Whether it names a row, or may have done in earlier results.
 pub fn Token.is_name(self) -> Bool { @term is :rows(_) or @may_be_name }
 
+pub fn Token.spelling(self, text: Str) -> Text { text[@start..@end].lower_ascii() }
+
 pub spec fn has_cue(tokens: [Token]) -> Bool {
   any token in tokens { token.term is :cue(_) }
 }
