@@ -298,3 +298,7 @@ test "a passive isn't turned round" {
   expect claims_in("Avalon was outyielded by both of the others.", trial())
     == ["Avalon lower all: Yield"]
 }
+
+test "a remark inside a list of subjects doesn't drop the first of them" {
+  expect claims_in("Cora, which lodged, and Avalon outyielded Brio.", trial()) == ["?"]
+}
