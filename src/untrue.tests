@@ -57,6 +57,14 @@ test "a share of a result is never taken for the whole" {
   ])) == []
 }
 
+test "every subject of a list is checked, whatever is said of it in passing" {
+  expect passing(wordings([
+    "Dunlin|Elan|In Norfolk, both Dunlin|Cora lodged, but the variety Dunlin",
+    "|, which lodged,|, which lodged but recovered,|, the earliest,| (untreated)| – which lodged –",
+    " and Avalon outyielded Brio.| and, in Norfolk, Avalon lodged but outyielded Brio.",
+  ])) == []
+}
+
 // Otherwise a reader that doubted everything would pass the other tests.
 test "true sentences in the same styles pass" {
   text = each(
@@ -67,6 +75,10 @@ test "true sentences in the same styles pass" {
     "Avalon was the tallest compared with all the others.",
     "Avalon had the highest yield with 9.0 t/ha.",
     "Avalon's yield was higher than the 5.0 t/ha of Brio.",
+    "Dunlin, a newcomer, lodged, and Avalon outyielded Brio.",
+    "Dunlin, which lodged, was the shortest, and Avalon was the tallest.",
+    "In Norfolk, the crop lodged, and Avalon outyielded Brio.",
+    "Brio outyielded Dunlin but not Cora, which lodged, and Avalon was the tallest.",
   )
   found = outcome(text, ranked())
   expect found.passes and not found.claims.is_empty()
