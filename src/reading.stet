@@ -211,6 +211,7 @@ fn exception(part: Clause, found: Comparison) -> Reading? {
 fn stray_lead(text: Str, parts: [Clause], at: Size) -> Clause? {
   clause = parts[at]
   if at > 0 and may_be_disowned(text, parts[at - 1], clause) { return parts[at - 1] }
+  if subject_left_waiting(parts, at) is some(part) { return part }
   has_list = groups(clause.tokens).first() is some(names) and names.size > 1
   is_ranking = clause.cues().any(((_, cue)) => cue.form is :superlative)
   for before in reverse 0..at {
@@ -236,6 +237,24 @@ fn stray_lead(text: Str, parts: [Clause], at: Size) -> Clause? {
   }
 
   none
+}
+
+// Returns an earlier name that has had a remark but no verb of its own, as Cora has in "Cora, which
+// lodged, and Avalon outyielded Brio".
+fn subject_left_waiting(parts: [Clause], at: Size) -> Clause? {
+  if parts[at].joiner is :contrast | :report { return none }
+  name_at = try parts[..at].find_last_where(part => is_bare_name(part))
+  if name_at + 1 == at { return none }
+  remark = parts[name_at + 1]
+  has_own_verb = parts[name_at + 2..at].any(
+    part => part.has_verb and part.joiner == remark.joiner and part.tokens[0].term is not :which
+  )
+  if has_own_verb or remark.tokens[0].is_name() { none } else { parts[name_at] }
+}
+
+fn is_bare_name(part: Clause) -> Bool {
+  part.tokens.any(token => token.is_name())
+    and part.tokens.all(token => token.is_name() or token.term is :filler | :noun)
 }
 
 // As in "We failed to show that …" and "It's doubtful, however, that …".
