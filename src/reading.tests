@@ -302,3 +302,8 @@ test "a passive isn't turned round" {
 test "a remark inside a list of subjects doesn't drop the first of them" {
   expect claims_in("Cora, which lodged, and Avalon outyielded Brio.", trial()) == ["?"]
 }
+
+test "a comma doesn't hide the words that disown a claim" {
+  expect claims_in("The results do not, however, show that Avalon outyielded Brio.", trial())
+    == ["?"]
+}
