@@ -65,6 +65,16 @@ test "every subject of a list is checked, whatever is said of it in passing" {
   ])) == []
 }
 
+test "a claim that's disowned never passes, however far back that was" {
+  expect passing(wordings([
+    "The results do not|We failed to|No trial could",
+    " |, however, |, in Norfolk, on average, ",
+    "show that|establish that|show whether",
+    " |: |, overall, |, in Norfolk, | Cora lodged and |, although Cora lodged, ",
+    "Avalon outyielded Brio.|Avalon lodged and outyielded Brio.",
+  ])) == []
+}
+
 // Otherwise a reader that doubted everything would pass the other tests.
 test "true sentences in the same styles pass" {
   text = each(
@@ -79,6 +89,11 @@ test "true sentences in the same styles pass" {
     "Dunlin, which lodged, was the shortest, and Avalon was the tallest.",
     "In Norfolk, the crop lodged, and Avalon outyielded Brio.",
     "Brio outyielded Dunlin but not Cora, which lodged, and Avalon was the tallest.",
+    "The results, however, show that, in Norfolk, Avalon outyielded Brio.",
+    "Cora did not lodge, and the results show that Avalon outyielded Brio.",
+    "We did not find that Cora lodged, but Avalon outyielded Brio.",
+    "Brio's yield was not higher than that of Cora, and Avalon was the tallest.",
+    "Cora did not lodge that year, and Avalon outyielded Brio.",
   )
   found = outcome(text, ranked())
   expect found.passes and not found.claims.is_empty()
