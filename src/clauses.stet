@@ -55,7 +55,7 @@ pub fn split(text: Str, sentence: [Token]) -> List<Clause> {
     if joiner is some(next) {
       if not clause.tokens.is_empty() {
         found.push(replace(edit clause, Clause { joiner: next, tokens: [], has_verb: false }))
-      } else if next is not :comma {
+      } else if next is not :comma and clause.joiner is not :report {
         clause.joiner = next  // as in ", and"
       }
 

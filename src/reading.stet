@@ -210,7 +210,7 @@ fn exception(part: Clause, found: Comparison) -> Reading? {
 // name of a variety that has left the table.
 fn stray_lead(text: Str, parts: [Clause], at: Size) -> Clause? {
   clause = parts[at]
-  if at > 0 and may_be_disowned(text, parts[at - 1], clause) { return parts[at - 1] }
+  if remarks.disowning_words(text, parts[..at + 1]) is some(part) { return part }
   if subject_left_waiting(parts, at) is some(part) { return part }
   has_list = groups(clause.tokens).first() is some(names) and names.size > 1
   is_ranking = clause.cues().any(((_, cue)) => cue.form is :superlative)
@@ -255,17 +255,6 @@ fn subject_left_waiting(parts: [Clause], at: Size) -> Clause? {
 fn is_bare_name(part: Clause) -> Bool {
   part.tokens.any(token => token.is_name())
     and part.tokens.all(token => token.is_name() or token.term is :filler | :noun)
-}
-
-// As in "We failed to show that …" and "It's doubtful, however, that …".
-fn may_be_disowned(text: Str, previous: Clause, clause: Clause) -> Bool {
-  if clause.joiner is :report {
-    return previous.is_negated() or not remarks.strange_words(text, previous).is_empty()
-  }
-
-  clause.tokens is [first, second, ..]
-    and text[first.start..first.end] == "that"
-    and second.term is not :of
 }
 
 // Returns whom a clause is about if it doesn't say. `topic` is whom the sentence was last about.

@@ -73,6 +73,37 @@ pub fn sets_scene(text: Str, part: Clause) -> Bool {
   }
 }
 
+// Returns words that may disown the last of these clauses, as in "We failed to show that …" and
+// "It's doubtful, however, that …". They reach as far as the next "but".
+pub fn disowning_words(text: Str, parts: [Clause]) -> Clause? {
+  for at in reverse 1..parts.size {
+    (previous, part) = (parts[at - 1], parts[at])
+    if opens_report(text, part.tokens) or opens_report(text, previous.tokens.last_items(1)) {
+      return previous
+    }
+
+    if part.joiner is :contrast { break }
+    if any word in 0..previous.tokens.size { opens_report(text, previous.tokens[word..]) } {
+      return previous
+    }
+
+    if part.joiner is not :report { continue }
+    start = parts[..at].find_last_where(earlier => earlier.joiner is not :comma) else 0
+    for source in parts[start..at] {
+      if source.is_negated() or not strange_words(text, source).is_empty() { return source }
+    }
+  }
+
+  none
+}
+
+// Whether these words start with "whether", or a "that" unlike those of "that of Brio" and "that
+// year".
+fn opens_report(text: Str, ahead: [Token]) -> Bool {
+  ahead[0].spelling(text) is "that" | "whether"
+    and not (ahead.get(1) is some(next) and (next.term is :of or next.everyday is some(:setting)))
+}
+
 // Such as "For protein," and "Straw yield:".
 pub fn sets_measure(part: Clause) -> Bool {
   part.is_fragment()
