@@ -307,3 +307,16 @@ test "a comma doesn't hide the words that disown a claim" {
   expect claims_in("The results do not, however, show that Avalon outyielded Brio.", trial())
     == ["?"]
 }
+
+test "a comparison isn't passed over as an observation" {
+  expect claims_in("Brio outyielded KWS Dune and was well ahead of Avalon.", trial()) == ["?"]
+}
+
+test "nor is a variety that has left the table" {
+  text = each(
+    "Avalon outyielded Brio, which lodged, and Harvest.",
+    "Avalon outyielded Brio and 10.1.",
+    "Avalon outyielded Brio (late drilled).",
+  )
+  expect claims_in(text, corrected("Brio", "Brio (early drilled)")) == ["?"]
+}
