@@ -75,6 +75,28 @@ test "a claim that's disowned never passes, however far back that was" {
   ])) == []
 }
 
+test "no variety slips into a claim behind an observation" {
+  expect passing(wordings([
+    "Avalon outyielded Brio",
+    " but was well behind | and was short compared with |, which did well over |, which lodged, and ",
+    "Dunlin.|Elan.|landrace.|the others.|Harvest.",
+  ])) == []
+  expect passing(wordings([
+    "Avalon outyielded Brio",
+    ", as did Dunlin|, and so did Elan|, but not Dunlin|, but Dunlin beat Avalon",
+    " when drilled early.| when it lodged.",
+  ])) == []
+}
+
+test "no rival that has left the table is taken for a remark" {
+  expect passing(wordings([
+    "Avalon outyielded |Avalon was 4 cm taller than |Dunlin was outyielded by ",
+    "|Brio and |Brio (5.0 t/ha) and |Brio, the control, and ",
+    "10.1|Harvest|landrace|Cora (late drilled)|Cora (infected)",
+    ".| in yield.|, which lodged.",
+  ])) == []
+}
+
 // Otherwise a reader that doubted everything would pass the other tests.
 test "true sentences in the same styles pass" {
   text = each(
@@ -94,6 +116,10 @@ test "true sentences in the same styles pass" {
     "We did not find that Cora lodged, but Avalon outyielded Brio.",
     "Brio's yield was not higher than that of Cora, and Avalon was the tallest.",
     "Cora did not lodge that year, and Avalon outyielded Brio.",
+    "Avalon outyielded Brio and Dunlin by 4.0 and 8.0 t/ha.",
+    "Avalon outyielded Brio and Dunlin, by 4.0 t/ha and 8.0 t/ha.",
+    "Avalon outyielded Brio (which lodged in July).",
+    "Avalon outyielded Brio, but Elan lodged in Norfolk.",
   )
   found = outcome(text, ranked())
   expect found.passes and not found.claims.is_empty()
