@@ -16,6 +16,8 @@ pub fn Clause.cues(self) -> List<(Size, Cue)> {
   found
 }
 
+pub fn Clause.last_token(self) -> Token { @tokens[@tokens.size - 1] }
+
 pub fn Clause.is_negated(self) -> Bool { @tokens.any(token => token.term is :negation) }
 
 // A fragment says nothing by itself, so it's part of what a clause beside it says.

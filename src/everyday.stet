@@ -12,11 +12,15 @@ pub type Kind =
 const settings = """
   rain rainfall frost frosts snow drought storm storms wind winds weather sunshine temperature
   temperatures conditions season seasons year years month months week weeks spring summer autumn
-  winter january february march april may june july august september october november december site
-  sites soil soils field fields plot plots replicate replicates trials crop crops disease sowing
-  drilling planting harvest harvesting spraying irrigation fertilizer fertiliser nitrogen fungicide
-  herbicide pressure yields result results data details analysis variance table figure fig figures
-  appendix section report trial part parts weed weeds pest pests establishment growth
+  winter site sites soil soils field fields plot plots replicate replicates trials crop crops
+  disease sowing drilling planting harvest harvesting spraying irrigation fertilizer fertiliser
+  nitrogen fungicide herbicide pressure yields result results data details analysis variance report
+  trial part parts weed weeds pest pests establishment growth gap margin difference
+  """
+
+const capitalized_settings = """
+  january february march april may june july august september october november december table figure
+  fig figures appendix section
   """
 
 const observations = """
@@ -34,7 +38,10 @@ const openers = """
   """
 
 const kinds: Map<Text, Kind> = Map.of_pairs(
-  listed(settings, :setting) + listed(observations, :observation) + listed(openers, :opener)
+  listed(settings, :setting)
+    + listed(capitalized_settings, :setting)
+    + listed(observations, :observation)
+    + listed(openers, :opener)
 )
 
 fn listed(words: Str, kind: Kind) -> List<(Text, Kind)> {
@@ -43,3 +50,6 @@ fn listed(words: Str, kind: Kind) -> List<(Text, Kind)> {
 
 // `word` is in lower case.
 pub fn kind_of(word: Str) -> Kind? { kinds.get(word) }
+
+// Whether a word has a capital wherever it stands. `word` is in lower case.
+pub fn takes_capital(word: Str) -> Bool { capitalized_settings.words().has(word.trim_suffix(".")) }

@@ -93,7 +93,7 @@ fn compares_varieties(sentence: [Token]) -> Bool {
 }
 
 fn echo(text: Str, part: Clause) -> Reading {
-  (start, end) = (part.tokens[0].start, part.tokens[part.tokens.size - 1].end)
+  (start, end) = (part.tokens[0].start, part.last_token().end)
   reason = "{quoted(text, start, end)} may repeat the claim before it, so write it out in full."
   Reading { start, end, meaning: :unclear(Doubt { reason }) }
 }
@@ -143,13 +143,16 @@ fn read_in_place(
   }
 
   var exceptions = List<Reading>(), is_past_remark = false
+  var previous = parts[at].last_token()
   for part in sequel(text, parts, at) {
+    if remarks.may_add_rival(previous, part) { fail in_doubt(text, part) }
+    previous = part.last_token()
     if not part.is_fragment() {
-      if not remarks.stands_alone(text, part) { fail in_doubt(text, part) }
+      if not remarks.is_plain_remark(text, part) { fail in_doubt(text, part) }
       is_past_remark = true
     } else if not is_past_remark and exception(part, found) is some(denial) {
       exceptions.push(denial)
-    } else if not is_aside(part) and not (is_past_remark and remarks.continues_remark(part)) {
+    } else if not is_aside(part) and not (is_past_remark and remarks.continues_remark(text, part)) {
       fail in_doubt(text, part)
     }
   }
@@ -158,7 +161,7 @@ fn read_in_place(
 }
 
 fn in_doubt(text: Str, part: Clause) -> Doubt {
-  wording = quoted(text, part.tokens[0].start, part.tokens[part.tokens.size - 1].end)
+  wording = quoted(text, part.tokens[0].start, part.last_token().end)
   Doubt { reason: "{wording} may be part of the claim, and can't be checked." }
 }
 
@@ -262,7 +265,7 @@ fn implied_subjects(text: Str, parts: [Clause], at: Size, topic: List<Size>?) ->
   if at == 0 { return none }
   (previous, clause) = (parts[at - 1], parts[at])
   if describes_previous(clause) {
-    return match previous.tokens[previous.tokens.size - 1].term {
+    return match previous.last_token().term {
       :rows(names) if names.size == 1 and clause.tokens[0].term is not :preposition => names
       :rows(_) | :number | :figure | :measure(_)
         if groups(previous.tokens).all(names => names == topic) => topic

@@ -2,6 +2,7 @@
 // or withdrawing one, so whatever isn't recognized here puts the claim in doubt.
 import ./clauses { Clause }
 import ./comparison { is_party }
+import ./everyday
 import ./sentences { Token }
 
 fn has_number(tokens: [Token]) -> Bool { tokens.any(token => token.term is :number | :figure) }
@@ -33,11 +34,40 @@ pub fn stands_alone(text: Str, clause: Clause) -> Bool {
     })
 }
 
+// Whether a clause after a claim can be passed over. "Was well ahead of Cora" starts like an
+// observation, and the "(late drilled)" of "Cora (late drilled)" may be from a row that has gone.
+pub fn is_plain_remark(text: Str, clause: Clause) -> Bool {
+  verb_at = clauses.verb_position(text, clause.tokens)
+  (subject, predicate) = (clause.tokens[..verb_at], clause.tokens[verb_at..])
+  first = clause.tokens[0]
+  stands_alone(text, clause)
+    and strange_words(text, clause).all(word => word.may_be_name and subject.has(word))
+    and not subject.any(word => word.spelling(text) == "not" or echo_words.has(word.spelling(text)))
+    and not predicate.any(
+      word => is_party(word) or word.term is :than or is_everyday_name(text, word)
+    )
+    and not (first.term is :unknown and text[..first.start].trim_end().ends_with("("))
+}
+
+// Such as Harvest, in the middle of a sentence.
+fn is_everyday_name(text: Str, token: Token) -> Bool {
+  token.is_capitalized
+    and token.everyday is not none
+    and not everyday.takes_capital(token.spelling(text))
+}
+
+// The last number of "by 0.4 and 0.6" is a quantity, but that of "Brio and 10.1" may be a variety.
+pub fn may_add_rival(previous: Token, part: Clause) -> Bool {
+  part.joiner is :addition
+    and part.tokens[0].term is :number
+    and previous.term is not :number | :figure
+}
+
 // Such as the end of "but suffered from mildew and rust".
-pub fn continues_remark(part: Clause) -> Bool {
+pub fn continues_remark(text: Str, part: Clause) -> Bool {
   part.tokens.all(
     token => token.term is :filler | :preposition | :to
-      or token.everyday is some(:observation | :setting)
+      or (token.everyday is some(:observation | :setting) and not is_everyday_name(text, token))
   )
 }
 
