@@ -320,3 +320,11 @@ test "nor is a variety that has left the table" {
   )
   expect claims_in(text, corrected("Brio", "Brio (early drilled)")) == ["?"]
 }
+
+test "an aside doesn't hide the measure that a claim is about" {
+  text = each(
+    "In straw yield, however, Avalon outyielded Brio.",
+    "Avalon outyielded Brio (straw yield 5.1 vs. 4.2).",
+  )
+  expect claims_in(text, corrected("Protein (%)", "Straw yield")) == ["?"]
+}
