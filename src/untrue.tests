@@ -97,6 +97,25 @@ test "no rival that has left the table is taken for a remark" {
   ])) == []
 }
 
+test "a claim is never checked on one measure when its sentence gives another" {
+  expect passing(wordings([
+    "In straw yield,|Straw yield:|Oil yield:|For oil,",
+    " | however, | in Norfolk, ",
+    "Avalon |Avalon, a newcomer, |Avalon lodged but ",
+    "outyielded Brio.",
+  ])) == []
+  expect passing(wordings([
+    "At maturity,|Maturity:|In terms of maturity,",
+    " | however, | in Norfolk, ",
+    "Avalon was later than Brio.",
+  ])) == []
+  expect passing(wordings([
+    "Avalon outyielded Brio|Avalon was the tallest and was higher than Brio",
+    " (straw yield 1.0)|, by 4.0 in straw yield|, however, with a straw yield of 1.0",
+    ".|, but lodged.",
+  ])) == []
+}
+
 // Otherwise a reader that doubted everything would pass the other tests.
 test "true sentences in the same styles pass" {
   text = each(
@@ -120,6 +139,9 @@ test "true sentences in the same styles pass" {
     "Avalon outyielded Brio and Dunlin, by 4.0 t/ha and 8.0 t/ha.",
     "Avalon outyielded Brio (which lodged in July).",
     "Avalon outyielded Brio, but Elan lodged in Norfolk.",
+    "For height, however, Avalon was taller than Brio.",
+    "Avalon (height 9 cm) outyielded Brio (yield 5.0 t/ha).",
+    "Avalon outyielded Brio, and Dunlin had a straw yield of 9.0.",
   )
   found = outcome(text, ranked())
   expect found.passes and not found.claims.is_empty()
