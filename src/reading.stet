@@ -35,21 +35,24 @@ pub fn read(
     context = Context {
       subjects: implied_subjects(text, parts, at, topic),
       column,
-      may_hide_measure: at > 0 and not remarks.strange_words(text, parts[at - 1]).is_empty(),
+      may_hide_measure: not clause.cues().is_empty()
+        and lead_up(parts, at).any(part => not remarks.strange_words(text, part).is_empty()),
     }
 
     topic = next_topic(text, parts, at, topic, context.subjects)
-    column = if clause.tokens.any(token => token.term is :unknown) {
-      none
-    } else {
-      sole_column(clause)
-    }
-
+    column = sole_column(clause)
     at += 1
     (cue_at, _) = clause.cues().first() else continue
     cue = clause.tokens[cue_at]
 
-    (found, exceptions) = read_in_place(text, parts, at - 1, context, loaded) catch doubt {
+    (found, exceptions) = read_in_place(
+      text,
+      sentence,
+      parts,
+      at - 1,
+      context,
+      loaded,
+    ) catch doubt {
       readings.push(Reading { start: cue.start, end: cue.end, meaning: :unclear(doubt) })
       column = none
       continue
@@ -122,6 +125,7 @@ fn with_shared_rivals(take parts: List<Clause>) -> List<Clause> {
 // Returns the clause's comparison, and the exceptions that follow it.
 fn read_in_place(
   text: Str,
+  sentence: [Token],
   parts: [Clause],
   at: Size,
   context: Context,
@@ -132,15 +136,8 @@ fn read_in_place(
     fail in_doubt(text, lead)
   }
 
-  if at > 0 and remarks.sets_measure(parts[at - 1]) and context.column != found.column {
-    fail in_doubt(text, parts[at - 1])
-  }
-
-  if at > 0
-      and remarks.may_be_lost_heading(text, parts[at - 1], parts[at])
-      and comparison.named_columns(parts[at].tokens) is none {
-    fail in_doubt(text, parts[at - 1])
-  }
+  check_lead_up(text, parts, at, found.column)
+  check_asides(text, sentence, parts[at..], found.column, loaded)
 
   var exceptions = List<Reading>(), is_past_remark = false
   var previous = parts[at].last_token()
@@ -158,6 +155,45 @@ fn read_in_place(
   }
 
   (found, exceptions)
+}
+
+// Returns the parts before a clause, as far back as the last comparison.
+fn lead_up(parts: [Clause], at: Size) -> [Clause] {
+  start = parts[..at].find_last_where(part => not part.cues().is_empty()) else 0
+  parts[start..at]
+}
+
+// Fails if the words before a clause suggest that it's about some other column.
+fn check_lead_up(text: Str, parts: [Clause], at: Size, column: Size) {
+  clause = parts[at]
+  is_implied = comparison.named_columns(clause.tokens) is none
+  for before in at - lead_up(parts, at).size..at {
+    part = parts[before]
+    if (remarks.sets_measure(part) and sole_column(part) != column)
+        or (is_implied and remarks.may_be_lost_heading(text, part, parts[before + 1])) {
+      fail in_doubt(text, part)
+    }
+  }
+}
+
+// Fails if a clause that names no measure has an aside that does, such as "(protein 11.2%)", and
+// the claim could be about that one. `ahead` starts with the clause. Only `sentence` has the
+// brackets.
+fn check_asides(text: Str, sentence: [Token], ahead: [Clause], column: Size, loaded: Results) {
+  clause = ahead[0]
+  if comparison.named_columns(clause.tokens) is not none { return }
+  (_, cue) = clause.cues()[0]
+  next = ahead[1..].first_where(part => part.joiner is not :comma or not part.is_fragment())
+  for token in sentence[
+    sentence.partition_point(earlier => earlier.start < clause.tokens[0].start)..
+  ] {
+    if next is some(part) and token.start >= part.tokens[0].start { break }
+    :measure(others) = token.term else continue
+    if not others.has(column) and others.any(other => cue.quality.suits(loaded.columns[other])) {
+      wording = quoted(text, token.start, token.end)
+      fail Doubt { reason: "It may be about {wording}, so name the measure in the claim." }
+    }
+  }
 }
 
 fn in_doubt(text: Str, part: Clause) -> Doubt {
@@ -335,5 +371,6 @@ fn leading_names(text: Str, clause: Clause) -> List<Size>? {
 }
 
 fn sole_column(clause: Clause) -> Size? {
+  if clause.tokens.any(token => token.term is :unknown) { return none }
   if comparison.named_columns(clause.tokens) is some([column]) { column } else { none }
 }
