@@ -105,3 +105,14 @@ test "a variety isn't among the highest because it's named with the one that bea
   expect verdicts("Avalon and Brio were among the highest yielding.", trial()) == [:untrue]
   expect verdicts("Avalon and Cora were among the earliest.", trial()) == [:holds]
 }
+
+test "a result that isn't in the table isn't made up from one that looks like it" {
+  (text, heading) = each(
+    ("Avalon was later than Brio.", "Plant height at 60 DAS (cm)"),
+    ("Avalon had a higher seed yield than Brio.", "Tuber yield"),
+    ("Avalon had a higher maturity score than Brio.", "Days to maturity"),
+    ("Avalon outyielded the trial mean.", "Yield"),
+  )
+  loaded = results_of("Variety,{heading}\nAvalon,9\nBrio,5\nMean (controls),5\nLSD,1")
+  expect verdicts(text, loaded) == [:uncheckable]
+}
