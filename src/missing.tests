@@ -148,3 +148,38 @@ test "each kind of name can be read while it's in the table" {
     passes: true,
   }
 }
+
+// Each heading, and a claim that's about it and none of the others.
+const look_alikes: List<(Str, Str)> = [
+  ("Grain yield", "had a higher grain yield"),
+  ("Seed yield", "had a higher seed yield"),
+  ("Tuber yield (t/ha)", "had a higher tuber yield"),
+  ("Days to maturity", "was later"),
+  ("Days to maturity", "had more days to maturity"),
+  ("Maturity score", "had a higher maturity score"),
+  ("Protein content (%)", "had a higher protein content"),
+  ("Protein score", "had a higher protein score"),
+  ("Vigour at 30 days", "had more vigour at 30 days"),
+  ("Cover at day 30", "had more cover at day 30"),
+  ("Height at heading date", "had a greater height at heading date"),
+  ("Uptake (g/day)", "had a higher uptake"),
+  ("Vitamin D", "had more vitamin D"),
+]
+
+test "a claim passes with its own column, and never with just those that look like it" {
+  (heading, wording) = each(look_alikes)
+  text = "Avalon {wording} than Brio."
+  others =
+    Set.of(look_alikes.map(((other, _)) => "{other}")).keys().filter(other => other != heading)
+  for other in others {
+    expect outcome(text, table_of(none, [other, heading])).passes
+    expect not outcome(text, table_of(none, [other])).passes
+  }
+}
+
+test "the trial's mean is never that of a part of it" {
+  text = "Avalon outyielded the {each("trial mean", "grand mean", "trial average")}."
+  expect outcome(text, table_of(each("Mean", "Trial mean (n=20)"), measures)).passes
+  part = each("Mean (controls)", "Average [checks]", "Mean of controls", "Control mean")
+  expect not outcome(text, table_of(part, measures)).passes
+}
