@@ -36,10 +36,22 @@ pub fn Quality.suits(self, column: Column) -> Bool {
     :height => heading.has("height") or heading.has("length")
 
     // A maturity score doesn't count, since nothing says which end of it is early.
-    :timing => column.holds_dates
-      or heading.any(word => day_words.has(word))
-      or stages.has(heading.join(" "))
+    :timing => column.holds_dates or counts_days(column.name) or stages.has(heading.join(" "))
   }
+}
+
+// In "Vigour at 30 days", "Growth (g/day)" and "Height at heading date", the results aren't days.
+fn counts_days(name: Str) -> Bool {
+  heading = words.split(name, 0, name.size)
+  if heading.any(word => word.text is "yield" | "height") { return false }
+  for at, word in heading {
+    if not day_words.has(word.text) { continue }
+    before = heading.get(at - 1) else return true
+    if before.is_number() or before.text is "at" | "per" | "/" { continue }
+    if word.text != "d" or before.is_punctuation() { return true }
+  }
+
+  false
 }
 
 // Whether the word means this column when the sentence names none.
@@ -56,7 +68,7 @@ pub fn Quality.implies(self, column: Column) -> Bool {
 pub fn phrases(columns: [Column]) -> Map<Text, List<Size>> {
   var found = Map<Text, List<Size>>(), labels = Map<Text, List<Size>>()
   for at, column in columns {
-    for phrase in wordings(core(column)) { found.get_or_insert(phrase, []).push_unique(at) }
+    for phrase in wordings(column) { found.get_or_insert(phrase, []).push_unique(at) }
     labels.get_or_insert(words.key(results.split_label(column.name).0), []).push(at)
   }
 
@@ -67,15 +79,22 @@ pub fn phrases(columns: [Column]) -> Map<Text, List<Size>> {
 
 // From "maturity" come "matured", "days to maturity" and so on. Some aren't English, which is
 // harmless.
-fn wordings(name: Str) -> List<Text> {
+fn wordings(column: Column) -> List<Text> {
+  name = core(column)
   stem = name.strip_suffix("ing") else name.strip_suffix("ity") else name.trim_suffix("e")
   var all = ["", "s", "e", "es", "ed", "ing", "ity"].map(ending => "{stem}{ending}")
-  for prefix in ["days to", "mean", "average"] { all.push("{prefix} {name}") }
-  for suffix in ["date", "content", "score"] { all.push("{name} {suffix}") }
-  if name == "yield" {
-    all.extend(["grain yield", "seed yield", "tuber yield", "yielder"])
-  }
-
+  all.extend(["mean {name}", "average {name}"])
+  if name == "yield" { all.push("yielder") }
   if name == "height" { all.extend(["plant height", "crop height"]) }
+
+  // A wording can say more than the heading does, but mustn't be that of a different column.
+  (label, unit) = results.split_label(column.name)
+  is_plain = words.key(label) == name
+  is_timing = Quality.timing.suits(column)
+  if is_timing or (is_plain and unit.is_empty()) { all.extend(["days to {name}", "{name} date"]) }
+  if is_timing or not is_plain { return all }
+  all.push("{name} content")
+  if unit.is_empty() or unit[0].is_digit() or unit.contains("score") { all.push("{name} score") }
+  if name == "yield" { all.extend(["grain yield", "seed yield", "tuber yield"]) }
   all
 }

@@ -183,3 +183,10 @@ test "the trial's mean is never that of a part of it" {
   part = each("Mean (controls)", "Average [checks]", "Mean of controls", "Control mean")
   expect not outcome(text, table_of(part, measures)).passes
 }
+
+test "nor is the mean of a part ever the trial's" {
+  part = each("Mean (controls)", "Mean of controls", "Control mean", "Control average")
+  text = "Avalon outyielded the {part.lower_ascii()}."
+  expect outcome(text, table_of(part, measures)).passes
+  expect not outcome(text, table_of("Trial mean", measures)).passes
+}

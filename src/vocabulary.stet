@@ -88,6 +88,9 @@ const fixed_terms: List<(Term, Str)> = [
   // These repeat a claim of someone else, so they mustn't pass for a verb that says something new.
   (:unknown, "as did|as was|as were|so did|so was|so were|did too"),
 
+  // Unless the table has such a row, these mustn't be taken for the trial's mean.
+  (:unknown, "control mean|control average"),
+
   // Their points don't end a sentence.
   (:unknown, "e.g.|i.e.|vs.|approx.|fig.|et al."),
 ]
@@ -148,7 +151,9 @@ fn Vocabulary.add_rows(edit self, loaded: Results) {
   // "Brio (C)" can be called Brio, and the trial's mean by any of its usual names.
   var nicknames = Map<Text, List<Size>>()
   for at, row in loaded.rows {
-    short = words.key(results.split_label(row.name).0)
+    (label, note) = results.split_label(row.name)
+    short = words.key(label)
+    if short is "mean" | "average" and not note.is_empty() { continue }  // as in "Mean (controls)"
     if row.role is :mean and whole_trial_means.has(short) {
       for name in whole_trial_means { nicknames.get_or_insert(name, []).push(at) }
     } else if row.role is :variety | :mean {
