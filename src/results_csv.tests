@@ -78,3 +78,10 @@ test "any cells are loaded or refused, and what's loaded can be shown" (cells: L
     expect (loaded.figure(row, 0, 2) is none) == (loaded.columns[0].value(row) is none)
   }
 }
+
+test "a statistic that's spelled out isn't ranked as a variety" {
+  expect role_of(
+    each("Standard error", "Std. Dev.", "Coefficient of variation (%)", "F value", "S.Em±")
+  ) is :statistic
+  expect role_of(each("Means", "Avg.", "Test avg")) is :mean
+}
