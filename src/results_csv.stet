@@ -15,7 +15,8 @@ const threshold_labels = ["lsd", "lsdp", "lsdat", "hsd", "threshold", "leastsign
 
 const statistic_labels = [
   "cv", "sd", "se", "sed", "sem", "df", "pvalue", "fpr", "significance", "minimum", "maximum",
-  "median",
+  "median", "standarderror", "stderr", "stderror", "standarddeviation", "stddev",
+  "coefficientofvariation", "fvalue", "ftest", "heritability",
 ]
 
 pub fn parse(bytes: [u8]) -> Results {
@@ -148,7 +149,7 @@ fn role_of(name: Str) -> Role {
   label = results.split_label(name).0
   letters = label.lower_ascii().bytes.filter(byte => byte.is_letter())
   if threshold_labels.any(known => known.bytes == letters) { return :threshold }
-  if words.of(label).any(word => word is "mean" | "average") { return :mean }
+  if words.of(label).any(word => word is "mean" | "means" | "average" | "avg") { return :mean }
 
   // "SE 14" is a breeder's line, and not a standard error.
   has_digit = label.bytes.any(byte => byte.is_digit())
