@@ -64,3 +64,13 @@ test "any text splits into sentences that don't overlap" (text: Text) {
   found = split(text, Vocabulary.new(trial()))
   for at in 1..found.size { expect found[at - 1].end <= found[at].start }
 }
+
+test "a line break or a point doesn't cut a variety off from its claim" {
+  text = each(
+    "Brio as well as\nAvalon outyielded KWS Dune.",
+    "It is not true that\nAvalon outyielded Brio.",
+    "Brio outyielded KWS Dune by .7 t/ha and Avalon by .4 t/ha.",
+    "KWS Dune was taller than Avalon by 3 in. and Brio by 2 in.",
+  )
+  expect texts(text) == [text]
+}
