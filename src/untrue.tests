@@ -15,9 +15,22 @@ fn ranked() -> Results {
     """)
 }
 
+// Returns those that pass, as they are or wrapped by hand.
 fn passing(texts: [Text]) -> List<Text> {
   loaded = ranked()
-  texts.filter(text => outcome(text, loaded).passes)
+  texts.flat_map(text => wrappings(text)).filter(text => outcome(text, loaded).passes)
+}
+
+fn wrappings(text: Str) -> List<Text> {
+  var all: List<Text> = [text]
+  for at, byte in text.bytes {
+    // A break after a colon makes a heading, and one before a dash makes an item of a list.
+    if byte == ' ' and not text[..at].ends_with(":") and not text[at + 1..].starts_with("–") {
+      all.push("{text[..at]}\n{text[at + 1..]}")
+    }
+  }
+
+  all
 }
 
 // Returns every way to take one wording from each slot, in which bars part the wordings.
@@ -113,6 +126,14 @@ test "a claim is never checked on one measure when its sentence gives another" {
     "Avalon outyielded Brio|Avalon was the tallest and was higher than Brio",
     " (straw yield 1.0)|, by 4.0 in straw yield|, however, with a straw yield of 1.0",
     ".|, but lodged.",
+  ])) == []
+}
+
+test "a point inside a sentence never hides the rest of it" {
+  expect passing(wordings([
+    "Brio was taller than Dunlin",
+    " by .7 cm| by 3 in.|...| (!)| (P < .05)",
+    " and Avalon.|, and Avalon too.| but not significantly.|, as was Elan.",
   ])) == []
 }
 
