@@ -17,7 +17,9 @@ pub data Token {
 // Whether it names a row, or may have done in earlier results.
 pub fn Token.is_name(self) -> Bool { @term is :rows(_) or @may_be_name }
 
-pub fn Token.spelling(self, text: Str) -> Text { text[@start..@end].lower_ascii() }
+pub fn Token.spelling(self, text: Str) -> Text {
+  text[@start..@end].words().list().join(" ").lower_ascii()
+}
 
 pub spec fn has_cue(tokens: [Token]) -> Bool {
   any token in tokens { token.term is :cue(_) }
@@ -28,7 +30,8 @@ pub data Sentence { start: Size, end: Size, tokens: List<Token>, links: List<Lin
 
 pub fn split(text: Str, known: Vocabulary) -> List<Sentence> {
   var found = List<Sentence>(), current: Sentence? = none
-  for (token, link) in tokenize(text, known) {
+  tokens = tokenize(text, known)
+  for at, (token, link) in tokens {
     if current is some(open) and starts_afresh(text, open, token) {
       found.push(open)
       current = none
@@ -44,8 +47,8 @@ pub fn split(text: Str, known: Vocabulary) -> List<Sentence> {
     if link is some(figure) { sentence.links.push(figure) }
     if token.term is not :stop {
       sentence.tokens.push(token)
-    } else if text.get(token.end) is some(next) and next.is_letter() {
-      sentence.tokens.push(Token { ..token, term: :unknown })  // as in a file's name
+    } else if is_inner_point(text, token, tokens[at + 1..]) {
+      sentence.tokens.push(Token { ..token, term: :unknown })
     } else {
       found.push(sentence)
       current = none
@@ -56,21 +59,56 @@ pub fn split(text: Str, known: Vocabulary) -> List<Sentence> {
   found
 }
 
+// As in "a.csv", "by .7 t/ha" and "by 3 in. and Cora".
+fn is_inner_point(text: Str, point: Token, ahead: [(Token, Link?)]) -> Bool {
+  after = text.get(point.end) else return false
+  if after.is_letter() { return true }
+  if after.is_digit() {
+    return not (text.get(point.start - 1) is some(before) and before.is_letter())
+  }
+
+  (next, _) = ahead.first_where(((later, _)) => later.term is not :stop | :close) else return false
+  may_open_sentence = next.is_name()
+    or next.term is :measure(_) | :noun             // as in "pH" and "cv. Brio"
+    or text.get(next.start + 1) is some(')' | '.')  // as in "b)"
+    or starts_block(text, point.end, next)
+  text[next.start] is 'a'..='z' | ',' and not may_open_sentence
+}
+
+// Whether a token starts a paragraph, a heading or an item. The text before it ends at `from`.
+fn starts_block(text: Str, from: Size, next: Token) -> Bool {
+  gap = text[from..next.start]
+  gap.has('\n')
+    and (gap.count("\n") > 1
+      or gap.contains("* ")
+      or next.spelling(text) is "-" | "–" | "—" | "#" | "•" | ">")
+}
+
 // A title or a list's item needs no full stop, but a sentence may also be wrapped by hand.
 fn starts_afresh(text: Str, sentence: Sentence, next: Token) -> Bool {
   gap = text[sentence.end..max(sentence.end, next.start)]
   if not gap.has('\n') { return false }
-  if gap.count("\n") > 1 or gap.contains("* ") or text[next.start] is '-' | '#' { return true }
+  if starts_block(text, sentence.end, next) { return true }
+  (next.is_capitalized or text[next.start].is_digit()) and not is_unfinished(text, sentence.tokens)
+}
 
-  is_unfinished = match sentence.tokens.last()?.term else :unknown {
+// Whether these words need more after them.
+fn is_unfinished(text: Str, tokens: [Token]) -> Bool {
+  last = tokens[tokens.size - 1]
+  if tokens.last_where(token => token.term is :open | :close)?.term is some(:open) { return true }
+  match last.term {
     :cue(cue) => cue.form is not :superlative
-    :rows(_) | :measure(_) | :ambiguous | :all_others | :noun | :pronoun | :baseline => false
-    :close | :number | :figure | :unknown | :joiner(:contrast) => false
+    :rows(_) | :measure(_) | :ambiguous | :all_others | :pronoun | :baseline => false
+    :close | :number | :figure => false
+    :joiner(:contrast) => last.spelling(text) != ":"
+
+    // "Winter wheat" is a title, but "Cora, like" and "It isn't true that" aren't.
+    :unknown | :noun => last.spelling(text) is "like" | "unlike" | "that" | "whether"
+      or (not last.is_capitalized
+        and last.everyday is not some(:setting | :observation)
+        and tokens.any(token => token.term is :rows(_) | :verb | :joiner(:comma)))
     else => true
   }
-
-  carries_on = not next.is_capitalized and next.term is not :number | :joiner(:contrast)
-  not is_unfinished and not carries_on
 }
 
 fn tokenize(text: Str, known: Vocabulary) -> List<(Token, Link?)> {

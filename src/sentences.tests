@@ -74,3 +74,9 @@ test "a line break or a point doesn't cut a variety off from its claim" {
   )
   expect texts(text) == [text]
 }
+
+test "a sentence or an item can still start in lower case" {
+  second = each("x7 fell.", "cv. Brio fell.", "b) Brio fell.")
+  expect texts("Avalon led.{each(" ", "\n")}{second}") == ["Avalon led.", second]
+  expect texts("Avalon led.\n\nit fell.").size == 2
+}
