@@ -116,3 +116,8 @@ test "a result that isn't in the table isn't made up from one that looks like it
   loaded = results_of("Variety,{heading}\nAvalon,9\nBrio,5\nMean (controls),5\nLSD,1")
   expect verdicts(text, loaded) == [:uncheckable]
 }
+
+test "a short sentence that leans on the one before it isn't overlooked" {
+  next = each("Cora did as well.", "It was also taller.")
+  expect verdicts("Avalon outyielded Brio. {next}", trial()) == [:holds, :uncheckable]
+}
