@@ -1,5 +1,5 @@
 import ./sentences
-import ./trial { brief, corrected, trial }
+import ./trial { brief, corrected, outcome, trial }
 import ./vocabulary { Vocabulary }
 
 // Returns each claim in the sentence, or "?" for one that can't be read.
@@ -179,6 +179,28 @@ test "however a claim is extended or withdrawn later in its sentence, it's in do
   expect claims_in("{claimed}{joiner}{sequel}{ending}", trial())[0] == "?"
 }
 
+test "whatever echoes a claim in its own sentence does so as the next one too" {
+  echoed = each(
+    echoes + ["so too did Cora", "this was also true of Cora", "and Cora", "but not significantly"]
+  )
+  sentence = "{echoed[..1].upper_ascii()}{echoed[1..]}".replace("Cora", each("Cora", "Elan"))
+  expect outcome("Avalon outyielded Brio. {sentence}.", trial()).claims
+    == ["Avalon higher Brio: Yield", "?"]
+}
+
+test "every word of comparison is noticed when a pronoun or a noun stands for the variety" {
+  subject = each("It", "They", "This variety", "The control")
+  predicate = each(
+    "was taller",
+    "was also later",
+    "yielded more",
+    "had less protein",
+    "was similar",
+    "was the latest",
+  )
+  expect claims_in("{subject} {predicate}.", trial()) == ["?"]
+}
+
 test "brackets aren't skipped just because they have a number" {
   aside = each(
     "and Cora, 9.3 t/ha",
@@ -206,6 +228,9 @@ test "a remark that could be about either variety isn't given to one" {
 test "a sentence that isn't about varieties has no claims" {
   text = each(
     "Sowing was later than usual.",
+    "It rained later.",
+    "It was later than usual.",
+    "In this trial yields were higher.",
     "More than half of the plots were resown later.",
     "Yields were more than 2 t/ha down.",
     "The latest rain fell in summer.",

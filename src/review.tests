@@ -35,6 +35,9 @@ test "a heading or a remark after a claim isn't an echo" {
   next = each(
     "Cora",
     "Cora lodged too.",
+    "Cora did well.",
+    "Cora was the control.",
+    "Cora and KWS Dune",
     "Cora was too tall.",
     "The same drill was used.",
     "Cora has a red chaff.",
