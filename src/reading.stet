@@ -21,12 +21,13 @@ pub fn read(
 ) -> List<Reading> {
   claim if is_plainly_a_claim(sentence) { result.size > 0 }
 
-  if not compares_varieties(sentence) { return [] }
   parts = with_shared_rivals(clauses.split(text, sentence))
   var readings = List<Reading>(), topic: List<Size>? = none, column: Size? = none, at: Size = 0
   if follows_claim and remarks.opening_echo(text, parts) is some(part) {
     readings.push(echo(text, part))
   }
+
+  if not compares_varieties(text, sentence) { return readings }
 
   while at < parts.size {
     invariant readings.size > 0 or every done in 0..at { not has_cue(parts[done].tokens) }
@@ -74,7 +75,7 @@ pub spec fn is_plainly_a_claim(sentence: [Token]) -> Bool {
 // "Sowing was later than usual" and "the latest rain" aren't claims about the table. But a sentence
 // is still one after its varieties and its measure have left the table, so any other comparison
 // counts.
-fn compares_varieties(sentence: [Token]) -> Bool {
+fn compares_varieties(text: Str, sentence: [Token]) -> Bool {
   for at, token in sentence {
     next = sentence.get(at + 1)
     counts = match token.term {
@@ -82,7 +83,9 @@ fn compares_varieties(sentence: [Token]) -> Bool {
       :than => next?.term is not some(:baseline | :number)
       :cue(cue) => match cue.form {
         :transitive => true
-        :comparative => false  // It's for its "than" to decide.
+        // which decides for itself
+        :comparative => has_stand_in(text, sentence[..at])
+          and not sentence[at..].any(later => later.term is :than)
         :likeness | :superlative =>
           not (next is some(word) and word.term is :unknown and word.everyday is some(:setting))
       }
@@ -93,6 +96,15 @@ fn compares_varieties(sentence: [Token]) -> Bool {
   }
 
   false
+}
+
+// Whether the known words that lead up to a comparison have one that may stand for a variety.
+fn has_stand_in(text: Str, before: [Token]) -> Bool {
+  start = before.find_last_where(token => token.term is :unknown | :cue(_)) else 0
+  before[start..].any(
+    token => token.term is :pronoun
+      or token.spelling(text) is "variety" | "cultivar" | "control" | "entry"
+  )
 }
 
 fn echo(text: Str, part: Clause) -> Reading {

@@ -161,12 +161,21 @@ pub fn only_describes(text: Str, name: Token, part: Clause) -> Bool {
 
 const echo_words: List<Str> = [
   "same", "likewise", "suit", "reverse", "opposite", "so did", "so was", "so were", "as did",
-  "as was", "as were", "did too",
+  "as was", "as were", "did too", "as well",
+]
+
+// With nothing else but a name, as in "This was true of Cora", these only point back.
+const pointing_words: List<Str> = [
+  "this", "that", "too", "true", "case", "applied", "applies", "held", "holds",
 ]
 
 // Returns the start of a sentence if it repeats or denies the last one for another variety, as "So
 // did Dunlin" and "Cora, however, did not" do.
 pub fn opening_echo(text: Str, parts: [Clause]) -> Clause? {
+  if parts is [only] and only.joiner is :addition and only.tokens.all(token => token.is_name()) {
+    return only  // as in "And Cora."
+  }
+
   var names = List<Token>()
   for part in parts {
     with_subject = Clause { ..part, tokens: names + part.tokens }
@@ -181,12 +190,19 @@ pub fn opening_echo(text: Str, parts: [Clause]) -> Clause? {
 fn is_echo(text: Str, clause: Clause) -> Bool {
   tokens = clause.tokens
   rest = tokens.filter(token => not is_party(token) and not token.may_be_name)
-  if rest.size == tokens.size or not clause.cues().is_empty() { return false }
+  if not clause.cues().is_empty() { return false }
+  if rest.size == tokens.size {
+    return clause.is_negated() and clause.last_token().spelling(text) == "significantly"
+  }
+
   if tokens.any(token => echo_words.has(token.spelling(text)))
-      or tokens[tokens.size - 1].spelling(text) == "too" {
+      or clause.last_token().spelling(text) == "too" {
     return not stands_alone(text, clause)
   }
 
-  rest.any(token => token.term is :verb | :negation)
-    and rest.all(token => token.term is :verb | :negation | :alternative | :filler)
+  (clause.has_verb or clause.is_negated())
+    and rest.all(
+      token => token.term is :verb | :negation | :alternative | :filler | :preposition | :of | :to
+        or pointing_words.has(token.spelling(text))
+    )
 }

@@ -36,6 +36,7 @@ test "a heading or a remark after a claim isn't an echo" {
     "Cora",
     "Cora lodged too.",
     "Cora did well.",
+    "Sowing was not later than usual.",
     "Cora was the control.",
     "Cora and KWS Dune",
     "Cora was too tall.",

@@ -86,7 +86,7 @@ const fixed_terms: List<(Term, Str)> = [
   (:stop, ".|!|?"),
 
   // These repeat a claim of someone else, so they mustn't pass for a verb that says something new.
-  (:unknown, "as did|as was|as were|so did|so was|so were|did too"),
+  (:unknown, "as did|as was|as were|so did|so was|so were|did too|as well|as well as"),
 
   // Unless the table has such a row, these mustn't be taken for the trial's mean.
   (:unknown, "control mean|control average"),
