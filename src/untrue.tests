@@ -163,6 +163,15 @@ test "true sentences in the same styles pass" {
     "For height, however, Avalon was taller than Brio.",
     "Avalon (height 9 cm) outyielded Brio (yield 5.0 t/ha).",
     "Avalon outyielded Brio, and Dunlin had a straw yield of 9.0.",
+    "Avalon was a variety that outyielded Brio.",
+    "Avalon outyielded Brio, which suffered severely from yellow rust.",
+    "Despite a slow start, the results show that Avalon outyielded Brio.",
+    "In the plots that survived, Avalon outyielded Brio.",
+    "Winter wheat variety trial, 2026\nAvalon outyielded Brio.",
+    "Yield, height and quality\nAvalon outyielded Brio.",
+    "Avalon outyielded Brio. This was in Norfolk.",
+    "Avalon outyielded Brio. Cora has awns as well.",
+    "Avalon outyielded Brio. The crop did not lodge significantly.",
   )
   found = outcome(text, ranked())
   expect found.passes and not found.claims.is_empty()
