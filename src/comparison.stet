@@ -168,9 +168,9 @@ fn read_pair(text: Str, tokens: [Token], at: Size, cue: Cue, context: Context) -
 fn is_passive(text: Str, before: [Token], between: [Token]) -> Bool {
   link = between.last_where(token => token.term is not :filler | :noun | :of)
   if link?.term is some(:by) { return true }
-  verb = before.last_where(token => token.term is :verb)
+  lead = before.last_where(token => token.term is :verb | :noun)
   if link is not none
-      or (verb is some(word) and word.spelling(text) is "was" | "were" | "is" | "are") {
+      or (lead is some(word) and word.spelling(text) is "was" | "were" | "is" | "are") {
     fail Doubt { reason: "It isn't clear which variety outyielded which." }
   }
 

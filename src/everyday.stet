@@ -15,7 +15,7 @@ const settings = """
   winter site sites soil soils field fields plot plots replicate replicates trials crop crops
   disease sowing drilling planting harvest harvesting spraying irrigation fertilizer fertiliser
   nitrogen fungicide herbicide pressure yields result results data details analysis variance report
-  trial part parts weed weeds pest pests establishment growth gap margin difference
+  trial part parts weed weeds pest pests establishment growth gap margin difference land
   """
 
 const capitalized_settings = """
@@ -28,7 +28,7 @@ const observations = """
   suffered survived recovered susceptible resistant tolerant prone affected damaged infected
   diseased healthy clean mildew rust septoria blight suited suitable recommended new newcomer tall
   short high low early late weak stiff good poor well badly poorly heavily dry wet cold cool warm
-  hot mild sown resown drilled planted harvested
+  hot mild sown resown drilled planted harvested severely yellow brown light heavy
   """
 
 const openers = """

@@ -120,18 +120,22 @@ pub fn disowning_words(text: Str, parts: [Clause]) -> Clause? {
     if part.joiner is not :report { continue }
     start = parts[..at].find_last_where(earlier => earlier.joiner is not :comma) else 0
     for source in parts[start..at] {
-      if source.is_negated() or not strange_words(text, source).is_empty() { return source }
+      is_scene = source != previous and source.is_fragment() and sets_scene(text, source)
+      if source.is_negated() or not (is_scene or strange_words(text, source).is_empty()) {
+        return source
+      }
     }
   }
 
   none
 }
 
-// Whether these words start with "whether", or a "that" unlike those of "that of Brio" and "that
-// year".
+// Whether these words start with "whether" or "that", but not "that of", "that year" or "that
+// lodged".
 fn opens_report(text: Str, ahead: [Token]) -> Bool {
   ahead[0].spelling(text) is "that" | "whether"
-    and not (ahead.get(1) is some(next) and (next.term is :of or next.everyday is some(:setting)))
+    and not (ahead.get(1) is some(next)
+      and (next.term is :of or next.everyday is some(:setting) or clauses.is_verb(text, ahead, 1)))
 }
 
 // Such as "For protein," and "Straw yield:".
@@ -161,12 +165,12 @@ pub fn only_describes(text: Str, name: Token, part: Clause) -> Bool {
 
 const echo_words: List<Str> = [
   "same", "likewise", "suit", "reverse", "opposite", "so did", "so was", "so were", "as did",
-  "as was", "as were", "did too", "as well",
+  "as was", "as were", "did too",
 ]
 
 // With nothing else but a name, as in "This was true of Cora", these only point back.
 const pointing_words: List<Str> = [
-  "this", "that", "too", "true", "case", "applied", "applies", "held", "holds",
+  "as well", "too", "true", "case", "applied", "applies", "held", "holds",
 ]
 
 // Returns the start of a sentence if it repeats or denies the last one for another variety, as "So
@@ -192,7 +196,9 @@ fn is_echo(text: Str, clause: Clause) -> Bool {
   rest = tokens.filter(token => not is_party(token) and not token.may_be_name)
   if not clause.cues().is_empty() { return false }
   if rest.size == tokens.size {
-    return clause.is_negated() and clause.last_token().spelling(text) == "significantly"
+    return clause.is_negated()
+      and not clause.has_verb
+      and clause.last_token().spelling(text) == "significantly"
   }
 
   if tokens.any(token => echo_words.has(token.spelling(text)))
@@ -200,9 +206,10 @@ fn is_echo(text: Str, clause: Clause) -> Bool {
     return not stands_alone(text, clause)
   }
 
-  (clause.has_verb or clause.is_negated())
-    and rest.all(
-      token => token.term is :verb | :negation | :alternative | :filler | :preposition | :of | :to
-        or pointing_words.has(token.spelling(text))
-    )
+  points_back = rest.any(token => pointing_words.has(token.spelling(text)))
+  (clause.has_verb or clause.is_negated()) and rest.all(token => match token.term {
+    :verb | :negation | :alternative | :filler => true
+    :noun | :preposition | :of | :to => points_back
+    else => pointing_words.has(token.spelling(text))
+  })
 }

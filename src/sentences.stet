@@ -106,7 +106,7 @@ fn is_unfinished(text: Str, tokens: [Token]) -> Bool {
     :unknown | :noun => last.spelling(text) is "like" | "unlike" | "that" | "whether"
       or (not last.is_capitalized
         and last.everyday is not some(:setting | :observation)
-        and tokens.any(token => token.term is :rows(_) | :verb | :joiner(:comma)))
+        and tokens.any(token => token.term is :rows(_) | :verb))
     else => true
   }
 }
