@@ -353,3 +353,11 @@ test "an aside doesn't hide the measure that a claim is about" {
   )
   expect claims_in(text, corrected("Protein (%)", "Straw yield")) == ["?"]
 }
+
+test "a claim isn't moved if what has gone was called 10.1 or Harvest" {
+  text = each(
+    "Brio lodged, but 10.1 was later than Avalon.",
+    "At harvest, Avalon was earlier than Brio.",
+  )
+  expect claims_in(text, trial()) == ["?"]
+}
