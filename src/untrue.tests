@@ -137,6 +137,19 @@ test "a point inside a sentence never hides the rest of it" {
   ])) == []
 }
 
+test "a subject or a stage that isn't in the table is never replaced by one that is" {
+  expect passing(wordings([
+    "Avalon lodged, but |Avalon was the tallest, and |Avalon, a newcomer, lodged; ",
+    "10.1|101|Harvest|landrace",
+    " outyielded| still outyielded| was later than| yielded more than",
+    " Brio.",
+  ])) == []
+  expect passing(wordings([
+    "At harvest,|Harvest:|For establishment,|At flowering,|Avalon was harvested on 5 August and",
+    " Avalon was later than Brio.| was the latest.",
+  ])) == []
+}
+
 // Otherwise a reader that doubted everything would pass the other tests.
 test "true sentences in the same styles pass" {
   text = each(
@@ -172,6 +185,8 @@ test "true sentences in the same styles pass" {
     "Avalon outyielded Brio. This was in Norfolk.",
     "Avalon outyielded Brio. Cora has awns as well.",
     "Avalon outyielded Brio. The crop did not lodge significantly.",
+    "Avalon lodged but at 9.0 t/ha outyielded Brio.",
+    "At harvest, Avalon was taller than Brio.",
   )
   found = outcome(text, ranked())
   expect found.passes and not found.claims.is_empty()
