@@ -16,7 +16,7 @@ pub data Doubt { reason: Text }
 pub data Context {
   subjects: List<Size>? = none,
   column: Size? = none,
-  // The clause before has a word that may be a column that has gone.
+  // What leads up to it has a word that may be a column that has gone.
   may_hide_measure: Bool = false,
 }
 

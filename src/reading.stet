@@ -37,7 +37,7 @@ pub fn read(
       subjects: implied_subjects(text, parts, at, topic),
       column,
       may_hide_measure: not clause.cues().is_empty()
-        and lead_up(parts, at).any(part => not remarks.strange_words(text, part).is_empty()),
+        and lead_up(parts, at).any(part => remarks.may_name_stage(text, part)),
     }
 
     topic = next_topic(text, parts, at, topic, context.subjects)
@@ -342,6 +342,9 @@ fn lacks_subject(text: Str, clause: Clause) -> Bool {
     token => token.term is not :filler | :negation | :degree | :preposition | :among | :number
       | :figure
   ) else return true
+
+  // In "but 10.1 was later", the number may be a variety that has gone.
+  if tokens[0].term is :number and clause.has_verb { return false }
   clauses.is_verb(text, tokens, first) or (tokens[first].term is :cue(_) and not clause.has_verb)
 }
 

@@ -147,6 +147,15 @@ pub fn sets_measure(part: Clause) -> Bool {
     and not has_number(part.tokens)
 }
 
+// Whether it has a word that may be the heading of a column of dates that has gone.
+pub fn may_name_stage(text: Str, part: Clause) -> Bool {
+  not strange_words(text, part).is_empty()
+    or part.tokens.any(
+      token => token.term is :unknown
+        and token.spelling(text) is "harvest" | "harvested" | "establishment"
+    )
+}
+
 // Such as "Ear length:", if that column has gone.
 pub fn may_be_lost_heading(text: Str, part: Clause, next: Clause) -> Bool {
   part.is_fragment() and next.joiner is :contrast and not strange_words(text, part).is_empty()
