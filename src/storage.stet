@@ -72,6 +72,9 @@ fn use_results(edit app: App, snapshot: Snapshot) {
   // Whatever is in the file, the report's text is untouched.
   claim app.editor.report.text == old app.editor.report.text
 
+  // Either the results are reloaded, or the screen has a reason to show why they weren't.
+  claim App.reload called or app.results_problem is not none
+
   app.used = snapshot
   corrected = parse_results(snapshot) catch e {
     app.results_problem = e.message
@@ -85,6 +88,7 @@ fn use_results(edit app: App, snapshot: Snapshot) {
 pub fn save(paths: Paths, edit app: App, overwrites: Bool = false) {
   // The report only counts as saved once it has been written.
   claim app.saved == old app.saved or io.update returned _
+  claim app.saved == old app.saved or app.saved == app.editor.report.text
   claim app.editor.report.text == old app.editor.report.text
 
   app.mode = :writing
