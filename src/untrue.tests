@@ -50,6 +50,12 @@ test "a claim is never moved from its subject to the varieties that it's compare
     " with| to| than| compared with| compared to",
     " Avalon.| the control Avalon.| Brio and Cora.| both Brio and Cora.| that of Brio and Cora.",
   ])) == []
+  expect passing(wordings([
+    "Dunlin was the earliest and ",
+    "the highest yielding|highest in yield|the tallest|similar in yield",
+    " with| compared with",
+    " Avalon.| Brio and Cora.",
+  ])) == []
 }
 
 test "a passive is never read as its opposite" {
