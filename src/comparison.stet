@@ -85,8 +85,9 @@ fn check_modifiers(tokens: [Token], cue_at: Size, cue: Cue) {
 // "With Brio" may add a subject or a rival. It only names the subject if the clause is about a
 // measure, as in "Yield was highest with Brio".
 fn has_companion(text: Str, tokens: [Token], cue: Cue) -> Bool {
-  opening = tokens[..clauses.verb_position(text, tokens)]
-  if cue.form is not :likeness and named_columns(opening) is not none { return false }
+  verb_at = clauses.verb_position(text, tokens)
+  is_about_measure = verb_at < tokens.size and named_columns(tokens[..verb_at]) is not none
+  if is_about_measure and cue.form is not :likeness { return false }
   for at, token in tokens {
     if token.spelling(text) != "with" { continue }
     next = tokens[at + 1..].first_where(later => later.term is not :filler) else continue
