@@ -83,7 +83,8 @@ fn compares_varieties(text: Str, sentence: [Token]) -> Bool {
       :than => next?.term is not some(:baseline | :number)
       :cue(cue) => match cue.form {
         :transitive => true
-        // which decides for itself
+
+        // If there's a "than", it's for that to decide.
         :comparative => has_stand_in(text, sentence[..at])
           and not sentence[at..].any(later => later.term is :than)
         :likeness | :superlative =>
@@ -196,9 +197,8 @@ fn check_asides(text: Str, sentence: [Token], ahead: [Clause], column: Size, loa
   if comparison.named_columns(clause.tokens) is not none { return }
   (_, cue) = clause.cues()[0]
   next = ahead[1..].first_where(part => part.joiner is not :comma or not part.is_fragment())
-  for token in sentence[
-    sentence.partition_point(earlier => earlier.start < clause.tokens[0].start)..
-  ] {
+  start = sentence.partition_point(earlier => earlier.start < clause.tokens[0].start)
+  for token in sentence[start..] {
     if next is some(part) and token.start >= part.tokens[0].start { break }
     :measure(others) = token.term else continue
     if not others.has(column) and others.any(other => cue.quality.suits(loaded.columns[other])) {
