@@ -5,6 +5,10 @@
 - **Is a claim false or uncheckable when one result is missing and another already contradicts it?** It's uncheckable, as the spec says of any missing result.
 - **How is the threshold supplied?** The spec doesn't say. Here it's a row of the results table, such as `LSD`, with a value for each column.
 - **Is a false alarm better than a missed claim?** The editor can't tell a variety that has left the table from any other word that it doesn't know, or an echo from a remark. Here it takes the safe side, so "Germination was more even" and "A was the tallest, followed by B" are uncheckable until they're reworded. There's no way to dismiss one. The words that it passes over are in src/everyday.stet.
+- **Should a report remember which varieties and measures its table had?** Here it doesn't. So a corrected table that leaves out a row can make "B had the highest yield" true, where a blank result would make it uncheckable. A few names that have gone are overlooked too (README.md, "What isn't checked"). Saving the names with the report would close both gaps, but it would no longer be plain text, and withdrawing a variety would need a command.
+- **Should other comparisons, typed numbers and broken links be listed?** The spec asks for a small vocabulary. So "B beat A" and "The difference was not significant" get no verdict, "A outyielded B by 5 t/ha" is true whatever the real lead, and a link that's mistyped or split over two lines is printed as words. Each could be listed as uncheckable.
+- **Does a heading say which measure the claims below it are about?** Here it doesn't, so "A outyielded B" is checked on grain yield even under the heading "Straw yield".
+- **Does "the rest" leave out varieties that were named earlier?** Here it doesn't, so "A was the tallest, and B was taller than the rest" is never true.
 
 ## Rules that must always hold
 1. "Higher" is true only if the gap meets the trial's threshold, and every other comparison is held to that threshold too.
@@ -20,9 +24,12 @@
 - Every claim is checked against the one loaded table, whatever year or site the sentence mentions.
 - "Highest" ranks the varieties that have a row. One whose row is removed leaves the ranking, while a claim that names it becomes uncheckable.
 - A row with "mean" or "average" in its name can be compared with, but isn't ranked. Rows such as CV, SED and P-value can only be quoted. Any other row is a variety, and Ctrl-T colors those that aren't.
-- "A and B were the tallest" needs each to lead all the rest. "A and B were among the tallest" is false if either leads the other. "Did not outyield A or B" is true only if it outyielded neither.
+- "A and B were the tallest" needs each to lead all the rest. "A and B were among the tallest" is false if either leads the other. "Neither A nor B was the tallest" is false if either leads all the rest. "Did not outyield A or B" is true only if it outyielded neither.
 - A claim that names no measure takes the one from the clause before it. Otherwise "outyielded", "taller" and "earlier" mean the only column for yield, height or timing. If there are several, or the word is "higher" or "similar", the claim is uncheckable until it names one.
-- "Earlier" and "later" need dates or days. A score won't do, since nothing says which end of it is early.
+- "Earlier" and "later" need dates or days. A score won't do, since nothing says which end of it is early, and nor will "Vigour at 30 days".
+- A claim can shorten a heading, or add to a plain one, but not change it. "Seed yield" may mean Yield but not Tuber yield, and "the trial mean" may mean Site mean but not Mean (controls). A unit has to be in brackets to be left out, so "outyielded" doesn't find a column headed "Yield t/ha".
+- A share of a result or a ranking of part of the trial, such as "more than 110% of B" or "the tallest control", is uncheckable. So is "comparable with B", which has to be "comparable to B".
+- A sentence goes on past a line break unless the line reads as finished and the next starts with a capital or a digit. A blank line or a bullet always ends it. A full stop doesn't if an ordinary word follows in lower case.
 - A variety that has a capital in the table needs it in the report.
 - A word that the editor doesn't know may be a variety that has gone if it has a capital or a digit. So may a whole number, unless a unit or a word such as "by" or "Table" shows that it's a quantity. With a word of comparison, either makes its sentence uncheckable. "Sowing was later than usual" has neither, and isn't a claim.
 - Brackets in a claim are skipped only if they just give numbers, as "(9.4 t/ha)", "(P < 0.05)" and "(Table 2)" do.
@@ -33,5 +40,6 @@
 - The names are in the column headed Variety, Cultivar, Genotype, Hybrid or Name, or else in the first. Columns of words are ignored. Cells may also be separated by tabs, bars or semicolons, and with semicolons the decimal mark may be a comma.
 - A cell that can't be read counts as missing, with a warning. So does a negative threshold, and a number with more than 15 digits before its point or 22 after.
 - A table with a repeated name, two threshold rows or a row of the wrong length is refused. On a reload, the earlier results stay, under a warning.
+- Results that come from a pipe are read once, and can't be reloaded.
 - A sentence is "no longer true" if it passed before a reload in this session and hasn't been reworded. Those come first on the list. Any other false sentence is "not true".
 - Saving asks first if another program has changed the report. If the terminal closes or a signal stops the editor, unsaved work is saved. If that can't be done, it goes to rescued-report.txt in the working folder, after whatever that already holds, or failing that to standard output.
