@@ -133,7 +133,8 @@ pub fn disowning_words(text: Str, parts: [Clause]) -> Clause? {
 // Whether these words start with "whether" or "that", but not "that of", "that year" or "that
 // lodged".
 fn opens_report(text: Str, ahead: [Token]) -> Bool {
-  ahead[0].spelling(text) is "that" | "whether"
+  ahead[0].term is :noun | :unknown
+    and ahead[0].spelling(text) is "that" | "whether"
     and not (ahead.get(1) is some(next)
       and (next.term is :of or next.everyday is some(:setting) or clauses.is_verb(text, ahead, 1)))
 }
