@@ -68,6 +68,7 @@ fn units_in(digits: [u8], point: Int) -> i128? {
   units
 }
 
+// Why the first invariant of `units_in` survives each digit.
 proof fn one_more_digit(units: Int, number: Int, shift: Int, digit: Int) {
   claim if is_scaled(units, number, shift) and (digit == 0 or shift > 0) {
     is_scaled(units + digit * Int(10).power(shift - 1), 10 * number + digit, shift - 1)
