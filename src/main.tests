@@ -2,7 +2,7 @@
 import sockets { FakeSignals }
 import system { FakeDisk, FakeEnv, FakeLog, FakeStdin, FakeStdout }
 import unix { FakeStderr, FakeTerminal }
-import ./trial { trial_disk }
+import ./trial { small_csv, trial_disk }
 
 with Env = FakeEnv { vars: Map(), arguments: ["report.txt", "results.csv"] },
   Fs, Disk, FileInfo, FileControl = trial_disk(),
@@ -88,4 +88,35 @@ test "--print doesn't pass a sentence whose results have gone, or that it only h
   )
   Fs.files["report.txt"] = copy sentence.bytes
   expect main() == 1 and Stderr.bytes.contains("uncheckable: {sentence}")
+}
+
+fn print_small_trial(text: Str) -> u8 {
+  run_as_written()
+  Env.arguments.push("--print")
+  Fs.files["results.csv"] = copy small_csv.bytes
+  Fs.files["report.txt"] = copy text.bytes
+  main()
+}
+
+test "--print writes a broken link as it is, and lists it" {
+  text = each(
+    `Avalon yielded {Avalon | Yield (t/ha)} t/ha.`,
+    `Avalon yielded {Avalon | Yield (t/ha) | 7} t/ha.`,
+    `Avalon yielded {Avalon | Yield (t/ha) | 1 t/ha.`,
+    `Avalon yielded Avalon | Yield (t/ha) | 1} t/ha.`,
+    "Avalon yielded \{Avalon | Yield\n(t/ha) | 1} t/ha.",
+  )
+  expect print_small_trial(text) == 1 and Stdout.out == text
+  expect Stderr.bytes.contains("uncheckable: {text.replace("\n", " ")}\n  ? A link is broken")
+}
+
+test "braces or bars by themselves aren't a broken link" {
+  (text, printed) = each(
+    (
+      `Seed was treated {see note}. Avalon yielded {Avalon | Yield (t/ha) | 1} t/ha.`,
+      `Seed was treated {see note}. Avalon yielded 9.9 t/ha.`,
+    ),
+    (`| Avalon | {Avalon | Yield (t/ha) | 1} |`, "| Avalon | 9.9 |"),
+  )
+  expect print_small_trial(text) == 0 and Stdout.out == printed
 }

@@ -16,6 +16,15 @@ pub const trial_csv = """
   CV%,3.1,2.2,,1.9
   """
 
+// A trial with nothing missing, no mean and wider gaps.
+pub const small_csv = """
+  Variety,Yield (t/ha),Height (cm),Protein (%)
+  Avalon,9.862,88.3,11.24
+  Brio,9.417,95.0,12.41
+  Cora,8.9,81.7,11.83
+  LSD (5%),0.35,3.8,0.45
+  """
+
 pub fn results_of(text: Str) -> Results {
   results_csv.parse(text) catch e { panic("{e.reason}") }
 }
