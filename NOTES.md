@@ -18,6 +18,7 @@
 5. The figures and verdicts that I see are those of the results now loaded, and every sentence that's no longer true is listed.
 6. A comparison that the editor can't fully read is uncheckable, never true.
 7. I don't lose what I wrote unless I choose to.
+8. A report with a broken link never passes.
 
 ## Other rules
 - A tie is never "higher", even with a threshold of 0.
@@ -36,6 +37,7 @@
 - Words before a claim put it in doubt if they may add a variety, name another measure or disown it, as "Like Cora,", "For maturity," and "We failed to show that" do. After a clause with an unknown word, "earlier" and "later" have to name their measure. So does any claim after an unknown label, such as "Norfolk:".
 - A sentence that echoes the claim before it, such as "So did Dunlin" or "Cora did not", is uncheckable.
 - A figure is a number without its unit. Its link names the whole heading, so if the unit changes it shows `[missing]`, and its sentence is listed as uncheckable.
+- A paragraph ends at a line that's empty or has only spaces. So a brace in one item of a list and a bar in the next count as a broken link.
 - A figure rounds halves away from zero, to at most 6 places. A date is shown as "2 June".
 - The names are in the column headed Variety, Cultivar, Genotype, Hybrid or Name, or else in the first. Columns of words are ignored. Cells may also be separated by tabs, bars or semicolons, and with semicolons the decimal mark may be a comma.
 - A cell that can't be read counts as missing, with a warning. So does a negative threshold, and a number with more than 15 digits before its point or 22 after.

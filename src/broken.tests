@@ -13,7 +13,10 @@ test "after any one slip, a link either shows a figure or doesn't pass" {
     for slip in ["", "\n", "\r\n", "\n\n", "\n- ", "\n> ", ". ", "|", `{`, `}`, "9"] {
       for kept in [at, at + 1] {
         text = "{before}{link[..at]}{slip}{link[kept..]}{after}"
-        if outcome(text, loaded).passes { expect not figures.render(text, loaded).has('|') }
+        printed = figures.render(text, loaded)
+        if outcome(text, loaded).passes {
+          expect not printed.contains("Avalon") and not printed.contains("Yield")
+        }
       }
     }
   }
@@ -52,4 +55,10 @@ test "just the sentences are listed whose braces share a paragraph with a bar" (
     .map(finding => figures.render(text[finding.start..finding.end], loaded))
     .map(printed => printed.count(`{`) + printed.count(`}`))
   expect not listed.has(0) and listed.sum() == stray_braces(figures.render(text, loaded))
+}
+
+test "a broken link doesn't hide a false claim, or spoil the next sentence" {
+  text = `Brio gave {Brio | Yield}, but Cora had a higher yield than Avalon. Brio was the tallest.`
+  expect review.findings(text, trial()).map(finding => (finding.verdict(), finding.has_broken_link))
+    == [(:untrue, true), (:holds, false)]
 }

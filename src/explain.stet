@@ -13,9 +13,12 @@ pub table mark(verdict: Verdict) -> Str {
   :uncheckable => "?"
 }
 
-// Returns a line for each claim and each missing figure, with the worst first.
+const broken_link = `A link is broken. Write it on one line, as {Row | Column | 1}, or use Tab.`
+
+// Returns a line for each claim, missing figure or broken link, with the worst first.
 pub fn lines(finding: Finding, loaded: Results) -> List<(Verdict, Text)> {
   var all = finding.checks.map(check => (check.verdict, of_check(check, loaded)))
+  if finding.has_broken_link { all.insert(0, (:uncheckable, broken_link)) }
   for link in finding.missing { all.push((:uncheckable, of_link(link, loaded))) }
   all.sorted_by(((verdict, _)) => match verdict {
     :untrue => 0

@@ -104,6 +104,80 @@ fn parse_link(inside: Str) -> Link? {
   Link { row, column, places: try Places.of(try places.to_int()) }
 }
 
+// Returns the offsets of the braces that are left of broken links. Those are the ones outside whole
+// links, in a paragraph that also has a bar outside them.
+pub fn broken_braces(text: Str) -> Set<Size> {
+  var masked = copy text.bytes
+  for piece in pieces(text) {
+    if piece.link is not none { masked[piece.start..piece.end].fill('x') }
+  }
+
+  braces_beside_bars(masked)
+}
+
+fn braces_beside_bars(text: [u8]) -> Set<Size> {
+  // Only a blank line keeps a brace and a bar apart.
+  claim has_each_brace(result, text, text.size)
+
+  var found = Set<Size>(), waiting = List<Size>(), has_bar = false, is_line_blank = false
+  spec var paragraph = 0, line_break = 0
+  for at, byte in text {
+    invariant has_each_brace(found, text, at)
+    invariant if is_line_blank {
+      0 <= line_break < at
+        and text[line_break] == '\n'
+        and every each in line_break..at { text[each].is_space() }
+    }
+
+    invariant 0 <= paragraph <= at and every before in 0..paragraph {
+      text[before].is_space() or has_blank_line(text, before, paragraph)
+    }
+
+    invariant every each in paragraph..at {
+      (if text[each] == '|' { has_bar })
+        and if text[each] is '{' | '}' {
+          if has_bar { found.has(each) } else { waiting.has(each) }
+        }
+    }
+
+    if byte is '{' | '}' { waiting.push(at) }
+    if byte == '|' { has_bar = true }
+    if has_bar { found.extend(replace(edit waiting, [])) }
+    if byte == '\n' and is_line_blank {
+      (waiting, has_bar) = ([], false)
+      spec paragraph = at + 1
+    }
+
+    if byte == '\n' {
+      spec line_break = at
+    }
+
+    is_line_blank = byte == '\n' or (is_line_blank and byte.is_space())
+  }
+
+  found
+}
+
+spec fn has_each_brace(found: Set<Size>, text: [u8], end: Int) -> Bool {
+  every brace in 0..end {
+    every bar in 0..end {
+      if text.get(brace) is some('{' | '}') and text.get(bar) == '|' {
+        found.has(brace) or has_blank_line(text, min(brace, bar), max(brace, bar))
+      }
+    }
+  }
+}
+
+spec fn has_blank_line(text: [u8], from: Int, to: Int) -> Bool {
+  any first in from..to {
+    any second in first + 1..to {
+      text.get(first) == '\n'
+        and text.get(second) == '\n'
+        and every at in first..second { text.get(at) is some(byte) and byte.is_space() }
+    }
+  }
+}
+
 pub fn Piece.shown(self, text: Str, loaded: Results) -> Text {
   // Whatever the results are, the author's words are shown as she wrote them.
   claim if @link is none { result == text[@start..@end] }

@@ -8,19 +8,29 @@ import ./vocabulary { Vocabulary }
 
 pub data Check { reading: Reading, verdict: Verdict }
 
-// A sentence that has a claim, or a figure that the results can't supply.
-pub data Finding { start: Size, end: Size, checks: List<Check>, missing: List<Link> }
+// A sentence that has a claim, a figure that the results can't supply, or a broken link.
+pub data Finding {
+  start: Size,
+  end: Size,
+  checks: List<Check>,
+  missing: List<Link>,
+  has_broken_link: Bool,
+}
 
 pub fn Finding.contains(self, at: Size) -> Bool { @start <= at <= @end }
 
 pub fn Finding.verdict(self) -> Verdict {
   // A sentence passes only if all of it does, and a false claim is never hidden by a doubt.
   claim (result is :holds)
-    == (@missing.size == 0 and every check in @checks { check.verdict is :holds })
+    == (@missing.size == 0
+      and not @has_broken_link
+      and every check in @checks { check.verdict is :holds })
   claim (result is :untrue) == any check in @checks { check.verdict is :untrue }
 
   if @checks.any(check => check.verdict is :untrue) { return :untrue }
-  if @missing.is_empty() and @checks.all(check => check.verdict is :holds) {
+  if @missing.is_empty()
+      and not @has_broken_link
+      and @checks.all(check => check.verdict is :holds) {
     :holds
   } else {
     :uncheckable
@@ -63,6 +73,14 @@ pub fn findings(text: Str, loaded: Results) -> List<Finding> {
     }
   }
 
+  // No sentence passes if it has a brace of a broken link.
+  claim every sentence in sentences.split(text, Vocabulary.new(loaded)) {
+    if any token in sentence.tokens { figures.broken_braces(text).has(token.start) } {
+      any finding in result { finding.start == sentence.start and finding.has_broken_link }
+    }
+  }
+
+  broken = figures.broken_braces(text)
   var found = List<Finding>(), follows_claim = false
   for sentence in sentences.split(text, Vocabulary.new(loaded)) {
     checks = reading.read(text, sentence.tokens, loaded, follows_claim)
@@ -71,8 +89,15 @@ pub fn findings(text: Str, loaded: Results) -> List<Finding> {
     // A lone word may be the start of a name that has left the table, such as St. Ives.
     follows_claim = not checks.is_empty() or (follows_claim and sentence.tokens.size == 1)
     missing = sentence.links.filter(link => link.figure(loaded) is none)
-    if not checks.is_empty() or not missing.is_empty() {
-      found.push(Finding { start: sentence.start, end: sentence.end, checks, missing })
+    has_broken_link = sentence.tokens.any(token => broken.has(token.start))
+    if not checks.is_empty() or not missing.is_empty() or has_broken_link {
+      found.push(Finding {
+        start: sentence.start,
+        end: sentence.end,
+        checks,
+        missing,
+        has_broken_link,
+      })
     }
   }
 
