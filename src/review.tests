@@ -1,4 +1,4 @@
-import ./trial { corrected, results_of, trial }
+import ./trial { corrected, results_of, small_csv, trial }
 
 fn verdicts(text: Str, loaded: Results) -> List<Verdict> {
   findings(text, loaded).map(finding => finding.verdict())
@@ -124,4 +124,32 @@ test "a result that isn't in the table isn't made up from one that looks like it
 test "a short sentence that leans on the one before it isn't overlooked" {
   next = each("Cora did as well.", "It was also taller.")
   expect verdicts("Avalon outyielded Brio. {next}", trial()) == [:holds, :uncheckable]
+}
+
+test "an everyday comparison is uncheckable, whether it's true or false" {
+  text = each(
+    "Cora beat Avalon.",
+    "Avalon beat Cora.",
+    "Cora had the best yield.",
+    "Cora did not differ significantly from Avalon in yield.",
+    "Cora yielded above the trial mean.",
+    "Zora was the top yielder.",
+  )
+  expect verdicts(text, results_of(small_csv)) == [:uncheckable]
+}
+
+test "an everyday word isn't listed unless it may compare a variety" {
+  text = each("The best plots were sown in October.", "Avalon is described below.")
+  expect verdicts(text, results_of(small_csv)).is_empty()
+}
+
+test "an everyday comparison doesn't hide a false claim" {
+  text = "Brio was the best, but Cora outyielded Avalon."
+  expect verdicts(text, results_of(small_csv)) == [:untrue]
+}
+
+test "a variety called Superior isn't a comparison" {
+  loaded = results_of(small_csv.replace("Cora", "Superior"))
+  expect verdicts("Avalon outyielded Superior.", loaded) == [:holds]
+  expect verdicts("Superior was sown in October.", loaded).is_empty()
 }
