@@ -21,7 +21,7 @@ fn passing(texts: [Text]) -> List<Text> {
   texts.flat_map(text => wrappings(text)).filter(text => outcome(text, loaded).passes)
 }
 
-fn wrappings(text: Str) -> List<Text> {
+pub fn wrappings(text: Str) -> List<Text> {
   var all: List<Text> = [text]
   for at, byte in text.bytes {
     // A break after a colon makes a heading, and one before a dash makes an item of a list.
@@ -34,7 +34,7 @@ fn wrappings(text: Str) -> List<Text> {
 }
 
 // Returns every way to take one wording from each slot, in which bars part the wordings.
-fn wordings(slots: [Str]) -> List<Text> {
+pub fn wordings(slots: [Str]) -> List<Text> {
   var texts: List<Text> = [""]
   for slot in slots {
     texts = texts.flat_map(start => slot.split('|').map(next => "{start}{next}"))

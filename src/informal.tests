@@ -1,0 +1,124 @@
+// An everyday comparison of a variety is uncheckable, whatever the variety is called, whether or
+// not it's in the table, and wherever the line breaks. The words here are those of README.md.
+import ./results { Results }
+import ./review
+import ./trial { results_of, small_csv }
+import ./untrue { wordings, wrappings }
+
+const verbs = """
+  beat|beats|has beaten|is beating|outperform|outperforms|outperformed|is outperforming|out-performed
+  exceed|exceeds|exceeded|is exceeding|surpass|surpasses|surpassed|is surpassing
+  """
+
+const adjectives = """
+  better|best|worse|worst|poorer|poorest|superior|inferior|top|different|Best|**best**|top-ranked
+  the most even|the least even|among the most even|one of the least even|on a par
+  """
+
+// X is a variety.
+fn comparisons() -> List<Text> {
+  (verb, adjective) = (verbs.replace("\n", "|"), adjectives.replace("\n", "|"))
+  wordings(["X |It is true that X ", verb, " the control."])
+    + wordings(["It |No variety |Its yield ", verb, " X."])
+    + wordings(["X was |Avalon outyielded Brio; X was ", adjective, "."])
+    + wordings(["Yield was ", adjective, " with X."])
+    + wordings(["X |It ", "did not differ|differs|differed|is differing", " from X."])
+    + wordings([
+      "There was no |Avalon outyielded Brio, and the ",
+      "difference|differences",
+      " was 0.4 t/ha for X.",
+    ])
+    + wordings([
+      "It yielded ",
+      "above |below ",
+      "|both Brio and |that of |the yield of |the new variety ",
+      "X.",
+    ])
+    + wordings([
+      "X yielded ",
+      "above|below",
+      " the mean.| the trial mean.| the site average.| the control mean.| the long-term average.|-average.| the mean yield.| all the others.",
+    ])
+}
+
+fn is_uncheckable(text: Str, loaded: Results) -> Bool {
+  review.findings(text, loaded).any(finding => finding.verdict() is :uncheckable)
+}
+
+test "every everyday comparison of a variety is uncheckable" {
+  name = each("Cora", "101", "A", "x7", "Red Fife", "St. Ives", "Superior")
+  rows = each(name, "Elan", "{name} (C),1,1,1\n{name} (D)", "Trial mean,1,1,1\n{name}")
+  loaded = results_of(small_csv.replace("Cora", rows))
+  texts = comparisons().map(text => text.replace("X", name))
+  expect texts.filter(text => not is_uncheckable(text, loaded)) == []
+}
+
+test "a line break doesn't hide one" {
+  loaded = results_of(small_csv.replace("Cora", each("Cora", "Elan")))
+  texts = comparisons().flat_map(text => wrappings(text.replace("X", "Cora")))
+  expect texts.filter(text => not is_uncheckable(text, loaded)) == []
+}
+
+// Otherwise a reader that listed every sentence would pass the tests above.
+test "the same words aren't listed if they compare no variety" {
+  loaded = results_of(small_csv + each("", "\nTrial mean,9,88,11"))
+  text = each(
+    "Best results came from early sowing.",
+    "Differences were small.",
+    "Rainfall was above average.",
+    "The trial mean exceeded 9 t/ha.",
+    "The rain beat down\n\nAvalon was sown in October.",
+    "The one to beat\n\nAvalon was sown in October.",
+    "The best plots\nAvalon was sown in October.",
+    "As shown below, Avalon was sown in October.",
+    "The table below lists Avalon.",
+    "See above for Avalon.",
+    "Avalon is described below. Brio is not.",
+    "Avalon is described below the table.",
+    "Avalon was sown below the road and Brio in the field.",
+    "It was below zero when Avalon was sown.",
+    "Avalon lodged in most plots, and in at least one badly.",
+    "Avalon performed well, and was exceedingly even.",
+  )
+  expect review.findings(text, loaded).is_empty()
+}
+
+test "nor if they're used as a name from the table" {
+  (row, name, text) = each(
+    ("Cora", "Top Gun", "Avalon outyielded Top Gun."),
+    ("Cora", "Best (C)", "Best was the shortest."),
+    ("Cora", "Mean of top ten", "Avalon outyielded the mean of top ten."),
+    ("Protein (%)", "Top weight (g)", "Brio had the highest top weight."),
+    (
+      "LSD",
+      "Least significant difference",
+      "For Avalon, the least significant difference was 0.35.",
+    ),
+  )
+  expect not is_uncheckable(text, results_of(small_csv.replace(row, name)))
+  expect is_uncheckable(text, results_of(small_csv))
+}
+
+test "a name doesn't hide the same word when it compares" {
+  loaded =
+    results_of(small_csv.replace("Cora", "Superior").replace("LSD", "Least significant difference"))
+  text = each(
+    "Superior was superior.",
+    "There was no significant difference between Avalon and Brio.",
+    "Avalon was the least even.",
+  )
+  expect is_uncheckable(text, loaded)
+}
+
+test "a false claim stays false beside any of them" {
+  loaded = results_of(small_csv)
+  for text in wordings([
+    "Brio was ",
+    adjectives.replace("\n", "|"),
+    ", but Cora had a higher yield than Avalon.",
+  ])
+      + wordings(["The one to ", verbs.replace("\n", "|"), "\n\nCora outyielded Avalon."])
+      + ["The one to beat\nCora outyielded Avalon."] {
+    expect review.findings(text, loaded).last()?.verdict() == :untrue
+  }
+}
