@@ -1,6 +1,6 @@
 // An everyday comparison of a variety is uncheckable, whatever the variety is called, whether or
 // not it's in the table, and wherever the line breaks. The words here are those of README.md.
-import ./results { Results }
+import ./explain
 import ./review
 import ./trial { results_of, small_csv }
 import ./untrue { wordings, wrappings }
@@ -121,4 +121,29 @@ test "a false claim stays false beside any of them" {
       + ["The one to beat\nCora outyielded Avalon."] {
     expect review.findings(text, loaded).last()?.verdict() == :untrue
   }
+}
+
+test "the explanation quotes the words, and suggests a wording that's checked" {
+  (text, quote) = each(
+    ("Cora beat Avalon.", "beat"),
+    ("Cora out-performed Avalon.", "out-performed"),
+    ("Better yields came from Cora.", "Better"),
+    ("Cora was one of the most even.", "the most"),
+    ("Cora was on a\npar with Brio.", "on a par"),
+    ("Cora yielded above Brio.", "above"),
+  )
+  loaded = results_of(small_csv)
+  [(:uncheckable, line)] =
+    explain.lines(review.findings(text, loaded)[0], loaded) else panic("it has one line")
+  [_, quoted_words, suggested] =
+    line.split_text("“").map(part => part.cut_text("”").0) else panic("it has two quotations")
+  expect quoted_words == quote
+  lettered = results_of("Variety,Yield\nA,2\nB,1\nLSD,1")
+  expect review.findings(suggested, lettered)[0].verdict() is :holds | :untrue
+}
+
+test "an echo of an everyday comparison is uncheckable too" {
+  expect review.findings("Cora beat Avalon. So did Brio.", results_of(small_csv))
+      .map(finding => finding.verdict())
+    == [:uncheckable, :uncheckable]
 }

@@ -26,7 +26,7 @@ const help_text = """
 
   A difference has to meet the threshold, and so does the lead of the highest. "Among the highest" means that no variety is higher by that much.
 
-  A claim is uncheckable if a result is missing, or if its clause has a word that the editor doesn't know. Put other remarks before it, as in "In Norfolk, A outyielded B", or in a sentence of their own.
+  A claim is uncheckable if a result is missing, or if its clause has a word that the editor doesn't know. Put other remarks before it, as in "In Norfolk, A outyielded B", or in a sentence of their own. Everyday comparisons, such as "beat" and "best", are uncheckable too.
   """
 
 pub fn show_help() { ui.scroll("help", () => ui.text(help_text)) }

@@ -87,6 +87,10 @@ fn date_text(pattern: Str, day: Amount) -> Text {
   zone.format(pattern, time.Date.from_day_number(Int(amount.steps_in(day, 0))).start_of_day())
 }
 
+pub fn is_mean(label: Str) -> Bool {
+  words.of(label).any(word => word is "mean" | "means" | "average" | "avg")
+}
+
 // Splits "Yield (t/ha)" into "Yield" and "t/ha".
 pub fn split_label(label: Str) -> (Str, Str) {
   bracket = label.find('(') else label.find('[') else return (label.trim_suffix("%").trim(), "")

@@ -149,7 +149,7 @@ fn role_of(name: Str) -> Role {
   label = results.split_label(name).0
   letters = label.lower_ascii().bytes.filter(byte => byte.is_letter())
   if threshold_labels.any(known => known.bytes == letters) { return :threshold }
-  if words.of(label).any(word => word is "mean" | "means" | "average" | "avg") { return :mean }
+  if results.is_mean(label) { return :mean }
 
   // "SE 14" is a breeder's line, and not a standard error.
   has_digit = label.bytes.any(byte => byte.is_digit())

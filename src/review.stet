@@ -1,5 +1,6 @@
 // Checks every sentence of a report against the results.
 import ./figures { Link }
+import ./informal
 import ./judge { Verdict }
 import ./reading { Meaning, Reading }
 import ./results { Results }
@@ -83,8 +84,10 @@ pub fn findings(text: Str, loaded: Results) -> List<Finding> {
   broken = figures.broken_braces(text)
   var found = List<Finding>(), follows_claim = false
   for sentence in sentences.split(text, Vocabulary.new(loaded)) {
-    checks = reading.read(text, sentence.tokens, loaded, follows_claim)
-      .map(read => Check { reading: read, verdict: verdict_on(read.meaning, loaded) })
+    readings = informal.read(text, sentence, loaded)
+      + reading.read(text, sentence.tokens, loaded, follows_claim)
+    checks =
+      readings.map(read => Check { reading: read, verdict: verdict_on(read.meaning, loaded) })
 
     // A lone word may be the start of a name that has left the table, such as St. Ives.
     follows_claim = not checks.is_empty() or (follows_claim and sentence.tokens.size == 1)

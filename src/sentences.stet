@@ -25,15 +25,23 @@ pub spec fn has_cue(tokens: [Token]) -> Bool {
   any token in tokens { token.term is :cue(_) }
 }
 
-// `tokens` leaves out the full stop.
-pub data Sentence { start: Size, end: Size, tokens: List<Token>, links: List<Link> }
+// `tokens` leaves out the full stop. If just a line break ends it, `next_word` is what follows
+// that.
+pub data Sentence {
+  start: Size,
+  end: Size,
+  tokens: List<Token>,
+  links: List<Link>,
+  next_word: Token? = none,
+}
 
 pub fn split(text: Str, known: Vocabulary) -> List<Sentence> {
   var found = List<Sentence>(), current: Sentence? = none
   tokens = tokenize(text, known)
   for at, (token, link) in tokens {
     if current is some(open) and starts_afresh(text, open, token) {
-      found.push(open)
+      next_word = if starts_block(text, open.end, token) { none } else { token }
+      found.push(Sentence { ..open, next_word })
       current = none
     }
 
