@@ -1,5 +1,5 @@
 // A Session runs the view with no terminal.
-import ./trial { trial_csv, trial_disk }
+import ./trial { small_csv, trial_csv, trial_disk }
 
 with Fs, Disk, FileInfo, FileControl = trial_disk()
 
@@ -298,4 +298,32 @@ test "whatever happens, no one's work is lost and the screen follows the results
       return
     }
   }
+}
+
+fn Desk.reload_with(edit self, csv: Str) -> Text {
+  Fs.files["results.csv"] = copy csv.bytes
+  @press(reload)
+}
+
+test "a warning names a variety that has left, until she sees the results or it's back" {
+  Fs.files["results.csv"] = copy small_csv.bytes
+  var desk = desk_with("Brio had the highest yield.")
+  expect desk.press("").contains("✗ not true: Brio")
+
+  warning = "No longer among the varieties: Avalon."
+  without_avalon = small_csv.replace("Avalon,9.862,88.3,11.24\n", "")
+  screen = desk.reload_with(without_avalon)
+  expect screen.contains("1 true  0 not true") and screen.contains(warning)
+  expect desk.press("{end} Sown").contains(warning)
+  expect desk.reload_with(without_avalon.replace("11.83", "11.9")).contains(warning)
+
+  if each(true, false) {
+    _ = desk.press(table)
+    expect not desk.press(escape).contains("Avalon")
+  } else {
+    restored = desk.reload_with(small_csv)
+    expect not restored.contains(warning) and restored.contains("✗ no longer true: Brio")
+  }
+
+  expect desk.text() == "Brio had the highest yield. Sown"
 }
