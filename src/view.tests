@@ -327,3 +327,63 @@ test "a warning names a variety that has left, until she sees the results or it'
 
   expect desk.text() == "Brio had the highest yield. Sown"
 }
+
+const entries: List<Str> = ["Avalon", "Brio", "Cora", "Dunlin", "Elan"]
+
+// A table that's watched arrives by itself, perhaps while a dialog is open.
+type Step =
+  | reloads(left_out: Mask)
+  | is_watched(left_out: Mask, dialog: u8)
+  | spoils_results
+  | presses(u8)
+  | opens_results
+
+type Mask = Int where 0 <= it < 32
+type Steps = List<Step> where it.size <= 12
+
+fn table_without(left_out: Mask) -> Text {
+  var csv = "Variety,Yield\nZenith,1\nLSD,1"
+  for at, name in entries {
+    if ((left_out >> at) & 1) == 0 { csv.add("\n{name},2") }
+  }
+
+  csv
+}
+
+// The report names no variety, so any name on the screen is from a warning.
+test "she's told of just the varieties that have left since she opened the results" (steps: Steps) {
+  var csv = table_without(0), seen = Set.of(entries)
+  Fs.files["results.csv"] = copy csv.bytes
+  var desk = desk_with("")
+  for step in steps {
+    match step {
+      :reloads(left_out) => {
+        csv = table_without(left_out)
+        _ = desk.reload_with(csv)
+      }
+      :is_watched(left_out, dialog) => {
+        key = ["", "\t", help, table][dialog % 4]
+        _ = desk.press(key)
+        if key == table { seen = Set.of(entries.filter(name => csv.contains(name))) }
+        csv = table_without(left_out)
+        Fs.files["results.csv"] = copy csv.bytes
+        _ = desk.wait()
+        _ = desk.wait()
+      }
+      :spoils_results => _ = desk.reload_with("")
+      :presses(pick) => _ = desk.press(["a", "\x7f", "\x1a", save, reload, next_problem][pick % 6])
+      :opens_results => {
+        _ = desk.press(table)
+        seen = Set.of(entries.filter(name => csv.contains(name)))
+      }
+    }
+
+    seen.extend(entries.filter(name => csv.contains(name)))
+    gone = entries.filter(name => seen.has(name) and not csv.contains(name))
+    screen = desk.press(escape)
+    named = entries.filter(name => screen.contains(name))
+    expect named.size == min(gone.size, 3) and named.all(name => gone.has(name))
+    expect screen.contains(" more") == (gone.size > 3)
+    if gone.size > 3 { expect screen.contains("and {gone.size - 3} more") }
+  }
+}
