@@ -19,6 +19,7 @@
 6. A comparison that the editor can't fully read is uncheckable, never true.
 7. I don't lose what I wrote unless I choose to.
 8. A report with a broken link never passes.
+9. No variety leaves the results on a reload without my being told.
 
 ## Other rules
 - A tie is never "higher", even with a threshold of 0.
@@ -44,6 +45,7 @@
 - The names are in the column headed Variety, Cultivar, Genotype, Hybrid or Name, or else in the first. Columns of words are ignored. Cells may also be separated by tabs, bars or semicolons, and with semicolons the decimal mark may be a comma.
 - A cell that can't be read counts as missing, with a warning. So does a negative threshold, and a number with more than 15 digits before its point or 22 after.
 - A table with a repeated name, two threshold rows or a row of the wrong length is refused. On a reload, the earlier results stay, under a warning.
+- The warning of varieties that have left names the latest first. One that's renamed has left, unless only its case, spacing or hyphens changed. If one leaves while the results or the help are open, the warning is there when they close.
 - Results that come from a pipe are read once, and can't be reloaded.
 - A sentence is "no longer true" if it passed before a reload in this session and hasn't been reworded. Those come first on the list. Any other false sentence is "not true".
 - Saving asks first if another program has changed the report. If the terminal closes or a signal stops the editor, unsaved work is saved. If that can't be done, it goes to rescued-report.txt in the working folder, after whatever that already holds, or failing that to standard output.

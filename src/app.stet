@@ -24,6 +24,7 @@ pub data App {
   used: Snapshot,                 // the results' file as it was at the last reload
   glimpsed: Snapshot? = none,     // the same, at the last look
   results_problem: Text? = none,  // why the loaded results aren't the file's
+  departed: List<Text> = [],      // the varieties that have left since she opened the results
   mode: Mode = :writing,
   notice: Notice? = none,
   top: Size = 0,             // the offset of the first row on the screen
@@ -46,8 +47,17 @@ pub fn App.reload(edit self, take corrected: Results) {
   claim @editor.report.text == old @editor.report.text
   claim @editor.report.loaded == Frozen.of(corrected)
 
+  // A variety that was in the results, or that she was being warned of, is in the warning unless
+  // it's among the new results' varieties.
+  claim every row in (old @editor.report.loaded).rows {
+    if row.role is :variety { corrected.has_variety(row.name) or @departed.has(row.name) }
+  }
+
+  claim every name in old @departed { corrected.has_variety(name) or @departed.has(name) }
+
   @results_problem = none
   if Frozen.of(corrected) == @editor.report.loaded { return @tell("The results haven't changed.") }
+  @departed = corrected.lacking(@editor.report.loaded.varieties() + @departed)
   @editor.reload(corrected)
 
   report = @editor.report
@@ -59,6 +69,26 @@ pub fn App.reload(edit self, take corrected: Results) {
   warning = table_warning(report.loaded)
   if warning is some(more) { summary.add(". {more}") } else { summary.add(".") }
   @notice = Notice { text: summary, is_warning: not lapsed.is_empty() or warning is not none }
+}
+
+const max_departed_names = 3
+
+// A variety that leaves can make a false claim true, and no sentence is listed for that.
+pub fn App.departure_warning(self) -> Text? {
+  if @departed.is_empty() { return none }
+  named = @departed.first_items(max_departed_names)
+  rest: Text = if @departed.size > named.size {
+    " and {@departed.size - named.size} more"
+  } else {
+    ""
+  }
+
+  "No longer among the varieties: {named.join(", ")}{rest}. ^T shows the results."
+}
+
+pub fn App.open_results(edit self) {
+  @mode = :browsing(TablePosition {})
+  @departed.clear()
 }
 
 // Moves to the next or previous sentence on the list, and goes round at its end.

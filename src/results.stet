@@ -55,6 +55,25 @@ pub fn Results.find_column(self, name: Str) -> Size? {
     else @columns.find_where(column => words.key(column.name) == wanted)
 }
 
+pub fn Results.varieties(self) -> List<Text> {
+  @rows.filter(row => row.role is :variety).map(row => row.name)
+}
+
+pub spec fn Results.has_variety(self, name: Text) -> Bool {
+  any row in @rows {
+    row.role is :variety and words.key(row.name) == words.key(name)
+  }
+}
+
+// Returns the names that aren't those of varieties here.
+pub fn Results.lacking(self, names: [Text]) -> List<Text> {
+  claim every name in names { result.has(name) != @has_variety(name) }
+  claim every name in result { names.has(name) }
+
+  present = Set.of(@varieties().map(name => words.key(name)))
+  names.filter(name => not present.has(words.key(name)))
+}
+
 pub fn Results.is_date(self, row: Size, column: Size) -> Bool {
   @columns[column].holds_dates and @rows[row].role is :variety | :mean
 }

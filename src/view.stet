@@ -28,6 +28,10 @@ pub fn show(edit app: App, paths: Paths) {
     ui.text("Showing the earlier results: {problem}", style: Style { color: :red, bold: true })
   }
 
+  if app.departure_warning() is some(warning) {
+    ui.text(warning, style: Style { color: :yellow, bold: true })
+  }
+
   ui.with_size((_, rows) => {
     ui.column(height: :fill, padding: (1, 0), () => page.show(edit app))
     if rows >= min_rows_for_checks { checks_pane.show(app, rows) }
@@ -77,7 +81,7 @@ fn commands(edit app: App, paths: Paths) {
   if ui.is_pressed(:char('n'), mods: :ctrl) { app.go_to_problem(forward: true) }
   if ui.is_pressed(:char('p'), mods: :ctrl) { app.go_to_problem(forward: false) }
   if ui.is_pressed(:char('r'), mods: :ctrl) { storage.reload(paths, edit app) }
-  if ui.is_pressed(:char('t'), mods: :ctrl) { app.mode = :browsing(TablePosition {}) }
+  if ui.is_pressed(:char('t'), mods: :ctrl) { app.open_results() }
   if ui.is_pressed(:function(1)) { app.mode = :reading_help }
   if ui.is_pressed(:char('s'), mods: :ctrl) { storage.save(paths, edit app) }
   if ui.is_pressed(:char('q'), mods: :ctrl) { ask_to_quit(edit app) }

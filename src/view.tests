@@ -387,3 +387,12 @@ test "she's told of just the varieties that have left since she opened the resul
     if gone.size > 3 { expect screen.contains("and {gone.size - 3} more") }
   }
 }
+
+test "the latest to leave are named first, and a name that's only respelled hasn't left" {
+  Fs.files["results.csv"] = table_without(0).into_bytes()
+  var desk = desk_with("")
+  expect not desk.reload_with(table_without(0).upper_ascii()).contains("No longer")
+  _ = desk.reload_with(table_without(0))
+  expect desk.reload_with(table_without(0b00111)).contains(": Avalon, Brio, Cora. ")
+  expect desk.reload_with(table_without(0b10111)).contains(": Elan, Avalon, Brio and 1 more. ")
+}
