@@ -153,3 +153,19 @@ test "a variety called Superior isn't a comparison" {
   expect verdicts("Avalon outyielded Superior.", loaded) == [:holds]
   expect verdicts("Superior was sown in October.", loaded).is_empty()
 }
+
+fn with_bare_units(first: Str) -> Results {
+  results_of(
+    small_csv.replace("Yield (t/ha),Height (cm),Protein (%)", "{first},\"Height, cm\",Protein %")
+  )
+}
+
+test "a unit without brackets doesn't hide its column" {
+  loaded = with_bare_units("Yield t/ha")
+  text = "Avalon outyielded Brio. Avalon had the highest yield. Brio was taller than Avalon."
+  expect verdicts(text, loaded) == [:holds, :holds, :holds]
+  expect verdicts("Cora outyielded Brio.", loaded) == [:untrue]
+  expect figures.render(`{Avalon | Yield t/ha | 1} {Avalon | Yield (t/ha) | 1}`, loaded)
+    == "9.9 [missing]"
+  expect verdicts("Avalon outyielded Brio.", with_bare_units("Straw yield t/ha")) == [:uncheckable]
+}
