@@ -1,0 +1,59 @@
+import ./review
+import ./trial { results_of }
+import ./untrue
+
+fn verdicts(text: Str, headings: [Str]) -> List<Text> {
+  quoted = headings.map(heading => "\"{heading}\"").join(",")
+  rows = [("Avalon", 9), ("Brio", 5), ("LSD", 1)].map(
+    ((name, value)) => "{name}{",{value}".repeat(headings.size)}"
+  )
+  review.findings(text, results_of("Variety,{quoted}\n{rows.join("\n")}"))
+    .map(finding => finding.verdict().name)
+}
+
+const labels: List<Str> = [
+  "Yield", "Grain yield", "Straw yield", "Yield (treated)", "Height", "Plant height", "Ear length",
+  "Protein", "Protein content", "Emergence", "Growth per day",
+]
+
+test "claims are judged alike whether or not the unit has brackets" {
+  unit = each("t/ha", "kg/ha", "bu/ac", "kg/hl", "cm", "mm", "g", "%", "kg/hL")
+  for label in labels {
+    name = label.lower_ascii()
+    text = untrue.wordings([
+      "Avalon ",
+      "outyielded|was taller than|was earlier than|was 4 {unit} higher in {name} than|had more {name} than|had a lower {name} ({unit}) than|had a higher {name} score than|had more days to {name} than|had a higher grain yield than",
+      " Brio.| Brio (by 4 {unit}).",
+    ]).join("\n\n")
+
+    for other in ["Oil", "Yield (index)"] {
+      expected = verdicts(text, ["{label} ({unit})", other])
+      expect verdicts(text, ["{label} {unit}", other]) == expected
+      expect verdicts(text, ["{label}, {unit}", other]) == expected
+    }
+  }
+}
+
+test "a claim can quote a heading as it's written" {
+  headings: List<Str> = ["Yield t/ha", "Yield (t/ha)", "Yield kg/ha", "Protein %"]
+  text = "Avalon had a higher {each(headings)} than Brio."
+  expect verdicts(text, headings) == ["holds"]
+  expect verdicts("Avalon outyielded Brio.", headings) == ["uncheckable"]
+}
+
+test "no other ending is a unit" {
+  heading = each(
+    "Yield loss",
+    "Yield lb/ac",
+    "Yieldg",
+    "Yield,g",
+    "Yield t/ha straw",
+    "Yield % of controls",
+  )
+  expect verdicts("Avalon outyielded Brio.", [heading]) == ["uncheckable"]
+}
+
+test "a variety's name has no unit" {
+  loaded = results_of("Variety,Yield\nAvalon G,9\nBrio,5\nLSD,1")
+  expect review.findings("Avalon outyielded Brio.", loaded)[0].verdict() is :uncheckable
+}
