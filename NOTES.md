@@ -29,7 +29,7 @@
 - "A and B were the tallest" needs each to lead all the rest. "A and B were among the tallest" is false if either leads the other. "Neither A nor B was the tallest" is false if either leads all the rest. "Did not outyield A or B" is true only if it outyielded neither.
 - A claim that names no measure takes the one from the clause before it. Otherwise "outyielded", "taller" and "earlier" mean the only column for yield, height or timing. If there are several, or the word is "higher" or "similar", the claim is uncheckable until it names one.
 - "Earlier" and "later" need dates or days. A score won't do, since nothing says which end of it is early, and nor will "Vigour at 30 days".
-- A claim can shorten a heading, or add to a plain one, but not change it. "Seed yield" may mean Yield but not Tuber yield, and "the trial mean" may mean Site mean but not Mean (controls). A unit has to be in brackets to be left out, so "outyielded" doesn't find a column headed "Yield t/ha".
+- A claim can shorten a heading, or add to a plain one, but not change it. "Seed yield" may mean Yield but not Tuber yield, and "the trial mean" may mean Site mean but not Mean (controls). A unit without brackets, of those that README.md lists, may have capitals, as in "kg/hL".
 - A share of a result or a ranking of part of the trial, such as "more than 110% of B" or "the tallest control", is uncheckable. So is "comparable with B", which has to be "comparable to B".
 - A sentence goes on past a line break unless the line reads as finished and the next starts with a capital or a digit. A blank line or a bullet always ends it. A full stop doesn't if an ordinary word follows in lower case.
 - A variety that has a capital in the table needs it in the report.

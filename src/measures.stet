@@ -13,10 +13,19 @@ pub table Quality | description: Str {
 const day_words = ["date", "day", "days", "d", "das", "dap", "doy"]
 const stages = ["heading", "flowering", "anthesis", "silking", "maturity", "ripening", "emergence"]
 
+const bare_units: List<Str> = ["t/ha", "kg/ha", "bu/ac", "kg/hl", "cm", "mm", "g", "%"]
+
+// Returns a heading as claims take it, in which "Height, cm" is "Height (cm)".
+pub fn bracketed(column: Column) -> Text {
+  (label, some(unit)) = column.name.cut_last(' ') else return column.name
+  if not bare_units.any(known => known.equals_no_case_ascii(unit)) { return column.name }
+  "{label.trim_suffix(",")} ({unit})"
+}
+
 // Returns a heading without its unit, and without the words that add nothing to it. So "Grain
 // yield" is "yield", but "Straw yield" is a measure of its own.
 fn core(column: Column) -> Text {
-  label = words.key(results.split_label(column.name).0)
+  label = words.key(results.split_label(bracketed(column)).0)
   match label.trim_prefix("days to ")
       .trim_suffix(" date")
       .trim_suffix(" content")
@@ -69,10 +78,11 @@ pub fn phrases(columns: [Column]) -> Map<Text, List<Size>> {
   var found = Map<Text, List<Size>>(), labels = Map<Text, List<Size>>()
   for at, column in columns {
     for phrase in wordings(column) { found.get_or_insert(phrase, []).push_unique(at) }
-    labels.get_or_insert(words.key(results.split_label(column.name).0), []).push(at)
+    labels.get_or_insert(words.key(results.split_label(bracketed(column)).0), []).push(at)
   }
 
   for label, sharers in labels { found[label] = sharers }
+  for at, column in columns { found[words.key(bracketed(column))] = [at] }
   for at, column in columns { found[words.key(column.name)] = [at] }
   found
 }
@@ -88,7 +98,7 @@ fn wordings(column: Column) -> List<Text> {
   if name == "height" { all.extend(["plant height", "crop height"]) }
 
   // A wording can say more than the heading does, but mustn't be that of a different column.
-  (label, unit) = results.split_label(column.name)
+  (label, unit) = results.split_label(bracketed(column))
   is_plain = words.key(label) == name
   is_timing = Quality.timing.suits(column)
   if is_timing or (is_plain and unit.is_empty()) { all.extend(["days to {name}", "{name} date"]) }

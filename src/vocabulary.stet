@@ -142,7 +142,10 @@ pub fn Vocabulary.new(loaded: Results) -> Vocabulary {
   }
 
   for unit in common_units { known.units.put(unit, :number) }
-  for column in loaded.columns { known.units.put(results.split_label(column.name).1, :number) }
+  for column in loaded.columns {
+    known.units.put(results.split_label(measures.bracketed(column)).1, :number)
+  }
+
   known.add_rows(loaded)
   known
 }
