@@ -169,3 +169,17 @@ test "a unit without brackets doesn't hide its column" {
     == "9.9 [missing]"
   expect verdicts("Avalon outyielded Brio.", with_bare_units("Straw yield t/ha")) == [:uncheckable]
 }
+
+const max_row = "\nMax,9.862,95.0,12.41"
+
+test "Max, Min and Range are quoted, and not ranked" {
+  loaded = results_of("{small_csv}{max_row}\nMin,8.9,81.7,11.24\nRange,0.962,13.3,1.17")
+  expect verdicts("Avalon had the highest yield. Cora had the lowest yield.", loaded)
+    == [:holds, :holds]
+  expect figures.render(`{Max | Yield (t/ha) | 2}`, loaded) == "9.86"
+}
+
+test "Max by itself is an oat" {
+  text = "Avalon had the highest yield. Max outyielded Brio."
+  expect verdicts(text, results_of(small_csv + max_row)) == [:untrue, :holds]
+}
