@@ -25,7 +25,7 @@
 - A tie is never "higher", even with a threshold of 0.
 - Every claim is checked against the one loaded table, whatever year or site the sentence mentions.
 - "Highest" ranks the varieties that have a row. One whose row is removed leaves the ranking, while a claim that names it becomes uncheckable.
-- A row with "mean" or "average" in its name can be compared with, but isn't ranked. Rows such as CV, SED and P-value can only be quoted. Any other row is a variety, and Ctrl-T colors those that aren't.
+- A row with "mean" or "average" in its name can be compared with, but isn't ranked. Rows such as CV, SED, P-value and Range can only be quoted. So can Max and Min if the table has both, with the same words in brackets or none. Any other row is a variety, and Ctrl-T colors those that aren't.
 - "A and B were the tallest" needs each to lead all the rest. "A and B were among the tallest" is false if either leads the other. "Neither A nor B was the tallest" is false if either leads all the rest. "Did not outyield A or B" is true only if it outyielded neither.
 - A claim that names no measure takes the one from the clause before it. Otherwise "outyielded", "taller" and "earlier" mean the only column for yield, height or timing. If there are several, or the word is "higher" or "similar", the claim is uncheckable until it names one.
 - "Earlier" and "later" need dates or days. A score won't do, since nothing says which end of it is early, and nor will "Vigour at 30 days".
@@ -45,7 +45,7 @@
 - The names are in the column headed Variety, Cultivar, Genotype, Hybrid or Name, or else in the first. Columns of words are ignored. Cells may also be separated by tabs, bars or semicolons, and with semicolons the decimal mark may be a comma.
 - A cell that can't be read counts as missing, with a warning. So does a negative threshold, and a number with more than 15 digits before its point or 22 after.
 - A table with a repeated name, two threshold rows or a row of the wrong length is refused. On a reload, the earlier results stay, under a warning.
-- The warning of varieties that have left names the latest first. One that's renamed has left, unless only its case, spacing or hyphens changed. If one leaves while the results or the help are open, the warning is there when they close.
+- The warning of varieties that have left names the latest first. One that's renamed has left, unless only its case, spacing or hyphens changed. So has Max, if a new row Min makes it a summary. If one leaves while the results or the help are open, the warning is there when they close.
 - Results that come from a pipe are read once, and can't be reloaded.
 - A sentence is "no longer true" if it passed before a reload in this session and hasn't been reworded. Those come first on the list. Any other false sentence is "not true".
 - Saving asks first if another program has changed the report. If the terminal closes or a signal stops the editor, unsaved work is saved. If that can't be done, it goes to rescued-report.txt in the working folder, after whatever that already holds, or failing that to standard output.

@@ -5,7 +5,8 @@ import ./amount { Amount, Places }
 import ./words
 
 // Only varieties compete for "highest". A mean can be compared with one, and the rest only quoted.
-pub type Role = variety | mean | threshold | statistic
+// An extreme, such as Max, is one of its column's results, so unlike a statistic it can be a date.
+pub type Role = variety | mean | extreme | threshold | statistic
 
 // In a column of dates, a value is a day's number, and the threshold is a count of days.
 pub data Column { name: Text, holds_dates: Bool, values: List<Amount?>, threshold: Amount? }
@@ -75,7 +76,7 @@ pub fn Results.lacking(self, names: [Text]) -> List<Text> {
 }
 
 pub fn Results.is_date(self, row: Size, column: Size) -> Bool {
-  @columns[column].holds_dates and @rows[row].role is :variety | :mean
+  @columns[column].holds_dates and @rows[row].role is :variety | :mean | :extreme
 }
 
 // Writes a result as the report shows it.

@@ -16,7 +16,7 @@ const threshold_labels = ["lsd", "lsdp", "lsdat", "hsd", "threshold", "leastsign
 const statistic_labels = [
   "cv", "sd", "se", "sed", "sem", "df", "pvalue", "fpr", "significance", "minimum", "maximum",
   "median", "standarderror", "stderr", "stderror", "standarddeviation", "stddev",
-  "coefficientofvariation", "fvalue", "ftest", "heritability",
+  "coefficientofvariation", "fvalue", "ftest", "heritability", "range",
 ]
 
 pub fn parse(bytes: [u8]) -> Results {
@@ -136,13 +136,34 @@ fn read_rows(names: [Text]) -> List<Row> {
     seen.add(key)
   }
 
-  rows = names.map(name => Row { name, role: role_of(name) })
+  rows = names.map(name => Row {
+    name,
+    role: if is_extreme(name, names) { :extreme } else { role_of(name) },
+  })
+
   if not rows.any(row => row.role is :variety) { fail BadTable { reason: "it has no varieties" } }
   if rows.count(row => row.role is :threshold) > 1 {
     fail BadTable { reason: "it has more than one row of thresholds, so keep the one to judge by" }
   }
 
   rows
+}
+
+// There's an oat called Max, so Max and Min are only extremes as a pair, with the same brackets.
+fn is_extreme(name: Str, names: [Text]) -> Bool {
+  (label, note) = label_keys(name)
+  partner: Text = match label {
+    "max" => "min"
+    "min" => "max"
+    else => return false
+  }
+
+  names.any(other => label_keys(other) == (partner, note))
+}
+
+fn label_keys(name: Str) -> (Text, Text) {
+  (label, note) = results.split_label(name)
+  (words.key(label.trim_suffix(".")), words.key(note))
 }
 
 fn role_of(name: Str) -> Role {
@@ -177,7 +198,7 @@ fn add_column(edit loaded: Results, name: Str, cells: [Text], has_decimal_comma:
     invariant holds_cells(column, loaded.rows[..at], cells, has_decimal_comma)
 
     cell = cells[at]
-    is_date = holds_dates and row.role is :variety | :mean
+    is_date = holds_dates and row.role is :variety | :mean | :extreme
     var value = if is_date { read_date(cell) } else { read_number(cell, has_decimal_comma) }
     if row.role is :threshold {
       if value is some(threshold) and threshold < 0 { value = none }
@@ -222,7 +243,7 @@ pub spec fn has_its_threshold(column: Column, rows: [Row]) -> Bool {
 
 spec fn holds_cells(column: Column, rows: [Row], cells: [Text], has_decimal_comma: Bool) -> Bool {
   column.values.size == rows.size and rows.size <= cells.size and every at, row in rows {
-    if column.holds_dates and row.role is :variety | :mean {
+    if column.holds_dates and row.role is :variety | :mean | :extreme {
       column.values[at] == read_date(cells[at])
     } else {
       is_read_from(column.values[at], cells[at], row.role, has_decimal_comma)

@@ -396,3 +396,11 @@ test "the latest to leave are named first, and a name that's only respelled hasn
   expect desk.reload_with(table_without(0b00111)).contains(": Avalon, Brio, Cora. ")
   expect desk.reload_with(table_without(0b10111)).contains(": Elan, Avalon, Brio and 1 more. ")
 }
+
+test "Max has left the varieties once a row Min makes it a summary" {
+  with_max = "{small_csv}\nMax,9.9,95,12.5"
+  var desk = desk_with("")
+  _ = desk.reload_with(with_max)
+  expect desk.reload_with("{with_max}\nMin,8.9,81,11")
+    .contains("No longer among the varieties: Max")
+}
