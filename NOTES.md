@@ -1,20 +1,10 @@
 # Notes
 
-## Open questions about the spec
-- **Does "highest" need a meaningful lead?** The spec tests each claim with the threshold, so here it does: the variety has to be higher than every other by the threshold. "Among the highest" is there for one that nothing beats by that much.
-- **Is a claim false or uncheckable when one result is missing and another already contradicts it?** It's uncheckable, as the spec says of any missing result.
-- **How is the threshold supplied?** The spec doesn't say. Here it's a row of the results table, such as `LSD`, with a value for each column.
-- **Is a false alarm better than a missed claim?** The editor can't tell a variety that has left the table from any other word that it doesn't know, or an echo from a remark. Here it takes the safe side, so "Germination was more even" and "A was the tallest, followed by B" are uncheckable until they're reworded. There's no way to dismiss one. The words that it passes over are in src/everyday.stet.
-- **Should a report remember which varieties and measures its table had?** Here it doesn't. So a corrected table that leaves out a row can make "B had the highest yield" true, where a blank result would make it uncheckable. A few names that have gone are overlooked too (README.md, "What isn't checked"). Saving the names with the report would close both gaps, but it would no longer be plain text, and withdrawing a variety would need a command.
-- **Should other comparisons, typed numbers and broken links be listed?** The spec asks for a small vocabulary. So "B beat A" and "The difference was not significant" get no verdict, "A outyielded B by 5 t/ha" is true whatever the real lead, and a link that's mistyped or split over two lines is printed as words. Each could be listed as uncheckable.
-- **Does a heading say which measure the claims below it are about?** Here it doesn't, so "A outyielded B" is checked on grain yield even under the heading "Straw yield".
-- **Does "the rest" leave out varieties that were named earlier?** Here it doesn't, so "A was the tallest, and B was taller than the rest" is never true.
-
 ## Rules that must always hold
 1. "Higher" is true only if the gap meets the trial's threshold, and every other comparison is held to that threshold too.
 2. My claims are judged on the unrounded results, whatever the figures show.
 3. A missing result or threshold makes my claim uncheckable, never true.
-4. Reloading changes only the linked figures, and leaves my words exactly as they were.
+4. Reloading changes only the linked figures, and leaves my words exactly as they were. No check or warning changes a byte of them either.
 5. The figures and verdicts that I see are those of the results now loaded, and every sentence that's no longer true is listed.
 6. A comparison that the editor can't fully read is uncheckable, never true.
 7. I don't lose what I wrote unless I choose to.
@@ -22,6 +12,14 @@
 9. No variety leaves the results on a reload without my being told.
 
 ## Other rules
+- "Highest" needs a lead over every other variety that meets the threshold. "Among the highest" is for one that nothing beats by that much.
+- A missing result makes a claim uncheckable, even if another result contradicts it.
+- The threshold is a row of the results, such as `LSD`, with a value for each column.
+- A false alarm is better than a missed claim. So "Germination was more even" and "A was the tallest, followed by B" are uncheckable until they're reworded, and there's no way to dismiss one. The words that the editor passes over are in src/everyday.stet.
+- A report doesn't remember its table's names. The loaded table is the trial, so only a reload warns of a variety that has left. The gone names that README.md says can be overlooked are an accepted limit.
+- A typed number isn't checked, so "A outyielded B by 5 t/ha" is true whatever the real lead.
+- A heading in the report sets no measure, so "A outyielded B" is checked on grain yield even under "Straw yield".
+- "The rest" means all the others, so "A was the tallest, and B was taller than the rest" is never true.
 - A tie is never "higher", even with a threshold of 0.
 - Every claim is checked against the one loaded table, whatever year or site the sentence mentions.
 - "Highest" ranks the varieties that have a row. One whose row is removed leaves the ranking, while a claim that names it becomes uncheckable.
