@@ -237,3 +237,8 @@ test "no variety is dropped from the ranking because its name is like a summary'
   loaded = results_of("Variety,Yield\nLSD,1\nAvalon,5\nBrio,1\n{name},9{rows}")
   expect verdicts("Avalon had the highest yield.", loaded) == [:untrue]
 }
+
+test "a word between above or below and its variety doesn't hide the comparison" {
+  text = "Cora ranked below only Avalon. Cora yielded above the control, Brio."
+  expect verdicts(text, results_of(small_csv)) == [:uncheckable, :uncheckable]
+}
