@@ -59,6 +59,16 @@ test "a line break doesn't hide one" {
   expect texts.filter(text => not is_uncheckable(text, loaded)) == []
 }
 
+test "above and below are noticed however they lead on to a variety or a mean" {
+  loaded = results_of(small_csv + each("", "\nTrial mean,9,88,11"))
+  leads: List<Str> = ["Cora yielded ", "above |below ", "|only |even |either |both ", "|that of "]
+  varieties = "Brio.|the new variety Brio.|its parent Brio.|the control, Brio.|the control (Brio)."
+  means =
+    "their mean.|our five-year mean.|last year's county mean.|regional average.|long-term average."
+  texts = wordings(leads + [each(varieties, means)])
+  expect texts.filter(text => not is_uncheckable(text, loaded)) == []
+}
+
 // Otherwise a reader that listed every sentence would pass the tests above.
 test "the same words aren't listed if they compare no variety" {
   loaded = results_of(small_csv + each("", "\nTrial mean,9,88,11"))
@@ -72,6 +82,9 @@ test "the same words aren't listed if they compare no variety" {
     "The best plots\nAvalon was sown in October.",
     "As shown below, Avalon was sown in October.",
     "The table below lists Avalon.",
+    "The table below also lists Avalon.",
+    "The table below only lists Avalon.",
+    "As noted below the table, Avalon was sown in October.",
     "See above for Avalon.",
     "Avalon is described below. Brio is not.",
     "Avalon is described below the table.",
