@@ -36,7 +36,7 @@
 - Words before a claim put it in doubt if they may add a variety, name another measure or disown it, as "Like Cora,", "For maturity," and "We failed to show that" do. After a clause with an unknown word, "earlier" and "later" have to name their measure. So does any claim after an unknown label, such as "Norfolk:".
 - A sentence that echoes the claim or the everyday comparison before it, such as "So did Dunlin" or "Cora did not", is uncheckable.
 - An everyday comparison needs a variety, and a mean isn't one, so "Rainfall was above average" isn't listed. Nor can one word be both the comparison and the variety, as in "Best results came early".
-- After "above" or "below", words such as "that of" and "the long-term" can come before the variety or the mean, and "the others" counts as a variety.
+- After "above" or "below", words such as "only", "that of", "the control," and "the long-term" can come before the variety or the mean, and "the others" counts as a variety.
 - A figure is a number without its unit. Its link names the whole heading, so if the unit changes it shows `[missing]`, and its sentence is listed as uncheckable.
 - A paragraph ends at a line that's empty or has only spaces. So a brace in one item of a list and a bar in the next count as a broken link.
 - A figure rounds halves away from zero, to at most 6 places. A date is shown as "2 June".

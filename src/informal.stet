@@ -101,18 +101,38 @@ fn mentions_mean(text: Str, token: Token) -> Bool {
     and results.is_mean(text[token.start..token.end])
 }
 
+// After one of these, an unknown word describes what follows, and isn't a verb.
+const determiners: List<Str> = [
+  "the", "a", "an", "both", "its", "their", "our", "this year", "this season", "last year",
+  "last season",
+]
+
+// These can lead to a variety or a mean with no determiner before them.
+const qualifiers: List<Str> = ["only", "even", "either", "national", "regional", "long", "term"]
+
 // Returns the variety or the mean that these words open with, as "that of Brio" and "the long-term
 // average" do, and "lists Brio" doesn't.
 fn leading_rival(text: Str, ahead: [Token]) -> Token? {
-  for token in ahead {
+  var has_determiner = false
+  for at, token in ahead {
     if token.is_name() or token.term is :ambiguous | :all_others or mentions_mean(text, token) {
       return token
+    }
+
+    word = words.key(text[token.start..token.end])
+    if determiners.has(word) {
+      has_determiner = true
+      continue
     }
 
     leads_on = match token.term {
       :filler | :noun | :of | :measure(_) | :baseline => true
       :unknown | :number | :figure => token.everyday is some(:setting)
-        or (ahead[0].term is :filler and token.everyday is not some(:opener))
+        or qualifiers.has(word)
+        or (has_determiner and token.everyday is not some(:opener))
+
+      // As in "the control, Brio".
+      :joiner(:comma) | :open => ahead.get(at - 1)?.term is some(:noun)
       else => false
     }
 
