@@ -92,6 +92,12 @@ pub fn findings(text: Str, loaded: Results) -> List<Finding> {
     // A lone word may be the start of a name that has left the table, such as St. Ives.
     follows_claim = not checks.is_empty() or (follows_claim and sentence.tokens.size == 1)
     missing = sentence.links.filter(link => link.figure(loaded) is none)
+
+    // Without this, the claim about missing figures needs the prover's longer search.
+    prove every link in sentence.links {
+      if link.figure(loaded) is none { missing.has(link) }
+    }
+
     has_broken_link = sentence.tokens.any(token => broken.has(token.start))
     if not checks.is_empty() or not missing.is_empty() or has_broken_link {
       found.push(Finding {
