@@ -56,6 +56,8 @@ fn units_in(digits: [u8], point: Int) -> i128? {
     }
 
     digit = try byte.to_digit(10)
+
+    // Adding this digit at its place keeps `units` equal to the digits that have been read.
     proof one_more_digit(units, value_of_digits(digits[..at], 10), point - at + exact_places, digit)
     if digit == 0 { continue }
     power = point - 1 - at

@@ -122,6 +122,7 @@ fn braces_beside_bars(text: [u8]) -> Set<Size> {
   var found = Set<Size>(), waiting = List<Size>(), has_bar = false, is_line_blank = false
   spec var paragraph = 0, line_break = 0
   for at, byte in text {
+    // The claim holds of the text so far. The other invariants carry it past the next byte.
     invariant has_each_brace(found, text, at)
     invariant if is_line_blank {
       0 <= line_break < at
