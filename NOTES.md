@@ -1,5 +1,9 @@
 # Notes
 
+## Open questions
+- Does "at least" reach past its own number? For now it does, so "by at least 0.4 t/ha (5%)" needs a full 5%, and "by at least 0.4 and 0.5 t/ha" a full 0.5.
+- Should the gap in "by 5% (0.4 t/ha)" be checked? For now it isn't, since only a percent in brackets is a second margin.
+
 ## Rules that must always hold
 1. "Higher" is true only if the gap meets the trial's threshold, and every other comparison is held to that threshold too.
 2. My claims are judged on the unrounded results, whatever the figures show.
@@ -10,6 +14,9 @@
 7. I don't lose what I wrote unless I choose to.
 8. A report with a broken link never passes.
 9. No variety leaves the results on a reload without my being told.
+10. No claim passes with a margin that the loaded results don't give.
+11. Every gap and percent comes exactly from the unrounded results, and is rounded only once.
+12. A margin never makes up for a missing result, or for a gap that's under the threshold.
 
 ## Other rules
 - "Highest" needs a lead over every other variety that meets the threshold. "Among the highest" is for one that nothing beats by that much.
@@ -17,7 +24,13 @@
 - The threshold is a row of the results, such as `LSD`, with a value for each column.
 - A false alarm is better than a missed claim. So "Germination was more even" and "A was the tallest, followed by B" are uncheckable until they're reworded, and there's no way to dismiss one. The words that the editor passes over are in src/everyday.stet.
 - A report doesn't remember its table's names. The loaded table is the trial, so only a reload warns of a variety that has left. The gone names that README.md says can be overlooked are an accepted limit.
-- A typed number isn't checked, so "A outyielded B by 5 t/ha" is true whatever the real lead.
+- A typed number is only checked if it's a margin, so "A outyielded B, and the gap was 5 t/ha" is true whatever the real lead.
+- Beside a name, as in "Brio, the control," and "the controls Brio and Dunlin", "the control" is only a title, and isn't checked. In a list, as in "Cora, the control and Dunlin", it's one of the varieties.
+- A margin can follow its claim after a comma or in brackets, and each rival can have its own, as in "outyielded B by 0.4 t/ha and C by 0.6 t/ha". One that can't be tied to a single claim is uncheckable, as is an opening "By 3 t/ha,". "By 5 June," and "By 2026," aren't margins. The margin of "outyielded B by 1 t/ha but not C" is only about B.
+- In a list of margins, one with no unit takes the next one's. A comma in a margin can only part thousands. A linked margin is checked as the number that it shows, whatever it links to.
+- A column's unit is what's in its last brackets, up to any "at", "@" or comma. A column that counts days takes "days", as dates do. A column is measured in % if its heading has "percent", or a % that doesn't follow a number.
+- "A and B were the tallest, by 5 cm" needs each to lead the best of the rest by 5 cm.
+- `controls` by itself isn't a link. A link that can be split into two names in more than one way shows `[missing]`.
 - A heading in the report sets no measure, so "A outyielded B" is checked on grain yield even under "Straw yield".
 - "The rest" means all the others, so "A was the tallest, and B was taller than the rest" is never true.
 - A tie is never "higher", even with a threshold of 0.
@@ -32,7 +45,7 @@
 - A sentence goes on past a line break unless the line reads as finished and the next starts with a capital or a digit. A blank line or a bullet always ends it. A full stop doesn't if an ordinary word follows in lower case.
 - A variety that has a capital in the table needs it in the report.
 - A word that the editor doesn't know may be a variety that has gone if it has a capital or a digit. So may a whole number, unless a unit or a word such as "by" or "Table" shows that it's a quantity. With a word of comparison, either makes its sentence uncheckable. "Sowing was later than usual" has neither, and isn't a claim.
-- Brackets in a claim are skipped only if they just give numbers, as "(9.4 t/ha)", "(P < 0.05)" and "(Table 2)" do.
+- Brackets in a claim are skipped only if they just give numbers other than margins, as "(9.4 t/ha)", "(P < 0.05)" and "(Table 2)" do.
 - Words before a claim put it in doubt if they may add a variety, name another measure or disown it, as "Like Cora,", "For maturity," and "We failed to show that" do. After a clause with an unknown word, "earlier" and "later" have to name their measure. So does any claim after an unknown label, such as "Norfolk:".
 - A sentence that echoes the claim or the everyday comparison before it, such as "So did Dunlin" or "Cora did not", is uncheckable.
 - An everyday comparison needs a variety, and a mean isn't one, so "Rainfall was above average" isn't listed. Nor can one word be both the comparison and the variety, as in "Best results came early".
