@@ -57,6 +57,10 @@ pub fn quoted(text: Str, start: Size, end: Size) -> Text {
 
 fn check_known(text: Str, token: Token) {
   problem = match token.term {
+    :unknown if token.spelling(text) == "control" =>
+      "needs just one variety to be marked, as in “Brio (C)”"
+    :unknown if token.spelling(text) == "controls" and token.may_be_name =>
+      "needs varieties to be marked, as in “Brio (C)”"
     :unknown | :baseline => "isn't in the table or the vocabulary"
     :ambiguous => "could be more than one row of the table"
     :pronoun => "could be anything, so name the variety"
@@ -104,7 +108,7 @@ fn read_superlative(text: Str, tokens: [Token], at: Size, cue: Cue, context: Con
     narrows_field = match after[next - 1].term {
       :of => after[next].term is :rows(_)
       :than | :to => after[next].term is :rows(_) | :noun
-      :cue(_) => after[next].spelling(text) == "control"
+      :cue(_) => after[next].spelling(text) is "control" | "controls"
       else => false
     }
 

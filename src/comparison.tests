@@ -65,7 +65,8 @@ test "a comparison that could be taken two ways isn't read" {
     ("No variety outyielded Avalon.", "which variety this is about"),
     ("Avalon was taller.", "a variety to compare with"),
     ("Avalon was similar in yield.", "a variety to compare with"),
-    ("Avalon and Brio were similar in yield to the control.", "a variety to compare with"),
+    ("Avalon and Brio were similar in yield to the entry.", "a variety to compare with"),
+    ("Avalon and Brio were similar in yield to the control.", "one variety to be marked"),
     ("Avalon yielded more than 9 t/ha with Brio at 8 t/ha.", "which varieties"),
     ("Avalon outyielded Avalon.", "with itself"),
     ("Avalon was higher than Brio.", "needs to name a measure"),

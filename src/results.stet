@@ -60,6 +60,20 @@ pub fn Results.varieties(self) -> List<Text> {
   @rows.filter(row => row.role is :variety).map(row => row.name)
 }
 
+const control_marks: List<Str> = ["(c)", "(control)", "(check)"]
+
+pub fn Results.controls(self) -> List<Size> {
+  var found = List<Size>()
+  for at, row in @rows {
+    if row.role is :variety
+        and control_marks.any(mark => row.name.last_bytes(mark.size).equals_no_case_ascii(mark)) {
+      found.push(at)
+    }
+  }
+
+  found
+}
+
 pub spec fn Results.has_variety(self, name: Text) -> Bool {
   any row in @rows {
     row.role is :variety and words.key(row.name) == words.key(name)

@@ -1,4 +1,5 @@
 // Splits a report into sentences of known terms.
+import ./controls
 import ./everyday
 import ./figures { Link }
 import ./vocabulary { Term, Vocabulary }
@@ -64,6 +65,10 @@ pub fn split(text: Str, known: Vocabulary) -> List<Sentence> {
   }
 
   if current is some(open) { found.push(open) }
+  for edit sentence in found {
+    sentence.tokens = controls.resolve(text, replace(edit sentence.tokens, []), known.controls)
+  }
+
   found
 }
 

@@ -1,6 +1,7 @@
 // The trial that most tests share.
 import system { FakeDisk }
 import ./comparison { Comparison }
+import ./judge { Verdict }
 import ./results { Results }
 import ./results_csv
 import ./review
@@ -24,6 +25,28 @@ pub const small_csv = """
   Cora,8.9,81.7,11.83
   LSD (5%),0.35,3.8,0.45
   """
+
+// A trial with a control.
+pub const control_csv = """
+  Variety,Yield (t/ha),Height (cm),Heading,Protein (%)
+  Avalon,9.862,88.3,2026-06-02,11.24
+  Brio (C),9.417,95.0,2026-06-06,12.41
+  Cora,9.288,81.7,2026-06-03,NA
+  Dunlin,8.703,90.3,2026-06-09,11.52
+  LSD (5%),0.35,3.8,2,0.45
+  """
+
+pub fn control_trial() -> Results { results_of(control_csv) }
+
+// Returns that trial with one piece of its CSV replaced.
+pub fn control_trial_with(before: Str, after: Str) -> Results {
+  if not control_csv.contains(before) { panic("the trial doesn't have {before}") }
+  results_of(control_csv.replace(before, after))
+}
+
+pub fn verdicts_on(text: Str, loaded: Results) -> List<Verdict> {
+  review.findings(text, loaded).map(finding => finding.verdict())
+}
 
 pub fn results_of(text: Str) -> Results {
   results_csv.parse(text) catch e { panic("{e.reason}") }

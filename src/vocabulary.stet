@@ -128,11 +128,22 @@ fn Phrases.longest(self, ahead: [Word]) -> (Term, Size)? {
 }
 
 // `proper_names` only match with a capital, so that a variety called A isn't every "a".
-pub type Vocabulary { common: Phrases, proper_names: Phrases, units: Phrases }
+pub type Vocabulary {
+  common: Phrases,
+  proper_names: Phrases,
+  units: Phrases,
+  pub readonly controls: List<Size>,
+}
 
 // Where two phrases are the same, the one that's put later wins.
 pub fn Vocabulary.new(loaded: Results) -> Vocabulary {
-  var known = Vocabulary { common: Phrases {}, proper_names: Phrases {}, units: Phrases {} }
+  var known = Vocabulary {
+    common: Phrases {},
+    proper_names: Phrases {},
+    units: Phrases {},
+    controls: loaded.controls(),
+  }
+
   for phrase, columns in measures.phrases(loaded.columns) {
     known.common.put(phrase, :measure(columns))
   }
