@@ -1,7 +1,7 @@
 // Exact numbers. A float would put 9.45 - 9.1 just under a threshold of 0.35.
 
 // Enough for all 17 digits that a spreadsheet writes, down to a value of 0.00001.
-const exact_places = 22
+pub const exact_places = 22
 const whole_digits = 15
 pub const max_places = 6
 const one: i128 = 10_000_000_000_000_000_000_000
@@ -127,12 +127,20 @@ pub fn exact_text(units: i128) -> Text { with_point(units, exact_places).without
 fn with_point(steps: i128, places: Size) -> Text {
   claim shows(result, steps, places)
 
-  sign = if steps < 0 { "-" } else { "" }
-  digits = "{steps}".trim_prefix("-").pad_start(places + 1, '0')
+  proof decimal_back(max(steps, -steps))
+  place_point(steps < 0, "{steps}".trim_prefix("-"), places)
+}
+
+// Writes a number of steps, of any size, from its sign and its digits.
+pub fn place_point(is_negative: Bool, magnitude: Str, places: Size) -> Text {
+  claim if are_digits(magnitude) and (value_of_digits(magnitude, 10) > 0 or not is_negative) {
+    shows(result, value_of_digits(magnitude, 10) * if is_negative { -1 } else { 1 }, places)
+  }
+
+  sign = if is_negative { "-" } else { "" }
+  digits = magnitude.pad_start(places + 1, '0')
   point = digits.size - places
-  spec magnitude = max(steps, -steps)
-  proof decimal_back(magnitude)
-  proof zeros_add_nothing(places + 1 - decimal(magnitude).char_count(), decimal(magnitude))
+  proof zeros_add_nothing(places + 1 - magnitude.char_count(), magnitude)
   if places == 0 { "{sign}{digits}" } else { "{sign}{digits[..point]}.{digits[point..]}" }
 }
 

@@ -1,0 +1,71 @@
+// Exact gaps and percents. A mean or a percent needn't end at any decimal place, so each is kept as
+// a fraction until it's rounded.
+import big { Integer }
+import ./amount { Amount }
+
+// `percent_gap` is the gap as a percent of the second value, and `share` is the first value as one.
+pub table Form | sign: Str {
+  gap          | "vs"
+  percent_gap  | "% vs"
+  share        | "% of"
+}
+
+pub type Fraction { pub readonly top: Integer, pub readonly bottom: Integer }
+  claim @bottom.value() > 0
+
+// A number as it's written. 0.40 is 40 steps at 2 places.
+pub data Rounded { steps: Integer, places: Size }
+
+// Compares the mean of `firsts` with the mean of `seconds`. Returns none if either has no values,
+// or for a percent of a mean that isn't above zero.
+pub fn between(form: Form, firsts: [Amount], seconds: [Amount]) -> Fraction? {
+  if firsts.is_empty() or seconds.is_empty() { return none }
+
+  // Both means are multiplied by both counts, which makes them whole.
+  first = total(firsts).mul_int(seconds.size)
+  second = total(seconds).mul_int(firsts.size)
+  if form is not :gap and second.sign() <= 0 { return none }
+  match form {
+    :gap => Fraction {
+      top: first.sub(second).abs(),
+      bottom: Integer.from_i128(amount.whole(1)).mul_int(firsts.size).mul_int(seconds.size),
+    }
+    :percent_gap => Fraction { top: first.sub(second).abs().mul_int(100), bottom: second }
+    :share => Fraction { top: first.mul_int(100), bottom: second }
+  }
+}
+
+fn total(values: [Amount]) -> Integer {
+  var sum = Integer.from_int(0)
+  for value in values { sum = sum.add(Integer.from_i128(value)) }
+  sum
+}
+
+fn times_power_of_ten(number: Integer, exponent: Size) -> Integer {
+  var product = copy number
+  for _ in 0..exponent { product = product.mul_int(10) }
+  product
+}
+
+// A half goes away from zero, as it does for a result.
+pub fn Fraction.rounded(self, places: Size) -> Rounded {
+  steps = times_power_of_ten(@top, places).div_rounded(@bottom, :half_up)
+    else panic("a fraction's bottom is above zero")
+  Rounded { steps, places }
+}
+
+// Returns -1, 0 or 1, as the exact value is below, at or above a number.
+pub fn Fraction.compare(self, number: Rounded) -> Int {
+  times_power_of_ten(@top, number.places).compare(number.steps.mul(@bottom))
+}
+
+// Writes it for an explanation, to as many places as a result can have.
+pub fn Fraction.unrounded(self) -> Text {
+  exact = @rounded(amount.exact_places)
+  if @compare(exact) == 0 { return exact.text().without_trailing_zeros() }
+  "about {@rounded(amount.max_places).text()}"
+}
+
+pub fn Rounded.text(self) -> Text {
+  amount.place_point(@steps.negative, @steps.magnitude.decimal(), @places)
+}
