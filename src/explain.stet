@@ -2,6 +2,7 @@
 import ./amount
 import ./comparison { Comparison }
 import ./figures { Link }
+import ./formula
 import ./judge { Claim, Relation, Verdict }
 import ./measures { Quality }
 import ./results { Results }
@@ -28,11 +29,28 @@ pub fn lines(finding: Finding, loaded: Results) -> List<(Verdict, Text)> {
 }
 
 pub fn of_link(link: Link, loaded: Results) -> Text {
-  if loaded.find_row(link.row) is none { return "The table has no row for {link.row}." }
-  (row, column) = link.cell(loaded) else return "The table has no column for {link.column}."
+  row = loaded.find_row(link.row) else return of_formula(link, loaded)
+  column = loaded.find_column(link.column) else return no_column(link)
   value = loaded.unrounded(row, column) else return "{link.row} has no result for {link.column}."
   "{link.row}, {link.column}: {value}"
 }
+
+fn of_formula(link: Link, loaded: Results) -> Text {
+  found = formula.parse(link.row, loaded) else return no_row(link, loaded)
+  column = loaded.columns[loaded.find_column(link.column) else return no_column(link)]
+  value = found.value(column) else return found.why_missing(column, loaded)
+  "{link.row}, {link.column}: {value.unrounded()}"
+}
+
+fn no_row(link: Link, loaded: Results) -> Text {
+  (first, _, second) =
+    formula.splits(link.row).first() else return "The table has no row for {link.row}."
+  name = [first, second].first_where(side => formula.side(side, loaded) is none)
+    else return "{link.row} can be read in more than one way."
+  "The table has no variety or mean called {name}."
+}
+
+fn no_column(link: Link) -> Text { "The table has no column for {link.column}." }
 
 fn of_check(check: Check, loaded: Results) -> Text {
   match check.reading.meaning {

@@ -1,9 +1,11 @@
 // A report is plain text in which each figure is a link, such as {Avalon | Yield (t/ha) | 1}. The
 // text holds no values, so new results never have to rewrite it.
 import ./amount { Places }
+import ./formula
 import ./results { Results }
 import ./words
 
+// `row` names a row, or else a gap or a percent, as in "Avalon vs Brio".
 pub data Link { row: Text, column: Text, places: Places }
 
 // A link, or a run of the author's words. `start` and `end` are byte offsets in the report.
@@ -14,13 +16,8 @@ const link_stops = ascii_set("\{}\n")
 
 pub fn Link.markup(self) -> Text { "\{{@row} | {@column} | {@places}}" }
 
-// Returns the row and the column, or none if the table lacks either.
-pub fn Link.cell(self, loaded: Results) -> (Size, Size)? {
-  (try loaded.find_row(@row), try loaded.find_column(@column))
-}
-
 pub fn Link.figure(self, loaded: Results) -> Text? {
-  // A link shows the cell that it names, and nothing if the table has no such cell.
+  // A link shows the cell that it names. With no such cell, it can only show a gap or a percent.
   claim every row in 0..loaded.rows.size {
     every column in 0..loaded.columns.size {
       if loaded.has_distinct_names() and @names(loaded, row, column) {
@@ -29,12 +26,16 @@ pub fn Link.figure(self, loaded: Results) -> Text? {
     }
   }
 
-  claim result is none or any row in 0..loaded.rows.size {
-    any column in 0..loaded.columns.size { @names(loaded, row, column) }
-  }
+  claim result is none
+    or formula.parse(@row, loaded) is not none
+    or any row in 0..loaded.rows.size {
+      any column in 0..loaded.columns.size { @names(loaded, row, column) }
+    }
 
-  (row, column) = try @cell(loaded)
-  loaded.figure(row, column, @places)
+  column = try loaded.find_column(@column)
+  if loaded.find_row(@row) is some(row) { return loaded.figure(row, column, @places) }
+  value = try (try formula.parse(@row, loaded)).value(loaded.columns[column])
+  value.rounded(@places).text()
 }
 
 spec fn Link.names(self, loaded: Results, row: Int, column: Int) -> Bool {
