@@ -1,6 +1,6 @@
 // Exact gaps and percents. A mean or a percent needn't end at any decimal place, so each is kept as
 // a fraction until it's rounded.
-import big { Integer }
+import big { Integer, Nat }
 import ./amount { Amount }
 
 // `percent_gap` is the gap as a percent of the second value, and `share` is the first value as one.
@@ -68,4 +68,13 @@ pub fn Fraction.unrounded(self) -> Text {
 
 pub fn Rounded.text(self) -> Text {
   amount.place_point(@steps.negative, @steps.magnitude.decimal(), @places)
+}
+
+// Reads digits with at most one point, which has digits on both sides.
+pub fn Rounded.parse(text: Str) -> Rounded? {
+  (whole, after_point) = text.cut('.')
+  if whole.is_empty() or after_point == "" { return none }
+  decimals = after_point else ""
+  steps = try Nat.parse_decimal("{whole}{decimals}")
+  Rounded { steps: steps.to_integer(), places: decimals.size }
 }

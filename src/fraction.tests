@@ -42,3 +42,9 @@ test "a gap from zero is rounded just as a result is" (value: Amount, places: Pl
 test "an explanation doesn't pass off a rounded value as exact" {
   expect between(:share, numbers("2"), numbers("3"))?.unrounded() == "about 66.666667"
 }
+
+test "a number is read with the places that it's written to" {
+  text = each("0", "7", "0.40", "1200.000000000000000000000000001")
+  expect Rounded.parse(text)?.text() == text
+  expect Rounded.parse(each("", ".4", "4.", "1.2.3", "-1", "1,2", "2 June")) is none
+}
