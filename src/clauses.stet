@@ -20,6 +20,8 @@ pub fn Clause.last_token(self) -> Token { @tokens[@tokens.size - 1] }
 
 pub fn Clause.is_negated(self) -> Bool { @tokens.any(token => token.term is :negation) }
 
+pub fn Clause.has_margin(self) -> Bool { @tokens.any(token => token.margin is not none) }
+
 // A fragment says nothing by itself, so it's part of what a clause beside it says.
 // "But Cora did not" is one, though it has a verb.
 pub fn Clause.is_fragment(self) -> Bool {

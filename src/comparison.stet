@@ -2,12 +2,14 @@
 // "second" does before "highest", so this gives up rather than guess.
 import ./clauses { Clause, groups }
 import ./judge { Claim, Relation, Rivals }
+import ./margin_reading
+import ./margins { Margin }
 import ./measures { Quality }
 import ./results { Results }
 import ./sentences { Token }
 import ./vocabulary { Cue }
 
-pub data Comparison { stated: Claim, column: Size }
+pub data Comparison { stated: Claim, column: Size, margins: List<Margin> = [] }
 
 // Why a comparison can't be read, in words for the author.
 pub data Doubt { reason: Text }
@@ -48,7 +50,12 @@ pub fn read(text: Str, clause: Clause, context: Context, loaded: Results) -> Com
   }
 
   stated.is_negated = clause.is_negated()
-  Comparison { stated, column: choose_column(tokens, cue.quality, context, loaded) }
+  column = choose_column(tokens, cue.quality, context, loaded)
+  Comparison {
+    stated,
+    column,
+    margins: margin_reading.read(text, tokens, cue, stated, loaded.columns[column], loaded),
+  }
 }
 
 pub fn quoted(text: Str, start: Size, end: Size) -> Text {

@@ -3,7 +3,9 @@ import ./amount
 import ./comparison { Comparison }
 import ./figures { Link }
 import ./formula
+import ./fraction { Fraction, Rounded }
 import ./judge { Claim, Relation, Verdict }
+import ./margins { Margin }
 import ./measures { Quality }
 import ./results { Results }
 import ./review { Check, Finding }
@@ -56,10 +58,12 @@ fn of_check(check: Check, loaded: Results) -> Text {
   match check.reading.meaning {
     :unclear(doubt) => doubt.reason
     :clear(found) => {
-      evidence = if check.verdict is :uncheckable {
+      plain = found.stated.verdict(loaded.rows, loaded.columns[found.column])
+      evidence: Text = if plain is :uncheckable {
         whats_missing(found, loaded)
       } else {
-        deciding_gap(found, check.verdict, loaded)
+        notes = found.margins.map(margin => of_margin(margin, found, loaded))
+        ([deciding_gap(found, plain, loaded)] + notes).join(" ")
       }
 
       "{loaded.columns[found.column].name}: {restated(found, loaded)}? {evidence}"
@@ -148,4 +152,31 @@ fn gap_between(pair: (Size, Size), column: results.Column) -> i128 {
 
 fn result_of(row: Size, column: Size, loaded: Results) -> Text {
   "{loaded.rows[row].name} {loaded.unrounded(row, column) else panic("a claim that was judged has its results")}"
+}
+
+// Says that a margin is right, or else what it should be.
+fn of_margin(margin: Margin, found: Comparison, loaded: Results) -> Text {
+  column = loaded.columns[found.column]
+  unit = if margin.scale is :gap { "" } else { "%" }
+  written = "{if margin.is_floor { "at least " } else { "" }}{margin.number.text()}{unit}"
+  at_fault = margin.pairs(found.stated, loaded.rows, column)
+    .filter(pair => margin.verdict_for(pair, column) is not :holds)
+  if at_fault.any(pair => margin.exact(pair, column) is none) { return formula.no_percent(column) }
+
+  pair =
+    at_fault.min_by(each => gap_between(each, column).abs()) else return "The margin is {written}."
+  exact = margin.exact(pair, column) else panic("none of them is missing")
+  between = "{loaded.rows[pair.0].name} and {loaded.rows[pair.1].name}"
+  "The margin between {between} is {correction(exact, margin.number).text()}{unit}, not {written}."
+}
+
+// Rounds to the places that she used, or to more if that would give zero or her own number.
+fn correction(exact: Fraction, written: Rounded) -> Rounded {
+  var shown = exact.rounded(written.places), same = written
+  while exact.compare(shown) != 0 and (shown.steps.is_zero() or shown == same) {
+    same = Rounded { steps: same.steps.mul_int(10), places: same.places + 1 }
+    shown = exact.rounded(same.places)
+  }
+
+  shown
 }

@@ -11,7 +11,7 @@ pub data Link { row: Text, column: Text, places: Places }
 // A link, or a run of the author's words. `start` and `end` are byte offsets in the report.
 pub data Piece { start: Size, end: Size, link: Link? = none }
 
-const missing_figure = "[missing]"
+pub const missing_figure = "[missing]"
 const link_stops = ascii_set("\{}\n")
 
 pub fn Link.markup(self) -> Text { "\{{@row} | {@column} | {@places}}" }

@@ -66,5 +66,9 @@ pub fn Formula.why_missing(self, column: Column, loaded: Results) -> Text {
     return "{loaded.rows[row].name} has no result for {column.name}."
   }
 
+  no_percent(column)
+}
+
+pub fn no_percent(column: Column) -> Text {
   "There's no percent of {if column.holds_dates { "a date" } else { "a value that isn't above zero" }}."
 }

@@ -63,6 +63,39 @@ fn counts_days(name: Str) -> Bool {
   false
 }
 
+// The % of "Yield (t/ha at 15% moisture)" isn't the column's unit.
+pub fn is_in_percent(column: Column) -> Bool {
+  name = bracketed(column)
+  heading = words.split(name, 0, name.size)
+  for at, word in heading {
+    if word.text is "percent" | "percentage" { return true }
+    if word.text == "%" and heading.get(at - 1)?.is_number() != true { return true }
+  }
+
+  false
+}
+
+// Whether a gap between two of the column's results can be given in a unit, which is a name's key.
+pub fn is_unit_of_gap(unit: Str, column: Column) -> Bool {
+  if unit is "point" | "points" | "percentage point" | "percentage points"
+      and is_in_percent(column) {
+    return true
+  }
+
+  own = unit_of(column)
+  is_in_days =
+    column.holds_dates or (Quality.timing.suits(column) and (own.is_empty() or counts_days(own)))
+  (is_in_days and unit is "day" | "days") or (unit == own and not column.holds_dates)
+}
+
+// Returns the key of what's in a heading's last brackets, less a note such as "at 15% moisture".
+fn unit_of(column: Column) -> Text {
+  heading = words.of(bracketed(column))
+  inside = heading[1 + (heading.find_last_where(word => word is "(" | "[") else return "")..]
+  end = inside.find_where(word => word is ")" | "]" | "at" | "@" | ",") else inside.size
+  inside[..end].join(" ")
+}
+
 // Whether the word means this column when the sentence names none.
 pub fn Quality.implies(self, column: Column) -> Bool {
   match self {

@@ -3,6 +3,7 @@
 import ./clauses { Clause, groups }
 import ./comparison { Comparison, Context, Doubt, is_party, quoted }
 import ./judge { Claim }
+import ./margin_phrases
 import ./remarks { is_aside }
 import ./results { Results }
 import ./sentences { Token, has_cue }
@@ -21,7 +22,8 @@ pub fn read(
 ) -> List<Reading> {
   claim if is_plainly_a_claim(sentence) { result.size > 0 }
 
-  parts = with_shared_rivals(clauses.split(text, sentence))
+  tokens = margin_phrases.marked(text, sentence)
+  parts = with_shared_rivals(with_trailing_margins(clauses.split(text, tokens)))
   var readings = List<Reading>(), topic: List<Size>? = none, column: Size? = none, at: Size = 0
   if follows_claim and remarks.opening_echo(text, parts) is some(part) {
     readings.push(echo(text, part))
@@ -64,7 +66,22 @@ pub fn read(
     column = found.column
   }
 
+  if readings.all(reading => reading.meaning is :clear(_)) {
+    readings.extend(stray_margins(text, parts))
+  }
+
   readings
+}
+
+// A margin that isn't in a claim's own clause would otherwise go unchecked.
+fn stray_margins(text: Str, parts: [Clause]) -> List<Reading> {
+  parts
+    .filter(part => part.has_margin() and part.cues().is_empty())
+    .flat_map(part => part.tokens.filter(token => token.margin is not none))
+    .map(token => {
+      reason = "It isn't clear which claim {quoted(text, token.start, token.end)} is the margin of."
+      Reading { start: token.start, end: token.end, meaning: :unclear(Doubt { reason }) }
+    })
 }
 
 // It has a word of comparison, and a variety or what may be the name of one that has gone.
@@ -112,6 +129,39 @@ fn echo(text: Str, part: Clause) -> Reading {
   (start, end) = (part.tokens[0].start, part.last_token().end)
   reason = "{quoted(text, start, end)} may repeat the claim before it, so write it out in full."
   Reading { start, end, meaning: :unclear(Doubt { reason }) }
+}
+
+// Moves a margin such as ", by 0.4 t/ha" into the clause of its claim. After "…, which was the
+// tallest," or "but not Cora," it could belong to either claim, so it stays where it is.
+fn with_trailing_margins(take parts: List<Clause>) -> List<Clause> {
+  claim if any part in old parts { has_cue(part.tokens) } {
+    any part in result { has_cue(part.tokens) }
+  }
+
+  if not parts.any(part => part.has_margin()) { return parts }
+  var kept = List<Clause>(), owner: Size? = none
+  for at, part in parts {
+    if not part.cues().is_empty() {
+      owner = if at > 0 and describes_previous(part) { none } else { kept.size }
+    } else if owner is some(claimed) and is_trailing_margin(part, parts.get(at + 1)) {
+      kept[claimed].tokens.extend(part.tokens)
+      continue
+    } else if part.joiner is not :comma or part.is_negated() {
+      owner = none
+    }
+
+    kept.push(part)
+  }
+
+  kept
+}
+
+// In "; by 5%, Brio was the tallest", the margin leads up to the next claim.
+fn is_trailing_margin(part: Clause, next: Clause?) -> Bool {
+  leads_on = next is some(later) and later.joiner is :comma and not later.is_fragment()
+  part.has_margin()
+    and is_aside(part)
+    and (part.joiner is :comma or (part.joiner is :contrast and not leads_on))
 }
 
 // In "taller and later than Brio", the first clause shares the second's rival.
@@ -246,7 +296,7 @@ fn is_exception(part: Clause) -> Bool {
     and names.term is :rows(_)
 }
 
-// An exception denies of other rivals what `found` says of its own.
+// An exception denies of other rivals what `found` says of its own, apart from the margin.
 fn exception(part: Clause, found: Comparison) -> Reading? {
   if not is_exception(part) or found.stated.is_negated or found.stated.rivals is not :named(_) {
     return none
@@ -254,7 +304,8 @@ fn exception(part: Clause, found: Comparison) -> Reading? {
 
   stated = Claim { ..found.stated, rivals: :named(groups(part.tokens)[0]), is_negated: true }
   denial = try part.tokens.first_where(token => token.term is :negation)
-  Reading { start: denial.start, end: denial.end, meaning: :clear(Comparison { ..found, stated }) }
+  meaning = Meaning.clear(Comparison { stated, column: found.column })
+  Reading { start: denial.start, end: denial.end, meaning }
 }
 
 // Returns words before a clause that may change whom it's about, such as "Apart from Brio," or the

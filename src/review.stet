@@ -2,6 +2,7 @@
 import ./figures { Link }
 import ./informal
 import ./judge { Verdict }
+import ./margins
 import ./reading { Meaning, Reading }
 import ./results { Results }
 import ./sentences
@@ -41,11 +42,13 @@ pub fn Finding.verdict(self) -> Verdict {
 fn verdict_on(meaning: Meaning, loaded: Results) -> Verdict {
   claim if meaning is :unclear(_) { result is :uncheckable }
   claim if meaning is :clear(found) {
-    result == found.stated.verdict(loaded.rows, loaded.columns[found.column])
+    result
+      == margins.verdict(found.stated, found.margins, loaded.rows, loaded.columns[found.column])
   }
 
   match meaning {
-    :clear(found) => found.stated.verdict(loaded.rows, loaded.columns[found.column])
+    :clear(found) =>
+      margins.verdict(found.stated, found.margins, loaded.rows, loaded.columns[found.column])
     :unclear(_) => :uncheckable
   }
 }

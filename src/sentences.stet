@@ -2,6 +2,7 @@
 import ./controls
 import ./everyday
 import ./figures { Link }
+import ./margin_phrases
 import ./vocabulary { Term, Vocabulary }
 import ./words { Word }
 
@@ -13,6 +14,7 @@ pub data Token {
   is_capitalized: Bool = false,
   everyday: everyday.Kind? = none,
   may_be_name: Bool = false,  // It isn't in the table, but may be a row that has left it.
+  margin: margin_phrases.Phrase? = none,
 }
 
 // Whether it names a row, or may have done in earlier results.
