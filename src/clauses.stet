@@ -92,7 +92,8 @@ pub fn split(text: Str, sentence: [Token]) -> List<Clause> {
   found
 }
 
-// Drops brackets such as "(9.4 t/ha)" and "(Table 2)", which don't change a claim.
+// Drops brackets such as "(9.4 t/ha)" and "(Table 2)", which don't change a claim. A margin in them
+// stays.
 fn without_asides(text: Str, tokens: [Token]) -> List<Token> {
   claim if has_cue(tokens) { has_cue(result) }
 
@@ -101,11 +102,17 @@ fn without_asides(text: Str, tokens: [Token]) -> List<Token> {
     if token.term is :open { opened = kept.size }
     kept.push(token)
     if token.term is :close and opened.take() is some(start) and is_aside(text, kept[start..]) {
-      kept.truncate(start)
+      kept.extend(margin_in(kept.split_off(start)))
     }
   }
 
   kept
+}
+
+// The measure is kept too, since "(by 5% in protein)" isn't a margin of yield.
+fn margin_in(aside: [Token]) -> List<Token> {
+  if aside.all(token => token.margin is none) { return [] }
+  aside.filter(token => token.margin is not none or token.term is :by | :measure(_))
 }
 
 // Any other word could be part of the claim, or a name that has left the table.

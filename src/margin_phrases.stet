@@ -82,7 +82,8 @@ fn span_of(items: [Item]) -> Span {
 fn after_by(text: Str, tokens: [Token], start: Size, may_set_scene: Bool) -> Span? {
   var from = start, items = quantities.list_at(text, tokens, start)
   while items.is_empty() {
-    leads_on = match (try tokens.get(from)).term {
+    token = tokens.get(from) else return cut_off(text, tokens, start - 1)
+    leads_on = match token.term {
       :filler | :joiner(_) | :open | :preposition | :of | :to => true
       :measure(_) | :noun => tokens.get(from + 1)?.term is some(:of)
       else => false
@@ -111,6 +112,18 @@ fn after_by(text: Str, tokens: [Token], start: Size, may_set_scene: Bool) -> Spa
   }
 
   span
+}
+
+const bullets = ascii_set(" \t\r\n-*>")
+
+// A blank line or a bullet ends a sentence, even between its "by" and the margin.
+fn cut_off(text: Str, tokens: [Token], by_at: Size) -> Span? {
+  next = try text.get(text.bytes.skip(tokens[tokens.size - 1].end, bullets))
+  if next.is_digit() or next == '{' {
+    Span { from: by_at, to: tokens.size, phrase: :unclear }
+  } else {
+    none
+  }
 }
 
 // As in "By 2026,".
@@ -183,4 +196,25 @@ fn enclosed_size(ahead: [Token], is_allowed: fn(Token) -> Bool) -> Size? {
   closer: Term = if ahead[0].term is :open { :close } else { ahead[0].term }
   end = 1 + try ahead[1..].find_where(token => token.term == closer or not is_allowed(token))
   if ahead[end].term == closer { end + 1 } else { none }
+}
+
+// Makes "… Brio by 0.4" and "and Cora by 0.6" into "… Brio and Cora by 0.4 and 0.6".
+pub fn with_further_rival(clause: Clause, part: Clause) -> Clause? {
+  rest = part.tokens[part.tokens.find_where(token => token.term is not :filler) else return none..]
+  if part.joiner is not :addition | :comma or rest.size != 3 { return none }
+  (rivals, entries) = try paired_ending(clause.tokens)
+  (more_rivals, more_entries) = try paired_ending(rest)
+
+  var longer = copy clause
+  longer.tokens[clause.tokens.size - 3].term = :rows(rivals + more_rivals)
+  longer.tokens[clause.tokens.size - 1].margin = :listed(entries + more_entries)
+  longer
+}
+
+// Returns the names and the margins that the tokens end with, if there are as many of each.
+fn paired_ending(tokens: [Token]) -> (List<Size>, List<List<Quantity>>)? {
+  [names, by_word, number] = tokens.last_items(3) else return none
+  (:rows(rivals), :by, some(:listed(entries))) =
+    (names.term, by_word.term, number.margin) else return none
+  if rivals.size == entries.size { (rivals, entries) } else { none }
 }

@@ -58,11 +58,16 @@ const claims: List<Str> = [
   "Avalon and X had similar yields",
   "X yielded more than 6 t/ha",
   "Avalon lodged, but X was taller than Brio",
+  "Avalon outyielded Brio and X by 4 and 2",
+  "Avalon outyielded Brio by 4 and X by 2",
+  "X had 2 more protein than Brio",
+  "Brio was outyielded by X by 2",
 ]
 
 const tails: List<Str> = [
   "",
   " and X",
+  " by 4 and X",
   ", X",
   " but not X",
   " (and X, 7.0 t/ha)",

@@ -146,6 +146,10 @@ fn with_trailing_margins(take parts: List<Clause>) -> List<Clause> {
     } else if owner is some(claimed) and is_trailing_margin(part, parts.get(at + 1)) {
       kept[claimed].tokens.extend(part.tokens)
       continue
+    } else if owner == kept.size - 1
+        and margin_phrases.with_further_rival(kept[kept.size - 1], part) is some(longer) {
+      kept[kept.size - 1] = longer
+      continue
     } else if part.joiner is not :comma or part.is_negated() {
       owner = none
     }

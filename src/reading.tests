@@ -70,6 +70,9 @@ const understood: List<(Str, Str)> = [
   ("Avalon outyielded Brio, although the season was dry.", "Avalon higher Brio: Yield"),
   ("Avalon outyielded Brio, and the gap was 0.35 t/ha.", "Avalon higher Brio: Yield"),
   ("Avalon outyielded Brio, which yielded 9.1 t/ha.", "Avalon higher Brio: Yield"),
+  ("Avalon outyielded Brio, by about 0.35 t/ha (4%).", "Avalon higher Brio: Yield"),
+  ("Avalon outyielded Brio by 0.35 and Cora by 0.53.", "Avalon higher Brio+Cora: Yield"),
+  ("Brio was 7 and 14 cm taller than Avalon and Cora.", "Brio higher Avalon+Cora: Height"),
   ("Brio was the tallest and headed on 6 June.", "Brio higher all: Height"),
   ("Brio was the tallest; Cora, the control, lodged.", "Brio higher all: Height"),
   (
