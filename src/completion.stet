@@ -1,14 +1,21 @@
 // Finds the figures that the author may want to insert.
 import ./amount { Places }
 import ./figures { Link }
+import ./pairings { Pairings }
 import ./results { Column, Results }
 import ./sentences
 import ./vocabulary { Vocabulary }
-import ./words
+import ./words { begins_any }
 
-// Returns the cells whose row or column has a word that starts with each word of the query. Those
-// that the sentence so far is about come first.
-pub fn choices(query: Str, before_cursor: Str, loaded: Results) -> List<Link> {
+pub type Choices { listed: List<Link>, paired: Pairings }
+
+pub fn Choices.count(self) -> Size { @listed.size + @paired.count() }
+
+pub fn Choices.get(self, at: Size) -> Link? { @listed.get(at) else @paired.get(at - @listed.size) }
+
+// Returns the cells whose row or column has a word that starts with each word of the query, and
+// then any gaps and percents that it asks for. Those that the sentence so far is about come first.
+pub fn choices(query: Str, before_cursor: Str, loaded: Results) -> Choices {
   (likely_row, likely_column) = last_mentioned(before_cursor, loaded)
   wanted = words.of(query)
   columns = loaded.columns.map(column => (words.of(column.name), usual_places(column, loaded)))
@@ -25,11 +32,13 @@ pub fn choices(query: Str, before_cursor: Str, loaded: Results) -> List<Link> {
   }
 
   found.sort_by_int(((rank, _)) => rank)
-  found.map(((_, link)) => link)
-}
-
-fn begins_any(part: Str, candidates: [Text]) -> Bool {
-  candidates.any(word => word.starts_with(part))
+  in_order = List
+    .filled_by(columns.size, at => (Size(at), columns[at].1))
+    .sorted_by(((at, _)) => likely_column != at)
+  Choices {
+    listed: found.map(((_, link)) => link),
+    paired: pairings.matching(wanted, in_order, loaded),
+  }
 }
 
 fn last_mentioned(text: Str, loaded: Results) -> (Size?, Size?) {

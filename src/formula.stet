@@ -9,6 +9,8 @@ pub data Formula { form: Form, first: List<Size>, second: List<Size> }
 
 pub const all_controls = "controls"
 
+pub fn written(first: Str, form: Form, second: Str) -> Text { "{first} {form.sign} {second}" }
+
 // Returns none unless there's just one way to read the field with this table's names.
 pub fn parse(field: Str, loaded: Results) -> Formula? {
   [only] = splits(field).filter_map(((first, form, second)) => Formula {

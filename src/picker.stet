@@ -2,14 +2,14 @@
 import extra/term_ui as ui
 import extra/tui { Style }
 import ./amount { Places }
-import ./completion
+import ./completion { Choices }
 import ./editor { Editor, line_at }
 import ./figures { Link }
 
 // `places` is set once the author has chosen some.
 pub type Picker {
   query: Text = "",
-  choices: Frozen<List<Link>>,
+  choices: Frozen<Choices>,
   selected: Size = 0,
   places: Places? = none,
 }
@@ -56,7 +56,11 @@ pub fn Picker.show(edit self, edit editor: Editor) -> Bool {
 
   ui.dialog("figure", "Insert a figure", width: :percent(80), height: :percent(60), () => {
     var query = copy @query
-    _ = ui.text_input("query", edit query, placeholder: "Type part of a variety and a measure")
+    _ = ui.text_input(
+      "query",
+      edit query,
+      placeholder: "Type part of a variety and a measure, or A vs B, or A % of B",
+    )
     if query != @query {
       self = Picker { ..Picker.new(editor, query), places: @places }
     }
@@ -64,7 +68,7 @@ pub fn Picker.show(edit self, edit editor: Editor) -> Bool {
     @selected = ui.table_list(
       "choices",
       columns,
-      @choices.size,
+      @choices.count(),
       @selected,
       takes_focus: false,
       (at, column) => {

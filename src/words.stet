@@ -46,6 +46,10 @@ pub fn of(text: Str) -> List<Text> { split(text, 0, text.size).map(word => word.
 // Two names are the same if their keys are.
 pub fn key(name: Str) -> Text { of(name).join(" ") }
 
+pub fn begins_any(part: Str, candidates: [Text]) -> Bool {
+  candidates.any(word => word.starts_with(part))
+}
+
 fn is_word_char(char: Char) -> Bool {
   if Int(char) < 128 { return char is 'a'..='z' | 'A'..='Z' | '0'..='9' | '+' }
   if unicode.is_default_ignorable(char) { return false }
