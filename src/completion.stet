@@ -1,7 +1,9 @@
 // Finds the figures that the author may want to insert.
 import ./amount { Places }
 import ./figures { Link }
+import ./formula
 import ./pairings { Pairings }
+import ./reading
 import ./results { Column, Results }
 import ./sentences
 import ./vocabulary { Vocabulary }
@@ -16,7 +18,8 @@ pub fn Choices.get(self, at: Size) -> Link? { @listed.get(at) else @paired.get(a
 // Returns the cells whose row or column has a word that starts with each word of the query, and
 // then any gaps and percents that it asks for. Those that the sentence so far is about come first.
 pub fn choices(query: Str, before_cursor: Str, loaded: Results) -> Choices {
-  (likely_row, likely_column) = last_mentioned(before_cursor, loaded)
+  (likely_row, likely_column) =
+    last_mentioned(before_cursor.cut_last('\n').1 else before_cursor, loaded)
   wanted = words.of(query)
   columns = loaded.columns.map(column => (words.of(column.name), usual_places(column, loaded)))
   var found = List<(Int, Link)>()
@@ -35,9 +38,23 @@ pub fn choices(query: Str, before_cursor: Str, loaded: Results) -> Choices {
   in_order = List
     .filled_by(columns.size, at => (Size(at), columns[at].1))
     .sorted_by(((at, _)) => likely_column != at)
-  Choices {
-    listed: found.map(((_, link)) => link),
-    paired: pairings.matching(wanted, in_order, loaded),
+  var listed = found.map(((_, link)) => link)
+  if wanted.is_empty() and awaited_gap(before_cursor, loaded) is some(gap) { listed.insert(0, gap) }
+  Choices { listed, paired: pairings.matching(wanted, in_order, loaded) }
+}
+
+// Returns the gap that comes next if the text ends in a claim such as "Avalon outyielded Brio by".
+fn awaited_gap(text: Str, loaded: Results) -> Link? {
+  if not text.trim_end().last_bytes(2).equals_no_case_ascii("by") { return none }
+  sentence = try sentences.split(text, Vocabulary.new(loaded)).last()
+  if sentence.tokens.last()?.term is not some(:by) { return none }
+  :clear(found) = (try reading.read(text, sentence.tokens, loaded).last()).meaning else return none
+  ([subject], :named([rival])) = (found.stated.subjects, found.stated.rivals) else return none
+  column = loaded.columns[found.column]
+  Link {
+    row: formula.written(loaded.rows[subject].name, :gap, loaded.rows[rival].name),
+    column: column.name,
+    places: usual_places(column, loaded),
   }
 }
 

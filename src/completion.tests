@@ -74,3 +74,25 @@ test "the last of millions can be reached" {
   expect found.count() == 500 * 499 * 20 * 2 and found.get(found.count()) is none
   expect found.get(found.count() - 1)?.markup() == `{Line 499 % of Line 498 | Score 19 | 1}`
 }
+
+test "after a claim about two varieties and by, their gap comes first" {
+  (text, expected) = each(
+    ("Avalon outyielded Brio by ", `{Avalon vs Brio (C) | Yield (t/ha) | 2}`),
+    ("It rained. Avalon outyielded\nthe control, by", `{Avalon vs Brio (C) | Yield (t/ha) | 2}`),
+    ("Dunlin was outyielded by Cora by ", `{Dunlin vs Cora | Yield (t/ha) | 2}`),
+    ("Avalon outyielded Cora and was earlier than Dunlin by ", `{Avalon vs Dunlin | Heading | 0}`),
+  )
+  expect links("", text, control_trial())[0].markup() == expected
+}
+
+test "otherwise just the cells are offered" {
+  text = each(
+    "Avalon outyielded Brio ",
+    "Dunlin was outyielded by ",
+    "Avalon outyielded Brio and Cora by ",
+    "Avalon outyielded Brio. By ",
+    "Avalon outyielded Elan by ",
+  )
+  expect offered("", text).size == 28
+  expect offered("cora", "Avalon outyielded Brio by ").size == 4
+}

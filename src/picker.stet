@@ -3,7 +3,7 @@ import extra/term_ui as ui
 import extra/tui { Style }
 import ./amount { Places }
 import ./completion { Choices }
-import ./editor { Editor, line_at }
+import ./editor { Editor }
 import ./figures { Link }
 
 // `places` is set once the author has chosen some.
@@ -22,7 +22,7 @@ const columns = [
 
 pub fn Picker.new(editor: Editor, query: Str = "") -> Picker {
   report = editor.report
-  before_cursor = report.text[line_at(report.text, editor.cursor).0..editor.cursor]
+  before_cursor = report.text[..editor.cursor]
   Picker { query, choices: Frozen.of(completion.choices(query, before_cursor, report.loaded)) }
 }
 

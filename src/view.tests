@@ -1,5 +1,5 @@
 // A Session runs the view with no terminal.
-import ./trial { small_csv, trial_csv, trial_disk }
+import ./trial { control_csv, small_csv, trial_csv, trial_disk }
 
 with Fs, Disk, FileInfo, FileControl = trial_disk()
 
@@ -124,6 +124,17 @@ test "Tab completes a figure from the sentence, or from what's typed" {
     .contains("Brio yielded 9.10 t/ha, and Avalon 9.5.")
   expect desk.text()
     == `Brio yielded {Brio | Yield (t/ha) | 2} t/ha, and Avalon {Avalon | Yield (t/ha) | 1}.`
+}
+
+test "Tab completes a margin" {
+  Fs.files["results.csv"] = copy control_csv.bytes
+  var desk = desk_with("")
+  screen = desk.press("Avalon outyielded Brio by \t\r t/ha.")
+  expect desk.text() == `Avalon outyielded Brio by {Avalon vs Brio (C) | Yield (t/ha) | 2} t/ha.`
+  expect screen.contains("by 0.45 t/ha.") and screen.contains("1 true  0 not true  0 uncheckable")
+  expect desk.press(" \tcora % of con yield")
+    .lines()
+    .any(line => line.contains("Cora % of controls") and line.contains("98.6"))
 }
 
 test "the arrows choose a figure and its places" {
