@@ -46,8 +46,9 @@ pub fn side(name: Str, loaded: Results) -> List<Size>? {
     return if loaded.rows[row].role is :variety | :mean { [row] } else { none }
   }
 
+  if words.key(name) != all_controls { return none }
   controls = loaded.controls()
-  if words.key(name) == all_controls and not controls.is_empty() { controls } else { none }
+  if controls.is_empty() { none } else { controls }
 }
 
 pub fn Formula.value(self, column: Column) -> Fraction? {

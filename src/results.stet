@@ -10,7 +10,12 @@ pub type Role = variety | mean | extreme | threshold | statistic
 
 // In a column of dates, a value is a day's number, and the threshold is a count of days.
 pub data Column { name: Text, holds_dates: Bool, values: List<Amount?>, threshold: Amount? }
-pub data Row { name: Text, role: Role }
+
+// A link to a gap has to rule out every row first, so each row's key is only worked out once.
+pub type Row { pub readonly name: Text, pub readonly role: Role, key: Text }
+  claim @key == words.key(@name)
+
+pub fn Row.new(name: Str, role: Role) -> Row { Row { name, role, key: words.key(name) } }
 
 // `warnings` says what couldn't be read, and was taken as missing.
 pub data Results { rows: List<Row>, columns: List<Column>, warnings: List<Text> = [] }
@@ -38,8 +43,7 @@ pub fn Results.find_row(self, name: Str) -> Size? {
   }
 
   wanted = words.key(name)
-  @rows.find_where(row => row.name == name)
-    else @rows.find_where(row => words.key(row.name) == wanted)
+  @rows.find_where(row => row.key == wanted)
 }
 
 pub fn Results.find_column(self, name: Str) -> Size? {

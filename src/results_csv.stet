@@ -136,10 +136,8 @@ fn read_rows(names: [Text]) -> List<Row> {
     seen.add(key)
   }
 
-  rows = names.map(name => Row {
-    name,
-    role: if is_extreme(name, names) { :extreme } else { role_of(name) },
-  })
+  rows =
+    names.map(name => Row.new(name, if is_extreme(name, names) { :extreme } else { role_of(name) }))
 
   if not rows.any(row => row.role is :variety) { fail BadTable { reason: "it has no varieties" } }
   if rows.count(row => row.role is :threshold) > 1 {
