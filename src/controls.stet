@@ -9,11 +9,15 @@ pub fn resolve(text: Str, take tokens: List<Token>, controls: [Size]) -> List<To
     if tokens[at].term is not :noun | :unknown or not is_the(text, tokens[at - 1]) { continue }
     word = words.key(text[tokens[at].start..tokens[at].end])
     if word is not "control" | "controls" { continue }
+
+    // "The control of weeds" is no variety, and the number of "the control 10.1" may be one.
+    if past_nouns(tokens[at + 1..]).first()?.term is some(:of | :number) { continue }
+
     is_known = controls.size == 1 or (word == "controls" and controls.size > 1)
     rows: List<Size> = if is_known { controls } else { [] }
 
     tokens.remove_range(at + 1, at + 1 + repeat_size(tokens[at + 1..], rows))
-    if is_title(tokens[..at - 1], tokens[at + 1..], is_known) {
+    if is_title(tokens[..at - 1], past_nouns(tokens[at + 1..]), is_known) {
       tokens[at].term = :noun
     } else {
       tokens[at].term = if is_known { :rows(rows) } else { :unknown }
@@ -38,14 +42,13 @@ fn repeat_size(ahead: [Token], rows: [Size]) -> Size {
   }
 }
 
-fn is_title(before: [Token], after: [Token], is_known: Bool) -> Bool {
-  ahead = after[after.find_where(token => token.term is not :noun) else after.size..]
+// Skips the "variety" of "the control variety".
+fn past_nouns(ahead: [Token]) -> [Token] {
+  ahead[ahead.find_where(token => token.term is not :noun) else ahead.size..]
+}
 
-  // "The control of weeds" is no variety, and the number of "the control 10.1" may be one.
-  if ahead.first() is some(next) and (is_variety(next) or next.term is :of | :number) {
-    return true
-  }
-
+fn is_title(before: [Token], ahead: [Token], is_known: Bool) -> Bool {
+  if ahead.first() is some(next) and is_variety(next) { return true }
   if ahead is [mark, name, ..] and sets_off(mark) and is_variety(name) {
     if ends_phrase(ahead[2..]) and not goes_on_with_name(ahead[2..]) { return true }
   }

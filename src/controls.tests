@@ -100,6 +100,7 @@ test "other uses of the word aren't taken for the control" {
     "Avalon outyielded one of the controls.",
     "Brio was the tallest of the controls.",
     "Cora lodged but was the tallest of all the controls.",
+    "Avalon was not the tallest of the controls of this trial.",
     "Of the controls, Brio was the tallest.",
   )
   expect verdicts_on(text, control_trial()) == [:uncheckable]

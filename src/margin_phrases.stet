@@ -44,7 +44,7 @@ fn spans(text: Str, tokens: [Token]) -> List<Span> {
 
   while at < tokens.size {
     if tokens[at].term is :by
-        and not is_in_remark(tokens[at], parts)
+        and not is_in_remark(text, tokens[at], parts)
         and after_by(text, tokens, at + 1, may_set_scene: at < first_cue) is some(span) {
       at = span.to
       found.push(span)
@@ -60,10 +60,11 @@ fn spans(text: Str, tokens: [Token]) -> List<Span> {
 }
 
 // The "by" of "but Cora lodged by 30%" isn't a claim's.
-fn is_in_remark(token: Token, parts: [Clause]) -> Bool {
+fn is_in_remark(text: Str, token: Token, parts: [Clause]) -> Bool {
   parts.get(parts.partition_point(part => part.tokens[0].start <= token.start) - 1) is some(owner)
-    and owner.has_verb
     and owner.cues().is_empty()
+    and owner.tokens.get(clauses.verb_position(text, owner.tokens)) is some(verb)
+    and verb.start < token.start
 }
 
 fn span_of(items: [Item]) -> Span {
@@ -85,7 +86,11 @@ fn after_by(text: Str, tokens: [Token], start: Size, may_set_scene: Bool) -> Spa
     token = tokens.get(from) else return cut_off(text, tokens, start - 1)
     leads_on = match token.term {
       :filler | :joiner(_) | :open | :preposition | :of | :to => true
-      :measure(_) | :noun => tokens.get(from + 1)?.term is some(:of)
+      :unknown if token.spelling(text) is "<" | "±" | "=" => true
+
+      // As in "by a margin of 3 t/ha".
+      :measure(_) | :noun | :unknown => tokens.get(from + 1)?.term is some(:of | :number | :figure)
+        and (token.term is not :unknown or token.spelling(text) is "margin" | "gap" | "difference")
       else => false
     }
 
@@ -148,7 +153,9 @@ fn before_cue(text: Str, tokens: [Token], items: [Item]) -> Span? {
   is_margin = match (cue.form, lead_of(text, tokens, items[first])) {
     (:transitive, _) | (_, :date | :possible_name) => false
     (:comparative, :preposition) => is_adjacent
-    (:comparative, _) | (_, :verb) => true
+    (:comparative, _) => true
+    _ if tokens[items[first].from].term is :unknown => false  // as in "the 2 highest"
+    (_, :verb) => true
     (_, :preposition) => false
     (_, :other) => is_adjacent
   }

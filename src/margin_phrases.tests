@@ -69,6 +69,14 @@ test "nothing between by and a wrong margin hides it" {
   ])) == []
 }
 
+test "nor do brackets, though more words are passed over in them" {
+  expect passing(wordings([
+    "Brio was taller than Avalon (by ",
+    "a margin of |a gap of about |< |height |a ",
+    "30 cm).|30 cm margin).",
+  ])) == []
+}
+
 test "nor does anything between a wrong margin and its comparing word" {
   expect passing(wordings([
     "Brio was |Brio lodged but was |Brio outyielded Dunlin and was |Brio was by ",
@@ -87,6 +95,8 @@ test "a right number doesn't pass in another unit, or for another measure or cla
     "Avalon had a higher yield than Brio, by 5% in protein.",
     "Dunlin was later than Brio, which was the tallest, by 5.",
     "Avalon was shorter and earlier than Brio, by 4.",
+    "Brio by 30% was 7 and 13 cm taller than Avalon and Cora.",
+    "Brio was the 5 tallest.",
     "Brio was the tallest; by 5, Avalon outyielded Cora.",
     "Avalon outyielded Brio and Cora by 0.4 t/ha and Dunlin by 0.6 and 1.2 t/ha.",
   ]) == []
@@ -111,6 +121,7 @@ test "other numbers stay unchecked" {
     "Brio stood 30 cm with a higher protein than Avalon.",
     "By 5 June, Brio was taller than Avalon.",
     "By 2026, Avalon outyielded Brio.",
+    "By October 2026, Avalon outyielded Brio.",
   )
   expect verdicts_on(text, control_trial()) == [:holds]
 }
