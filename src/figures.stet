@@ -2,6 +2,7 @@
 // text holds no values, so new results never have to rewrite it.
 import ./amount { Places }
 import ./formula
+import ./fraction
 import ./results { Results }
 import ./words
 
@@ -31,6 +32,21 @@ pub fn Link.figure(self, loaded: Results) -> Text? {
     or any row in 0..loaded.rows.size {
       any column in 0..loaded.columns.size { @names(loaded, row, column) }
     }
+
+  // That's shown exactly when it has a value, and is then that value, rounded once.
+  claim if loaded.find_row(@row) is none
+      and formula.parse(@row, loaded) is some(named)
+      and loaded.find_column(@column) is some(at) {
+    column = loaded.columns[at]
+    (result is not none) == named.has_value(column)
+      and if result is some(text) {
+        amount.shows(
+          text,
+          fraction.nearest(named.top(column), named.bottom(column), @places),
+          @places,
+        )
+      }
+  }
 
   column = try loaded.find_column(@column)
   if loaded.find_row(@row) is some(row) { return loaded.figure(row, column, @places) }

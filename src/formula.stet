@@ -52,14 +52,27 @@ pub fn side(name: Str, loaded: Results) -> List<Size>? {
 }
 
 pub fn Formula.value(self, column: Column) -> Fraction? {
+  claim (result is not none) == @has_value(column)
+  claim if result is some(value) {
+    value.top.value() == @top(column) and value.bottom.value() == @bottom(column)
+  }
+
   if column.holds_dates and @form is not :gap { return none }
   fraction.between(@form, try values(@first, column), try values(@second, column))
 }
 
 // Returns none if any is missing.
 fn values(rows: [Size], column: Column) -> List<Amount>? {
+  claim (result is not none) == are_present(rows, column)
+  claim if result is some(found) { found == results_in(rows, column) }
+
   var found = List<Amount>()
-  for row in rows { found.push(try column.value(row)) }
+  for at, row in rows {
+    invariant are_present(rows[..at], column) and found == results_in(rows[..at], column)
+
+    found.push(try column.value(row))
+  }
+
   found
 }
 
@@ -74,4 +87,27 @@ pub fn Formula.why_missing(self, column: Column, loaded: Results) -> Text {
 
 pub fn no_percent(column: Column) -> Text {
   "There's no percent of {if column.holds_dates { "a date" } else { "a value that isn't above zero" }}."
+}
+
+spec fn are_present(rows: [Size], column: Column) -> Bool {
+  every row in rows { column.values.get(row) is some(some(_)) }
+}
+
+spec fn results_in(rows: [Size], column: Column) -> [Amount] {
+  rows.map(row => if column.values.get(row) is some(some(value)) { value } else { 0 })
+}
+
+pub spec fn Formula.has_value(self, column: Column) -> Bool {
+  are_present(@first, column)
+    and are_present(@second, column)
+    and (@form is :gap or not column.holds_dates)
+    and fraction.is_defined(@form, results_in(@first, column), results_in(@second, column))
+}
+
+pub spec fn Formula.top(self, column: Column) -> Int {
+  fraction.exact_top(@form, results_in(@first, column), results_in(@second, column))
+}
+
+pub spec fn Formula.bottom(self, column: Column) -> Int {
+  fraction.exact_bottom(@form, results_in(@first, column), results_in(@second, column))
 }

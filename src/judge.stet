@@ -121,7 +121,7 @@ spec fn related(relation: Relation, gap: Int, threshold: Int) -> Bool {
   }
 }
 
-spec fn is_rival(stated: Claim, subject: Int, row: Int, rows: [Row]) -> Bool {
+pub spec fn is_rival(stated: Claim, subject: Int, row: Int, rows: [Row]) -> Bool {
   match stated.rivals {
     :named(rivals) => rivals.has(row)
     :each_other => stated.subjects.has(row) and row != subject

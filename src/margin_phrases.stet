@@ -3,7 +3,7 @@
 import ./clauses { Clause }
 import ./everyday
 import ./quantities { Item, Quantity, is_word }
-import ./sentences { Token }
+import ./sentences { Token, has_cue }
 import ./vocabulary { Cue, Term }
 
 // A list has an entry for each rival, which holds a margin and any percent in brackets after it.
@@ -13,20 +13,25 @@ pub type Phrase = listed(List<List<Quantity>>) | unclear
 data Span { from: Size, to: Size, phrase: Phrase }
 
 pub fn marked(text: Str, sentence: [Token]) -> List<Token> {
-  var tokens = copy sentence
-  for span in reverse spans(text, sentence) {
-    tokens.remove_range(span.from + 1, span.to)
-    tokens[span.from] = Token {
-      start: sentence[span.from].start,
-      end: sentence[span.to - 1].end,
-      term: :number,
-      margin: span.phrase,
-    }
-  }
+  claim if has_cue(sentence) { has_cue(result) }
 
-  if tokens.any(token => token.margin is some(:listed([_, _, ..]))) {
-    for at in 0..tokens.size {
-      if is_word(text, tokens, at, "respectively") { tokens[at].term = :filler }
+  found = spans(text, sentence)
+  has_list = found.any(span => span.phrase is :listed([_, _, ..]))
+  var tokens = List<Token>()
+  for at, token in sentence {
+    invariant if has_cue(sentence[..at]) { has_cue(tokens) }
+
+    if token.term is :cue(_) {
+      tokens.push(token)
+    } else if found.get(found.partition_point(each => each.to <= at)) is some(span)
+        and span.from <= at {
+      if at > span.from { continue }
+      end = sentence[span.to - 1].end
+      tokens.push(Token { start: token.start, end, term: :number, margin: span.phrase })
+    } else if has_list and is_word(text, sentence, at, "respectively") {
+      tokens.push(Token { ..token, term: :filler })
+    } else {
+      tokens.push(token)
     }
   }
 

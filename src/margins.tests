@@ -1,4 +1,3 @@
-import ./judge { Relation }
 import ./results { Results }
 import ./trial { control_trial, control_trial_with }
 
