@@ -23,8 +23,15 @@ const help_text = """
     A was the tallest (shortest, earliest, latest)
     A was among the highest yielding
     A did not outyield B         A outyielded B but not C
+    A outyielded the control     A was taller than the controls
+
+  Margins, typed or linked, are checked too
+    A outyielded B by 0.4 t/ha (5%)    A was at least 7 cm taller than B
+    In the list that Tab opens, type A vs B, A % vs B or A % of controls
 
   A difference has to meet the threshold, and so does the lead of the highest. "Among the highest" means that no variety is higher by that much.
+
+  A margin has to be right to the places that it shows, for each pair. Give it in the column's unit, in days for dates, or in %. In a column of percents, write "points". A control's name ends in (C), (control) or (check).
 
   A claim is uncheckable if a result is missing, or if its clause has a word that the editor doesn't know. Put other remarks before it, as in "In Norfolk, A outyielded B", or in a sentence of their own. Everyday comparisons, such as "beat" and "best", are uncheckable too.
   """

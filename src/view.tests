@@ -225,7 +225,10 @@ test "the table shows the unrounded results, and scrolls sideways" {
   expect desk.press(escape).contains("Sentences to look at")
 }
 
-test "F1 shows the vocabulary" { expect desk_with("").press(help).contains("A outyielded B") }
+test "F1 shows the vocabulary" {
+  wording = each("A outyielded B", "the control", "by 0.4 t/ha (5%)", "A % of controls")
+  expect desk_with("").press(help).contains(wording)
+}
 
 const any_keys: List<Str> = [
   "a",
