@@ -127,7 +127,6 @@ pub fn exact_text(units: i128) -> Text { with_point(units, exact_places).without
 fn with_point(steps: i128, places: Size) -> Text {
   claim shows(result, steps, places)
 
-  proof decimal_back(max(steps, -steps))
   place_point(steps < 0, "{steps}".trim_prefix("-"), places)
 }
 

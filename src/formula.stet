@@ -67,11 +67,7 @@ fn values(rows: [Size], column: Column) -> List<Amount>? {
   claim if result is some(found) { found == results_in(rows, column) }
 
   var found = List<Amount>()
-  for at, row in rows {
-    invariant are_present(rows[..at], column) and found == results_in(rows[..at], column)
-
-    found.push(try column.value(row))
-  }
+  for row in rows { found.push(try column.value(row)) }
 
   found
 }

@@ -45,11 +45,7 @@ fn total(values: [Amount]) -> Integer {
   claim result.value() == values.sum()
 
   var sum = Integer.from_int(0)
-  for at, value in values {
-    invariant sum.value() == values[..at].sum()
-
-    sum = sum.add(Integer.from_i128(value))
-  }
+  for value in values { sum = sum.add(Integer.from_i128(value)) }
 
   sum
 }
@@ -95,7 +91,6 @@ pub fn Fraction.unrounded(self) -> Text {
 pub fn Rounded.text(self) -> Text {
   claim amount.shows(result, @steps.value(), @places)
 
-  proof decimal_back(@steps.magnitude.value())
   amount.place_point(@steps.negative, @steps.magnitude.decimal(), @places)
 }
 
