@@ -1,8 +1,8 @@
 # Notes
 
 ## Open questions
-- Does "at least" reach past its own number? For now it does, so "by at least 0.4 t/ha (5%)" needs a full 5%, and "by at least 0.4 and 0.5 t/ha" a full 0.5.
-- Should the gap in "by 5% (0.4 t/ha)" be checked? For now it isn't, since only a percent in brackets is a second margin.
+- Should a dismissal hide a false claim or a broken link? For now it doesn't, since rules 5 and 8 forbid it. Such a sentence keeps its mark, but is listed, and `--print` exits with 1.
+- Should a dismissal hide a figure that shows `[missing]`? For now it does, even if the result goes after the sentence was dismissed. So `--print` can write `[missing]` and exit with 0.
 
 ## Rules that must always hold
 1. "Higher" is true only if the gap meets the trial's threshold, and every other comparison is held to that threshold too.
@@ -17,16 +17,22 @@
 10. No claim passes with a margin that the loaded results don't give.
 11. Every gap and percent comes exactly from the unrounded results, and is rounded only once.
 12. A margin never makes up for a missing result, or for a gap that's under the threshold.
+13. Dismissing a sentence changes none of my words, and no other sentence's verdict.
+14. The finished text is the same, byte for byte, whichever sentences are dismissed.
 
 ## Other rules
 - "Highest" needs a lead over every other variety that meets the threshold. "Among the highest" is for one that nothing beats by that much.
 - A missing result makes a claim uncheckable, even if another result contradicts it.
 - The threshold is a row of the results, such as `LSD`, with a value for each column.
-- A false alarm is better than a missed claim. So "Germination was more even" and "A was the tallest, followed by B" are uncheckable until they're reworded, and there's no way to dismiss one. The words that the editor passes over are in src/everyday.stet.
+- A false alarm is better than a missed claim. So "Germination was more even" and "A was the tallest, followed by B" are uncheckable until they're reworded or dismissed. The words that the editor passes over are in src/everyday.stet.
+- A sentence with a mark stays dismissed if it becomes true or stops being a claim. While it has a false claim or a broken link, it's listed and counted as if it had no mark, and Ctrl-D still takes the mark out. Ctrl-D won't dismiss a sentence with a broken link.
+- A mark belongs to the sentence that it's in or straight after, even past a closing bracket or quote. One that a space parts from the end of its sentence dismisses nothing. Ctrl-D takes out all of a sentence's marks.
 - A report doesn't remember its table's names. The loaded table is the trial, so only a reload warns of a variety that has left. The gone names that README.md says can be overlooked are an accepted limit.
 - A typed number is only checked if it's a margin, so "A outyielded B, and the gap was 5 t/ha" is true whatever the real lead.
 - Beside a name, as in "Brio, the control," and "the controls Brio and Dunlin", "the control" is only a title, and isn't checked. In a list, as in "Cora, the control and Dunlin", it's one of the varieties.
 - A margin can follow its claim after a comma or in brackets, and each rival can have its own, as in "outyielded B by 0.4 t/ha and C by 0.6 t/ha". One that can't be tied to a single claim is uncheckable, as is an opening "By 3 t/ha,". "By 5 June," and "By 2026," aren't margins. The margin of "outyielded B by 1 t/ha but not C" is only about B.
+- "At least" carries on to later margins, so "by at least 0.4 t/ha (5%)" needs a full 5%, and "by at least 0.4 and 0.5 t/ha" a full 0.5.
+- After a margin in %, brackets are a second margin if all that they hold is one number or link with a unit, as in "by 5% (0.4 t/ha)". So "(0.4)", "(20 plots)" and "(0.4 t/ha; P < 0.05)" aren't checked there.
 - In a list of margins, one with no unit takes the next one's. A comma in a margin can only part thousands. A linked margin is checked as the number that it shows, whatever it links to.
 - A column's unit is what's in its last brackets, up to any "at", "@" or comma. A column that counts days takes "days", as dates do. A column is measured in % if its heading has "percent", or a % that doesn't follow a number.
 - "A and B were the tallest, by 5 cm" needs each to lead the best of the rest by 5 cm.
