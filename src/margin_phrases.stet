@@ -6,7 +6,7 @@ import ./quantities { Item, Quantity, is_word }
 import ./sentences { Token, has_cue }
 import ./vocabulary { Cue, Term }
 
-// A list has an entry for each rival, which holds a margin and any percent in brackets after it.
+// A list has an entry for each rival, which holds a margin and any second one in brackets.
 pub type Phrase = listed(List<List<Quantity>>) | unclear
 
 // The tokens between two positions are a margin.

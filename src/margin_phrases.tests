@@ -40,6 +40,15 @@ const checked: List<(Str, Str)> = [
   ("Avalon outyielded Brio and Cora, by 5 and N%, respectively.", "6"),
   ("Avalon outyielded Brio by 0.4 t/ha, Cora by N t/ha and Dunlin by 1.2 t/ha.", "0.6"),
   ("Avalon outyielded Cora (by 0.6 t/ha) and the control (by N t/ha).", "0.4"),
+  ("Avalon outyielded Brio by 5% (N t/ha).", "0.4"),
+  ("Avalon outyielded Brio by N% (0.4 t/ha).", "5"),
+  ("Avalon outyielded Brio, by 5% (about N t/ha), but lodged.", "0.4"),
+  ("Avalon outyielded Brio (by 5% [N t/ha]).", "0.4"),
+  ("Dunlin yielded 12% (N t/ha) less than Avalon.", "1.2"),
+  ("Cora was the shortest, by 7% (N cm).", "7"),
+  ("Avalon outyielded Brio by 5% (0.4 t/ha) and Cora by 6% (N t/ha).", "0.6"),
+  ("Avalon outyielded Brio and Cora by 5% (0.4 t/ha) and 6% (N t/ha).", "0.6"),
+  ("Avalon outyielded Brio, Cora and Dunlin by 5 (N t/ha), 6 (0.6 t/ha) and 13%.", "0.4"),
 ]
 
 test "a margin is checked wherever it stands" {
@@ -106,7 +115,15 @@ test "other numbers stay unchecked" {
   text = each(
     "Avalon outyielded Brio, and the gap was 3 t/ha.",
     "Avalon outyielded Brio (30%).",
-    "Avalon outyielded Brio by 5% (3 t/ha).",
+    "Avalon outyielded Brio by 5% (9.9 vs 9.4 t/ha).",
+    "Avalon outyielded Brio by 5% (9.9 t/ha vs 9.4 t/ha).",
+    "Avalon outyielded Brio by 5% (Table 2).",
+    "Avalon outyielded Brio by 5% (20 plots).",
+    "Avalon outyielded Brio by 5% (3.0).",
+    "Avalon outyielded Brio by 0.4 t/ha (3 t/ha).",
+    "Avalon outyielded Brio by 0.4 (3 t/ha).",
+    "Avalon outyielded Brio by 5% (0.4 t/ha) (3 t/ha).",
+    "Avalon yielded 105% (3 t/ha), 0.4 t/ha more than Brio.",
     "Avalon outyielded Brio by 0.4 t/ha (P < 30%).",
     "Avalon outyielded Brio by far, at 3 t/ha.",
     "Avalon outyielded Brio, but Cora lodged by 30%.",

@@ -7,6 +7,10 @@ import ./trial { control_trial, control_trial_with, results_of, verdicts_on }
 test "a right margin is true" {
   text = each(
     "Avalon outyielded Brio by 0.4 t/ha (5%).",
+    "Avalon outyielded Brio by 5% (0.4 t/ha).",
+    "Dunlin yielded 12% (1.2 t/ha) less than Avalon.",
+    "Avalon outyielded Brio by at least 4% (0.3 t/ha).",
+    `Avalon outyielded Brio by 5% ({Avalon vs Brio (C) | Yield (t/ha) | 2} t/ha).`,
     "Avalon outyielded the control by about 0.45 t/ha.",
     "The control was 7 cm taller than Avalon.",
     "Avalon headed 4 days earlier than Brio.",
@@ -32,7 +36,9 @@ test "a wrong margin is not true" {
     "Avalon outyielded Brio by 0.40 t/ha.",
     "Avalon outyielded Brio by 0 t/ha.",
     "Avalon outyielded Brio by 0.4 t/ha (30%).",
+    "Avalon outyielded Brio by 5% (3 t/ha).",
     "Avalon outyielded Brio by at least 0.45 t/ha.",
+    "Avalon outyielded Brio by at least 0.4 t/ha (5%).",
     "Dunlin yielded 13% less than Avalon.",
     "Avalon outyielded Brio and Cora by 0.4 t/ha.",
     "Brio outyielded Cora by 0.1 t/ha.",
@@ -55,6 +61,10 @@ test "any other margin is uncheckable, and the explanation says why" {
     ("Brio had 1.2 points (10%) more protein than Avalon.", "“percentage points”"),
     ("Brio had 0.6 points more protein than Cora.", "Cora has no result."),
     ("Avalon outyielded Brio by 445 kg/ha.", "isn't"),
+    ("Avalon outyielded Brio by 5% (4 cm).", "the unit of Yield (t/ha)"),
+    ("Avalon outyielded Brio by 5% (4 weeks).", "the unit of Yield (t/ha)"),
+    ("Avalon outyielded Brio by 5% (445 kg/ha).", "can't be checked"),
+    ("Avalon outyielded Brio by 5% (-0.4 t/ha).", "can't be checked"),
     ("Avalon outyielded Dunlin by 1 to 2 t/ha.", "“1 to 2 t/ha” can't be checked"),
     ("Avalon yielded -0.4 t/ha more than Brio.", "can't be checked"),
     ("Avalon outyielded Brio by 0,445 t/ha.", "“0,445” can't be checked"),
@@ -81,6 +91,7 @@ test "the explanation of a wrong margin gives the right number" {
     ("Brio by 0 t/ha", "Brio (C) is 0.4, not 0."),
     ("Brio by at least 0.45 t/ha", "Brio (C) is 0.445, not at least 0.45."),
     ("Brio by 0.4 t/ha (30%)", "Brio (C) is 5%, not 30%."),
+    ("Brio by 5% (3.0 t/ha)", "Brio (C) is 0.4, not 3.0."),
     ("Brio and Cora by 0.4 t/ha", "Cora is 0.6, not 0.4."),
     ("Dunlin and Cora by at least 2 t/ha", "Cora is 1, not at least 2."),
   )

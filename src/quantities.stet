@@ -6,7 +6,7 @@ import ./words
 pub data Quantity { start: Size, end: Size, unit: Text, hedge: Hedge? }
 pub type Hedge = about | at_least
 
-// A quantity, and any percent in brackets after it. `from` and `to` are positions of tokens. A
+// A quantity, and any second one in brackets after it. `from` and `to` are positions of tokens. A
 // range isn't clear, and nor is a number with a sign, or a percent that shares its brackets.
 pub data Item {
   from: Size,
@@ -20,15 +20,20 @@ pub data Item {
 pub fn list_at(text: Str, tokens: [Token], from: Size) -> List<Item> {
   var items = List<Item>(), at = from, follows_and = false
   while item_at(text, tokens, at) is some(item) {
-    at = item.to
     items.push(Item { ..item, follows_and })
-    has_comma = tokens.get(at)?.term is some(:joiner(:comma))
-    if has_comma { at += 1 }
-    follows_and = tokens.get(at)?.term is some(:joiner(:addition))
-    if follows_and { at += 1 } else if not has_comma { break }
+    at = past_separator(tokens, item.to) else break
+    follows_and = tokens[at - 1].term is :joiner(:addition)
   }
 
   items
+}
+
+// Returns the position after the comma, the "and" or both that start at a token.
+fn past_separator(tokens: [Token], from: Size) -> Size? {
+  var at = from
+  if tokens.get(at)?.term is some(:joiner(:comma)) { at += 1 }
+  if tokens.get(at)?.term is some(:joiner(:addition)) { at += 1 }
+  if at > from { at } else { none }
 }
 
 fn item_at(text: Str, tokens: [Token], from: Size) -> Item? {
@@ -36,12 +41,12 @@ fn item_at(text: Str, tokens: [Token], from: Size) -> Item? {
   var item = Item { from, to: end, quantities: [first], is_clear: not has_sign(text, first) }
   while tokens.get(item.to) is some(next) {
     if next.term is :open {
-      if quantity_at(text, tokens, item.to + 1) is some((percent, close))
-          and percent.unit == "%"
-          and tokens.get(close)?.term is some(:close) {
-        item.quantities.push(percent)
-        item.to = close + 1
-        if has_sign(text, percent) { item.is_clear = false }
+      last = item.quantities[item.quantities.size - 1]
+      if bracketed_at(text, tokens, item.to) is some((second, after))
+          and (second.unit == "%" or is_percent(text, tokens, last, after)) {
+        item.quantities.push(second)
+        item.to = after
+        if has_sign(text, second) { item.is_clear = false }
         continue
       }
 
@@ -57,6 +62,33 @@ fn item_at(text: Str, tokens: [Token], from: Size) -> Item? {
   }
 
   item
+}
+
+// The reader otherwise passes over these, as it does the "plots" of "(20 plots)".
+const everyday_units: List<Str> = ["week", "weeks", "month", "months"]
+
+// Returns a quantity that has a unit and brackets to itself, and the position after them.
+fn bracketed_at(text: Str, tokens: [Token], from: Size) -> (Quantity, Size)? {
+  if tokens.get(from)?.term is not some(:open) { return none }
+  var (quantity, close) = try quantity_at(text, tokens, from + 1)
+  if quantity.unit.is_empty() {
+    quantity.unit = try everyday_units.first_where(unit => is_word(text, tokens, close, unit))
+    close += 1
+  }
+
+  if tokens.get(close)?.term is some(:close) { (quantity, close + 1) } else { none }
+}
+
+// One with no unit takes the next one's, as in "5 (0.4 t/ha) and 6%". Any list goes on at `rest`.
+fn is_percent(text: Str, tokens: [Token], quantity: Quantity, rest: Size) -> Bool {
+  var unit = copy quantity.unit, at = rest
+  while unit.is_empty() {
+    start = past_separator(tokens, at) else return false
+    (next, end) = quantity_at(text, tokens, start) else return false
+    (unit, at) = (next.unit, bracketed_at(text, tokens, end)?.1 else end)
+  }
+
+  unit == "%"
 }
 
 // This looks at the text, since the hyphen of "(-5%)" has no token.

@@ -32,6 +32,13 @@ test "a quantity has its hedge, its unit and any percent in brackets" {
   expect outline(text) == expected
 }
 
+test "a percent has any quantity with a unit in brackets" {
+  expect outline("5% (0.4 t/ha)") == "5%+0.4t/ha"
+  expect outline("5 (0.4 t/ha) and 6% (0.6 t/ha)") == "5%+0.4t/ha; 6%+0.6t/ha"
+  expect outline("5 (0.4 t/ha) and 6 cm") == "5"
+  expect outline("5% ({each("0.4", "9.9 vs 9.4 t/ha", "0.4 t/ha; P < 0.05", "Table 2")})") == "5%"
+}
+
 test "a list shares its hedge and its unit" {
   expect outline("1, 2, 3, and 4 cm, but 5") == "1cm; 2cm; 3cm; 4cm"
   expect outline("at least 0.4 (4%) and about 0.6 t/ha") == "≥0.4t/ha+≥4%; 0.6t/ha"
