@@ -95,9 +95,10 @@ pub fn App.open_results(edit self) {
 pub fn App.go_to_problem(edit self, forward: Bool) {
   problems = @editor.report.problems()
   if problems.is_empty() { return @tell("No sentence needs a look.") }
-  current: Int? = problems.find_where(finding => finding.start <= @editor.cursor < finding.end)
+  cursor = @editor.prose_cursor()
+  current: Int? = problems.find_where(finding => finding.start <= cursor < finding.end)
   target = if forward { (current else -1) + 1 } else { (current else 0) - 1 }
-  @editor.move_to(problems[target.floor_mod(problems.size)].start)
+  @editor.move_to(@editor.report.prose.to_report(problems[target.floor_mod(problems.size)].start))
 }
 
 fn table_warning(loaded: Results) -> Text? {

@@ -34,7 +34,8 @@ fn reasons(app: App) {
     ui.label("= {explain.of_link(link, report.loaded)}{former}", style: Style { color: :cyan })
   }
 
-  finding = report.findings.first_where(each => each.contains(app.editor.cursor)) else return
+  cursor = app.editor.prose_cursor()
+  finding = report.findings.first_where(each => each.contains(cursor)) else return
   for (verdict, line) in explain.lines(finding, report.loaded) {
     ui.text("{explain.mark(verdict)} {line}", style: Style { color: color(verdict) })
   }
@@ -43,7 +44,8 @@ fn reasons(app: App) {
 // Shows the part of the list that has the cursor's sentence, or else its top.
 fn problem_list(app: App, rows: Size) {
   problems = app.editor.report.problems()
-  current = problems.find_where(finding => finding.contains(app.editor.cursor)) else 0
+  cursor = app.editor.prose_cursor()
+  current = problems.find_where(finding => finding.contains(cursor)) else 0
   first = (current - rows / 2).clamp(0, max(problems.size - rows, 0))
   shown = problems[first..].first_items(rows)
   title: Text = if shown.size < problems.size {
@@ -67,7 +69,7 @@ fn problem_row(app: App, finding: Finding) {
 
   wording = Run {
     text: report.wording(finding),
-    style: Style { reverse: finding.contains(app.editor.cursor) },
+    style: Style { reverse: finding.contains(app.editor.prose_cursor()) },
   }
 
   ui.styled_text([status, wording], wraps: false)

@@ -1,13 +1,15 @@
-// A cursor in the report, and the edits that can be made there. A figure acts as one character.
+// A cursor in the report, and the edits that can be made there. A figure or a dismissal's mark
+// acts as one character.
 import unicode
 import ./figures { Link }
+import ./prose
 import ./report { Report }
 import ./results { Results }
 
 // At offset `at`, `removed` was replaced by `inserted`.
 data Change { at: Size, removed: Text, inserted: Text }
 
-// `cursor` is a byte offset, which is never inside a character or a link.
+// `cursor` is a byte offset, which is never inside a character, a link or a mark.
 pub type Editor {
   pub readonly report: Report,
   pub readonly cursor: Size = 0,
@@ -20,7 +22,7 @@ pub type Editor {
   // Whatever she does, undoing it all gives the text that she opened.
   claim every method { @opened_text() == (old self).opened_text() }
 
-// What the cursor steps over: a character as a reader sees it, or a figure.
+// What the cursor steps over: a character as a reader sees it, a figure or a mark.
 pub data Unit { start: Size, end: Size, link: Link? = none }
 
 // Returns where the line at this offset starts and ends, without its line break.
@@ -41,9 +43,15 @@ pub fn line_units(text: Str, at: Size) -> List<Unit> {
       continue
     }
 
-    for character in unicode.graphemes(text[start..end]) {
-      units.push(Unit { start, end: start + character.size })
-      start += character.size
+    for run in text[start..end].split_text(prose.mark) {
+      for character in unicode.graphemes(run) {
+        units.push(Unit { start, end: start + character.size })
+        start += character.size
+      }
+
+      if start == end { break }
+      units.push(Unit { start, end: start + prose.mark.size })
+      start += prose.mark.size
     }
   }
 
@@ -90,6 +98,8 @@ pub fn Editor.next_stop(self) -> Size {
 
   @cursor + 1 + (@report.text[@cursor..].find('\n') else return @cursor)
 }
+
+pub fn Editor.prose_cursor(self) -> Size { @report.prose.from_report(@cursor) }
 
 // Returns the figure that's under the cursor, or else just before it.
 pub fn Editor.figure_here(self) -> Link? {

@@ -8,8 +8,8 @@ fn at_end_of(text: Str) -> Editor {
   editor
 }
 
-test "a figure, an accented letter or a line break goes in one stroke" {
-  unit = each(link, "e\u{301}", "\r\n", "\n")
+test "a figure, a mark, an accented letter or a line break goes in one stroke" {
+  unit = each(link, prose.mark, "e\u{301}", "\r\n", "\n")
   var editor = at_end_of("a{unit}")
   editor.erase_back()
   expect editor.report.text == "a"

@@ -1,6 +1,7 @@
 // Wraps the report into the rows of the screen. Only the lines that are asked for are laid out.
 import extra/tui
 import ./editor { Unit, line_at, line_units }
+import ./prose
 import ./report { Report }
 
 pub data Glyph { unit: Unit, shown: Text, width: Size }
@@ -52,6 +53,8 @@ fn glyph_of(report: Report, unit: Unit) -> Glyph {
     link.shown(report.loaded)
   } else if written == "\t" {
     "    "
+  } else if written == prose.mark {
+    "⊘"
   } else {
     written
   }

@@ -18,6 +18,10 @@ test "a figure takes the room of its value, and isn't split" {
   expect wrapped(`on {Avalon | Heading | 0} at`, 7) == ["on ", "2 June ", "at"]
 }
 
+test "a dismissal's mark takes one column" {
+  expect wrapped(`{dismissed}a.{dismissed} b{dismissed}`, 4) == ["⊘a.⊘ ", "b⊘"]
+}
+
 test "columns and offsets agree" {
   row = rows_from(Report.new(`é {Avalon | Heading | 0}!`, trial()), 0, 40, 1)[0]
   expect row.column_of(3) == 2 and row.column_of(row.end) == 9

@@ -56,10 +56,13 @@ fn edit_report(paths: Paths) -> u8 {
 
 fn print_report(report: Report) -> u8 {
   // It prints the rendered text and nothing else, and returns 0 exactly when every sentence passes.
-  claim if succeeds { io.printed() == figures.render(report.text, report.loaded) }
+  claim if succeeds {
+    io.printed() == figures.render(report.prose.text, report.loaded)
+  }
+
   claim if succeeds {
     result
-      == if every finding in review.findings(report.text, report.loaded) {
+      == if every finding in review.findings(report.prose.text, report.loaded) {
         finding.verdict() is :holds
       } {
         0
@@ -68,7 +71,7 @@ fn print_report(report: Report) -> u8 {
       }
   }
 
-  io.write_stdout(figures.render(report.text, report.loaded)) catch e {
+  io.write_stdout(figures.render(report.prose.text, report.loaded)) catch e {
     fail Failure { message: "can't print the report: {e}" }
   }
 

@@ -120,3 +120,11 @@ test "braces or bars by themselves aren't a broken link" {
   )
   expect print_small_trial(text) == 0 and Stdout.out == printed
 }
+
+test "--print leaves the marks out, and doesn't take them for broken links" {
+  (text, printed) = each(
+    (`| It rained.{dismissed} | {Avalon | Yield (t/ha) | 1} |`, "| It rained. | 9.9 |"),
+    (`It gave {Avalon{dismissed} | Yield (t/ha) | 1}.`, "It gave 9.9."),
+  )
+  expect print_small_trial(text) == 0 and Stdout.out == printed
+}

@@ -41,9 +41,10 @@ fn style_of(report: Report, unit: Unit) -> Style {
     return Style { color, bold: true, reverse: report.former_figures.has(link) }
   }
 
-  finding = report.findings.get(report.findings.partition_point(each => each.end <= unit.start))
+  at = report.prose.from_report(unit.start)
+  finding = report.findings.get(report.findings.partition_point(each => each.end <= at))
     else return Style {}
-  check = finding.checks.first_where(each => each.reading.start <= unit.start < each.reading.end)
+  check = finding.checks.first_where(each => each.reading.start <= at < each.reading.end)
     else return Style {}
   Style {
     color: checks_pane.color(check.verdict),

@@ -22,7 +22,7 @@ const columns = [
 
 pub fn Picker.new(editor: Editor, query: Str = "") -> Picker {
   report = editor.report
-  before_cursor = report.text[..editor.cursor]
+  before_cursor = report.prose.text[..editor.prose_cursor()]
   Picker { query, choices: Frozen.of(completion.choices(query, before_cursor, report.loaded)) }
 }
 

@@ -1,10 +1,13 @@
 // The author's text together with the results that it's checked against.
 import ./figures { Link }
+import ./prose { Prose }
 import ./results { Results }
 import ./review { Finding }
 
+// `text` is what's edited and saved. The offsets of findings are in `prose`.
 pub type Report {
   pub readonly text: Text,
+  pub readonly prose: Frozen<Prose>,
   pub readonly loaded: Frozen<Results>,
   pub readonly findings: Frozen<List<Finding>>,
 
@@ -15,13 +18,15 @@ pub type Report {
   lapsed: Set<Text> = Set(),
 }
   // The verdicts are never stale.
-  claim @findings == Frozen.of(review.findings(@text, @loaded))
+  claim @prose == Frozen.of(prose.of(@text))
+  claim @findings == Frozen.of(review.findings(@prose.text, @loaded))
 
 pub fn Report.new(text: Str, take loaded: Results) -> Report {
   claim result.text == text
 
-  findings = Frozen.of(review.findings(text, loaded))
-  Report { text, loaded: Frozen.of(loaded), findings }
+  unmarked = Frozen.of(prose.of(text))
+  findings = Frozen.of(review.findings(unmarked.text, loaded))
+  Report { text, prose: unmarked, loaded: Frozen.of(loaded), findings }
 }
 
 // Replaces the text between two offsets.
@@ -33,7 +38,8 @@ pub fn Report.splice(edit self, start: Size, end: Size, inserted: Str) {
   claim @loaded == old @loaded
 
   @text = "{@text[..start]}{inserted}{@text[end..]}"
-  @findings = Frozen.of(review.findings(@text, @loaded))
+  @prose = Frozen.of(prose.of(@text))
+  @findings = Frozen.of(review.findings(@prose.text, @loaded))
 }
 
 pub fn Report.reload(edit self, take corrected: Results) {
@@ -42,14 +48,13 @@ pub fn Report.reload(edit self, take corrected: Results) {
 
   var lapsed = copy @lapsed
   for finding in @findings {
-    if finding.verdict() is :holds { lapsed.add(@text[finding.start..finding.end]) }
+    if finding.verdict() is :holds { lapsed.add(@written(finding)) }
   }
 
-  @former_figures = changed_figures(@text, @loaded, corrected)
-  @findings = Frozen.of(review.findings(@text, corrected))
+  @former_figures = changed_figures(@prose.text, @loaded, corrected)
+  @findings = Frozen.of(review.findings(@prose.text, corrected))
   @loaded = Frozen.of(corrected)
-  @lapsed =
-    lapsed.intersection(Set.of(@problems().map(finding => "{@text[finding.start..finding.end]}")))
+  @lapsed = lapsed.intersection(Set.of(@problems().map(finding => "{@written(finding)}")))
 }
 
 fn changed_figures(text: Str, before: Results, after: Results) -> Map<Link, Text> {
@@ -79,14 +84,14 @@ fn Report.place_on_list(self, finding: Finding) -> (Bool, Bool) {
   (not @was_true(finding), finding.verdict() is not :untrue)
 }
 
+fn Report.written(self, finding: Finding) -> Str { @prose.text[finding.start..finding.end] }
+
 // Whether this sentence, as it's now worded, was true until a reload.
-pub fn Report.was_true(self, finding: Finding) -> Bool {
-  @lapsed.has(@text[finding.start..finding.end])
-}
+pub fn Report.was_true(self, finding: Finding) -> Bool { @lapsed.has(@written(finding)) }
 
 // Returns a sentence on one line, as its readers will see it.
 pub fn Report.wording(self, finding: Finding) -> Text {
-  figures.render(@text[finding.start..finding.end], @loaded).words().list().join(" ")
+  figures.render(@written(finding), @loaded).words().list().join(" ")
 }
 
 pub fn Report.status(self, finding: Finding) -> Str {

@@ -418,3 +418,12 @@ test "Max has left the varieties once a row Min makes it a summary" {
   expect desk.reload_with("{with_max}\nMin,8.9,81,11")
     .contains("No longer among the varieties: Max")
 }
+
+test "marks earlier in the report don't put the list, the reasons or Tab out of place" {
+  var desk = desk_with(`{dismissed}{dismissed}Title{dismissed}. Brio was the latest. It rained.`)
+  screen = desk.press(next_problem)
+  expect screen.contains("⊘⊘Title⊘. Brio") and screen.contains("✗ Heading: Brio later than")
+  expect desk.text()[desk.app.editor.cursor..].starts_with("Brio was")
+  _ = desk.press("{end} Avalon outyielded\{dismissed} Brio by \t\r")
+  expect desk.text().ends_with(`by {Avalon vs Brio | Yield (t/ha) | 2}`)
+}
