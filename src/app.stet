@@ -61,7 +61,7 @@ pub fn App.reload(edit self, take corrected: Results) {
   @editor.reload(corrected)
 
   report = @editor.report
-  lapsed = report.findings.filter(finding => report.was_true(finding))
+  lapsed = report.problems().filter(finding => report.was_true(finding))
   untrue = lapsed.count(finding => finding.verdict() is :untrue)
   var summary = "Reloaded: {report.former_figures.size.with_noun("figure", "figures")} changed"
   summary.add(", {untrue.with_noun("sentence", "sentences")} no longer true")

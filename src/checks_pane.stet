@@ -14,10 +14,14 @@ pub table color(verdict: Verdict) -> tui.Color {
 }
 
 pub fn tally(report: Report) -> Text {
-  verdicts = report.findings.map(finding => finding.verdict())
+  verdicts = report.findings
+    .filter(finding => not report.is_dismissed(finding))
+    .map(finding => finding.verdict())
   true_count = verdicts.count(verdict => verdict is :holds)
   untrue_count = verdicts.count(verdict => verdict is :untrue)
-  "{true_count} true  {untrue_count} not true  {verdicts.size - true_count - untrue_count} uncheckable"
+  counts = "{true_count} true  {untrue_count} not true  {verdicts.size - true_count - untrue_count} uncheckable"
+  dismissed_count = report.marked.count(sentence => report.is_dismissed_at(sentence.start))
+  if dismissed_count == 0 { counts } else { "{counts}  {dismissed_count} dismissed" }
 }
 
 // Each part keeps its height, so that the page doesn't jump as the author types.

@@ -55,7 +55,8 @@ fn edit_report(paths: Paths) -> u8 {
 }
 
 fn print_report(report: Report) -> u8 {
-  // It prints the rendered text and nothing else, and returns 0 exactly when every sentence passes.
+  // It prints the rendered text and nothing else, and returns 0 exactly when every sentence passes
+  // or is dismissed.
   claim if succeeds {
     io.printed() == figures.render(report.prose.text, report.loaded)
   }
@@ -63,7 +64,7 @@ fn print_report(report: Report) -> u8 {
   claim if succeeds {
     result
       == if every finding in review.findings(report.prose.text, report.loaded) {
-        finding.verdict() is :holds
+        finding.verdict() is :holds or report.is_dismissed(finding)
       } {
         0
       } else {

@@ -128,3 +128,25 @@ test "--print leaves the marks out, and doesn't take them for broken links" {
   )
   expect print_small_trial(text) == 0 and Stdout.out == printed
 }
+
+test "--print doesn't report a dismissed sentence" {
+  second = each("", `{dismissed}`)
+  exit_code = print_small_trial(
+    `Disease pressure was lower than in 2025.{dismissed} Avalon outyielded Brio. Avalon ({Avalon | Yield (t/ha) | 1} t/ha) will be tested again later this year.`
+      + second
+  )
+  last = "Avalon (9.9 t/ha) will be tested again later this year."
+  expect Stdout.out == "Disease pressure was lower than in 2025. Avalon outyielded Brio. {last}"
+  if second.is_empty() {
+    expect exit_code == 1 and Stderr.bytes.starts_with("uncheckable: {last}\n")
+    expect not Stderr.bytes.contains("Disease")
+  } else {
+    expect exit_code == 0 and Stderr.bytes.is_empty()
+  }
+}
+
+test "no mark makes --print pass a false claim or a broken link" {
+  text = each("Cora outyielded Avalon.", `Avalon yielded {Avalon | Yield (t/ha)} t/ha.`)
+  expect print_small_trial(text + `{dismissed}`) == 1 and Stdout.out == text
+  expect Stderr.bytes.contains(text)
+}

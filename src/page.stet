@@ -5,6 +5,7 @@ import ./app { App }
 import ./checks_pane
 import ./editor { Unit }
 import ./layout { Row }
+import ./prose
 import ./report { Report }
 
 // The columns at the right for a space that hangs, and the cursor after it.
@@ -36,14 +37,15 @@ fn draw(edit frame: Frame, app: App, rows: [Row]) {
 }
 
 fn style_of(report: Report, unit: Unit) -> Style {
+  at = report.prose.from_report(unit.start)
+  dim = report.is_dismissed_at(at) or report.text[unit.start..unit.end] == prose.mark
   if unit.link is some(link) {
     color: tui.Color = if link.figure(report.loaded) is none { :yellow } else { :cyan }
-    return Style { color, bold: true, reverse: report.former_figures.has(link) }
+    return Style { color, bold: not dim, dim, reverse: report.former_figures.has(link) }
   }
 
-  at = report.prose.from_report(unit.start)
-  finding = report.findings.get(report.findings.partition_point(each => each.end <= at))
-    else return Style {}
+  if dim { return Style { dim } }
+  finding = report.finding_at(at) else return Style {}
   check = finding.checks.first_where(each => each.reading.start <= at < each.reading.end)
     else return Style {}
   Style {

@@ -1,15 +1,17 @@
 // The author's text together with the results that it's checked against.
+import ./dismissals { Marked }
 import ./figures { Link }
 import ./prose { Prose }
 import ./results { Results }
 import ./review { Finding }
 
-// `text` is what's edited and saved. The offsets of findings are in `prose`.
+// `text` is what's edited and saved. The offsets of sentences are in `prose`.
 pub type Report {
   pub readonly text: Text,
   pub readonly prose: Frozen<Prose>,
   pub readonly loaded: Frozen<Results>,
   pub readonly findings: Frozen<List<Finding>>,
+  pub readonly marked: Frozen<List<Marked>>,
 
   // What each figure showed before the last reload, if that changed it.
   pub readonly former_figures: Map<Link, Text> = Map(),
@@ -17,16 +19,18 @@ pub type Report {
   // The wording of the sentences that were true of earlier results, and aren't of these.
   lapsed: Set<Text> = Set(),
 }
-  // The verdicts are never stale.
+  // The verdicts are never stale, and nor are the dismissals.
   claim @prose == Frozen.of(prose.of(@text))
   claim @findings == Frozen.of(review.findings(@prose.text, @loaded))
+  claim @marked == Frozen.of(dismissals.marked(@prose, @loaded))
 
 pub fn Report.new(text: Str, take loaded: Results) -> Report {
   claim result.text == text
 
   unmarked = Frozen.of(prose.of(text))
   findings = Frozen.of(review.findings(unmarked.text, loaded))
-  Report { text, prose: unmarked, loaded: Frozen.of(loaded), findings }
+  marked = Frozen.of(dismissals.marked(unmarked, loaded))
+  Report { text, prose: unmarked, loaded: Frozen.of(loaded), findings, marked }
 }
 
 // Replaces the text between two offsets.
@@ -40,6 +44,7 @@ pub fn Report.splice(edit self, start: Size, end: Size, inserted: Str) {
   @text = "{@text[..start]}{inserted}{@text[end..]}"
   @prose = Frozen.of(prose.of(@text))
   @findings = Frozen.of(review.findings(@prose.text, @loaded))
+  @marked = Frozen.of(dismissals.marked(@prose, @loaded))
 }
 
 pub fn Report.reload(edit self, take corrected: Results) {
@@ -53,8 +58,10 @@ pub fn Report.reload(edit self, take corrected: Results) {
 
   @former_figures = changed_figures(@prose.text, @loaded, corrected)
   @findings = Frozen.of(review.findings(@prose.text, corrected))
+  @marked = Frozen.of(dismissals.marked(@prose, corrected))
   @loaded = Frozen.of(corrected)
-  @lapsed = lapsed.intersection(Set.of(@problems().map(finding => "{@written(finding)}")))
+  failing = @findings.filter(finding => finding.verdict() is not :holds)
+  @lapsed = lapsed.intersection(Set.of(failing.map(finding => "{@written(finding)}")))
 }
 
 fn changed_figures(text: Str, before: Results, after: Results) -> Map<Link, Text> {
@@ -70,13 +77,36 @@ fn changed_figures(text: Str, before: Results, after: Results) -> Map<Link, Text
 
 // Returns the sentences that need the author's attention, the most urgent first.
 pub fn Report.problems(self) -> List<Finding> {
-  // A sentence is listed exactly when it doesn't pass.
-  claim every finding in @findings { result.has(finding) == (finding.verdict() is not :holds) }
+  // A sentence is listed exactly when it doesn't pass and isn't dismissed.
+  claim every finding in @findings {
+    result.has(finding) == (finding.verdict() is not :holds and not @is_dismissed(finding))
+  }
+
   claim every finding in result { @findings.has(finding) }
 
   @findings
-    .filter(finding => finding.verdict() is not :holds)
+    .filter(finding => finding.verdict() is not :holds and not @is_dismissed(finding))
     .sorted_by(finding => @place_on_list(finding))
+}
+
+pub fn Report.is_dismissed(self, finding: Finding) -> Bool {
+  @marked_at(finding.start) is not none and finding.can_be_dismissed()
+}
+
+// Whether the character at an offset is in a dismissed sentence, which needn't have a claim.
+pub fn Report.is_dismissed_at(self, at: Size) -> Bool {
+  sentence = @marked_at(at) else return false
+  @is_dismissed(@finding_at(sentence.start) else return true)
+}
+
+fn Report.marked_at(self, at: Size) -> Marked? {
+  sentence = try @marked.get(@marked.partition_point(each => each.end <= at))
+  if sentence.start <= at { sentence } else { none }
+}
+
+pub fn Report.finding_at(self, at: Size) -> read Finding? {
+  finding = try @findings.get(@findings.partition_point(each => each.end <= at))
+  if finding.start <= at { finding } else { none }
 }
 
 // What a reload has broken comes before what was already wrong, and false before uncheckable.

@@ -46,3 +46,29 @@ test "rewording a sentence checks it again" {
   report.splice(5, 15, "was similar in yield to")
   expect report.text == "Brio was similar in yield to Cora." and listed(report).is_empty()
 }
+
+test "a dismissal hides a claim that can't be checked, but not once it's false" {
+  var report = Report.new(`Brio had more protein than Cora.{dismissed}`, trial())
+  expect listed(report).is_empty()
+  report.reload(corrected("NA", "13"))
+  expect listed(report) == ["not true: Brio had more protein than Cora."]
+  report.reload(corrected("NA", "11"))
+  expect report.is_dismissed_at(0)
+
+  // It's remembered as having been true, though it's off the list in between.
+  report.reload(trial())
+  expect listed(report).is_empty()
+  report.reload(corrected("NA", "13"))
+  expect listed(report) == ["no longer true: Brio had more protein than Cora."]
+}
+
+test "a dismissed sentence that's reworded into a false one is listed" {
+  var report = Report.new(`Brio beat Avalon.{dismissed}`, trial())
+  report.splice(5, 9, "outyielded")
+  expect listed(report) == ["not true: Brio outyielded Avalon."] and not report.is_dismissed_at(0)
+}
+
+test "a sentence that echoes a dismissed one is still listed" {
+  report = Report.new(`Avalon beat Brio.{dismissed} So did Cora.`, trial())
+  expect listed(report) == ["uncheckable: So did Cora."]
+}

@@ -39,6 +39,9 @@ pub fn Finding.verdict(self) -> Verdict {
   }
 }
 
+// A false claim or a broken link is never a false alarm, so no mark hides one.
+pub fn Finding.can_be_dismissed(self) -> Bool { @verdict() is not :untrue and not @has_broken_link }
+
 fn verdict_on(meaning: Meaning, loaded: Results) -> Verdict {
   claim if meaning is :unclear(_) { result is :uncheckable }
   claim if meaning is :clear(found) {

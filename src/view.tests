@@ -427,3 +427,39 @@ test "marks earlier in the report don't put the list, the reasons or Tab out of 
   _ = desk.press("{end} Avalon outyielded\{dismissed} Brio by \t\r")
   expect desk.text().ends_with(`by {Avalon vs Brio | Yield (t/ha) | 2}`)
 }
+
+fn Desk.dimmed(edit self, line: Size) -> Text {
+  frame =
+    @session.render((edit provider) => with ui.View = edit provider { show(edit @app, files()) })
+
+  frame.runs()[line].filter(run => run.style.dim).map(run => run.text).join("")
+}
+
+test "a dismissed sentence is dimmed and counted by itself, unless it's false or broken" {
+  (sentence, counts, dimmed) = each(
+    ("Cora beat Brio.", "1 true  0 not true  0 uncheckable  1 dismissed", "Cora beat Brio.⊘"),
+    (
+      "Brio was the tallest.",
+      "1 true  0 not true  0 uncheckable  1 dismissed",
+      "Brio was the tallest.⊘",
+    ),
+    (`See {Brio | Heading | 0}.`, "1 true  0 not true  0 uncheckable  1 dismissed", "See 6 June.⊘"),
+    ("Cora was the tallest.", "1 true  1 not true  0 uncheckable", "⊘"),
+    (`See {Brio | Heading}.`, "1 true  0 not true  1 uncheckable", "⊘"),
+  )
+  var desk = desk_with("It rained. {sentence}\{dismissed} Avalon outyielded Brio.")
+  expect desk.press("").lines()[0].trim().ends_with(counts) and desk.dimmed(1) == dimmed
+}
+
+test "Ctrl-N and Ctrl-P skip a dismissed sentence" {
+  var desk = desk_with(`Title. Cora beat Brio. Brio beat Cora.{dismissed} Avalon beat Cora.`)
+  for (key, subject) in [
+    (next_problem, "Cora"),
+    (next_problem, "Avalon"),
+    (previous_problem, "Cora"),
+    (previous_problem, "Avalon"),
+  ] {
+    expect not desk.press(key).contains("uncheckable: Brio")
+    expect desk.text()[desk.app.editor.cursor..].starts_with(subject)
+  }
+}
