@@ -4,6 +4,7 @@ import ./picker { Picker }
 import ./reference { TablePosition }
 import ./report { Report }
 import ./results { Results }
+import ./review { Finding }
 
 pub type Mode =
   | writing
@@ -99,6 +100,27 @@ pub fn App.go_to_problem(edit self, forward: Bool) {
   current: Int? = problems.find_where(finding => finding.start <= cursor < finding.end)
   target = if forward { (current else -1) + 1 } else { (current else 0) - 1 }
   @editor.move_to(@editor.report.prose.to_report(problems[target.floor_mod(problems.size)].start))
+}
+
+// Dismisses the sentence at the cursor, or takes its dismissal back. Where two sentences touch, the
+// cursor is in the second.
+pub fn App.toggle_dismissal(edit self) {
+  cursor = @editor.prose_cursor()
+  finding: read Finding? = @editor.report.findings.last_where(each => each.contains(cursor))
+  marked = @editor.report.marked.last_where(each => each.start <= cursor <= each.end)
+  if marked is some(sentence) and sentence.start >= (finding?.start else 0) {
+    @editor.remove_marks(sentence)
+    @tell("The dismissal is taken back.")
+  } else if finding is some(found) and found.verdict() is :uncheckable {
+    if not found.can_be_dismissed() {
+      return @warn("A broken link can't be dismissed, so mend it first.")
+    }
+
+    @editor.add_mark(found.end)
+    @tell("Dismissed. ^D takes that back.")
+  } else {
+    @tell("There's nothing to dismiss here.")
+  }
 }
 
 fn table_warning(loaded: Results) -> Text? {

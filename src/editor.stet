@@ -1,6 +1,7 @@
 // A cursor in the report, and the edits that can be made there. A figure or a dismissal's mark
 // acts as one character.
 import unicode
+import ./dismissals { Marked }
 import ./figures { Link }
 import ./prose
 import ./report { Report }
@@ -140,6 +141,20 @@ pub fn Editor.erase_forward(edit self) {
   @change(@cursor, @next_stop(), "")
 }
 
+// Puts a mark at an offset in the prose.
+pub fn Editor.add_mark(edit self, at: Size) {
+  (place, cursor) = (@report.prose.to_report(at), @prose_cursor())
+  @change(place, place, prose.mark)
+  @move_to(@report.prose.to_report(cursor))
+}
+
+pub fn Editor.remove_marks(edit self, sentence: Marked) {
+  (start, end) = (@report.prose.to_report(sentence.start), @report.prose.to_report(sentence.end))
+  cursor = @prose_cursor()
+  @change(start, end, prose.of(@report.text[start..end]).text)
+  @move_to(@report.prose.to_report(cursor))
+}
+
 fn Editor.change(edit self, start: Size, end: Size, inserted: Str) {
   require start <= end <= @report.text.size
 
@@ -161,13 +176,14 @@ fn Editor.change(edit self, start: Size, end: Size, inserted: Str) {
   @move_to(start + inserted.size)
 }
 
-// Typing is undone a word at a time.
+// Typing is undone a word at a time, and a dismissal by itself.
 fn continues_word(last: Change, next: Change) -> Bool {
   last.removed.is_empty()
     and next.removed.is_empty()
     and next.at == last.at + last.inserted.size
     and next.inserted.char_count() == 1
     and not last.inserted.bytes.any(byte => byte.is_space())
+    and last.inserted != prose.mark
 }
 
 fn apply(edit report: Report, change: Change) {

@@ -80,6 +80,7 @@ fn commands(edit app: App, paths: Paths) {
   if ui.is_pressed(:tab) { app.mode = :picking(Picker.new(app.editor)) }
   if ui.is_pressed(:char('n'), mods: :ctrl) { app.go_to_problem(forward: true) }
   if ui.is_pressed(:char('p'), mods: :ctrl) { app.go_to_problem(forward: false) }
+  if ui.is_pressed(:char('d'), mods: :ctrl) { app.toggle_dismissal() }
   if ui.is_pressed(:char('r'), mods: :ctrl) { storage.reload(paths, edit app) }
   if ui.is_pressed(:char('t'), mods: :ctrl) { app.open_results() }
   if ui.is_pressed(:function(1)) { app.mode = :reading_help }

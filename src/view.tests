@@ -252,6 +252,8 @@ const any_keys: List<Str> = [
   help,
   next_problem,
   previous_problem,
+  dismiss,
+  "Cora beat Brio.",
   "\x1a",
   "\x19",
   "\x1b[5~",
@@ -462,4 +464,93 @@ test "Ctrl-N and Ctrl-P skip a dismissed sentence" {
     expect not desk.press(key).contains("uncheckable: Brio")
     expect desk.text()[desk.app.editor.cursor..].starts_with(subject)
   }
+}
+
+const dismiss = "\x04"
+const undo = "\x1a"
+const redo = "\x19"
+const alarm = "Disease pressure was lower than in 2025."
+const other_sentences = ` Avalon outyielded Brio. Avalon ({Avalon | Yield (t/ha) | 1} t/ha) will be tested again later this year.`
+
+fn desk_with_control(text: Str) -> Desk {
+  Fs.files["results.csv"] = copy control_csv.bytes
+  desk_with(text)
+}
+
+fn Desk.listed(self) -> List<Text> {
+  report = @app.editor.report
+  report.problems().map(finding => report.wording(finding))
+}
+
+test "false alarms are dismissed, and stay so after reopening and a reload" {
+  var desk = desk_with_control(alarm + other_sentences)
+  expect desk.press("").contains("1 true  0 not true  2 uncheckable")
+  expect desk.press(right + dismiss).contains("1 true  0 not true  1 uncheckable  1 dismissed")
+  expect desk.listed() == ["Avalon (9.9 t/ha) will be tested again later this year."]
+  expect desk.app.editor.cursor == 1
+  _ = desk.press(save)
+  expect Fs.files["report.txt"] == "{alarm}\{dismissed}{other_sentences}"
+
+  _ = desk.press(next_problem + dismiss + save + quit)
+  expect desk.session.has_quit()
+  var reopened = Desk { app: storage.open(files()), session: ui.Session.new((80, 24)) }
+  screen = reopened.press("")
+  expect screen.contains("1 true  0 not true  0 uncheckable  2 dismissed")
+    and screen.contains("None.")
+
+  reloaded = reopened.reload_with(control_csv.replace("9.862", "9.7"))
+  expect reloaded.contains("no longer true: Avalon outyielded Brio.")
+  expect reloaded.contains("(9.7") and reloaded.contains("2 dismissed")
+  expect reopened.listed() == ["Avalon outyielded Brio."]
+}
+
+test "a dismissal is undone and redone, lasts through an edit, and is taken back" {
+  var desk = desk_with_control(alarm + other_sentences)
+  expect not desk.press(dismiss + undo).contains("dismissed") and desk.listed()[0] == alarm
+  expect desk.press(redo).contains("1 dismissed")
+  expect desk.press("{left}{left}\x7f4").contains("1 dismissed") and desk.listed().size == 1
+
+  reworded = alarm.replace("2025", "2024")
+  _ = desk.press(dismiss + save)
+  expect desk.listed()[0] == reworded and Fs.files["report.txt"] == reworded + other_sentences
+  expect desk.press(undo).contains("1 dismissed")
+}
+
+test "anywhere else, there's nothing to dismiss" {
+  three = "Avalon outyielded Brio. Brio outyielded Cora. The site was drilled in October."
+  (text, at) = each((three, 3), (three, 27), (three, 50), ("", 0), ("{alarm}\n", 41))
+  var desk = desk_with_control(text)
+  desk.app.editor.move_to(at)
+  expect desk.press(dismiss).contains("nothing to dismiss") and desk.text() == text
+}
+
+test "a broken link can't be dismissed, but a missing figure can" {
+  var desk = desk_with(`Cora beat Brio by {Cora | Yield}. It had {Cora | Protein (%) | 1}%.`)
+  expect desk.press(dismiss).contains("A broken link can't") and not desk.app.is_modified()
+  expect desk.press(end + dismiss).contains("1 uncheckable  1 dismissed")
+}
+
+test "typing goes on after the mark, and is undone apart from it" {
+  var desk = desk_with("")
+  expect desk.press("Cora beat Brio{dismiss} too.").contains("1 dismissed")
+  expect desk.text() == `Cora beat Brio{dismissed} too.`
+  _ = desk.press(undo + undo)
+  expect desk.text() == `Cora beat Brio{dismissed}`
+  _ = desk.press(each(undo, "\x7f"))
+  expect desk.text() == "Cora beat Brio" and desk.listed().size == 1
+}
+
+test "Ctrl-D takes all of a sentence's marks out in one edit, whatever its verdict" {
+  words = each("beat Avalon", "outyielded Avalon", "was the tallest", "lodged")
+  text = "Brio\{dismissed} {words}.\{dismissed} Cora beat Brio.\{dismissed}"
+  var desk = desk_with(text)
+  _ = desk.press(dismiss)
+  expect desk.text() == "Brio {words}. Cora beat Brio.\{dismissed}"
+  _ = desk.press(undo)
+  expect desk.text() == text
+}
+
+test "where two sentences touch, Ctrl-D is for the one that Ctrl-N went to" {
+  var desk = desk_with(`Cora beat Brio.{dismissed}(Brio beat Cora.)`)
+  expect desk.press(next_problem + dismiss).contains("0 uncheckable  2 dismissed")
 }

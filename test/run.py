@@ -57,6 +57,16 @@ editor.process.send_signal(signal.SIGHUP)
 editor.process.wait(60)
 assert report.read_text() == "*Avalon outyielded Brio."
 
+# The terminal passes Ctrl-D on as a key, and not as the end of the input.
+kept = report.read_text()
+report.write_text("Avalon beat Brio.")
+editor = Editor()
+editor.press("\x04\x13", "Saved.")
+os.write(editor.keyboard, b"\x11")
+assert editor.finish() == 0
+assert report.read_text() == "Avalon beat Brio.{dismissed}"
+report.write_text(kept)
+
 # Results from a named pipe can only be read once, so the editor mustn't wait to read them again.
 table = results.read_text()
 results.unlink()
