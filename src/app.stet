@@ -1,5 +1,6 @@
 // The state of the interface. There are no ports here.
 import ./editor { Editor }
+import ./figures
 import ./picker { Picker }
 import ./reference { TablePosition }
 import ./report { Report }
@@ -105,6 +106,13 @@ pub fn App.go_to_problem(edit self, forward: Bool) {
 // Dismisses the sentence at the cursor, or takes its dismissal back. Where two sentences touch, the
 // cursor is in the second.
 pub fn App.toggle_dismissal(edit self) {
+  // Her words, the finished text and every verdict stay as they were.
+  spec before = old @editor.report
+  claim @editor.report.prose.text == before.prose.text
+  claim figures.render(@editor.report.prose.text, @editor.report.loaded)
+    == figures.render(before.prose.text, before.loaded)
+  claim @editor.report.findings == before.findings
+
   cursor = @editor.prose_cursor()
   finding: read Finding? = @editor.report.findings.last_where(each => each.contains(cursor))
   marked = @editor.report.marked.last_where(each => each.start <= cursor <= each.end)

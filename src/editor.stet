@@ -143,15 +143,25 @@ pub fn Editor.erase_forward(edit self) {
 
 // Puts a mark at an offset in the prose.
 pub fn Editor.add_mark(edit self, at: Size) {
+  claim @report.prose.text == old @report.prose.text and @report.loaded == old @report.loaded
+
   (place, cursor) = (@report.prose.to_report(at), @prose_cursor())
+  spec text = @report.text.bytes
   @change(place, place, prose.mark)
+  proof prose.mark_is_ignored(text[..place], text[place..])
+  prove text[..place] + text[place..] == text
   @move_to(@report.prose.to_report(cursor))
 }
 
 pub fn Editor.remove_marks(edit self, sentence: Marked) {
+  claim @report.prose.text == old @report.prose.text and @report.loaded == old @report.loaded
+
   (start, end) = (@report.prose.to_report(sentence.start), @report.prose.to_report(sentence.end))
   cursor = @prose_cursor()
+  spec text = @report.text.bytes
   @change(start, end, prose.of(@report.text[start..end]).text)
+  proof prose.removal_is_ignored(text[..start], text[start..end], text[end..])
+  prove text[..start] + text[start..end] + text[end..] == text
   @move_to(@report.prose.to_report(cursor))
 }
 

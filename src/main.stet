@@ -72,6 +72,13 @@ fn print_report(report: Report) -> u8 {
       }
   }
 
+  // Whatever is dismissed, a report with a false claim or a broken link doesn't pass.
+  claim if succeeds and result == 0 {
+    every finding in report.findings {
+      finding.verdict() is not :untrue and not finding.has_broken_link
+    }
+  }
+
   io.write_stdout(figures.render(report.prose.text, report.loaded)) catch e {
     fail Failure { message: "can't print the report: {e}" }
   }

@@ -20,7 +20,7 @@ pub type Report {
   lapsed: Set<Text> = Set(),
 }
   // The verdicts are never stale, and nor are the dismissals.
-  claim @prose == Frozen.of(prose.of(@text))
+  claim @prose == Frozen.of(prose.of(@text)) and @prose.text == prose.without_marks(@text)
   claim @findings == Frozen.of(review.findings(@prose.text, @loaded))
   claim @marked == Frozen.of(dismissals.marked(@prose, @loaded))
 
@@ -83,6 +83,15 @@ pub fn Report.problems(self) -> List<Finding> {
   }
 
   claim every finding in result { @findings.has(finding) }
+
+  // No mark hides a false claim or a broken link, and without a mark nothing is hidden.
+  claim every finding in @findings {
+    if finding.verdict() is :untrue
+        or finding.has_broken_link
+        or (finding.verdict() is :uncheckable and @prose.marks.is_empty()) {
+      result.has(finding)
+    }
+  }
 
   @findings
     .filter(finding => finding.verdict() is not :holds and not @is_dismissed(finding))
