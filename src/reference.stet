@@ -12,6 +12,7 @@ const help_text = """
   Tab      insert a figure       ^N ^P    next, previous on the list
   ^R       reload the results    ^T       see the results
   ^Z ^Y    undo, redo            ^S ^Q    save, quit
+  ^D       dismiss an uncheckable sentence, or take that back
 
   Claims that are checked
     A outyielded B               A was outyielded by B
@@ -27,6 +28,7 @@ const help_text = """
 
   Margins, typed or linked, are checked too
     A outyielded B by 0.4 t/ha (5%)    A was at least 7 cm taller than B
+    A outyielded B by 5% (0.4 t/ha)
     In the list that Tab opens, type A vs B, A % vs B or A % of controls
 
   A difference has to meet the threshold, and so does the lead of the highest. "Among the highest" means that no variety is higher by that much.
@@ -34,6 +36,8 @@ const help_text = """
   A margin has to be right to the places that it shows, for each pair. Give it in the column's unit, in days for dates, or in %. In a column of percents, write "points". A control's name ends in (C), (control) or (check).
 
   A claim is uncheckable if a result is missing, or if its clause has a word that the editor doesn't know. Put other remarks before it, as in "In Norfolk, A outyielded B", or in a sentence of their own. Everyday comparisons, such as "beat" and "best", are uncheckable too.
+
+  If it's a false alarm, ^D dismisses the sentence. It's dimmed, gets the mark ⊘ and leaves the list. A false claim or a broken link is listed even so.
   """
 
 pub fn show_help() { ui.scroll("help", () => ui.text(help_text)) }

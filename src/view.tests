@@ -226,7 +226,8 @@ test "the table shows the unrounded results, and scrolls sideways" {
 }
 
 test "F1 shows the vocabulary" {
-  wording = each("A outyielded B", "the control", "by 0.4 t/ha (5%)", "A % of controls")
+  wording =
+    each("A outyielded B", "the control", "by 0.4 t/ha (5%)", "A % of controls", "^D       dismiss")
   expect desk_with("").press(help).contains(wording)
 }
 

@@ -2,6 +2,7 @@
 """Checks a long report on a large trial with the built program, and compares it with a model."""
 import os
 import random
+import re
 import subprocess
 from decimal import ROUND_HALF_UP, Decimal
 from pathlib import Path
@@ -42,3 +43,9 @@ command = [os.environ["PROGRAM"], "--print", "report.txt", "results.csv"]
 run = subprocess.run(command, capture_output=True, encoding="utf-8", timeout=120)
 assert run.returncode == 1 and run.stdout == printed
 assert [line for line in run.stderr.splitlines() if not line.startswith(" ")] == untrue + uncheckable
+
+# With a mark on every sentence, the text is the same, and just the false ones are listed.
+Path("report.txt").write_text(re.sub(r"\.(?=\s)", ".{dismissed}", source))
+run = subprocess.run(command, capture_output=True, encoding="utf-8", timeout=120)
+assert run.returncode == 1 and run.stdout == printed
+assert uncheckable and [line for line in run.stderr.splitlines() if not line.startswith(" ")] == untrue
