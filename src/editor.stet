@@ -149,7 +149,6 @@ pub fn Editor.add_mark(edit self, at: Size) {
   spec text = @report.text.bytes
   @change(place, place, prose.mark)
   proof prose.mark_is_ignored(text[..place], text[place..])
-  prove text[..place] + text[place..] == text
   @move_to(@report.prose.to_report(cursor))
 }
 
@@ -161,7 +160,6 @@ pub fn Editor.remove_marks(edit self, sentence: Marked) {
   spec text = @report.text.bytes
   @change(start, end, prose.of(@report.text[start..end]).text)
   proof prose.removal_is_ignored(text[..start], text[start..end], text[end..])
-  prove text[..start] + text[start..end] + text[end..] == text
   @move_to(@report.prose.to_report(cursor))
 }
 

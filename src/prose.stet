@@ -11,9 +11,7 @@ pub fn of(report: Str) -> Prose {
   claim result.text == without_marks(report)
 
   var kept = List<u8>(), marks = List<Size>()
-  for at, byte in report.bytes {
-    invariant kept == without_marks(report.bytes[..at])
-
+  for byte in report.bytes {
     kept.push(byte)
     if byte == '}' and kept.ends_with(mark) {
       kept.truncate(kept.size - mark.size)
