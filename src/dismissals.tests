@@ -1,10 +1,12 @@
 import ./app { App }
 import ./trial { trial }
+import ./vocabulary { Vocabulary }
 
 // Returns the sentences that are marked, with @ for a mark.
 fn texts(text: Str) -> List<Text> {
   unmarked = prose.of(text.replace("@", prose.mark))
-  marked(unmarked, trial()).map(each => unmarked.text[each.start..each.end])
+  all = sentences.split(unmarked.text, Vocabulary.new(trial()))
+  marked(unmarked, all).map(each => unmarked.text[each.start..each.end])
 }
 
 test "a mark belongs to the sentence that it's in or straight after" {

@@ -4,6 +4,8 @@ import ./figures { Link }
 import ./prose { Prose }
 import ./results { Results }
 import ./review { Finding }
+import ./sentences
+import ./vocabulary { Vocabulary }
 
 // `text` is what's edited and saved. The offsets of sentences are in `prose`.
 pub type Report {
@@ -22,15 +24,24 @@ pub type Report {
   // The verdicts are never stale, and nor are the dismissals.
   claim @prose == Frozen.of(prose.of(@text)) and @prose.text == prose.without_marks(@text)
   claim @findings == Frozen.of(review.findings(@prose.text, @loaded))
-  claim @marked == Frozen.of(dismissals.marked(@prose, @loaded))
+  claim @marked
+    == Frozen.of(dismissals.marked(@prose, sentences.split(@prose.text, Vocabulary.new(@loaded))))
 
 pub fn Report.new(text: Str, take loaded: Results) -> Report {
   claim result.text == text
 
   unmarked = Frozen.of(prose.of(text))
-  findings = Frozen.of(review.findings(unmarked.text, loaded))
-  marked = Frozen.of(dismissals.marked(unmarked, loaded))
+  (findings, marked) = checked(unmarked, loaded)
   Report { text, prose: unmarked, loaded: Frozen.of(loaded), findings, marked }
+}
+
+// Splitting the text is most of the work of a key, so it's done once for both.
+fn checked(unmarked: Prose, loaded: Results) -> (Frozen<List<Finding>>, Frozen<List<Marked>>) {
+  all = sentences.split(unmarked.text, Vocabulary.new(loaded))
+  (
+    Frozen.of(review.findings_in(unmarked.text, all, loaded)),
+    Frozen.of(dismissals.marked(unmarked, all)),
+  )
 }
 
 // Replaces the text between two offsets.
@@ -43,8 +54,7 @@ pub fn Report.splice(edit self, start: Size, end: Size, inserted: Str) {
 
   @text = "{@text[..start]}{inserted}{@text[end..]}"
   @prose = Frozen.of(prose.of(@text))
-  @findings = Frozen.of(review.findings(@prose.text, @loaded))
-  @marked = Frozen.of(dismissals.marked(@prose, @loaded))
+  (@findings, @marked) = checked(@prose, @loaded)
 }
 
 pub fn Report.reload(edit self, take corrected: Results) {
@@ -57,8 +67,7 @@ pub fn Report.reload(edit self, take corrected: Results) {
   }
 
   @former_figures = changed_figures(@prose.text, @loaded, corrected)
-  @findings = Frozen.of(review.findings(@prose.text, corrected))
-  @marked = Frozen.of(dismissals.marked(@prose, corrected))
+  (@findings, @marked) = checked(@prose, corrected)
   @loaded = Frozen.of(corrected)
   failing = @findings.filter(finding => finding.verdict() is not :holds)
   @lapsed = lapsed.intersection(Set.of(failing.map(finding => "{@written(finding)}")))

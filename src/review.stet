@@ -5,7 +5,7 @@ import ./judge { Verdict }
 import ./margins
 import ./reading { Meaning, Reading }
 import ./results { Results }
-import ./sentences
+import ./sentences { Sentence }
 import ./vocabulary { Vocabulary }
 
 pub data Check { reading: Reading, verdict: Verdict }
@@ -57,20 +57,25 @@ fn verdict_on(meaning: Meaning, loaded: Results) -> Verdict {
 }
 
 pub fn findings(text: Str, loaded: Results) -> List<Finding> {
+  findings_in(text, sentences.split(text, Vocabulary.new(loaded)), loaded)
+}
+
+// `all` has the text's sentences.
+pub fn findings_in(text: Str, all: [Sentence], loaded: Results) -> List<Finding> {
   // Each claim is given the judge's verdict on these results.
   claim every finding in result {
     every check in finding.checks { check.verdict == verdict_on(check.reading.meaning, loaded) }
   }
 
   // Every sentence that compares a variety is given a verdict, whether or not it's in the table.
-  claim every sentence in sentences.split(text, Vocabulary.new(loaded)) {
+  claim every sentence in all {
     if reading.is_plainly_a_claim(sentence.tokens) {
       any finding in result { finding.start == sentence.start and finding.checks.size > 0 }
     }
   }
 
   // Every sentence with a figure that can't be shown is a finding.
-  claim every sentence in sentences.split(text, Vocabulary.new(loaded)) {
+  claim every sentence in all {
     every link in sentence.links {
       if link.figure(loaded) is none {
         any finding in result {
@@ -81,7 +86,7 @@ pub fn findings(text: Str, loaded: Results) -> List<Finding> {
   }
 
   // No sentence passes if it has a brace of a broken link.
-  claim every sentence in sentences.split(text, Vocabulary.new(loaded)) {
+  claim every sentence in all {
     if any token in sentence.tokens { figures.broken_braces(text).has(token.start) } {
       any finding in result { finding.start == sentence.start and finding.has_broken_link }
     }
@@ -89,7 +94,7 @@ pub fn findings(text: Str, loaded: Results) -> List<Finding> {
 
   broken = figures.broken_braces(text)
   var found = List<Finding>(), follows_claim = false
-  for sentence in sentences.split(text, Vocabulary.new(loaded)) {
+  for sentence in all {
     readings = informal.read(text, sentence, loaded)
       + reading.read(text, sentence.tokens, loaded, follows_claim)
     checks =
