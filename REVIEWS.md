@@ -57,3 +57,87 @@ Tables
 - **An unknown summary row is ranked.** With Avalon 9.8, Brio 9.1, LSD 0.3 and a row "Prob." of 0.001, "Brio was not among the lowest in yield" passes.
 - **A threshold is always in the column's unit.** With those yields and a row "LSD (% of mean)" of 5, "Avalon was similar in yield to Brio" passes, though they're 7% apart.
 - **A point that parts thousands is read as a decimal one,** if a table with semicolons has no decimal comma. With yields of 9.862 and 9.117 kg/ha and an LSD of 350, the two are "similar".
+
+## 2027-01-08, a second look, at 91a788f
+The code hasn't changed since the review above, and nothing that it lists is repeated here.
+
+### What was tried
+- Through `--print`: about 220 sentences, chiefly interrupted denials, idioms made of words that the editor knows, remarks on a rival, Markdown that's wrapped by hand, two controls, and headings that share a stem.
+- In a terminal: a byte-order mark, CRLF, control characters, pasting, typing ahead through Tab's list, a dangling link, a missing folder, a deleted report, and backing out of a conflicting save. No work was lost. In 120 runs of 300 random steps, with wide and combining characters, screens down to 1 by 1 and results replaced at any moment, nothing crashed, and undoing them all gave back the opened text.
+- Size: a Markdown table of 500 varieties in the report, and single sentences with 500 names or claims, each print in under 0.1 s.
+
+### Bugs
+Each is with demo/results.csv, unless it has its own table. "Passes" means that the sentence isn't listed, and `--print` exits with 0.
+
+**4. A denial is lost if ", however," or "yet" follows the "not", so the verdict is reversed.**
+
+    Avalon did not, however, outyield Brio.
+    Brio did not, however, have the highest protein.
+    Brio was not, on average, taller than Cora.
+    Avalon did not, in 2026, outyield Brio.
+    Avalon has not yet outyielded the control.
+
+- Right: each is not true, or else uncheckable (rule 6). Avalon leads Brio by 0.445 t/ha, and Brio has the highest protein and is 13.3 cm taller than Cora. "Avalon did not outyield Brio." is not true, as it should be.
+- Seen: all pass. The true "Brio did not, however, outyield Avalon." is listed as not true.
+- It also breaks rule 5. Open the first sentence with demo/corrected.csv, where it's true, and it's listed as not true. Reload demo/results.csv, which makes it false, and it leaves the list, with "0 sentences no longer true".
+
+**5. A remark about the rival is checked on the subject.**
+
+    Avalon outyielded Dunlin, an earlier variety than Brio.
+    Avalon outyielded Dunlin (an earlier variety than Brio).
+    Avalon outyielded Brio, a lower protein variety than Cora.
+    Avalon outyielded Cora and Dunlin, both earlier than the control.
+
+- Right: each is not true, or else uncheckable (rule 6). Dunlin headed 3 days after Brio, and Brio's protein is 12.41 to Cora's 11.83. With "which is a …", such a remark is checked on the rival.
+- Seen: all pass. For the first, the pane has "✓ Heading: Avalon earlier than Brio (C)?". The true "Avalon outyielded Dunlin, a later variety than Brio." is listed as not true.
+
+**6. "Far from" and "anything but" are read as the opposite of what they say.**
+
+    Brio was far from the tallest.
+    Avalon was far from the highest yielding variety.
+    Brio and Cora were far from similar in yield.
+    Brio was anything but the tallest.
+    Brio was 2 cm from the tallest.
+
+- Right: each is not true, or else uncheckable (rule 6). Brio is the tallest, Avalon has the highest yield, and Brio and Cora are 0.129 t/ha apart.
+- Seen: all pass. The true "Cora was far from the tallest." is listed as not true.
+
+**7. A claim about the number of heads is checked on the heading date.**
+
+    Variety,Yield (t/ha),Heading,Heads/m2
+    Avalon,9.862,2026-06-02,610
+    Dunlin,8.703,2026-06-09,480
+    LSD,0.35,2,40
+
+The report is "Dunlin had more heads than Avalon."
+- Right: not true, since Dunlin has 480 to Avalon's 610, or else uncheckable. NOTES.md says that a claim can't change a heading. With demo/results.csv, which counts no heads, it should be uncheckable (rule 3).
+- Seen: it passes with both tables. The true "Avalon had more heads than Dunlin." is listed as not true, with "Heading: Avalon later than Dunlin?". "More flowers" likewise goes to "Days to flowering", and not to "Flowers per plant".
+
+**8. The rest of a claim goes unchecked after some line breaks in Markdown.** Here ⏎ is a line break, and the space before it matters in the first two.
+
+    Avalon had the **highest yield** ⏎and protein.
+    Avalon outyielded **Brio** ⏎by 3 t/ha.
+    > Cora outyielded Dunlin,⏎> Brio and Avalon.
+
+- Right: each is not true, or else uncheckable (rules 6 and 10). NOTES.md says that a sentence goes on past a line break, and none of these has a blank line or a bullet. The second is not true without that space, and so is the third on one line.
+- Seen: all pass.
+
+**9. A variety whose name is HSD and a number is taken for the thresholds.**
+
+    Variety,Yield (t/ha)
+    HSD 2935,0.3
+    Avalon,2.5
+    Brio,2.1
+
+The report is "Avalon outyielded Brio."
+- Right: uncheckable, with a warning, since there's no threshold (rule 3). With a row `LSD,0.5` added, it's not true. NOTES.md makes any other row a variety.
+- Seen: it passes, with no warning. With the LSD row, the table is refused for having "more than one row of thresholds". Such names are rare.
+
+### For the owner to decide
+Each was tried, and each sentence passes.
+- **A trial's untreated results aren't told from its treated ones.** With columns "Yield (t/ha)" and "Untreated yield (t/ha)", "In the untreated plots, Avalon outyielded Dunlin" is checked on the first, though Dunlin leads on the second.
+- **A score is taken to rise with what it names.** With "Lodging (1-9 resistance)" at 8 for Avalon and 3 for Dunlin, "Avalon lodged more than Dunlin" is true. "Earlier" refuses a score for this very reason.
+- **A comparing word that's split isn't noticed,** as in "Dunlin out-⏎yielded Avalon", "Dunlin out–yielded Avalon" with an en dash, and "Dunlin had the highest yield" with an invisible soft hyphen in "highest". Text that's pasted from a PDF or a word processor can have these.
+- **More everyday comparisons go unnoticed:** "Dunlin had the largest yield", "the biggest yield", "yielded most" and "yielded as much as Avalon".
+- **Some more margins aren't checked:** "Brio was 30 cm, in 2026, taller than Cora" and "Avalon outyielded Brio. It did so by 3 t/ha."
+- **Being called the control isn't checked,** so "Avalon was the control with the highest yield" is true, though Brio is the control.
