@@ -44,6 +44,9 @@ pub fn control_trial_with(before: Str, after: Str) -> Results {
   results_of(control_csv.replace(before, after))
 }
 
+// That trial with nothing missing.
+pub fn full_trial() -> Results { control_trial_with("NA", "11.83") }
+
 pub fn verdicts_on(text: Str, loaded: Results) -> List<Verdict> {
   review.findings(text, loaded).map(finding => finding.verdict())
 }
