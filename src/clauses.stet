@@ -1,6 +1,7 @@
 // Splits a sentence into clauses, in which a list of varieties is one token.
 import ./sentences { Token, has_cue }
 import ./vocabulary { Cue, Joiner }
+import ./words
 
 // `joiner` is what comes between this clause and the one before it.
 pub data Clause { joiner: Joiner, tokens: List<Token>, has_verb: Bool }
@@ -27,6 +28,18 @@ pub fn Clause.has_margin(self) -> Bool { @tokens.any(token => token.margin is no
 pub fn Clause.is_fragment(self) -> Bool {
   is_echo = @tokens.all(token => token.is_name() or token.term is :verb | :negation | :filler)
   @cues().is_empty() and (is_echo or not @has_verb)
+}
+
+pub fn Clause.is_bare_name(self) -> Bool {
+  @tokens.any(token => token.is_name())
+    and @tokens.all(token => token.is_name() or token.term is :filler | :noun)
+}
+
+// Returns the words and marks that join two clauses, after any bracket that closes between them.
+pub fn link(text: Str, first: Clause, second: Clause) -> List<Text> {
+  start = second.tokens[0].start
+  between = words.of(text[min(first.last_token().end, start)..start])
+  copy between[1 + (between.find_last_where(word => word is ")" | "]") else -1)..]
 }
 
 // Returns each name, or list of names, among the tokens.

@@ -40,7 +40,7 @@ pub fn read(text: Str, clause: Clause, context: Context, loaded: Results) -> Com
   for token in tokens { check_known(text, token) }
   [(at, cue)] = clause.cues()
     else fail Doubt { reason: "Put each comparison in a clause of its own." }
-  check_modifiers(tokens, at, cue)
+  check_modifiers(text, tokens, at, cue)
   if has_companion(text, tokens, cue) { fail unclear_parties() }
 
   var stated = if cue.form is :superlative {
@@ -78,15 +78,17 @@ fn check_known(text: Str, token: Token) {
   fail Doubt { reason: "{quoted(text, token.start, token.end)} {problem}." }
 }
 
-fn check_modifiers(tokens: [Token], cue_at: Size, cue: Cue) {
+fn check_modifiers(text: Str, tokens: [Token], cue_at: Size, cue: Cue) {
   for at, token in tokens {
     if token.term is :among and not (at + 1 == cue_at and cue.form is :superlative) {
       fail unclear_parties()
     }
 
-    // "Not much taller" and "not taller than the rest" can each be taken two ways.
+    // "Not much taller" and "not taller than the rest" can each be taken two ways. The "not" of
+    // "but not Cora and Brio was the tallest" belongs to the claim before.
     if token.term is :negation
         and (at > cue_at
+          or (at == 0 and token.spelling(text) == "not" and is_party(tokens[1]))
           or tokens[at + 1..].any(later => later.term is :negation | :degree | :all_others)) {
       fail Doubt { reason: "It isn't clear what's being denied." }
     }

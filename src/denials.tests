@@ -24,7 +24,15 @@ test "a false denial doesn't pass with another interruption" {
     "Brio was not, on average, taller than Cora.",
     "Avalon did not, in 2026, outyield Brio.",
     "Avalon has not yet outyielded the control.",
+    "Avalon has in no year, on average, outyielded Brio.",
+    "Avalon is no longer, on average, taller than Cora.",
+    "The results do not so far show that Cora lodged and Avalon outyielded Brio.",
   )
+  expect verdicts_on(text, full_trial()) == [:uncheckable]
+}
+
+test "the “not” of an exception isn't given to the next claim" {
+  text = "Brio outyielded Dunlin but not Cora{each(" and Avalon was", ", however,")} the tallest."
   expect verdicts_on(text, full_trial()) == [:uncheckable]
 }
 
@@ -103,7 +111,10 @@ test "a denial that's complete leaves the next claim alone" {
     "Avalon was not tall, but earlier than Brio.",
     "Avalon, which did not lodge, however, outyielded Brio.",
     "Avalon, which was not tested in 2025, however, outyielded Brio.",
-    "Avalon, which has no awns, outyielded Brio.",
+    "Avalon, a variety with no awns, outyielded Brio.",
+    "Brio outyielded Dunlin but not Cora, which was the shortest.",
+    "Although it was not sprayed, the tallest variety was Brio.",
+    "Cora did not lodge, and Avalon yielded more than Brio and more than Cora.",
     "Cora lodged but Avalon did not, and outyielded Brio.",
     "Cora lodged and Avalon did not, so Avalon outyielded Cora.",
     "Although fungicide was not applied, Brio, the control, outyielded Dunlin.",

@@ -47,6 +47,8 @@ const claims: List<Str> = [
   "X was outyielded by Avalon",
   "Avalon was taller than Brio and X",
   "Avalon did not outyield Brio or X",
+  "X did not, however, outyield Avalon",
+  "Neither Brio nor X, however, was the tallest",
   "X was the latest",
   "Avalon was the tallest",
   "Avalon, like X, outyielded Brio",

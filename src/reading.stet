@@ -2,6 +2,7 @@
 // ones before it, and the words around it can put it in doubt.
 import ./clauses { Clause, groups }
 import ./comparison { Comparison, Context, Doubt, is_party, quoted }
+import ./denials
 import ./judge { Claim }
 import ./margin_phrases
 import ./remarks { is_aside }
@@ -22,7 +23,7 @@ pub fn read(
 ) -> List<Reading> {
   claim if is_plainly_a_claim(sentence) { result.size > 0 }
 
-  tokens = margin_phrases.marked(text, sentence)
+  tokens = margin_phrases.marked(text, denials.without_however(text, sentence))
   parts = with_shared_rivals(with_trailing_margins(clauses.split(text, tokens)))
   var readings = List<Reading>(), topic: List<Size>? = none, column: Size? = none, at: Size = 0
   if follows_claim and remarks.opening_echo(text, parts) is some(part) {
@@ -203,6 +204,7 @@ fn read_in_place(
     fail in_doubt(text, lead)
   }
 
+  if denials.left_open(text, parts[..at + 1]) is some(denial) { fail in_doubt(text, denial) }
   check_lead_up(text, parts, at, found.column)
   check_asides(text, sentence, parts[at..], found.column, loaded)
 
@@ -349,7 +351,7 @@ fn stray_lead(text: Str, parts: [Clause], at: Size) -> Clause? {
 // lodged, and Avalon outyielded Brio".
 fn subject_left_waiting(parts: [Clause], at: Size) -> Clause? {
   if parts[at].joiner is :contrast | :report { return none }
-  name_at = try parts[..at].find_last_where(part => is_bare_name(part))
+  name_at = try parts[..at].find_last_where(part => part.is_bare_name())
   if name_at + 1 == at { return none }
   remark = parts[name_at + 1]
   has_own_verb = parts[name_at + 2..at].any(
@@ -358,17 +360,22 @@ fn subject_left_waiting(parts: [Clause], at: Size) -> Clause? {
   if has_own_verb or remark.tokens[0].is_name() { none } else { parts[name_at] }
 }
 
-fn is_bare_name(part: Clause) -> Bool {
-  part.tokens.any(token => token.is_name())
-    and part.tokens.all(token => token.is_name() or token.term is :filler | :noun)
-}
-
 // Returns whom a clause is about if it doesn't say. `topic` is whom the sentence was last about.
 fn implied_subjects(text: Str, parts: [Clause], at: Size, topic: List<Size>?) -> List<Size>? {
   if at == 0 { return none }
   (previous, clause) = (parts[at - 1], parts[at])
+
+  // The part whose verb the clause shares, if it has none.
+  shared =
+    parts[..at].find_last_where(part => part.has_verb and part.tokens[0].term is not :unknown)
   if describes_previous(clause) {
+    // In "Brio was, like Cora, not the tallest", that verb is still waiting for it.
+    is_awaited = not clause.has_verb
+      and shared is some(owner)
+      and parts[owner].is_fragment()
+      and not parts[owner].last_token().is_name()
     return match previous.last_token().term {
+      :rows(_) if is_awaited => none
       :rows(names) if names.size == 1 and clause.tokens[0].term is not :preposition => names
       :rows(_) | :number | :figure | :measure(_)
         if groups(previous.tokens).all(names => names == topic) => topic
@@ -377,7 +384,8 @@ fn implied_subjects(text: Str, parts: [Clause], at: Size, topic: List<Size>?) ->
   }
 
   // In "was not taller and later than Brio", the denial may cover both.
-  if previous.is_negated() and clause.joiner is :addition and not clause.has_verb { return none }
+  is_denied = parts[shared else 0..at].any(part => part.is_negated())
+  if is_denied and clause.joiner is :addition and not clause.has_verb { return none }
   if lacks_subject(text, clause) { topic } else { none }
 }
 
@@ -412,7 +420,14 @@ fn next_topic(
 ) -> List<Size>? {
   clause = parts[at]
   if leading_names(text, clause) is some(names) {
-    return if stray_lead(text, parts, at) is none { names } else { none }
+    // In "Avalon did, and Cora did, outyield Brio", both are still waiting for the comparison.
+    is_shared = at > 0
+      and topic is not none
+      and clause.has_verb
+      and clause.is_fragment()
+      and parts[at - 1].is_fragment()
+      and parts[at - 1].tokens[0].is_name()
+    return if not is_shared and stray_lead(text, parts, at) is none { names } else { none }
   }
 
   // A remark straight after a name, as in "Avalon, a newcomer, …", doesn't change the subject.

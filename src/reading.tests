@@ -53,6 +53,7 @@ const understood: List<(Str, Str)> = [
   ("Avalon lodged badly but still outyielded Brio, the control.", "Avalon higher Brio: Yield"),
   ("In Norfolk, Avalon and Brio outyielded Cora.", "Avalon+Brio higher Cora: Yield"),
   ("The results show that Avalon had the highest yield, at 9.4 t/ha.", "Avalon higher all: Yield"),
+  ("Brio did not, however, outyield Avalon.", "Brio NOT higher Avalon: Yield"),
   ("In East Anglia, Avalon was earlier than Brio.", "Avalon lower Brio: Heading"),
   ("Despite a slow start, Avalon outyielded Brio.", "Avalon higher Brio: Yield"),
   ("In 2025/26, Avalon outyielded Brio.", "Avalon higher Brio: Yield"),

@@ -193,6 +193,7 @@ test "true sentences in the same styles pass" {
     "Avalon outyielded Brio. The crop did not lodge significantly.",
     "Avalon lodged but at 9.0 t/ha outyielded Brio.",
     "At harvest, Avalon was taller than Brio.",
+    "Avalon was, at 9 cm, the tallest.",
   )
   found = outcome(text, ranked())
   expect found.passes and not found.claims.is_empty()
