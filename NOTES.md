@@ -19,7 +19,7 @@
 12. A margin never makes up for a missing result, or for a gap that's under the threshold.
 13. Dismissing a sentence changes none of my words, and no other sentence's verdict.
 14. The finished text is the same, byte for byte, whichever sentences are dismissed.
-15. A sentence never passes because its "not" was overlooked.
+15. A sentence never passes because its "not", or one of its measures, was overlooked.
 
 ## Other rules
 - "Highest" needs a lead over every other variety that meets the threshold. "Among the highest" is for one that nothing beats by that much.
@@ -55,6 +55,7 @@
 - Brackets in a claim are skipped only if they just give numbers other than margins, as "(9.4 t/ha)", "(P < 0.05)" and "(Table 2)" do.
 - Words before a claim put it in doubt if they may add a variety, name another measure or disown it, as "Like Cora,", "For maturity," and "We failed to show that" do. After a clause with an unknown word, "earlier" and "later" have to name their measure. So does any claim after an unknown label, such as "Norfolk:".
 - A "not" that has yet to deny anything puts the later claims of its sentence in doubt, as do "never", "cannot", "hardly", "scarcely", "rarely" and "seldom". It doesn't reach a claim with its own subject and verb, or one straight after "and", "but", ", yet" or a semicolon.
+- Another measure beside a claim puts it in doubt, unless it has its own verb, or its result is brought in as in "with protein at 11.2%", "and a protein of 11.2%", ", yielding 9.9 t/ha" and "(protein 11.2%)". So ", protein 11.2%" and "(also in protein, 11.2%)" are uncheckable.
 - A sentence that echoes the claim or the everyday comparison before it, such as "So did Dunlin" or "Cora did not", is uncheckable.
 - An everyday comparison needs a variety, and a mean isn't one, so "Rainfall was above average" isn't listed. Nor can one word be both the comparison and the variety, as in "Best results came early".
 - After "above" or "below", words such as "only", "that of", "the control," and "the long-term" can come before the variety or the mean, and "the others" counts as a variety.

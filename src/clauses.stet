@@ -135,7 +135,8 @@ fn is_aside(text: Str, tokens: [Token]) -> Bool {
   for at, token in tokens {
     is_harmless = match token.term {
       :open | :close | :number | :figure | :filler | :preposition | :of | :by | :to => true
-      :measure(_) | :joiner(:comma) => true
+      :measure(_) => not tokens[..at].any(word => word.spelling(text) == "also")
+      :joiner(:comma) => true
       :joiner(_) => tokens.get(at - 1)?.term is some(:number | :figure)
       :unknown =>
         token.everyday is some(:setting) or notation.has(text[token.start..token.end].lower_ascii())

@@ -5,6 +5,9 @@ test "a claim about two measures is uncheckable, though a year or a figure follo
     "Avalon had the highest yield and protein in 2026.",
     `Avalon had the highest yield and protein at {Avalon | Yield (t/ha) | 1} t/ha and {Avalon | Protein (%) | 1}%.`,
     "Avalon was higher than Brio in yield and protein in 2026.",
+    "Avalon had the highest yield and protein in the trial drilled in Norfolk.",
+    "Cora lodged, and with a yield of 9.4 t/ha and a protein of 12.4%, Brio was the highest.",
+    "Avalon was highest at 9.9 t/ha in yield and at 11.2% in protein.",
     "Brio and Cora were similar in yield and height in 2026.",
     "Cora was the shortest, and yield in 2026 and protein were highest in Brio.",
   )
@@ -56,6 +59,7 @@ test "whatever follows either measure, and wherever they stand, it's uncheckable
     "Brio and Cora were similar in M and N.",
     "Both M and N were highest in Brio.",
     "Cora lodged, and M and N were highest in Brio.",
+    "Cora lodged, and M and, on average, N were highest in Brio.",
     "Cora was the shortest; M and N were highest in Brio.",
     "Cora lodged, but in M and in N, Brio was higher than Avalon.",
   )
@@ -90,6 +94,7 @@ test "another measure can have a result or a claim of its own" {
     "At 95 cm in height, Brio outyielded Dunlin.",
     "Yield results in 2026: Avalon outyielded Brio.",
     "Yields were good, and protein was highest in Brio.",
+    "Yield ranged from 8.7 to 9.9 t/ha, and protein was highest in Brio.",
     "Yield varied, and protein was highest in Brio.",
   )
   expect verdicts_on(text, full_trial()) == [:holds]

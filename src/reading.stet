@@ -5,6 +5,7 @@ import ./comparison { Comparison, Context, Doubt, is_party, quoted }
 import ./denials
 import ./judge { Claim }
 import ./margin_phrases
+import ./other_measures
 import ./remarks { is_aside }
 import ./results { Results }
 import ./sentences { Token, has_cue }
@@ -207,6 +208,7 @@ fn read_in_place(
   if denials.left_open(text, parts[..at + 1]) is some(denial) { fail in_doubt(text, denial) }
   check_lead_up(text, parts, at, found.column)
   check_asides(text, sentence, parts[at..], found.column, loaded)
+  if other_measures.find(text, parts, at, found.column) is some(part) { fail in_doubt(text, part) }
 
   var exceptions = List<Reading>(), is_past_remark = false
   var previous = parts[at].last_token()

@@ -139,11 +139,18 @@ fn opens_report(text: Str, ahead: [Token]) -> Bool {
       and (next.term is :of or next.everyday is some(:setting) or clauses.is_verb(text, ahead, 1)))
 }
 
+// Whether a part starts as one does that says what the next claim is about.
+pub fn is_preamble(part: Clause) -> Bool {
+  part.tokens[0].term is :preposition
+    or (part.is_fragment()
+      and part.joiner is :contrast
+      and part.tokens[0].everyday is not some(:opener))
+}
+
 // Such as "For protein," and "Straw yield:".
 pub fn sets_measure(part: Clause) -> Bool {
   part.is_fragment()
-    and (part.tokens[0].term is :preposition
-      or (part.joiner is :contrast and part.tokens[0].everyday is not some(:opener)))
+    and is_preamble(part)
     and part.tokens.any(token => token.term is :measure(_))
     and not has_number(part.tokens)
 }

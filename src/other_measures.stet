@@ -1,0 +1,128 @@
+// Finds a measure beside a claim that the claim may also be about. A number near it isn't enough to
+// rule that out: "with a protein of 11.2%" only gives a result, but "and protein in 2026" doesn't.
+import ./clauses { Clause }
+import ./comparison
+import ./remarks
+import ./sentences { Token }
+
+// The claim is in the part at `at`, and has been read as being about `column`.
+pub fn find(text: Str, parts: [Clause], at: Size, column: Size) -> Clause? {
+  parts[try (before(text, parts, at, column) else after(text, parts, at, column))]
+}
+
+fn before(text: Str, parts: [Clause], at: Size, column: Size) -> Size? {
+  for earlier in reverse 0..at {
+    part = parts[earlier]
+    if not part.cues().is_empty() { break }
+    if not part.tokens.any(token => is_other(token, column)) { continue }
+    rest = parts[earlier + 1..at + 1]
+    starts_list = rest.any(next => next.joiner is :addition)
+      and rest.any(next => opening_measure(text, next) is not none)
+
+    // As in "with a yield of 9.4 t/ha and a protein of 12.4%, Brio was the highest".
+    is_paired = starts_list and part.is_fragment() and clauses.link(text, part, rest[0]) is ["and"]
+    if is_paired
+        or sums_up(text, parts[at])
+        or ((starts_list or remarks.is_preamble(part)) and is_left_hanging(text, parts, earlier)) {
+      return earlier
+    }
+  }
+
+  none
+}
+
+fn after(text: Str, parts: [Clause], at: Size, column: Size) -> Size? {
+  var is_past_remark = false
+  for later in at + 1..parts.size {
+    part = parts[later]
+    if not part.cues().is_empty() { break }
+
+    // "But protein suffered" and the end of "but suffered from rust and lodging" add nothing.
+    if part.tokens.first_where(token => is_other(token, column)) is some(measure)
+        and not (part.has_verb and part.joiner is :contrast and not says(text, part.tokens, "also"))
+        and not (is_past_remark and measure.everyday is some(:observation))
+        and is_left_hanging(text, parts, later) {
+      return later
+    }
+
+    is_past_remark = is_past_remark or part.has_verb
+  }
+
+  none
+}
+
+fn is_other(token: Token, column: Size) -> Bool {
+  token.term is :measure(columns) and not columns.has(column)
+}
+
+fn says(text: Str, tokens: [Token], word: Str) -> Bool {
+  tokens.any(token => token.spelling(text) == word)
+}
+
+// As in "yielded 9.4 t/ha and had a protein of 12.4%, both higher than Avalon".
+fn sums_up(text: Str, clause: Clause) -> Bool {
+  (cue_at, cue) = clause.cues()[0]
+  lead = clause.tokens[..cue_at]
+  cue.quality is :anything
+    and comparison.named_columns(clause.tokens) is none
+    and (says(text, lead, "both") or (says(text, lead, "which") and says(text, lead, "were")))
+}
+
+// Returns where the measure is, in a part such as "also in protein" or "with a protein of 11.2%".
+fn opening_measure(text: Str, part: Clause) -> Size? {
+  at = try part.tokens.find_where(
+    token => token.term is not :filler | :preposition | :of | :by | :number | :figure | :noun
+  )
+  is_measure = part.tokens[at].term is :measure(_) and not clauses.is_verb(text, part.tokens, at)
+  if is_measure { at } else { none }
+}
+
+// Whether a part opens with a measure, and gives it neither a verb nor a result.
+fn is_left_hanging(text: Str, parts: [Clause], at: Size) -> Bool {
+  part = parts[at]
+  measure_at = opening_measure(text, part) else return false
+  if part.has_verb { return not has_main_verb(text, part) }
+  if not has_result(text, part.tokens) { return true }
+
+  // The figure of "the highest yield and protein at 11.2%" doesn't take it out of the claim.
+  lead = part.tokens[..measure_at]
+  is_introduced = lead.any(token => token.spelling(text) is "with" | "a" | "an")
+    or (part.joiner is not :addition
+      and (has_result(text, lead) or part.tokens[0].spelling(text).ends_with("ing")))
+    or (at > 0 and lists_results(text, parts[at - 1], part))
+  not is_introduced
+}
+
+const participles: List<Str> = [
+  "recorded", "achieved", "produced", "measured", "obtained", "harvested", "reaching",
+]
+
+// The verbs of "protein recorded in 2026", "protein when drilled early" and "protein in plots that
+// were wet" only say which protein.
+fn has_main_verb(text: Str, part: Clause) -> Bool {
+  at = clauses.verb_position(text, part.tokens)
+  verb = part.tokens.get(at) else return false
+  (subject, previous) = (part.tokens[..at], part.tokens[at - 1])
+  not participles.has(verb.spelling(text))
+    and not subject.any(word => word.spelling(text) is "that" | "when")
+    and (verb.term is :verb or previous.term is not :preposition | :noun | :unknown)
+}
+
+// The number of "in 2026" or "in the 2026 trial" isn't a result.
+fn has_result(text: Str, tokens: [Token]) -> Bool {
+  var follows_in = false
+  for token in tokens {
+    if token.term is :number | :figure and not follows_in { return true }
+    if token.term is not :filler { follows_in = token.spelling(text) == "in" }
+  }
+
+  false
+}
+
+// As in "with protein at 11.2% and height at 88 cm".
+fn lists_results(text: Str, previous: Clause, part: Clause) -> Bool {
+  previous.cues().is_empty()
+    and comparison.named_columns(previous.tokens) is not none
+    and has_result(text, previous.tokens)
+    and clauses.link(text, previous, part) is ["and" | ","]
+}
