@@ -90,10 +90,10 @@ test "--print doesn't pass a sentence whose results have gone, or that it only h
   expect main() == 1 and Stderr.bytes.contains("uncheckable: {sentence}")
 }
 
-fn print_small_trial(text: Str) -> u8 {
+fn print_small_trial(text: Str, withdrawn: Str = "NA") -> u8 {
   run_as_written()
   Env.arguments.push("--print")
-  Fs.files["results.csv"] = copy small_csv.bytes
+  Fs.files["results.csv"] = small_csv.replace(withdrawn, "NA").into_bytes()
   Fs.files["report.txt"] = copy text.bytes
   main()
 }
@@ -149,4 +149,19 @@ test "no mark makes --print pass a false claim or a broken link" {
   text = each("Cora outyielded Avalon.", `Avalon yielded {Avalon | Yield (t/ha)} t/ha.`)
   expect print_small_trial(text + `{dismissed}`) == 1 and Stdout.out == text
   expect Stderr.bytes.contains(text)
+}
+
+test "no mark makes --print pass a missing figure" {
+  text =
+    `Avalon ({Avalon | Yield (t/ha) | 1} t/ha) will be tested again later this year.{dismissed}`
+  expect print_small_trial(text, withdrawn: "9.862") == 1
+  expect Stderr.bytes.contains("uncheckable: Avalon ([missing] t/ha) will be")
+}
+
+test "nor a claim that has lost a result or its threshold" {
+  sentence = "Avalon outyielded Brio, although disease pressure was lower than in 2025."
+  (withdrawn, exit_code) =
+    each(("NA", 0), ("9.862", 1), ("9.417", 1), ("0.35", 1), ("8.9", 0), ("88.3", 0))
+  expect print_small_trial(sentence + `{dismissed}`, withdrawn) == exit_code
+  expect Stderr.bytes.contains("uncheckable: {sentence}") == (exit_code == 1)
 }

@@ -555,3 +555,21 @@ test "where two sentences touch, Ctrl-D is for the one that Ctrl-N went to" {
   var desk = desk_with(`Cora beat Brio.{dismissed}(Brio beat Cora.)`)
   expect desk.press(next_problem + dismiss).contains("0 uncheckable  2 dismissed")
 }
+
+test "a dismissed sentence is listed for as long as its figure is missing" {
+  sentence = `Avalon ({Avalon | Yield (t/ha) | 1} t/ha) will be tested again later this year.`
+  withdrawn = control_csv.replace("9.862", "NA")
+  var desk = desk_with_control("{sentence}\{dismissed}")
+  expect desk.listed().is_empty()
+  expect desk.reload_with(withdrawn).lines()[0].trim().ends_with("0 not true  1 uncheckable")
+  expect desk.listed() == ["Avalon ([missing] t/ha) will be tested again later this year."]
+  expect not desk.app.is_modified() and desk.dimmed(1) == "⊘"
+
+  expect desk.reload_with(control_csv).contains("0 uncheckable  1 dismissed")
+  expect desk.listed().is_empty()
+
+  _ = desk.reload_with(withdrawn)
+  expect desk.press(dismiss).contains("taken back") and desk.text() == sentence
+  expect desk.press(dismiss).contains("A missing result or threshold can't be dismissed")
+  expect desk.text() == sentence
+}
