@@ -139,6 +139,14 @@ spec fn is_present(column: Column, row: Int) -> Bool {
   0 <= row < column.values.size and column.values[row] is not none
 }
 
+pub spec fn is_supplied(stated: Claim, rows: [Row], column: Column) -> Bool {
+  column.threshold is not none and every subject in stated.subjects {
+    is_present(column, subject) and every row: Size {
+      if is_rival(stated, subject, row, rows) { is_present(column, row) }
+    }
+  }
+}
+
 spec fn has_results(stated: Claim, subject: Int, rows: [Row], column: Column) -> Bool {
   column.threshold is not none
     and is_present(column, subject)

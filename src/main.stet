@@ -72,10 +72,13 @@ fn print_report(report: Report) -> u8 {
       }
   }
 
-  // Whatever is dismissed, a report with a false claim or a broken link doesn't pass.
+  // Whatever is dismissed, a report doesn't pass with a false claim, a broken link, or a missing
+  // figure, result or threshold.
   claim if succeeds and result == 0 {
     every finding in report.findings {
-      finding.verdict() is not :untrue and not finding.has_broken_link
+      finding.verdict() is not :untrue
+        and not finding.has_broken_link
+        and finding.is_supplied(report.loaded)
     }
   }
 

@@ -102,6 +102,9 @@ pub fn Report.problems(self) -> List<Finding> {
     }
   }
 
+  // Nor does one hide a missing figure, result or threshold.
+  claim every finding in @findings { finding.is_supplied(@loaded) or result.has(finding) }
+
   @findings
     .filter(finding => finding.verdict() is not :holds and not @is_dismissed(finding))
     .sorted_by(finding => @place_on_list(finding))

@@ -39,6 +39,15 @@ pub fn Finding.verdict(self) -> Verdict {
   }
 }
 
+// The results have each of its figures, and all that's needed by each claim that was read.
+pub spec fn Finding.is_supplied(self, loaded: Results) -> Bool {
+  @missing.size == 0 and every check in @checks {
+    if check.reading.meaning is :clear(found) and loaded.columns.get(found.column) is some(column) {
+      judge.is_supplied(found.stated, loaded.rows, column)
+    }
+  }
+}
+
 // A false claim or a broken link is never a false alarm, so no mark hides one.
 pub fn Finding.can_be_dismissed(self) -> Bool { @verdict() is not :untrue and not @has_broken_link }
 
