@@ -1,8 +1,7 @@
 # Notes
 
 ## Open questions
-- Should a dismissal hide a false claim or a broken link? For now it doesn't, since rules 5 and 8 forbid it. Such a sentence keeps its mark, but is listed, and `--print` exits with 1.
-- Should a dismissal hide a figure that shows `[missing]`? For now it does, even if the result goes after the sentence was dismissed. So `--print` can write `[missing]` and exit with 0.
+None.
 
 ## Rules that must always hold
 1. "Higher" is true only if the gap meets the trial's threshold, and every other comparison is held to that threshold too.
@@ -20,13 +19,14 @@
 13. Dismissing a sentence changes none of my words, and no other sentence's verdict.
 14. The finished text is the same, byte for byte, whichever sentences are dismissed.
 15. A sentence never passes because its "not", or one of its measures, was overlooked.
+16. No dismissal hides a false claim, a broken link, a missing figure, or a missing result or threshold in a claim that the editor has read.
 
 ## Other rules
 - "Highest" needs a lead over every other variety that meets the threshold. "Among the highest" is for one that nothing beats by that much.
 - A missing result makes a claim uncheckable, even if another result contradicts it.
 - The threshold is a row of the results, such as `LSD`, with a value for each column.
 - A false alarm is better than a missed claim. So "Germination was more even" and "A was the tallest, followed by B" are uncheckable until they're reworded or dismissed. The words that the editor passes over are in src/everyday.stet.
-- A sentence with a mark stays dismissed if it becomes true or stops being a claim. While it has a false claim or a broken link, it's listed and counted as if it had no mark, and Ctrl-D still takes the mark out. Ctrl-D won't dismiss a sentence with a broken link.
+- A sentence with a mark stays dismissed if it becomes true or stops being a claim. A claim that has all its results can be dismissed if it has no rival, or a margin in % that can't be worked out.
 - A mark belongs to the sentence that it's in or straight after, even past a closing bracket or quote. One that a space parts from the end of its sentence dismisses nothing. Ctrl-D takes out all of a sentence's marks.
 - A report doesn't remember its table's names. The loaded table is the trial, so only a reload warns of a variety that has left. The gone names that README.md says can be overlooked are an accepted limit.
 - A typed number is only checked if it's a margin, so "A outyielded B, and the gap was 5 t/ha" is true whatever the real lead.

@@ -119,8 +119,10 @@ pub fn App.toggle_dismissal(edit self) {
   if marked is some(sentence) and sentence.start >= (finding?.start else 0) {
     @editor.remove_marks(sentence)
     @tell("The dismissal is taken back.")
+  } else if finding is some(found) and found.lacks_result(@editor.report.loaded) {
+    @warn("A missing result or threshold can't be dismissed, since it's no false alarm.")
   } else if finding is some(found) and found.verdict() is :uncheckable {
-    if not found.can_be_dismissed() {
+    if not found.can_be_dismissed(@editor.report.loaded) {
       return @warn("A broken link can't be dismissed, so mend it first.")
     }
 

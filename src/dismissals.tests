@@ -61,8 +61,10 @@ test "Ctrl-D changes one sentence's dismissal and nothing else" (
     expect report.text.replace(prose.mark, "") == text and report.findings == plain.findings
     after = report.problems()
     for finding in plain.findings {
-      flips =
-        finding == chosen and finding.verdict() is :uncheckable and not finding.has_broken_link
+      flips = finding == chosen
+        and finding.verdict() is :uncheckable
+        and not finding.has_broken_link
+        and finding.missing.is_empty()
       expect (after.has(finding) != before.has(finding)) == flips
     }
   }

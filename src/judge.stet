@@ -104,6 +104,17 @@ pub fn Claim.verdict_for(self, subject: Size, rows: [Row], column: Column) -> Ve
   if is_true { :holds } else { :untrue }
 }
 
+// A claim with nothing to compare with is uncheckable, but needn't lack anything.
+pub fn Claim.lacks_result(self, rows: [Row], column: Column) -> Bool {
+  claim result == not is_supplied(self, rows, column)
+
+  column.threshold is none
+    or @subjects.any(
+      subject => column.value(subject) is none
+        or @rivals_of(subject, rows).any(rival => column.value(rival) is none)
+    )
+}
+
 fn Relation.fits(self, value: Amount, other: Amount?, threshold: Amount) -> Bool {
   other is some(known) and @is_between(value, known, threshold)
 }

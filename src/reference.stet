@@ -37,7 +37,7 @@ const help_text = """
 
   A claim is uncheckable if a result is missing, or if its clause has a word that the editor doesn't know. Put other remarks before it, as in "In Norfolk, A outyielded B", or in a sentence of their own. Everyday comparisons, such as "beat" and "best", are uncheckable too.
 
-  If it's a false alarm, ^D dismisses the sentence. It's dimmed, gets the mark ⊘ and leaves the list. A false claim or a broken link is listed even so.
+  If it's a false alarm, ^D dismisses the sentence. It's dimmed, gets the mark ⊘ and leaves the list. A false claim, a broken link or a missing result is listed even so.
   """
 
 pub fn show_help() { ui.scroll("help", () => ui.text(help_text)) }

@@ -111,7 +111,7 @@ pub fn Report.problems(self) -> List<Finding> {
 }
 
 pub fn Report.is_dismissed(self, finding: Finding) -> Bool {
-  @marked_at(finding.start) is not none and finding.can_be_dismissed()
+  @marked_at(finding.start) is not none and finding.can_be_dismissed(@loaded)
 }
 
 // Whether the character at an offset is in a dismissed sentence, which needn't have a claim.

@@ -1,4 +1,4 @@
-import ./trial { corrected, trial }
+import ./trial { corrected, results_of, trial }
 
 const draft = `Avalon ({Avalon | Yield (t/ha) | 1}) outyielded Brio.  Brio was the tallest. Cora was the latest.`
 
@@ -47,19 +47,35 @@ test "rewording a sentence checks it again" {
   expect report.text == "Brio was similar in yield to Cora." and listed(report).is_empty()
 }
 
-test "a dismissal hides a claim that can't be checked, but not once it's false" {
-  var report = Report.new(`Brio had more protein than Cora.{dismissed}`, trial())
+test "a dismissal hides a claim on a variety that has gone, but not once it's back and false" {
+  var report = Report.new(`Brio had more protein than Cora.{dismissed}`, corrected("Cora", "Elan"))
   expect listed(report).is_empty()
+  report.reload(trial())
+  expect listed(report) == ["uncheckable: Brio had more protein than Cora."]
   report.reload(corrected("NA", "13"))
   expect listed(report) == ["not true: Brio had more protein than Cora."]
   report.reload(corrected("NA", "11"))
   expect report.is_dismissed_at(0)
 
   // It's remembered as having been true, though it's off the list in between.
-  report.reload(trial())
+  report.reload(corrected("Cora", "Elan"))
   expect listed(report).is_empty()
   report.reload(corrected("NA", "13"))
   expect listed(report) == ["no longer true: Brio had more protein than Cora."]
+}
+
+test "a dismissed ranking is listed if any variety lacks its result" {
+  report = Report.new(`Brio had the highest protein.{dismissed}`, trial())
+  expect listed(report) == ["uncheckable: Brio had the highest protein."]
+}
+
+test "a claim that's uncheckable with nothing missing can be dismissed" {
+  (text, loaded) = each(
+    ("Avalon was 5% earlier than Brio.", trial()),
+    ("Avalon had the highest yield.", results_of("Variety,Yield\nAvalon,9\nLSD,1")),
+  )
+  expect listed(Report.new(text, loaded)) == ["uncheckable: {text}"]
+  expect listed(Report.new(text + `{dismissed}`, loaded)).is_empty()
 }
 
 test "a dismissed sentence that's reworded into a false one is listed" {

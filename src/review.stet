@@ -48,8 +48,21 @@ pub spec fn Finding.is_supplied(self, loaded: Results) -> Bool {
   }
 }
 
-// A false claim or a broken link is never a false alarm, so no mark hides one.
-pub fn Finding.can_be_dismissed(self) -> Bool { @verdict() is not :untrue and not @has_broken_link }
+// A threshold counts as a result here.
+pub fn Finding.lacks_result(self, loaded: Results) -> Bool {
+  claim result == not @is_supplied(loaded)
+
+  not @missing.is_empty()
+    or @checks.any(
+      check => check.reading.meaning is :clear(found)
+        and found.stated.lacks_result(loaded.rows, loaded.columns[found.column])
+    )
+}
+
+// A false claim, a broken link or a missing result is never a false alarm, so no mark hides one.
+pub fn Finding.can_be_dismissed(self, loaded: Results) -> Bool {
+  @verdict() is not :untrue and not @has_broken_link and not @lacks_result(loaded)
+}
 
 fn verdict_on(meaning: Meaning, loaded: Results) -> Verdict {
   claim if meaning is :unclear(_) { result is :uncheckable }

@@ -525,10 +525,10 @@ test "anywhere else, there's nothing to dismiss" {
   expect desk.press(dismiss).contains("nothing to dismiss") and desk.text() == text
 }
 
-test "a broken link can't be dismissed, but a missing figure can" {
+test "a broken link can't be dismissed, and nor can a missing figure" {
   var desk = desk_with(`Cora beat Brio by {Cora | Yield}. It had {Cora | Protein (%) | 1}%.`)
   expect desk.press(dismiss).contains("A broken link can't") and not desk.app.is_modified()
-  expect desk.press(end + dismiss).contains("1 uncheckable  1 dismissed")
+  expect desk.press(end + dismiss).contains("A missing result") and not desk.app.is_modified()
 }
 
 test "typing goes on after the mark, and is undone apart from it" {

@@ -44,8 +44,10 @@ run = subprocess.run(command, capture_output=True, encoding="utf-8", timeout=120
 assert run.returncode == 1 and run.stdout == printed
 assert [line for line in run.stderr.splitlines() if not line.startswith(" ")] == untrue + uncheckable
 
-# With a mark on every sentence, the text is the same, and just the false ones are listed.
-Path("report.txt").write_text(re.sub(r"\.(?=\s)", ".{dismissed}", source))
+# With a mark on every sentence, the text is the same, and so is the list, since each
+# sentence on it is false or lacks a result. Only the false alarm is hidden.
+ALARM = "Line 1 beat Line 2.\n"
+Path("report.txt").write_text(re.sub(r"\.(?=\s)", ".{dismissed}", source + ALARM))
 run = subprocess.run(command, capture_output=True, encoding="utf-8", timeout=120)
-assert run.returncode == 1 and run.stdout == printed
-assert uncheckable and [line for line in run.stderr.splitlines() if not line.startswith(" ")] == untrue
+assert run.returncode == 1 and run.stdout == printed + ALARM
+assert uncheckable and [line for line in run.stderr.splitlines() if not line.startswith(" ")] == untrue + uncheckable
