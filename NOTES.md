@@ -1,7 +1,7 @@
 # Notes
 
 ## Open questions
-None.
+- Should a heading's added word also count after the comparing word? For now it doesn't, since the ticket says "before the claim". So with columns Yield and Yield 2025, "In 2025, A outyielded B" is uncheckable, but "A outyielded B in 2025" is checked on Yield.
 
 ## Rules that must always hold
 1. "Higher" is true only if the gap meets the trial's threshold, and every other comparison is held to that threshold too.
@@ -48,6 +48,7 @@ None.
 - A claim that names no measure takes the one from the clause before it. Otherwise "outyielded", "taller" and "earlier" mean the only column for yield, height or timing. If there are several, or the word is "higher" or "similar", the claim is uncheckable until it names one.
 - "Earlier" and "later" need dates or days. A score won't do, since nothing says which end of it is early, and nor will "Vigour at 30 days".
 - A claim can shorten a heading, or add to a plain one, but not change it. "Seed yield" may mean Yield but not Tuber yield, and "the trial mean" may mean Site mean but not Mean (controls). A unit without brackets, of those that README.md lists, may have capitals, as in "kg/hL".
+- The words that one heading adds to another can be in any order, and in its brackets, as in "Yield (t/ha, untreated)". What's in brackets is a unit if it has a slash, "per", "score", a known unit or a number that isn't a year. Such a word counts anywhere before the comparing word, but not in a link or as the claim's own subject.
 - A share of a result or a ranking of part of the trial, such as "more than 110% of B" or "the tallest control", is uncheckable. So is "comparable with B", which has to be "comparable to B".
 - A sentence goes on past a line break unless the line reads as finished and the next starts with a capital or a digit. A blank line or a bullet always ends it. A full stop doesn't if an ordinary word follows in lower case.
 - A variety that has a capital in the table needs it in the report.

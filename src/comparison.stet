@@ -225,7 +225,12 @@ pub fn named_columns(tokens: [Token]) -> List<Size>? {
   (try mentions.first()).filter(column => mentions.all(mention => mention.has(column)))
 }
 
-fn choose_column(tokens: [Token], quality: Quality, context: Context, loaded: Results) -> Size {
+// Whether a claim such as "was higher than Brio" has to take its measure from the words before it.
+pub fn borrows_measure(clause: Clause) -> Bool {
+  clause.cues() is [(_, cue)] and cue.quality is :anything and named_columns(clause.tokens) is none
+}
+
+pub fn choose_column(tokens: [Token], quality: Quality, context: Context, loaded: Results) -> Size {
   named = named_columns(tokens)
   if named is none and context.column is some(earlier) {
     if quality is :anything or quality.implies(loaded.columns[earlier]) { return earlier }

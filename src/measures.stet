@@ -22,10 +22,35 @@ pub fn bracketed(column: Column) -> Text {
   "{label.trim_suffix(",")} ({unit})"
 }
 
+// Returns the words of a heading as far as its unit or its first bracket.
+pub fn label_words(column: Column) -> List<Text> {
+  words.of(results.split_label(bracketed(column)).0)
+}
+
+const note_marks = ascii_set("()[],;")
+
+// Brackets can hold more than a unit, as those of "Yield (t/ha, untreated)" do.
+pub fn words_but_units(column: Column) -> List<Text> {
+  heading = bracketed(column)
+  notes = heading[heading.find('(') else heading.find('[') else heading.size..]
+  label_words(column)
+    + notes.split_in(note_marks).filter(note => not is_unit(note)).flat_map(note => words.of(note))
+}
+
+// A number gives a scale, as in "1-9", unless it's a year.
+fn is_unit(note: Str) -> Bool {
+  words.split(note, 0, note.size).any(
+    word => word.text is "/" | "per" | "percent" | "score"
+      or bare_units.has(word.text)
+      or day_words.has(word.text)
+      or (word.is_number() and word.text.size != 4)
+  )
+}
+
 // Returns a heading without its unit, and without the words that add nothing to it. So "Grain
 // yield" is "yield", but "Straw yield" is a measure of its own.
 fn core(column: Column) -> Text {
-  label = words.key(results.split_label(bracketed(column)).0)
+  label = label_words(column).join(" ")
   match label.trim_prefix("days to ")
       .trim_suffix(" date")
       .trim_suffix(" content")

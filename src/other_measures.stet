@@ -61,10 +61,8 @@ fn says(text: Str, tokens: [Token], word: Str) -> Bool {
 
 // As in "yielded 9.4 t/ha and had a protein of 12.4%, both higher than Avalon".
 fn sums_up(text: Str, clause: Clause) -> Bool {
-  (cue_at, cue) = clause.cues()[0]
-  lead = clause.tokens[..cue_at]
-  cue.quality is :anything
-    and comparison.named_columns(clause.tokens) is none
+  lead = clause.tokens[..clause.cues()[0].0]
+  comparison.borrows_measure(clause)
     and (says(text, lead, "both") or (says(text, lead, "which") and says(text, lead, "were")))
 }
 

@@ -9,6 +9,7 @@ import ./other_measures
 import ./remarks { is_aside }
 import ./results { Results }
 import ./sentences { Token, has_cue }
+import ./variants
 
 pub type Meaning = clear(Comparison) | unclear(Doubt)
 
@@ -200,6 +201,7 @@ fn read_in_place(
   context: Context,
   loaded: Results,
 ) -> (Comparison, List<Reading>) {
+  variants.check(text, sentence, parts[..at + 1], context, loaded)
   found = comparison.read(text, parts[at], context, loaded)
   if context.subjects != found.stated.subjects and stray_lead(text, parts, at) is some(lead) {
     fail in_doubt(text, lead)

@@ -54,6 +54,7 @@ test "the word can be in the heading's brackets, or in the claim's own clause" {
   bracketed = each("Yield (untreated)", "Yield (t/ha, untreated)", "Yield (untreated) (t/ha)")
   text = "In the untreated plots, Avalon had a higher yield than Dunlin."
   expect names_both(text, two_columns("Yield", bracketed))
+  expect names_both(text.replace(",", ""), with_column("Untreated yield (t/ha)"))
   expect names_both("In 2025 Avalon outyielded Dunlin.", with_column("Yield 2025 (t/ha)"))
 }
 

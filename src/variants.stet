@@ -1,0 +1,55 @@
+// A variant of a column has its heading with words added, as "Untreated yield" has that of "Yield".
+// One of those words before a claim may mean that it's about the variant.
+import ./clauses { Clause }
+import ./comparison { Context, Doubt }
+import ./measures
+import ./results { Results }
+import ./sentences { Token }
+import ./words
+
+const small_words: List<Str> = [
+  "a", "an", "the", "and", "or", "no", "not", "of", "in", "on", "at", "to", "by", "for", "from",
+  "with", "as", "per", "vs", "is", "was", "were", "had", "did",
+]
+
+// The last of the parts makes the claim. Only `sentence` has the brackets.
+pub fn check(text: Str, sentence: [Token], parts: [Clause], context: Context, loaded: Results) {
+  said = words_before(text, sentence, parts)
+  if said.is_empty() { return }
+  clause = parts[parts.size - 1]
+  (_, cue) = clause.cues()[0]
+  for other in loaded.columns {
+    heading = words.of(other.name)
+    if not heading.any(word => said.has(word)) { continue }
+
+    // If the claim has no column, reading it will say why.
+    at = comparison.choose_column(clause.tokens, cue.quality, context, loaded) catch _ { return }
+    column = loaded.columns[at]
+    if not measures.label_words(column).all(word => heading.has(word)) { continue }
+    own = words.of(column.name)
+    added = measures.words_but_units(other)
+        .first_where(word => said.has(word) and not own.has(word))
+      else continue
+    fail Doubt { reason: "After “{added}”, it could be about {column.name} or {other.name}." }
+  }
+}
+
+// Leaves out links, the claim's own varieties, and the words with which any claim names its
+// measure.
+fn words_before(text: Str, sentence: [Token], parts: [Clause]) -> List<Text> {
+  clause = parts[parts.size - 1]
+  var used = Set.of(clause.tokens.filter(token => token.term is :rows(_)).map(token => token.start))
+  for at, part in parts {
+    if not part.cues().is_empty() or comparison.borrows_measure(parts[at + 1]) {
+      used.extend(part.tokens.filter(token => token.term is :measure(_)).map(token => token.start))
+    }
+  }
+
+  cue = clause.tokens[clause.cues()[0].0]
+  sentence[..sentence.partition_point(token => token.start < cue.start)]
+    .filter(token => token.term is not :figure and not used.has(token.start))
+    .filter(token => token.term is not :number or text[token.start].is_digit())
+    .flat_map(token => words.split(text, token.start, token.end))
+    .filter(word => not word.is_punctuation() and not small_words.has(word.text))
+    .map(word => word.text)
+}
