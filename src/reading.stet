@@ -8,6 +8,7 @@ import ./margin_phrases
 import ./other_measures
 import ./remarks { is_aside }
 import ./results { Results }
+import ./rivals
 import ./sentences { Token, has_cue }
 import ./variants
 
@@ -184,8 +185,8 @@ fn with_shared_rivals(take parts: List<Clause>) -> List<Clause> {
         and not parts[at - 1].tokens.any(token => token.term is :than)
         and parts[at].cues().size == 1
         and not parts[at].tokens[..than].any(is_party) {
-      rivals = copy parts[at].tokens[than..]
-      parts[at - 1].tokens.append(rivals)
+      ending = copy parts[at].tokens[than..]
+      parts[at - 1].tokens.append(ending)
     }
   }
 
@@ -368,6 +369,8 @@ fn subject_left_waiting(parts: [Clause], at: Size) -> Clause? {
 fn implied_subjects(text: Str, parts: [Clause], at: Size, topic: List<Size>?) -> List<Size>? {
   if at == 0 { return none }
   (previous, clause) = (parts[at - 1], parts[at])
+  is_contested = topic is some(subjects) and rivals.may_be_meant(text, parts, at, subjects)
+  kept = if is_contested { none } else { topic }
 
   // The part whose verb the clause shares, if it has none.
   shared =
@@ -382,7 +385,7 @@ fn implied_subjects(text: Str, parts: [Clause], at: Size, topic: List<Size>?) ->
       :rows(_) if is_awaited => none
       :rows(names) if names.size == 1 and clause.tokens[0].term is not :preposition => names
       :rows(_) | :number | :figure | :measure(_)
-        if groups(previous.tokens).all(names => names == topic) => topic
+        if groups(previous.tokens).all(names => names == topic) => kept
       else => none
     }
   }
@@ -390,7 +393,7 @@ fn implied_subjects(text: Str, parts: [Clause], at: Size, topic: List<Size>?) ->
   // In "was not taller and later than Brio", the denial may cover both.
   is_denied = parts[shared else 0..at].any(part => part.is_negated())
   if is_denied and clause.joiner is :addition and not clause.has_verb { return none }
-  if lacks_subject(text, clause) { topic } else { none }
+  if lacks_subject(text, clause) { kept } else { none }
 }
 
 // Such as ", which was taller" or ", the tallest variety".

@@ -8,6 +8,11 @@ test "a remark about the rival isn't checked on the subject" {
     "Avalon outyielded Brio, a lower protein variety than Cora.",
     "Avalon outyielded Cora and Dunlin, both earlier than the control.",
     "Avalon outyielded Dunlin, a later variety than Brio.",
+    "Avalon outyielded Dunlin, drilled late, an earlier variety than Brio.",
+    "Avalon outyielded Dunlin (8.7 t/ha and earlier than Brio).",
+    "Avalon outyielded Cora and Dunlin, and both, however, were earlier than Brio.",
+    "Avalon yielded more than Dunlin, earlier than Brio, and lodged.",
+    "Brio outyielded Dunlin and the tallest variety.",
   )
   expect verdicts_on(text, full_trial()) == [:uncheckable]
 }
@@ -72,6 +77,7 @@ test "a sentence can still go on about its subject" {
     "Avalon yielded 0.4 t/ha more than Brio, 0.6 t/ha more than Cora and 1.2 t/ha more than Dunlin.",
     "Avalon had the highest yield, 0.4 t/ha more than Brio.",
     "Avalon, an earlier variety than Brio, outyielded Dunlin.",
+    "Avalon and Cora outyielded Dunlin, and both were earlier than Brio.",
     "Avalon and Cora lodged, but both outyielded Dunlin.",
   )
   expect verdicts_on(text, full_trial()) == [:holds]
