@@ -57,7 +57,7 @@
 - Brackets in a claim are skipped only if they just give numbers other than margins, as "(9.4 t/ha)", "(P < 0.05)" and "(Table 2)" do.
 - Words before a claim put it in doubt if they may add a variety, name another measure or disown it, as "Like Cora,", "For maturity," and "We failed to show that" do. After a clause with an unknown word, "earlier" and "later" have to name their measure. So does any claim after an unknown label, such as "Norfolk:".
 - A "not" that has yet to deny anything puts the later claims of its sentence in doubt, as do "never", "cannot", "hardly", "scarcely", "rarely" and "seldom". It doesn't reach a claim with its own subject and verb, or one straight after "and", "but", ", yet" or a semicolon.
-- Another measure beside a claim puts it in doubt, unless it has its own verb, or its result is brought in as in "with protein at 11.2%", "and a protein of 11.2%", ", yielding 9.9 t/ha" and "(protein 11.2%)". So ", protein 11.2%" and "(also in protein, 11.2%)" are uncheckable.
+- Another measure beside a claim puts it in doubt, unless it has its own verb, or its result is brought in as in "with protein at 11.2%", "and a protein of 11.2%", ", yielding 9.9 t/ha", "(protein 11.2%)" and a closing "; protein 11.2%". So ", protein at 11.2%" and "(also in protein, 11.2%)" are uncheckable.
 - After a rival, a comparison with no verb is only about the subject if a word such as "and" or "though" joins it on, or it's in a list that such a word completes. So "A was taller than B, earlier than C" and "A outyielded B, with less protein than C" are uncheckable. So is "A outyielded B, and both were earlier than C".
 - A sentence that echoes the claim or the everyday comparison before it, such as "So did Dunlin" or "Cora did not", is uncheckable.
 - An everyday comparison needs a variety, and a mean isn't one, so "Rainfall was above average" isn't listed. Nor can one word be both the comparison and the variety, as in "Best results came early".

@@ -84,9 +84,14 @@ fn is_left_hanging(text: Str, parts: [Clause], at: Size) -> Bool {
 
   // The figure of "the highest yield and protein at 11.2%" doesn't take it out of the claim.
   lead = part.tokens[..measure_at]
+  is_last_note = at + 1 == parts.size  // as in "; protein 11.2%."
+    and measure_at == 0
+    and part.tokens[1].term is :number | :figure
   is_introduced = lead.any(token => token.spelling(text) is "with" | "a" | "an")
     or (part.joiner is not :addition
-      and (has_result(text, lead) or part.tokens[0].spelling(text).ends_with("ing")))
+      and (is_last_note
+        or has_result(text, lead)
+        or part.tokens[0].spelling(text).ends_with("ing")))
     or (at > 0 and lists_results(text, parts[at - 1], part))
   not is_introduced
 }

@@ -85,6 +85,7 @@ test "another measure can have a result or a claim of its own" {
     "Avalon had the highest yield, with a protein of 11.2%, and height was greatest in Brio.",
     "Avalon had the highest yield and a protein of 11.2%.",
     "Avalon had the highest yield, at 11.2% protein.",
+    "Avalon had the highest yield; protein 11.2%.",
     "Avalon had the highest yield (protein 11.2%).",
     "Avalon had the highest yield, and protein was 11.2%.",
     "Avalon had the highest yield, but protein suffered.",
