@@ -34,8 +34,7 @@ pub fn check(text: Str, sentence: [Token], parts: [Clause], context: Context, lo
   }
 }
 
-// Leaves out links, the claim's own varieties, and the words with which any claim names its
-// measure.
+// Leaves out links, units, the claim's own varieties, and each claim's name for its measure.
 fn words_before(text: Str, sentence: [Token], parts: [Clause]) -> List<Text> {
   clause = parts[parts.size - 1]
   var used = Set.of(clause.tokens.filter(token => token.term is :rows(_)).map(token => token.start))
