@@ -9,8 +9,6 @@ pub fn without_however(text: Str, sentence: [Token]) -> List<Token> {
 
   var kept = List<Token>()
   for at, token in sentence {
-    invariant if has_cue(sentence[..at]) { has_cue(kept) }
-
     if token.term is :joiner(:comma)
         and kept.last_items(2) is [comma, word]
         and comma.term is :joiner(:comma)

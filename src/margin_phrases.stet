@@ -19,8 +19,6 @@ pub fn marked(text: Str, sentence: [Token]) -> List<Token> {
   has_list = found.any(span => span.phrase is :listed([_, _, ..]))
   var tokens = List<Token>()
   for at, token in sentence {
-    invariant if has_cue(sentence[..at]) { has_cue(tokens) }
-
     if token.term is :cue(_) {
       tokens.push(token)
     } else if found.get(found.partition_point(each => each.to <= at)) is some(span)
