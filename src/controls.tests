@@ -1,7 +1,5 @@
-import ./explain
 import ./results { Results }
-import ./review
-import ./trial { control_trial, control_trial_with, outcome, verdicts_on }
+import ./trial { control_trial, control_trial_with, outcome, verdicts_on, why }
 
 fn two_controls() -> Results { control_trial_with("Dunlin", "Dunlin (Check)") }
 
@@ -108,6 +106,6 @@ test "other uses of the word aren't taken for the control" {
 }
 
 test "the explanation says how to mark a control" {
-  finding = review.findings("Avalon outyielded the {each("control", "controls")}.", no_control())[0]
-  expect explain.lines(finding, no_control())[0].1.ends_with("marked, as in “Brio (C)”.")
+  text = "Avalon outyielded the {each("control", "controls")}."
+  expect why(text, no_control()).ends_with("marked, as in “Brio (C)”.")
 }

@@ -1,6 +1,5 @@
 import ./report { Report }
-import ./trial { control_trial_with, full_trial, verdicts_on }
-import ./untrue { wordings }
+import ./trial { control_trial_with, full_trial, verdicts_on, wordings }
 
 test "a denial is read across “however”" {
   (text, verdict) = each(

@@ -1,6 +1,4 @@
-import ./trial { corrected, results_of, trial }
-
-fn why(text: Str, loaded: Results) -> Text { lines(review.findings(text, loaded)[0], loaded)[0].1 }
+import ./trial { corrected, results_of, trial, why }
 
 test "a verdict comes with its unrounded evidence" {
   expect why("Avalon outyielded Brio.", corrected("9.45", "9.449"))

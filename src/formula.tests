@@ -1,7 +1,6 @@
-import ./explain
 import ./figures
-import ./review
-import ./trial { control_trial, control_trial_with, results_of, trial, verdicts_on }
+import ./trial { control_trial, control_trial_with, explanation, results_of, trial, verdicts_on }
+import ./explain
 
 test "a link can be a gap or a percent, from the unrounded results" {
   (link, shown) = each(
@@ -34,7 +33,7 @@ test "one that can't be worked out is missing, and the explanation says why" {
   )
   loaded = control_trial_with("90.3", "0")
   expect figures.render(link, loaded) == "[missing]"
-  expect explain.lines(review.findings(link, loaded)[0], loaded) == [(:uncheckable, reason)]
+  expect explanation(link, loaded) == [(:uncheckable, reason)]
 }
 
 test "controls is the mean of them all, and needs each one's result" {

@@ -1,9 +1,7 @@
 // An everyday comparison of a variety is uncheckable, whatever the variety is called, whether or
 // not it's in the table, and wherever the line breaks. The words here are those of README.md.
-import ./explain
 import ./review
-import ./trial { results_of, small_csv }
-import ./untrue { wordings, wrappings }
+import ./trial { explanation, results_of, small_csv, verdicts_on, wordings, wrappings }
 
 const verbs = """
   beat|beats|has beaten|is beating|outperform|outperforms|outperformed|is outperforming|out-performed
@@ -42,7 +40,7 @@ fn comparisons() -> List<Text> {
 }
 
 fn is_uncheckable(text: Str, loaded: Results) -> Bool {
-  review.findings(text, loaded).any(finding => finding.verdict() is :uncheckable)
+  verdicts_on(text, loaded).has(:uncheckable)
 }
 
 test "every everyday comparison of a variety is uncheckable" {
@@ -146,8 +144,7 @@ test "the explanation quotes the words, and suggests a wording that's checked" {
     ("Cora yielded above Brio.", "above"),
   )
   loaded = results_of(small_csv)
-  [(:uncheckable, line)] =
-    explain.lines(review.findings(text, loaded)[0], loaded) else panic("it has one line")
+  [(:uncheckable, line)] = explanation(text, loaded) else panic("it has one line")
   [_, quoted_words, suggested] =
     line.split_text("“").map(part => part.cut_text("”").0) else panic("it has two quotations")
   expect quoted_words == quote
@@ -156,7 +153,6 @@ test "the explanation quotes the words, and suggests a wording that's checked" {
 }
 
 test "an echo of an everyday comparison is uncheckable too" {
-  expect review.findings("Cora beat Avalon. So did Brio.", results_of(small_csv))
-      .map(finding => finding.verdict())
+  expect verdicts_on("Cora beat Avalon. So did Brio.", results_of(small_csv))
     == [:uncheckable, :uncheckable]
 }

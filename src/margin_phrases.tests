@@ -1,6 +1,5 @@
 // Wherever a margin stands, a wrong one mustn't pass. Other numbers mustn't be taken for one.
-import ./trial { control_trial, outcome, verdicts_on }
-import ./untrue { wordings, wrappings }
+import ./trial { control_trial, passing, verdicts_on, wordings }
 
 // Each wording, with the number that's right in place of N.
 const checked: List<(Str, Str)> = [
@@ -59,44 +58,47 @@ test "a margin is checked wherever it stands" {
   }
 }
 
-// Returns those that pass, as they are or wrapped by hand.
-fn passing(texts: [Text]) -> List<Text> {
-  loaded = control_trial()
-  texts.flat_map(text => wrappings(text)).filter(text => outcome(text, loaded).passes)
-}
-
 test "a line break doesn't hide a wrong margin" {
-  expect passing(checked.map(((wording, _)) => wording.replace("N", "30"))) == []
+  expect passing(control_trial(), checked.map(((wording, _)) => wording.replace("N", "30"))) == []
 }
 
 test "nothing between by and a wrong margin hides it" {
-  expect passing(wordings([
-    "Brio was taller than Avalon",
-    " |, |, but |, and |, which lodged, |, but lodged, | but not Brio, |, which was the earliest, ",
-    "by |by, on average, |by: |by -|by >|by from 7 to |by a height of |by 7 cm, |by 7 cm or |by 7-",
-    "30 cm.",
-  ])) == []
+  expect passing(
+    control_trial(),
+    wordings([
+      "Brio was taller than Avalon",
+      " |, |, but |, and |, which lodged, |, but lodged, | but not Brio, |, which was the earliest, ",
+      "by |by, on average, |by: |by -|by >|by from 7 to |by a height of |by 7 cm, |by 7 cm or |by 7-",
+      "30 cm.",
+    ]),
+  ) == []
 }
 
 test "nor do brackets, though more words are passed over in them" {
-  expect passing(wordings([
-    "Brio was taller than Avalon (by ",
-    "a margin of |a gap of about |< |height |a ",
-    "30 cm).|30 cm margin).",
-  ])) == []
+  expect passing(
+    control_trial(),
+    wordings([
+      "Brio was taller than Avalon (by ",
+      "a margin of |a gap of about |< |height |a ",
+      "30 cm).|30 cm margin).",
+    ]),
+  ) == []
 }
 
 test "nor does anything between a wrong margin and its comparing word" {
-  expect passing(wordings([
-    "Brio was |Brio lodged but was |Brio outyielded Dunlin and was |Brio was by ",
-    "30|30.0 cm|30% and 7 cm|30 to 7 cm|30 cm (8%)|7 cm (30%; P < 0.05)|-7 cm",
-    " |, on average, | (a lot) | in height ",
-    "taller than Avalon.",
-  ])) == []
+  expect passing(
+    control_trial(),
+    wordings([
+      "Brio was |Brio lodged but was |Brio outyielded Dunlin and was |Brio was by ",
+      "30|30.0 cm|30% and 7 cm|30 to 7 cm|30 cm (8%)|7 cm (30%; P < 0.05)|-7 cm",
+      " |, on average, | (a lot) | in height ",
+      "taller than Avalon.",
+    ]),
+  ) == []
 }
 
 test "a right number doesn't pass in another unit, or for another measure or claim" {
-  expect passing([
+  expect passing(control_trial(), [
     "Avalon was earlier than Brio (by 4 weeks).",
     "Brio was taller than Avalon by 7 in.",
     "Brio was 6.7 in taller than Avalon.",

@@ -1,8 +1,7 @@
 import ./explain
 import ./judge { Verdict }
 import ./report { Report }
-import ./review
-import ./trial { control_trial, control_trial_with, results_of, verdicts_on }
+import ./trial { control_trial, control_trial_with, explanation, results_of, verdicts_on, why }
 
 test "a right margin is true" {
   text = each(
@@ -51,10 +50,6 @@ test "a wrong margin is not true" {
   expect verdicts_on(text, control_trial()) == [:untrue]
 }
 
-fn why(text: Str, loaded: Results) -> (Verdict, Text) {
-  explain.lines(review.findings(text, loaded)[0], loaded)[0]
-}
-
 test "any other margin is uncheckable, and the explanation says why" {
   (text, reason) = each(
     ("Brio had 1.2% more protein than Avalon.", "“percentage points”"),
@@ -81,7 +76,7 @@ test "any other margin is uncheckable, and the explanation says why" {
     (`Avalon was earlier than Brio by {Avalon | Heading | 0}.`, "“2 June” can't be checked"),
     ("By 0.4 t/ha, Avalon outyielded Brio.", "which claim “0.4 t/ha” is the margin of"),
   )
-  (verdict, line) = why(text, control_trial())
+  (verdict, line) = explanation(text, control_trial())[0]
   expect verdict is :uncheckable and line.contains(reason)
 }
 
@@ -95,7 +90,7 @@ test "the explanation of a wrong margin gives the right number" {
     ("Brio and Cora by 0.4 t/ha", "Cora is 0.6, not 0.4."),
     ("Dunlin and Cora by at least 2 t/ha", "Cora is 1, not at least 2."),
   )
-  expect why("Avalon outyielded {margin}.", control_trial()).1
+  expect why("Avalon outyielded {margin}.", control_trial())
     .ends_with("The margin between Avalon and {correction}")
 }
 

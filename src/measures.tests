@@ -1,14 +1,13 @@
-import ./review
-import ./trial { results_of }
-import ./untrue
+import ./results { Results }
+import ./trial { results_of, verdicts_on }
 
-fn verdicts(text: Str, headings: [Str]) -> List<Text> {
+// Avalon leads Brio in every column.
+fn table_of(headings: [Str]) -> Results {
   quoted = headings.map(heading => "\"{heading}\"").join(",")
   rows = [("Avalon", 9), ("Brio", 5), ("LSD", 1)].map(
     ((name, value)) => "{name}{",{value}".repeat(headings.size)}"
   )
-  review.findings(text, results_of("Variety,{quoted}\n{rows.join("\n")}"))
-    .map(finding => finding.verdict().name)
+  results_of("Variety,{quoted}\n{rows.join("\n")}")
 }
 
 const labels: List<Str> = [
@@ -20,16 +19,16 @@ test "claims are judged alike whether or not the unit has brackets" {
   unit = each("t/ha", "kg/ha", "bu/ac", "kg/hl", "cm", "mm", "g", "%", "kg/hL")
   for label in labels {
     name = label.lower_ascii()
-    text = untrue.wordings([
+    text = trial.wordings([
       "Avalon ",
       "outyielded|was taller than|was earlier than|was 4 {unit} higher in {name} than|had more {name} than|had a lower {name} ({unit}) than|had a higher {name} score than|had more days to {name} than|had a higher grain yield than",
       " Brio.| Brio (by 4 {unit}).",
     ]).join("\n\n")
 
     for other in ["Oil", "Yield (index)"] {
-      expected = verdicts(text, ["{label} ({unit})", other])
-      expect verdicts(text, ["{label} {unit}", other]) == expected
-      expect verdicts(text, ["{label}, {unit}", other]) == expected
+      expected = verdicts_on(text, table_of(["{label} ({unit})", other]))
+      expect verdicts_on(text, table_of(["{label} {unit}", other])) == expected
+      expect verdicts_on(text, table_of(["{label}, {unit}", other])) == expected
     }
   }
 }
@@ -37,8 +36,8 @@ test "claims are judged alike whether or not the unit has brackets" {
 test "a claim can quote a heading as it's written" {
   headings: List<Str> = ["Yield t/ha", "Yield (t/ha)", "Yield kg/ha", "Protein %"]
   text = "Avalon had a higher {each(headings)} than Brio."
-  expect verdicts(text, headings) == ["holds"]
-  expect verdicts("Avalon outyielded Brio.", headings) == ["uncheckable"]
+  expect verdicts_on(text, table_of(headings)) == [:holds]
+  expect verdicts_on("Avalon outyielded Brio.", table_of(headings)) == [:uncheckable]
 }
 
 test "no other ending is a unit" {
@@ -50,10 +49,10 @@ test "no other ending is a unit" {
     "Yield t/ha straw",
     "Yield % of controls",
   )
-  expect verdicts("Avalon outyielded Brio.", [heading]) == ["uncheckable"]
+  expect verdicts_on("Avalon outyielded Brio.", table_of([heading])) == [:uncheckable]
 }
 
 test "a variety's name has no unit" {
   loaded = results_of("Variety,Yield\nAvalon G,9\nBrio,5\nLSD,1")
-  expect review.findings("Avalon outyielded Brio.", loaded)[0].verdict() is :uncheckable
+  expect verdicts_on("Avalon outyielded Brio.", loaded) == [:uncheckable]
 }

@@ -1,16 +1,12 @@
-import ./trial { corrected, results_of, small_csv, trial }
-
-fn verdicts(text: Str, loaded: Results) -> List<Verdict> {
-  findings(text, loaded).map(finding => finding.verdict())
-}
+import ./trial { corrected, results_of, small_csv, trial, verdicts_on }
 
 test "each sentence with a claim gets a verdict" {
   text = "It rained. Avalon outyielded Brio. Brio outyielded Cora. Brio had more protein than Cora."
-  expect verdicts(text, trial()) == [:holds, :untrue, :uncheckable]
+  expect verdicts_on(text, trial()) == [:holds, :untrue, :uncheckable]
 }
 
 test "a false claim outweighs an uncheckable one" {
-  expect verdicts("Brio outyielded Avalon and had more protein than Cora.", trial()) == [:untrue]
+  expect verdicts_on("Brio outyielded Avalon and had more protein than Cora.", trial()) == [:untrue]
 }
 
 test "a sentence that echoes a claim is uncheckable" {
@@ -27,8 +23,8 @@ test "a sentence that echoes a claim is uncheckable" {
     "Nor did {other}.",
     "The same was true of {other}.",
   )
-  expect verdicts("Avalon outyielded Brio. {echo}", trial()) == [:holds, :uncheckable]
-  expect verdicts("Avalon lodged. {echo}", trial()).is_empty()
+  expect verdicts_on("Avalon outyielded Brio. {echo}", trial()) == [:holds, :uncheckable]
+  expect verdicts_on("Avalon lodged. {echo}", trial()).is_empty()
 }
 
 test "a heading or a remark after a claim isn't an echo" {
@@ -43,11 +39,11 @@ test "a heading or a remark after a claim isn't an echo" {
     "The same drill was used.",
     "Cora has a red chaff.",
   )
-  expect verdicts("Avalon outyielded Brio.\n{next}", trial()) == [:holds]
+  expect verdicts_on("Avalon outyielded Brio.\n{next}", trial()) == [:holds]
 }
 
 test "a missing figure makes its sentence uncheckable" {
-  expect verdicts(
+  expect verdicts_on(
     `Cora had {Cora | Protein (%) | 1}%. Brio had {Brio | Protein (%) | 1}%.`,
     trial(),
   ) == [:uncheckable]
@@ -56,8 +52,8 @@ test "a missing figure makes its sentence uncheckable" {
 test "the places that a figure shows make no difference" {
   places = each(0..=6)
   text = "Avalon (\{Avalon | Yield (t/ha) | {places}}) outyielded Brio (\{Brio | Yield (t/ha) | {places}})."
-  expect verdicts(text, trial()) == [:holds]
-    and verdicts(text, corrected("9.45", "9.449")) == [:untrue]
+  expect verdicts_on(text, trial()) == [:holds]
+    and verdicts_on(text, corrected("9.45", "9.449")) == [:untrue]
 }
 
 type Tenths = Int where 0 <= it <= 6
@@ -95,19 +91,19 @@ test "from CSV and prose to verdicts, as a plain model has it" (
     }
   }
 
-  expect verdicts(
+  expect verdicts_on(
     "A outyielded B. A yielded less than B. A did not outyield B. A was similar in yield to B.",
     loaded,
   ) == pair
-  expect verdicts(
+  expect verdicts_on(
     "A had the highest yield. A had the lowest yield. A was among the highest in yield.",
     loaded,
   ) == ranking
 }
 
 test "a variety isn't among the highest because it's named with the one that beat it" {
-  expect verdicts("Avalon and Brio were among the highest yielding.", trial()) == [:untrue]
-  expect verdicts("Avalon and Cora were among the earliest.", trial()) == [:holds]
+  expect verdicts_on("Avalon and Brio were among the highest yielding.", trial()) == [:untrue]
+  expect verdicts_on("Avalon and Cora were among the earliest.", trial()) == [:holds]
 }
 
 test "a result that isn't in the table isn't made up from one that looks like it" {
@@ -118,12 +114,12 @@ test "a result that isn't in the table isn't made up from one that looks like it
     ("Avalon outyielded the trial mean.", "Yield"),
   )
   loaded = results_of("Variety,{heading}\nAvalon,9\nBrio,5\nMean (controls),5\nLSD,1")
-  expect verdicts(text, loaded) == [:uncheckable]
+  expect verdicts_on(text, loaded) == [:uncheckable]
 }
 
 test "a short sentence that leans on the one before it isn't overlooked" {
   next = each("Cora did as well.", "It was also taller.")
-  expect verdicts("Avalon outyielded Brio. {next}", trial()) == [:holds, :uncheckable]
+  expect verdicts_on("Avalon outyielded Brio. {next}", trial()) == [:holds, :uncheckable]
 }
 
 test "an everyday comparison is uncheckable, whether it's true or false" {
@@ -135,23 +131,23 @@ test "an everyday comparison is uncheckable, whether it's true or false" {
     "Cora yielded above the trial mean.",
     "Zora was the top yielder.",
   )
-  expect verdicts(text, results_of(small_csv)) == [:uncheckable]
+  expect verdicts_on(text, results_of(small_csv)) == [:uncheckable]
 }
 
 test "an everyday word isn't listed unless it may compare a variety" {
   text = each("The best plots were sown in October.", "Avalon is described below.")
-  expect verdicts(text, results_of(small_csv)).is_empty()
+  expect verdicts_on(text, results_of(small_csv)).is_empty()
 }
 
 test "an everyday comparison doesn't hide a false claim" {
   text = "Brio was the best, but Cora outyielded Avalon."
-  expect verdicts(text, results_of(small_csv)) == [:untrue]
+  expect verdicts_on(text, results_of(small_csv)) == [:untrue]
 }
 
 test "a variety called Superior isn't a comparison" {
   loaded = results_of(small_csv.replace("Cora", "Superior"))
-  expect verdicts("Avalon outyielded Superior.", loaded) == [:holds]
-  expect verdicts("Superior was sown in October.", loaded).is_empty()
+  expect verdicts_on("Avalon outyielded Superior.", loaded) == [:holds]
+  expect verdicts_on("Superior was sown in October.", loaded).is_empty()
 }
 
 fn with_bare_units(first: Str) -> Results {
@@ -163,25 +159,26 @@ fn with_bare_units(first: Str) -> Results {
 test "a unit without brackets doesn't hide its column" {
   loaded = with_bare_units("Yield t/ha")
   text = "Avalon outyielded Brio. Avalon had the highest yield. Brio was taller than Avalon."
-  expect verdicts(text, loaded) == [:holds, :holds, :holds]
-  expect verdicts("Cora outyielded Brio.", loaded) == [:untrue]
+  expect verdicts_on(text, loaded) == [:holds, :holds, :holds]
+  expect verdicts_on("Cora outyielded Brio.", loaded) == [:untrue]
   expect figures.render(`{Avalon | Yield t/ha | 1} {Avalon | Yield (t/ha) | 1}`, loaded)
     == "9.9 [missing]"
-  expect verdicts("Avalon outyielded Brio.", with_bare_units("Straw yield t/ha")) == [:uncheckable]
+  expect verdicts_on("Avalon outyielded Brio.", with_bare_units("Straw yield t/ha"))
+    == [:uncheckable]
 }
 
 const max_row = "\nMax,9.862,95.0,12.41"
 
 test "Max, Min and Range are quoted, and not ranked" {
   loaded = results_of("{small_csv}{max_row}\nMin,8.9,81.7,11.24\nRange,0.962,13.3,1.17")
-  expect verdicts("Avalon had the highest yield. Cora had the lowest yield.", loaded)
+  expect verdicts_on("Avalon had the highest yield. Cora had the lowest yield.", loaded)
     == [:holds, :holds]
   expect figures.render(`{Max | Yield (t/ha) | 2}`, loaded) == "9.86"
 }
 
 test "Max by itself is an oat" {
   text = "Avalon had the highest yield. Max outyielded Brio."
-  expect verdicts(text, results_of(small_csv + max_row)) == [:untrue, :holds]
+  expect verdicts_on(text, results_of(small_csv + max_row)) == [:untrue, :holds]
 }
 
 test "rows that sum up the varieties change no verdict, and can only be quoted" (
@@ -208,9 +205,9 @@ test "rows that sum up the varieties change no verdict, and can only be quoted" 
   loaded = results_of(start + if is_first { summary + varieties } else { varieties + summary })
 
   text = "A had the highest yield. A had the lowest yield. A was among the latest. A was the earliest. A outyielded all the others."
-  expect verdicts(text, loaded) == verdicts(text, results_of(start + varieties))
+  expect verdicts_on(text, loaded) == verdicts_on(text, results_of(start + varieties))
   for name in [top, bottom, range] {
-    expect verdicts("A outyielded {name}", loaded) == [:uncheckable]
+    expect verdicts_on("A outyielded {name}", loaded) == [:uncheckable]
   }
 
   quotes = [top, bottom, range].map(name => "\{{name} | Yield | 1} \{{name} | Heading | 0}")
@@ -235,10 +232,10 @@ test "no variety is dropped from the ranking because its name is like a summary'
   rows =
     others.split(',').filter(other => not other.is_empty()).map(other => "\n{other},1").join("")
   loaded = results_of("Variety,Yield\nLSD,1\nAvalon,5\nBrio,1\n{name},9{rows}")
-  expect verdicts("Avalon had the highest yield.", loaded) == [:untrue]
+  expect verdicts_on("Avalon had the highest yield.", loaded) == [:untrue]
 }
 
 test "a word between above or below and its variety doesn't hide the comparison" {
   text = "Cora ranked below only Avalon. Cora yielded above the control, Brio."
-  expect verdicts(text, results_of(small_csv)) == [:uncheckable, :uncheckable]
+  expect verdicts_on(text, results_of(small_csv)) == [:uncheckable, :uncheckable]
 }

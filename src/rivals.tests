@@ -1,5 +1,4 @@
-import ./trial { full_trial, outcome, verdicts_on }
-import ./untrue { wordings }
+import ./trial { full_trial, outcome, verdicts_on, wordings }
 
 test "a remark about the rival isn't checked on the subject" {
   text = each(

@@ -1,11 +1,9 @@
 import sim
 import system { FakeStdout }
 import tasks
-import ./trial { trial_disk }
+import ./trial { files, trial_disk }
 
 with Fs, Disk, FileInfo, FileControl = trial_disk(), Stdout, Console = FakeStdout.new()
-
-fn files() -> Paths { Paths { report: "report.txt", results: "results.csv" } }
 
 // Returns an editor in which this has been typed before a report of "old".
 fn after_typing(typed: Str) -> App {

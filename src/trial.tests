@@ -1,10 +1,12 @@
-// The trial that most tests share.
+// What the tests share: some trials, ways to check a text against one, and ways to word a text.
 import system { FakeDisk }
 import ./comparison { Comparison }
+import ./explain
 import ./judge { Verdict }
 import ./results { Results }
 import ./results_csv
 import ./review
+import ./storage { Paths }
 
 pub const trial_csv = """
   Variety,Yield (t/ha),Height (cm),Heading,Protein (%)
@@ -47,10 +49,6 @@ pub fn control_trial_with(before: Str, after: Str) -> Results {
 // That trial with nothing missing.
 pub fn full_trial() -> Results { control_trial_with("NA", "11.83") }
 
-pub fn verdicts_on(text: Str, loaded: Results) -> List<Verdict> {
-  review.findings(text, loaded).map(finding => finding.verdict())
-}
-
 pub fn results_of(text: Str) -> Results {
   results_csv.parse(text) catch e { panic("{e.reason}") }
 }
@@ -62,6 +60,26 @@ pub fn corrected(before: Str, after: Str) -> Results {
   if not trial_csv.contains(before) { panic("the trial doesn't have {before}") }
   results_of(trial_csv.replace(before, after))
 }
+
+pub fn files() -> Paths { Paths { report: "report.txt", results: "results.csv" } }
+
+pub fn trial_disk() -> FakeDisk {
+  var disk = FakeDisk.new()
+  disk.files["results.csv"] = copy trial_csv.bytes
+  disk
+}
+
+pub fn verdicts_on(text: Str, loaded: Results) -> List<Verdict> {
+  review.findings(text, loaded).map(finding => finding.verdict())
+}
+
+// Returns the lines that explain the first sentence to have a verdict.
+pub fn explanation(text: Str, loaded: Results) -> List<(Verdict, Text)> {
+  explain.lines(review.findings(text, loaded)[0], loaded)
+}
+
+// Returns the words of the explanation's first line.
+pub fn why(text: Str, loaded: Results) -> Text { explanation(text, loaded)[0].1 }
 
 // Writes a comparison briefly, as in "Avalon higher Brio+Cora: Yield".
 pub fn brief(read: Comparison, loaded: Results) -> Text {
@@ -91,8 +109,30 @@ pub fn outcome(text: Str, loaded: Results) -> Outcome {
   }
 }
 
-pub fn trial_disk() -> FakeDisk {
-  var disk = FakeDisk.new()
-  disk.files["results.csv"] = copy trial_csv.bytes
-  disk
+// Returns every way to take one wording from each slot, in which bars part the wordings.
+pub fn wordings(slots: [Str]) -> List<Text> {
+  var texts: List<Text> = [""]
+  for slot in slots {
+    texts = texts.flat_map(start => slot.split('|').map(next => "{start}{next}"))
+  }
+
+  texts
+}
+
+// Returns the text as it is, and with a line break at each space in turn.
+pub fn wrappings(text: Str) -> List<Text> {
+  var all: List<Text> = [text]
+  for at, byte in text.bytes {
+    // A break after a colon makes a heading, and one before a dash makes an item of a list.
+    if byte == ' ' and not text[..at].ends_with(":") and not text[at + 1..].starts_with("–") {
+      all.push("{text[..at]}\n{text[at + 1..]}")
+    }
+  }
+
+  all
+}
+
+// Returns the texts that pass, as they are or wrapped by hand.
+pub fn passing(loaded: Results, texts: [Text]) -> List<Text> {
+  texts.flat_map(text => wrappings(text)).filter(text => outcome(text, loaded).passes)
 }

@@ -1,7 +1,7 @@
 // No false sentence may pass, however it's worded. These tests build sentences that a person would
 // call false of one table. The editor may call each one untrue or uncheckable.
 import ./results { Results }
-import ./trial { outcome, results_of }
+import ./trial { outcome, passing, results_of, wordings }
 
 // Avalon leads and Dunlin trails, except in straw yield. Brio and Cora are tied.
 fn ranked() -> Results {
@@ -15,145 +15,162 @@ fn ranked() -> Results {
     """)
 }
 
-// Returns those that pass, as they are or wrapped by hand.
-fn passing(texts: [Text]) -> List<Text> {
-  loaded = ranked()
-  texts.flat_map(text => wrappings(text)).filter(text => outcome(text, loaded).passes)
-}
-
-pub fn wrappings(text: Str) -> List<Text> {
-  var all: List<Text> = [text]
-  for at, byte in text.bytes {
-    // A break after a colon makes a heading, and one before a dash makes an item of a list.
-    if byte == ' ' and not text[..at].ends_with(":") and not text[at + 1..].starts_with("–") {
-      all.push("{text[..at]}\n{text[at + 1..]}")
-    }
-  }
-
-  all
-}
-
-// Returns every way to take one wording from each slot, in which bars part the wordings.
-pub fn wordings(slots: [Str]) -> List<Text> {
-  var texts: List<Text> = [""]
-  for slot in slots {
-    texts = texts.flat_map(start => slot.split('|').map(next => "{start}{next}"))
-  }
-
-  texts
-}
-
 test "a claim is never moved from its subject to the varieties that it's compared with" {
-  expect passing(wordings([
-    "Dunlin |Dunlin lodged but |Dunlin, a newcomer, |Dunlin is new. This variety ",
-    "was comparable in yield|had a similar height|was the tallest|had the highest yield|was taller",
-    " with| to| than| compared with| compared to",
-    " Avalon.| the control Avalon.| Brio and Cora.| both Brio and Cora.| that of Brio and Cora.",
-  ])) == []
-  expect passing(wordings([
-    "Dunlin was the earliest and ",
-    "the highest yielding|highest in yield|the tallest|similar in yield",
-    " with| compared with",
-    " Avalon.| Brio and Cora.",
-  ])) == []
+  expect passing(
+    ranked(),
+    wordings([
+      "Dunlin |Dunlin lodged but |Dunlin, a newcomer, |Dunlin is new. This variety ",
+      "was comparable in yield|had a similar height|was the tallest|had the highest yield|was taller",
+      " with| to| than| compared with| compared to",
+      " Avalon.| the control Avalon.| Brio and Cora.| both Brio and Cora.| that of Brio and Cora.",
+    ]),
+  ) == []
+  expect passing(
+    ranked(),
+    wordings([
+      "Dunlin was the earliest and ",
+      "the highest yielding|highest in yield|the tallest|similar in yield",
+      " with| compared with",
+      " Avalon.| Brio and Cora.",
+    ]),
+  ) == []
 }
 
 test "a passive is never read as its opposite" {
-  expect passing(wordings([
-    "Avalon was |Avalon is clearly |The yield of Avalon was |Dunlin was not ",
-    "outyielded |outyielded this year |outyielded by 0.4 t/ha ",
-    "by |compared with ",
-    "|both |both of |that of |the yield of |the 5.0 t/ha of ",
-    "Brio and Cora.|the others.",
-  ])) == []
+  expect passing(
+    ranked(),
+    wordings([
+      "Avalon was |Avalon is clearly |The yield of Avalon was |Dunlin was not ",
+      "outyielded |outyielded this year |outyielded by 0.4 t/ha ",
+      "by |compared with ",
+      "|both |both of |that of |the yield of |the 5.0 t/ha of ",
+      "Brio and Cora.|the others.",
+    ]),
+  ) == []
 }
 
 test "a share of a result is never taken for the whole" {
-  expect passing(wordings([
-    "Avalon yielded more than 200%|Dunlin yielded less than 10%|Cora's yield was similar to 50%",
-    " of | that of | of the yield of ",
-    "Brio.",
-  ])) == []
+  expect passing(
+    ranked(),
+    wordings([
+      "Avalon yielded more than 200%|Dunlin yielded less than 10%|Cora's yield was similar to 50%",
+      " of | that of | of the yield of ",
+      "Brio.",
+    ]),
+  ) == []
 }
 
 test "every subject of a list is checked, whatever is said of it in passing" {
-  expect passing(wordings([
-    "Dunlin|Elan|In Norfolk, both Dunlin|Cora lodged, but the variety Dunlin",
-    "|, which lodged,|, which lodged but recovered,|, the earliest,| (untreated)| – which lodged –",
-    " and Avalon outyielded Brio.| and, in Norfolk, Avalon lodged but outyielded Brio.",
-  ])) == []
+  expect passing(
+    ranked(),
+    wordings([
+      "Dunlin|Elan|In Norfolk, both Dunlin|Cora lodged, but the variety Dunlin",
+      "|, which lodged,|, which lodged but recovered,|, the earliest,| (untreated)| – which lodged –",
+      " and Avalon outyielded Brio.| and, in Norfolk, Avalon lodged but outyielded Brio.",
+    ]),
+  ) == []
 }
 
 test "a claim that's disowned never passes, however far back that was" {
-  expect passing(wordings([
-    "The results do not|We failed to|No trial could",
-    " |, however, |, in Norfolk, on average, ",
-    "show that|establish that|show whether",
-    " |: |, overall, |, in Norfolk, | Cora lodged and |, although Cora lodged, ",
-    "Avalon outyielded Brio.|Avalon lodged and outyielded Brio.",
-  ])) == []
+  expect passing(
+    ranked(),
+    wordings([
+      "The results do not|We failed to|No trial could",
+      " |, however, |, in Norfolk, on average, ",
+      "show that|establish that|show whether",
+      " |: |, overall, |, in Norfolk, | Cora lodged and |, although Cora lodged, ",
+      "Avalon outyielded Brio.|Avalon lodged and outyielded Brio.",
+    ]),
+  ) == []
 }
 
 test "no variety slips into a claim behind an observation" {
-  expect passing(wordings([
-    "Avalon outyielded Brio",
-    " but was well behind | and was short compared with |, which did well over |, which lodged, and ",
-    "Dunlin.|Elan.|landrace.|the others.|Harvest.",
-  ])) == []
-  expect passing(wordings([
-    "Avalon outyielded Brio",
-    ", as did Dunlin|, and so did Elan|, but not Dunlin|, but Dunlin beat Avalon",
-    " when drilled early.| when it lodged.",
-  ])) == []
+  expect passing(
+    ranked(),
+    wordings([
+      "Avalon outyielded Brio",
+      " but was well behind | and was short compared with |, which did well over |, which lodged, and ",
+      "Dunlin.|Elan.|landrace.|the others.|Harvest.",
+    ]),
+  ) == []
+  expect passing(
+    ranked(),
+    wordings([
+      "Avalon outyielded Brio",
+      ", as did Dunlin|, and so did Elan|, but not Dunlin|, but Dunlin beat Avalon",
+      " when drilled early.| when it lodged.",
+    ]),
+  ) == []
 }
 
 test "no rival that has left the table is taken for a remark" {
-  expect passing(wordings([
-    "Avalon outyielded |Avalon was 4 cm taller than |Dunlin was outyielded by ",
-    "|Brio and |Brio (5.0 t/ha) and |Brio, the control, and ",
-    "10.1|Harvest|landrace|Cora (late drilled)|Cora (infected)",
-    ".| in yield.|, which lodged.",
-  ])) == []
+  expect passing(
+    ranked(),
+    wordings([
+      "Avalon outyielded |Avalon was 4 cm taller than |Dunlin was outyielded by ",
+      "|Brio and |Brio (5.0 t/ha) and |Brio, the control, and ",
+      "10.1|Harvest|landrace|Cora (late drilled)|Cora (infected)",
+      ".| in yield.|, which lodged.",
+    ]),
+  ) == []
 }
 
 test "a claim is never checked on one measure when its sentence gives another" {
-  expect passing(wordings([
-    "In straw yield,|Straw yield:|Oil yield:|For oil,",
-    " | however, | in Norfolk, ",
-    "Avalon |Avalon, a newcomer, |Avalon lodged but ",
-    "outyielded Brio.",
-  ])) == []
-  expect passing(wordings([
-    "At maturity,|Maturity:|In terms of maturity,",
-    " | however, | in Norfolk, ",
-    "Avalon was later than Brio.",
-  ])) == []
-  expect passing(wordings([
-    "Avalon outyielded Brio|Avalon was the tallest and was higher than Brio",
-    " (straw yield 1.0)|, by 4.0 in straw yield|, however, with a straw yield of 1.0",
-    ".|, but lodged.",
-  ])) == []
+  expect passing(
+    ranked(),
+    wordings([
+      "In straw yield,|Straw yield:|Oil yield:|For oil,",
+      " | however, | in Norfolk, ",
+      "Avalon |Avalon, a newcomer, |Avalon lodged but ",
+      "outyielded Brio.",
+    ]),
+  ) == []
+  expect passing(
+    ranked(),
+    wordings([
+      "At maturity,|Maturity:|In terms of maturity,",
+      " | however, | in Norfolk, ",
+      "Avalon was later than Brio.",
+    ]),
+  ) == []
+  expect passing(
+    ranked(),
+    wordings([
+      "Avalon outyielded Brio|Avalon was the tallest and was higher than Brio",
+      " (straw yield 1.0)|, by 4.0 in straw yield|, however, with a straw yield of 1.0",
+      ".|, but lodged.",
+    ]),
+  ) == []
 }
 
 test "a point inside a sentence never hides the rest of it" {
-  expect passing(wordings([
-    "Brio was taller than Dunlin",
-    " by .7 cm| by 3 in.|...| (!)| (P < .05)",
-    " and Avalon.|, and Avalon too.| but not significantly.|, as was Elan.",
-  ])) == []
+  expect passing(
+    ranked(),
+    wordings([
+      "Brio was taller than Dunlin",
+      " by .7 cm| by 3 in.|...| (!)| (P < .05)",
+      " and Avalon.|, and Avalon too.| but not significantly.|, as was Elan.",
+    ]),
+  ) == []
 }
 
 test "a subject or a stage that isn't in the table is never replaced by one that is" {
-  expect passing(wordings([
-    "Avalon lodged, but |Avalon was the tallest, and |Avalon, a newcomer, lodged; ",
-    "10.1|101|Harvest|landrace",
-    " outyielded| still outyielded| was later than| yielded more than",
-    " Brio.",
-  ])) == []
-  expect passing(wordings([
-    "At harvest,|Harvest:|For establishment,|At flowering,|Avalon was harvested on 5 August and",
-    " Avalon was later than Brio.| was the latest.",
-  ])) == []
+  expect passing(
+    ranked(),
+    wordings([
+      "Avalon lodged, but |Avalon was the tallest, and |Avalon, a newcomer, lodged; ",
+      "10.1|101|Harvest|landrace",
+      " outyielded| still outyielded| was later than| yielded more than",
+      " Brio.",
+    ]),
+  ) == []
+  expect passing(
+    ranked(),
+    wordings([
+      "At harvest,|Harvest:|For establishment,|At flowering,|Avalon was harvested on 5 August and",
+      " Avalon was later than Brio.| was the latest.",
+    ]),
+  ) == []
 }
 
 // Otherwise a reader that doubted everything would pass the other tests.

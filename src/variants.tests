@@ -1,8 +1,7 @@
 import ./explain
 import ./results { Results }
 import ./review
-import ./trial { results_of, verdicts_on }
-import ./untrue { wordings }
+import ./trial { results_of, verdicts_on, wordings }
 
 // Avalon leads in the first column, and Dunlin in the second.
 fn two_columns(plain: Str, variant: Str) -> Results {

@@ -1,5 +1,5 @@
 // A Session runs the view with no terminal.
-import ./trial { control_csv, small_csv, trial_csv, trial_disk }
+import ./trial { control_csv, files, small_csv, trial_csv, trial_disk }
 
 with Fs, Disk, FileInfo, FileControl = trial_disk()
 
@@ -10,8 +10,6 @@ const end = "\x1b[F"
 const escape = "\x1b"
 const save = "\x13"
 const quit = "\x11"
-
-fn files() -> Paths { Paths { report: "report.txt", results: "results.csv" } }
 
 type Desk { app: App, session: ui.Session }
 
