@@ -1,4 +1,4 @@
-import ./trial { brief, corrected, trial }
+import ./trial { brief, corrected, trial, trial_csv }
 import ./vocabulary { Vocabulary }
 
 // Returns how a sentence of one clause is read, or why it can't be.
@@ -82,10 +82,10 @@ test "a comparison that could be taken two ways isn't read" {
 }
 
 test "a measure is only implied if one column fits" {
-  loaded = corrected("Protein (%)", "Maturity (days)")
+  loaded = corrected(trial_csv, "Protein (%)", "Maturity (days)")
   expect reading("Avalon was earlier than Brio.", loaded)
     == "Say which: Heading or Maturity (days)."
   expect reading("Avalon matured earlier than Brio.", loaded) == "Avalon lower Brio: Maturity"
-  expect reading("Avalon outyielded Brio.", corrected("Yield", "Straw yield"))
+  expect reading("Avalon outyielded Brio.", corrected(trial_csv, "Yield", "Straw yield"))
     == "It needs to name a column for yield."
 }

@@ -1,15 +1,15 @@
 import ./results { Results }
-import ./trial { control_trial, control_trial_with, outcome, verdicts_on, why }
+import ./trial { control_csv, control_trial, corrected, outcome, verdicts_on, why }
 
-fn two_controls() -> Results { control_trial_with("Dunlin", "Dunlin (Check)") }
+fn two_controls() -> Results { corrected(control_csv, "Dunlin", "Dunlin (Check)") }
 
-fn no_control() -> Results { control_trial_with("Brio (C)", "Brio") }
+fn no_control() -> Results { corrected(control_csv, "Brio (C)", "Brio") }
 
 test "a control is a variety whose name ends in one of the marks" {
   marked = each("Brio (C)", "Brio (c)", "Brio(Control)", "Brio (CHECK)", "Brio (late) (C)")
-  expect control_trial_with("Brio (C)", marked).controls() == [1]
+  expect corrected(control_csv, "Brio (C)", marked).controls() == [1]
   other = each("Brio (C2)", "Brio C", "Brio (C) late", "Control", "Mean (control)", "Brío")
-  expect control_trial_with("Brio (C)", other).controls().is_empty()
+  expect corrected(control_csv, "Brio (C)", other).controls().is_empty()
 }
 
 // X is the control.
@@ -59,7 +59,7 @@ test "the controls are a list of them all" {
   expect verdicts_on(text, control_trial()) == [:holds, :untrue, :holds]
   expect verdicts_on(
     text,
-    each(no_control(), control_trial_with("Dunlin,8.703", "Dunlin (Check),NA")),
+    each(no_control(), corrected(control_csv, "Dunlin,8.703", "Dunlin (Check),NA")),
   ) == [:uncheckable, :uncheckable, :uncheckable]
 }
 

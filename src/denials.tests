@@ -1,5 +1,5 @@
 import ./report { Report }
-import ./trial { control_trial_with, full_trial, verdicts_on, wordings }
+import ./trial { control_csv, corrected, full_trial, verdicts_on, wordings }
 
 test "a denial is read across “however”" {
   (text, verdict) = each(
@@ -12,7 +12,7 @@ test "a denial is read across “however”" {
 
 test "it's listed when a reload makes it false" {
   var report =
-    Report.new("Avalon did not, however, outyield Brio.", control_trial_with("9.862", "9.7"))
+    Report.new("Avalon did not, however, outyield Brio.", corrected(control_csv, "9.862", "9.7"))
   expect report.problems().is_empty()
   report.reload(full_trial())
   expect report.problems().map(finding => report.status(finding)) == ["no longer true"]

@@ -1,4 +1,4 @@
-import ./trial { corrected, trial }
+import ./trial { corrected, trial, trial_csv }
 
 const link = `{Brio | Height (cm) | 0}`
 
@@ -34,7 +34,7 @@ test "a new line matches the report's others" {
 test "undo takes back a word at a time, and leaves a reload alone" {
   var editor = at_end_of("")
   for letter in "so far".chars { editor.insert("{letter}") }
-  editor.reload(corrected("9.45", "9.5"))
+  editor.reload(corrected(trial_csv, "9.45", "9.5"))
   editor.undo()
   expect editor.report.text == "so " and editor.report.loaded.figure(0, 0, 2) == "9.50"
   editor.redo()

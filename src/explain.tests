@@ -1,7 +1,7 @@
-import ./trial { corrected, results_of, trial, why }
+import ./trial { corrected, results_of, trial, trial_csv, why }
 
 test "a verdict comes with its unrounded evidence" {
-  expect why("Avalon outyielded Brio.", corrected("9.45", "9.449"))
+  expect why("Avalon outyielded Brio.", corrected(trial_csv, "9.45", "9.449"))
     == "Yield (t/ha): Avalon higher than Brio? Avalon 9.449, Brio 9.1: gap 0.349, threshold 0.35."
   expect why("Avalon was earlier than Cora.", trial())
     == "Heading: Avalon earlier than Cora? Avalon 2026-06-02, Cora 2026-06-03: gap 1, threshold 2."
@@ -25,7 +25,7 @@ test "the evidence is the pair that decides" {
 
 test "an uncheckable claim says what's missing" {
   expect why("Brio had the highest protein.", trial()).ends_with("Cora has no result.")
-  expect why("Avalon outyielded Brio.", corrected("0.35", ""))
+  expect why("Avalon outyielded Brio.", corrected(trial_csv, "0.35", ""))
     .ends_with("The column has no threshold.")
   expect why("A had the highest yield.", results_of("Variety,Yield\nA,1\nLSD,1"))
     .ends_with("no other variety.")

@@ -1,5 +1,7 @@
 import ./figures
-import ./trial { control_trial, control_trial_with, explanation, results_of, trial, verdicts_on }
+import ./trial {
+  control_csv, control_trial, corrected, explanation, results_of, trial, verdicts_on,
+}
 import ./explain
 
 test "a link can be a gap or a percent, from the unrounded results" {
@@ -12,7 +14,7 @@ test "a link can be a gap or a percent, from the unrounded results" {
     (`{Avalon vs Dunlin | Heading | 0}`, "7"),
     (`{CONTROLS%VS avalon|yield (t/ha)|1}`, "4.5"),
   )
-  loaded = each(control_trial(), control_trial_with("\nLSD (5%),0.35,3.8,2,0.45", ""))
+  loaded = each(control_trial(), corrected(control_csv, "\nLSD (5%),0.35,3.8,2,0.45", ""))
   expect figures.render(link, loaded) == shown and verdicts_on(link, loaded).is_empty()
 }
 
@@ -31,18 +33,20 @@ test "one that can't be worked out is missing, and the explanation says why" {
     (`{Avalon vs Cora | Oil | 1}`, "The table has no column for Oil."),
     (`{controls | Yield (t/ha) | 1}`, "The table has no row for controls."),
   )
-  loaded = control_trial_with("90.3", "0")
+  loaded = corrected(control_csv, "90.3", "0")
   expect figures.render(link, loaded) == "[missing]"
   expect explanation(link, loaded) == [(:uncheckable, reason)]
 }
 
 test "controls is the mean of them all, and needs each one's result" {
   link = `{Avalon % of controls | Yield (t/ha) | 1}`
-  two = control_trial_with("Dunlin", "Dunlin (Check)")
+  two = corrected(control_csv, "Dunlin", "Dunlin (Check)")
   expect figures.render(link, two) == "108.9"
   expect figures.render(`{Avalon vs controls | Heading | 1}`, two) == "5.5"
-  lacking =
-    each(control_trial_with("Dunlin,8.703", "Dunlin (Check),NA"), control_trial_with(" (C)", ""))
+  lacking = each(
+    corrected(control_csv, "Dunlin,8.703", "Dunlin (Check),NA"),
+    corrected(control_csv, " (C)", ""),
+  )
   expect figures.render(link, lacking) == "[missing]"
 }
 

@@ -1,7 +1,10 @@
 // An everyday comparison of a variety is uncheckable, whatever the variety is called, whether or
 // not it's in the table, and wherever the line breaks. The words here are those of README.md.
 import ./review
-import ./trial { explanation, results_of, small_csv, verdicts_on, wordings, wrappings }
+import ./trial {
+  corrected, corrected_csv, explanation, results_of, small_csv, small_trial, verdicts_on, wordings,
+  wrappings,
+}
 
 const verbs = """
   beat|beats|has beaten|is beating|outperform|outperforms|outperformed|is outperforming|out-performed
@@ -46,13 +49,13 @@ fn is_uncheckable(text: Str, loaded: Results) -> Bool {
 test "every everyday comparison of a variety is uncheckable" {
   name = each("Cora", "101", "A", "x7", "Red Fife", "St. Ives", "Superior")
   rows = each(name, "Elan", "{name} (C),1,1,1\n{name} (D)", "Trial mean,1,1,1\n{name}")
-  loaded = results_of(small_csv.replace("Cora", rows))
+  loaded = corrected(small_csv, "Cora", rows)
   texts = comparisons().map(text => text.replace("X", name))
   expect texts.filter(text => not is_uncheckable(text, loaded)) == []
 }
 
 test "a line break doesn't hide one" {
-  loaded = results_of(small_csv.replace("Cora", each("Cora", "Elan")))
+  loaded = corrected(small_csv, "Cora", each("Cora", "Elan"))
   texts = comparisons().flat_map(text => wrappings(text.replace("X", "Cora")))
   expect texts.filter(text => not is_uncheckable(text, loaded)) == []
 }
@@ -106,13 +109,13 @@ test "nor if they're used as a name from the table" {
       "For Avalon, the least significant difference was 0.35.",
     ),
   )
-  expect not is_uncheckable(text, results_of(small_csv.replace(row, name)))
-  expect is_uncheckable(text, results_of(small_csv))
+  expect not is_uncheckable(text, corrected(small_csv, row, name))
+  expect is_uncheckable(text, small_trial())
 }
 
 test "a name doesn't hide the same word when it compares" {
   loaded =
-    results_of(small_csv.replace("Cora", "Superior").replace("LSD", "Least significant difference"))
+    corrected(corrected_csv(small_csv, "Cora", "Superior"), "LSD", "Least significant difference")
   text = each(
     "Superior was superior.",
     "There was no significant difference between Avalon and Brio.",
@@ -122,7 +125,7 @@ test "a name doesn't hide the same word when it compares" {
 }
 
 test "a false claim stays false beside any of them" {
-  loaded = results_of(small_csv)
+  loaded = small_trial()
   for text in wordings([
     "Brio was ",
     adjectives.replace("\n", "|"),
@@ -143,7 +146,7 @@ test "the explanation quotes the words, and suggests a wording that's checked" {
     ("Cora was on a\npar with Brio.", "on a par"),
     ("Cora yielded above Brio.", "above"),
   )
-  loaded = results_of(small_csv)
+  loaded = small_trial()
   [(:uncheckable, line)] = explanation(text, loaded) else panic("it has one line")
   [_, quoted_words, suggested] =
     line.split_text("“").map(part => part.cut_text("”").0) else panic("it has two quotations")
@@ -153,6 +156,6 @@ test "the explanation quotes the words, and suggests a wording that's checked" {
 }
 
 test "an echo of an everyday comparison is uncheckable too" {
-  expect verdicts_on("Cora beat Avalon. So did Brio.", results_of(small_csv))
+  expect verdicts_on("Cora beat Avalon. So did Brio.", small_trial())
     == [:uncheckable, :uncheckable]
 }

@@ -1,5 +1,5 @@
 import ./results { Results }
-import ./trial { corrected, results_of, trial }
+import ./trial { corrected, results_of, trial, trial_csv }
 
 const avalon = 0
 const brio = 1
@@ -23,7 +23,7 @@ test "a gap that just meets the threshold is a difference" {
 }
 
 test "a gap that only meets it after rounding is not" {
-  loaded = corrected("9.45", "9.4499999999999999")
+  loaded = corrected(trial_csv, "9.45", "9.4499999999999999")
   expect on_yield(pair(avalon, :higher, brio), loaded) is :untrue
   expect on_yield(pair(avalon, :similar, brio), loaded) is :holds
 }
@@ -36,23 +36,24 @@ test "a tie is similar, even with a threshold of 0" {
 
 test "the highest has a meaningful lead over every other variety" {
   expect on_yield(highest([avalon]), trial()) is :holds
-  expect on_yield(highest([avalon]), corrected("8.92", "9.2")) is :untrue
+  expect on_yield(highest([avalon]), corrected(trial_csv, "8.92", "9.2")) is :untrue
   expect on_yield(highest([avalon, brio, cora]), trial()) is :holds
   expect on_yield(highest([avalon, brio]), trial()) is :untrue
 }
 
 test "a mean or a statistic isn't a rival" {
-  expect on_yield(highest([avalon]), corrected(each("8.9675", "3.1"), each("99", ""))) is :holds
+  expect on_yield(highest([avalon]), corrected(trial_csv, each("8.9675", "3.1"), each("99", "")))
+    is :holds
 }
 
 test "a missing result or threshold makes a claim uncheckable, and its opposite too" {
-  loaded = corrected(each("9.45", "9.10", "0.35"), "")
+  loaded = corrected(trial_csv, each("9.45", "9.10", "0.35"), "")
   stated = Claim { ..pair(avalon, each(Relation.all), brio), is_negated: each(true, false) }
   expect on_yield(stated, loaded) is :uncheckable
 }
 
 test "any variety's missing result makes highest uncheckable" {
-  expect on_yield(highest([each(avalon, cora)]), corrected("8.40", "NA")) is :uncheckable
+  expect on_yield(highest([each(avalon, cora)]), corrected(trial_csv, "8.40", "NA")) is :uncheckable
 }
 
 test "a variety isn't the highest of one" {

@@ -2,7 +2,7 @@
 import sockets { FakeSignals }
 import system { FakeDisk, FakeEnv, FakeLog, FakeStdin, FakeStdout }
 import unix { FakeStderr, FakeTerminal }
-import ./trial { small_csv, trial_disk }
+import ./trial { corrected_csv, small_csv, trial_disk }
 
 with Env = FakeEnv { vars: Map(), arguments: ["report.txt", "results.csv"] },
   Fs, Disk, FileInfo, FileControl = trial_disk(),
@@ -14,6 +14,15 @@ with Env = FakeEnv { vars: Map(), arguments: ["report.txt", "results.csv"] },
   Terminal = FakeTerminal.new()
 
 fn has_logged(text: Str) -> Bool { Log.lines.any(line => line.contains(text)) }
+
+// Returns the exit code of --print.
+fn run_print(text: Str, csv: Str) -> u8 {
+  run_as_written()
+  Env.arguments.push("--print")
+  Fs.files["results.csv"] = copy csv.bytes
+  Fs.files["report.txt"] = copy text.bytes
+  main()
+}
 
 test "a new report is written and saved, and the terminal is put back" {
   run_as_written()  // If a key were lost, the program would rightly keep running.
@@ -90,14 +99,6 @@ test "--print doesn't pass a sentence whose results have gone, or that it only h
   expect main() == 1 and Stderr.bytes.contains("uncheckable: {sentence}")
 }
 
-fn print_small_trial(text: Str, withdrawn: Str = "NA") -> u8 {
-  run_as_written()
-  Env.arguments.push("--print")
-  Fs.files["results.csv"] = small_csv.replace(withdrawn, "NA").into_bytes()
-  Fs.files["report.txt"] = copy text.bytes
-  main()
-}
-
 test "--print writes a broken link as it is, and lists it" {
   text = each(
     `Avalon yielded {Avalon | Yield (t/ha)} t/ha.`,
@@ -106,7 +107,7 @@ test "--print writes a broken link as it is, and lists it" {
     `Avalon yielded Avalon | Yield (t/ha) | 1} t/ha.`,
     "Avalon yielded \{Avalon | Yield\n(t/ha) | 1} t/ha.",
   )
-  expect print_small_trial(text) == 1 and Stdout.out == text
+  expect run_print(text, small_csv) == 1 and Stdout.out == text
   expect Stderr.bytes.contains("uncheckable: {text.replace("\n", " ")}\n  ? A link is broken")
 }
 
@@ -118,7 +119,7 @@ test "braces or bars by themselves aren't a broken link" {
     ),
     (`| Avalon | {Avalon | Yield (t/ha) | 1} |`, "| Avalon | 9.9 |"),
   )
-  expect print_small_trial(text) == 0 and Stdout.out == printed
+  expect run_print(text, small_csv) == 0 and Stdout.out == printed
 }
 
 test "--print leaves the marks out, and doesn't take them for broken links" {
@@ -126,14 +127,15 @@ test "--print leaves the marks out, and doesn't take them for broken links" {
     (`| It rained.{dismissed} | {Avalon | Yield (t/ha) | 1} |`, "| It rained. | 9.9 |"),
     (`It gave {Avalon{dismissed} | Yield (t/ha) | 1}.`, "It gave 9.9."),
   )
-  expect print_small_trial(text) == 0 and Stdout.out == printed
+  expect run_print(text, small_csv) == 0 and Stdout.out == printed
 }
 
 test "--print doesn't report a dismissed sentence" {
   second = each("", `{dismissed}`)
-  exit_code = print_small_trial(
+  exit_code = run_print(
     `Disease pressure was lower than in 2025.{dismissed} Avalon outyielded Brio. Avalon ({Avalon | Yield (t/ha) | 1} t/ha) will be tested again later this year.`
-      + second
+      + second,
+    small_csv,
   )
   last = "Avalon (9.9 t/ha) will be tested again later this year."
   expect Stdout.out == "Disease pressure was lower than in 2025. Avalon outyielded Brio. {last}"
@@ -147,21 +149,27 @@ test "--print doesn't report a dismissed sentence" {
 
 test "no mark makes --print pass a false claim or a broken link" {
   text = each("Cora outyielded Avalon.", `Avalon yielded {Avalon | Yield (t/ha)} t/ha.`)
-  expect print_small_trial(text + `{dismissed}`) == 1 and Stdout.out == text
+  expect run_print(text + `{dismissed}`, small_csv) == 1 and Stdout.out == text
   expect Stderr.bytes.contains(text)
 }
 
 test "no mark makes --print pass a missing figure" {
   text =
     `Avalon ({Avalon | Yield (t/ha) | 1} t/ha) will be tested again later this year.{dismissed}`
-  expect print_small_trial(text, withdrawn: "9.862") == 1
+  expect run_print(text, corrected_csv(small_csv, "9.862", "NA")) == 1
   expect Stderr.bytes.contains("uncheckable: Avalon ([missing] t/ha) will be")
 }
 
 test "nor a claim that has lost a result or its threshold" {
   sentence = "Avalon outyielded Brio, although disease pressure was lower than in 2025."
-  (withdrawn, exit_code) =
-    each(("NA", 0), ("9.862", 1), ("9.417", 1), ("0.35", 1), ("8.9", 0), ("88.3", 0))
-  expect print_small_trial(sentence + `{dismissed}`, withdrawn) == exit_code
+  (csv, exit_code) = each(
+    (small_csv, 0),
+    (corrected_csv(small_csv, "9.862", "NA"), 1),
+    (corrected_csv(small_csv, "9.417", "NA"), 1),
+    (corrected_csv(small_csv, "0.35", "NA"), 1),
+    (corrected_csv(small_csv, "8.9", "NA"), 0),
+    (corrected_csv(small_csv, "88.3", "NA"), 0),
+  )
+  expect run_print(sentence + `{dismissed}`, csv) == exit_code
   expect Stderr.bytes.contains("uncheckable: {sentence}") == (exit_code == 1)
 }

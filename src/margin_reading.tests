@@ -1,7 +1,7 @@
 import ./explain
 import ./judge { Verdict }
 import ./report { Report }
-import ./trial { control_trial, control_trial_with, explanation, results_of, verdicts_on, why }
+import ./trial { control_csv, control_trial, corrected, explanation, results_of, verdicts_on, why }
 
 test "a right margin is true" {
   text = each(
@@ -118,14 +118,14 @@ test "after a reload, a typed margin is no longer true, and a linked one follows
   var report = Report.new(text, control_trial())
   expect report.findings.map(finding => report.status(finding)) == ["true", "true"]
 
-  report.reload(control_trial_with("9.862", "10.1"))
+  report.reload(corrected(control_csv, "9.862", "10.1"))
   expect report.findings.map(finding => "{report.status(finding)}: {report.wording(finding)}") == [
     "no longer true: Avalon outyielded Brio by 0.4 t/ha.",
     "true: Avalon outyielded the control by 0.7 t/ha.",
   ]
   expect explain.lines(report.findings[0], report.loaded)[0].1.ends_with("is 0.7, not 0.4.")
 
-  report.reload(control_trial_with("9.862", "9.7"))
+  report.reload(corrected(control_csv, "9.862", "9.7"))
   expect report.findings.map(finding => report.status(finding))
     == ["no longer true", "no longer true"]
   expect report.text == text

@@ -1,5 +1,5 @@
 import ./results { Results }
-import ./trial { control_trial, control_trial_with }
+import ./trial { control_csv, control_trial, corrected }
 
 const avalon = 0
 const brio = 1
@@ -49,13 +49,13 @@ test "a percent is of the rival or the subject, which has to be above zero" {
   of_rival = Margin { ..by("13"), scale: :percent_of_rival }
   of_subject = Margin { ..by("12"), scale: :percent_of_subject }
   expect on_yield(stated, [of_rival, of_subject], control_trial()) is :holds
-  expect on_yield(stated, [by("7"), of_rival], control_trial_with("8.703", "0")) is :uncheckable
+  expect on_yield(stated, [by("7"), of_rival], corrected(control_csv, "8.703", "0")) is :uncheckable
 }
 
 test "a right margin doesn't make up for the threshold, or for a missing result" {
   expect on_yield(above(brio, [cora]), [by("0.1")], control_trial()) is :untrue
   expect on_yield(above(brio, [avalon]), [by("0.4")], control_trial()) is :untrue
-  lacking = control_trial_with(each("0.35", "8.703"), "NA")
+  lacking = corrected(control_csv, each("0.35", "8.703"), "NA")
   margin = Margin { ..by("0.4"), scope: :only(brio) }
   expect on_yield(above(avalon, [brio, dunlin]), [margin], lacking) is :uncheckable
 }

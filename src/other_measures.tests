@@ -1,4 +1,4 @@
-import ./trial { control_trial_with, full_trial, verdicts_on }
+import ./trial { control_csv, corrected, full_trial, verdicts_on }
 
 test "a claim about two measures is uncheckable, though a year or a figure follows one" {
   text = each(
@@ -72,7 +72,7 @@ test "nor does a year or a figure hide a measure that leads up to a claim" {
     "Straw yield in 2026: Avalon outyielded Brio.",
     "Brio yielded 9.4 t/ha and had a straw yield of 12.4, both higher than Avalon.",
   )
-  expect verdicts_on(text, control_trial_with("Protein (%)", "Straw yield")) == [:uncheckable]
+  expect verdicts_on(text, corrected(control_csv, "Protein (%)", "Straw yield")) == [:uncheckable]
 }
 
 // Otherwise a reader that doubted every second measure would pass the tests above.

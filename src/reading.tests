@@ -1,5 +1,5 @@
 import ./sentences
-import ./trial { brief, corrected, outcome, trial }
+import ./trial { brief, corrected, outcome, trial, trial_csv }
 import ./vocabulary { Vocabulary }
 
 // Returns each claim in the sentence, or "?" for one that can't be read.
@@ -137,7 +137,7 @@ test "a claim isn't moved to another row or column because its own has gone" {
 }
 
 test "a claim isn't checked on one measure if it's introduced by another" {
-  loaded = corrected("Protein (%)", "Straw yield")
+  loaded = corrected(trial_csv, "Protein (%)", "Straw yield")
   expect claims_in(each("In straw yield,", "Straw yield:") + " Avalon outyielded Brio.", loaded)
     == ["?"]
 }
@@ -278,7 +278,7 @@ test "a variety that leaves the table is never dropped from a claim, or taken fo
   (text, expected) = each(understood)
   gone = each("Avalon", "Brio", "Cora", "KWS Dune")
   before = expected.split_text("; ").list()
-  after = claims_in(text, corrected(gone, "Elan"))
+  after = claims_in(text, corrected(trial_csv, gone, "Elan"))
   expect after.has("?") or not expected.contains(gone)
   expect after.all(read => read == "?" or (before.has(read) and not read.contains(gone)))
 }
@@ -347,7 +347,7 @@ test "nor is a variety that has left the table" {
     "Avalon outyielded Brio and 10.1.",
     "Avalon outyielded Brio (late drilled).",
   )
-  expect claims_in(text, corrected("Brio", "Brio (early drilled)")) == ["?"]
+  expect claims_in(text, corrected(trial_csv, "Brio", "Brio (early drilled)")) == ["?"]
 }
 
 test "an aside doesn't hide the measure that a claim is about" {
@@ -355,7 +355,7 @@ test "an aside doesn't hide the measure that a claim is about" {
     "In straw yield, however, Avalon outyielded Brio.",
     "Avalon outyielded Brio (straw yield 5.1 vs. 4.2).",
   )
-  expect claims_in(text, corrected("Protein (%)", "Straw yield")) == ["?"]
+  expect claims_in(text, corrected(trial_csv, "Protein (%)", "Straw yield")) == ["?"]
 }
 
 test "a claim isn't moved if what has gone was called 10.1 or Harvest" {

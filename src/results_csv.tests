@@ -1,4 +1,4 @@
-import ./trial { corrected, results_of, trial }
+import ./trial { corrected, results_of, trial, trial_csv }
 
 fn refusal(text: [u8]) -> Text {
   _ = parse(text) catch e { return e.reason }
@@ -30,20 +30,20 @@ test "numbers and dates are shown rounded, and kept whole" {
 }
 
 test "a missing result isn't a zero" {
-  loaded = corrected("9.45", each("", " ", "NA", "n/a", "-", "*", "."))
+  loaded = corrected(trial_csv, "9.45", each("", " ", "NA", "n/a", "-", "*", "."))
   expect loaded.columns[0].value(0) is none and loaded.warnings.is_empty()
 }
 
 test "a cell that can't be read is missing, with a warning" {
-  loaded = corrected("9.45", "9.45a")
+  loaded = corrected(trial_csv, "9.45", "9.45a")
   expect loaded.columns[0].value(0) is none
   expect loaded.warnings
     == ["Avalon, Yield (t/ha): “9.45a” can't be read, so it counts as missing."]
-  expect corrected("2026-06-02", each("153", "2026-02-30")).columns[2].value(0) is none
+  expect corrected(trial_csv, "2026-06-02", each("153", "2026-02-30")).columns[2].value(0) is none
 }
 
 test "a threshold that's negative, absent or not a number is missing" {
-  expect corrected("0.35", each("-0.35", "", "NS")).columns[0].threshold is none
+  expect corrected(trial_csv, "0.35", each("-0.35", "", "NS")).columns[0].threshold is none
   expect results_of("Variety,Yield\nA,1").warnings
     == ["There's no LSD row, so no claim can be checked."]
 }

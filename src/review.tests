@@ -1,4 +1,4 @@
-import ./trial { corrected, results_of, small_csv, trial, verdicts_on }
+import ./trial { corrected, results_of, small_csv, small_trial, trial, trial_csv, verdicts_on }
 
 test "each sentence with a claim gets a verdict" {
   text = "It rained. Avalon outyielded Brio. Brio outyielded Cora. Brio had more protein than Cora."
@@ -53,7 +53,7 @@ test "the places that a figure shows make no difference" {
   places = each(0..=6)
   text = "Avalon (\{Avalon | Yield (t/ha) | {places}}) outyielded Brio (\{Brio | Yield (t/ha) | {places}})."
   expect verdicts_on(text, trial()) == [:holds]
-    and verdicts_on(text, corrected("9.45", "9.449")) == [:untrue]
+    and verdicts_on(text, corrected(trial_csv, "9.45", "9.449")) == [:untrue]
 }
 
 type Tenths = Int where 0 <= it <= 6
@@ -131,29 +131,27 @@ test "an everyday comparison is uncheckable, whether it's true or false" {
     "Cora yielded above the trial mean.",
     "Zora was the top yielder.",
   )
-  expect verdicts_on(text, results_of(small_csv)) == [:uncheckable]
+  expect verdicts_on(text, small_trial()) == [:uncheckable]
 }
 
 test "an everyday word isn't listed unless it may compare a variety" {
   text = each("The best plots were sown in October.", "Avalon is described below.")
-  expect verdicts_on(text, results_of(small_csv)).is_empty()
+  expect verdicts_on(text, small_trial()).is_empty()
 }
 
 test "an everyday comparison doesn't hide a false claim" {
   text = "Brio was the best, but Cora outyielded Avalon."
-  expect verdicts_on(text, results_of(small_csv)) == [:untrue]
+  expect verdicts_on(text, small_trial()) == [:untrue]
 }
 
 test "a variety called Superior isn't a comparison" {
-  loaded = results_of(small_csv.replace("Cora", "Superior"))
+  loaded = corrected(small_csv, "Cora", "Superior")
   expect verdicts_on("Avalon outyielded Superior.", loaded) == [:holds]
   expect verdicts_on("Superior was sown in October.", loaded).is_empty()
 }
 
 fn with_bare_units(first: Str) -> Results {
-  results_of(
-    small_csv.replace("Yield (t/ha),Height (cm),Protein (%)", "{first},\"Height, cm\",Protein %")
-  )
+  corrected(small_csv, "Yield (t/ha),Height (cm),Protein (%)", "{first},\"Height, cm\",Protein %")
 }
 
 test "a unit without brackets doesn't hide its column" {
@@ -237,5 +235,5 @@ test "no variety is dropped from the ranking because its name is like a summary'
 
 test "a word between above or below and its variety doesn't hide the comparison" {
   text = "Cora ranked below only Avalon. Cora yielded above the control, Brio."
-  expect verdicts_on(text, results_of(small_csv)) == [:uncheckable, :uncheckable]
+  expect verdicts_on(text, small_trial()) == [:uncheckable, :uncheckable]
 }

@@ -1,7 +1,7 @@
-import ./trial { corrected, trial }
+import ./trial { corrected, trial, trial_csv }
 
 fn texts(text: Str) -> List<Text> {
-  split(text, Vocabulary.new(corrected("Cora", "St. Ives")))
+  split(text, Vocabulary.new(corrected(trial_csv, "Cora", "St. Ives")))
     .map(sentence => text[sentence.start..sentence.end])
 }
 

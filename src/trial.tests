@@ -38,27 +38,28 @@ pub const control_csv = """
   LSD (5%),0.35,3.8,2,0.45
   """
 
-pub fn control_trial() -> Results { results_of(control_csv) }
-
-// Returns that trial with one piece of its CSV replaced.
-pub fn control_trial_with(before: Str, after: Str) -> Results {
-  if not control_csv.contains(before) { panic("the trial doesn't have {before}") }
-  results_of(control_csv.replace(before, after))
-}
-
-// That trial with nothing missing.
-pub fn full_trial() -> Results { control_trial_with("NA", "11.83") }
-
 pub fn results_of(text: Str) -> Results {
   results_csv.parse(text) catch e { panic("{e.reason}") }
 }
 
 pub fn trial() -> Results { results_of(trial_csv) }
 
-// Returns the trial with one piece of its CSV replaced.
-pub fn corrected(before: Str, after: Str) -> Results {
-  if not trial_csv.contains(before) { panic("the trial doesn't have {before}") }
-  results_of(trial_csv.replace(before, after))
+pub fn small_trial() -> Results { results_of(small_csv) }
+
+pub fn control_trial() -> Results { results_of(control_csv) }
+
+// That trial with nothing missing.
+pub fn full_trial() -> Results { corrected(control_csv, "NA", "11.83") }
+
+// Returns a table with one piece replaced. A bare `replace` would do nothing if the piece weren't
+// there, and the test would go on with the wrong table.
+pub fn corrected_csv(csv: Str, before: Str, after: Str) -> Text {
+  if not csv.contains(before) { panic("the table doesn't have {before}") }
+  csv.replace(before, after)
+}
+
+pub fn corrected(csv: Str, before: Str, after: Str) -> Results {
+  results_of(corrected_csv(csv, before, after))
 }
 
 pub fn files() -> Paths { Paths { report: "report.txt", results: "results.csv" } }

@@ -1,5 +1,5 @@
 // A Session runs the view with no terminal.
-import ./trial { control_csv, files, small_csv, trial_csv, trial_disk }
+import ./trial { control_csv, corrected_csv, files, small_csv, trial_csv, trial_disk }
 
 with Fs, Disk, FileInfo, FileControl = trial_disk()
 
@@ -10,6 +10,8 @@ const end = "\x1b[F"
 const escape = "\x1b"
 const save = "\x13"
 const quit = "\x11"
+
+fn write_results(csv: Str) { Fs.files["results.csv"] = copy csv.bytes }
 
 type Desk { app: App, session: ui.Session }
 
@@ -125,7 +127,7 @@ test "Tab completes a figure from the sentence, or from what's typed" {
 }
 
 test "Tab completes a margin" {
-  Fs.files["results.csv"] = copy control_csv.bytes
+  write_results(control_csv)
   var desk = desk_with("")
   screen = desk.press("Avalon outyielded Brio by \t\r t/ha.")
   expect desk.text() == `Avalon outyielded Brio by {Avalon vs Brio (C) | Yield (t/ha) | 2} t/ha.`
@@ -152,10 +154,6 @@ test "nothing is inserted without a match, or after Esc" {
 const reload = "\x12"
 const draft = `Avalon ({Avalon | Yield (t/ha) | 1}) outyielded Brio. Brio was the tallest.`
 
-fn correct(before: Str, after: Str) {
-  Fs.files["results.csv"] = trial_csv.replace(before, after).into_bytes()
-}
-
 fn Desk.wait(edit self) -> Text {
   @session.advance(watch_interval)
   @press("")
@@ -164,7 +162,7 @@ fn Desk.wait(edit self) -> Text {
 test "a reload updates the figures, lists the sentences, and keeps the words and the cursor" {
   var desk = desk_with(draft)
   _ = desk.press("So ")
-  correct("9.45,88", "9.2,NA")
+  write_results(corrected_csv(trial_csv, "9.45,88", "9.2,NA"))
   screen = desk.press(reload)
   expect screen.contains(
     "Reloaded: 1 figure changed, 1 sentence no longer true, 1 no longer checkable."
@@ -177,9 +175,9 @@ test "a reload updates the figures, lists the sentences, and keeps the words and
 
 test "a changed file is reloaded by itself, once it has settled" {
   var desk = desk_with(draft)
-  correct("9.45", "9")
+  write_results(corrected_csv(trial_csv, "9.45", "9"))
   expect desk.wait().contains("(9.5)")
-  correct("9.45", "9.2")
+  write_results(corrected_csv(trial_csv, "9.45", "9.2"))
   expect desk.wait().contains("(9.5)")
   expect desk.wait().contains("no longer true: Avalon (9.2)")
   expect desk.press(reload).contains("haven't changed") and not desk.app.is_modified()
@@ -188,7 +186,7 @@ test "a changed file is reloaded by itself, once it has settled" {
 test "results that can't be used leave the earlier ones, with a warning that stays" {
   var desk = desk_with(draft)
   if each(true, false) {
-    correct("Brio", "Avalon")
+    write_results(corrected_csv(trial_csv, "Brio", "Avalon"))
   } else {
     _ = Fs.files.swap_remove("results.csv")
   }
@@ -197,7 +195,7 @@ test "results that can't be used leave the earlier ones, with a warning that sta
   screen = desk.press(right)
   expect screen.contains("Showing the earlier results: can't") and screen.contains("(9.5)")
 
-  correct("9.45", each("9.45", "9.6"))
+  write_results(each(trial_csv, corrected_csv(trial_csv, "9.45", "9.6")))
   _ = desk.wait()
   expect not desk.wait().contains("earlier results")
 }
@@ -205,7 +203,7 @@ test "results that can't be used leave the earlier ones, with a warning that sta
 test "a reload under the open picker doesn't change what's chosen" {
   var desk = desk_with("")
   _ = desk.press("\tbrio height")
-  correct("Avalon,9.45,88,2026-06-02,11.2\n", "")
+  write_results(corrected_csv(trial_csv, "Avalon,9.45,88,2026-06-02,11.2\n", ""))
   _ = desk.wait()
   _ = desk.wait()
   _ = desk.press("\r")
@@ -298,7 +296,7 @@ test "whatever happens, no one's work is lost and the screen follows the results
       }
       :reloads(tenths) => {
         shown = "{tenths / 10}.{tenths % 10}"
-        correct("9.45", shown)
+        write_results(corrected_csv(trial_csv, "9.45", shown))
         _ = desk.press(escape)
         screen = desk.press(reload)
         expect desk.text() == before and screen.contains("Avalon ({shown}) outyielded")
@@ -316,21 +314,21 @@ test "whatever happens, no one's work is lost and the screen follows the results
 }
 
 fn Desk.reload_with(edit self, csv: Str) -> Text {
-  Fs.files["results.csv"] = copy csv.bytes
+  write_results(csv)
   @press(reload)
 }
 
 test "a warning names a variety that has left, until she sees the results or it's back" {
-  Fs.files["results.csv"] = copy small_csv.bytes
+  write_results(small_csv)
   var desk = desk_with("Brio had the highest yield.")
   expect desk.press("").contains("✗ not true: Brio")
 
   warning = "No longer among the varieties: Avalon."
-  without_avalon = small_csv.replace("Avalon,9.862,88.3,11.24\n", "")
+  without_avalon = corrected_csv(small_csv, "Avalon,9.862,88.3,11.24\n", "")
   screen = desk.reload_with(without_avalon)
   expect screen.contains("1 true  0 not true") and screen.contains(warning)
   expect desk.press("{end} Sown").contains(warning)
-  expect desk.reload_with(without_avalon.replace("11.83", "11.9")).contains(warning)
+  expect desk.reload_with(corrected_csv(without_avalon, "11.83", "11.9")).contains(warning)
 
   if each(true, false) {
     _ = desk.press(table)
@@ -368,7 +366,7 @@ fn table_without(left_out: Mask) -> Text {
 // The report names no variety, so any name on the screen is from a warning.
 test "she's told of just the varieties that have left since she opened the results" (steps: Steps) {
   var csv = table_without(0), seen = Set.of(entries)
-  Fs.files["results.csv"] = copy csv.bytes
+  write_results(csv)
   var desk = desk_with("")
   for step in steps {
     match step {
@@ -381,7 +379,7 @@ test "she's told of just the varieties that have left since she opened the resul
         _ = desk.press(key)
         if key == table { seen = Set.of(entries.filter(name => csv.contains(name))) }
         csv = table_without(left_out)
-        Fs.files["results.csv"] = copy csv.bytes
+        write_results(csv)
         _ = desk.wait()
         _ = desk.wait()
       }
@@ -404,7 +402,7 @@ test "she's told of just the varieties that have left since she opened the resul
 }
 
 test "the latest to leave are named first, and a name that's only respelled hasn't left" {
-  Fs.files["results.csv"] = table_without(0).into_bytes()
+  write_results(table_without(0))
   var desk = desk_with("")
   expect not desk.reload_with(table_without(0).upper_ascii()).contains("No longer")
   _ = desk.reload_with(table_without(0))
@@ -472,7 +470,7 @@ const alarm = "Disease pressure was lower than in 2025."
 const other_sentences = ` Avalon outyielded Brio. Avalon ({Avalon | Yield (t/ha) | 1} t/ha) will be tested again later this year.`
 
 fn desk_with_control(text: Str) -> Desk {
-  Fs.files["results.csv"] = copy control_csv.bytes
+  write_results(control_csv)
   desk_with(text)
 }
 
@@ -497,7 +495,7 @@ test "false alarms are dismissed, and stay so after reopening and a reload" {
   expect screen.contains("1 true  0 not true  0 uncheckable  2 dismissed")
     and screen.contains("None.")
 
-  reloaded = reopened.reload_with(control_csv.replace("9.862", "9.7"))
+  reloaded = reopened.reload_with(corrected_csv(control_csv, "9.862", "9.7"))
   expect reloaded.contains("no longer true: Avalon outyielded Brio.")
   expect reloaded.contains("(9.7") and reloaded.contains("2 dismissed")
   expect reopened.listed() == ["Avalon outyielded Brio."]
@@ -556,7 +554,7 @@ test "where two sentences touch, Ctrl-D is for the one that Ctrl-N went to" {
 
 test "a dismissed sentence is listed for as long as its figure is missing" {
   sentence = `Avalon ({Avalon | Yield (t/ha) | 1} t/ha) will be tested again later this year.`
-  withdrawn = control_csv.replace("9.862", "NA")
+  withdrawn = corrected_csv(control_csv, "9.862", "NA")
   var desk = desk_with_control("{sentence}\{dismissed}")
   expect desk.listed().is_empty()
   expect desk.reload_with(withdrawn).lines()[0].trim().ends_with("0 not true  1 uncheckable")
