@@ -8,7 +8,7 @@ import ./picker { Picker }
 import ./reference { TablePosition }
 import ./storage { Paths }
 
-const watch_interval = 500ms
+pub const watch_interval = 500ms
 
 // On a screen any shorter, the page needs all the room.
 const min_rows_for_checks = 10

@@ -1,36 +1,11 @@
-// A Session runs the view with no terminal.
-import ./trial { control_csv, corrected_csv, files, small_csv, trial_csv, trial_disk }
+import ./desks {
+  Desk, backspace, desk_with, desk_with_control, dismiss, down, draft, end, end_of_report, escape,
+  help, interrupt, left, next_problem, page_down, page_up, previous_problem, quit, redo, reload,
+  right, save, table, undo, up, write_results,
+}
+import ./trial { control_csv, corrected_csv, small_csv, trial_csv, trial_disk }
 
 with Fs, Disk, FileInfo, FileControl = trial_disk()
-
-const up = "\x1b[A"
-const down = "\x1b[B"
-const left = "\x1b[D"
-const end = "\x1b[F"
-const escape = "\x1b"
-const save = "\x13"
-const quit = "\x11"
-
-fn write_results(csv: Str) { Fs.files["results.csv"] = copy csv.bytes }
-
-type Desk { app: App, session: ui.Session }
-
-fn desk_with(text: Str) -> Desk {
-  Fs.files["report.txt"] = copy text.bytes
-  var desk = Desk { app: storage.open(files()), session: ui.Session.new((80, 24)) }
-  _ = desk.press("")
-  desk
-}
-
-// Returns the text on the screen after these keys.
-fn Desk.press(edit self, keys: Str) -> Text {
-  @session.send_keys(keys)
-  @session
-    .render((edit provider) => with ui.View = edit provider { show(edit @app, files()) })
-    .text()
-}
-
-fn Desk.text(self) -> Text { @app.editor.report.text }
 
 test "a figure is shown as its value, and saved as its link" {
   var desk = desk_with(`Brio was {Brio | Height (cm) | 0}`)
@@ -48,15 +23,15 @@ test "Up and Down keep their column across a short line" {
 
 test "the page follows the cursor" {
   var desk = desk_with("first\n{"\n".repeat(99)}last")
-  screen = desk.press("\x1b[1;5F")
+  screen = desk.press(end_of_report)
   expect screen.contains("last") and not screen.contains("first")
 }
 
 test "quitting asks about unsaved work" {
   var desk = desk_with("")
-  expect desk.press("a" + each(quit, "\x03")).contains("Save your changes?")
+  expect desk.press("a" + each(quit, interrupt)).contains("Save your changes?")
   _ = desk.press("x")
-  _ = desk.press(each(escape, "\x03"))
+  _ = desk.press(each(escape, interrupt))
   expect not desk.session.has_quit()
 
   (answer, kept) = each(("y", "a"), ("n", ""))
@@ -78,9 +53,6 @@ test "two editors don't overwrite each other unasked" {
   expect Fs.files["report.txt"] == "two"
 }
 
-const next_problem = "\x0e"
-const previous_problem = "\x10"
-
 test "a claim is checked as it's typed" {
   var desk = desk_with("")
   screen = desk.press("Avalon outyielded Brio")
@@ -92,11 +64,7 @@ test "a claim is checked as it's typed" {
 
 test "a false claim stands out in the text, even without color" {
   var desk = desk_with("Title\nBrio was the tallest and was the latest.")
-  frame = desk.session.render((edit provider) => with ui.View = edit provider {
-    show(edit desk.app, files())
-  })
-
-  expect ui.highlighted_text(frame).lines()[1..] == ["latest"]
+  expect ui.highlighted_text(desk.frame()).lines()[1..] == ["latest"]
 }
 
 test "the figure at the cursor shows its unrounded value" {
@@ -114,8 +82,6 @@ test "every sentence on a long list can be reached" {
   screen = desk.press(previous_problem)
   expect screen.contains("(7-9 of 9)") and screen.contains("Cora 81, Brio 95")
 }
-
-const right = "\x1b[C"
 
 test "Tab completes a figure from the sentence, or from what's typed" {
   var desk = desk_with("")
@@ -146,17 +112,9 @@ test "the arrows choose a figure and its places" {
 test "nothing is inserted without a match, or after Esc" {
   var desk = desk_with("")
   expect desk.press("\toats\r").contains("Insert a figure")
-  _ = desk.press(each(escape, "\x03"))
+  _ = desk.press(each(escape, interrupt))
   _ = desk.press("a")
   expect desk.text() == "a"
-}
-
-const reload = "\x12"
-const draft = `Avalon ({Avalon | Yield (t/ha) | 1}) outyielded Brio. Brio was the tallest.`
-
-fn Desk.wait(edit self) -> Text {
-  @session.advance(watch_interval)
-  @press("")
 }
 
 test "a reload updates the figures, lists the sentences, and keeps the words and the cursor" {
@@ -210,9 +168,6 @@ test "a reload under the open picker doesn't change what's chosen" {
   expect desk.text() == `{Brio | Height (cm) | 0}`
 }
 
-const table = "\x14"
-const help = "\x1bOP"
-
 test "the table shows the unrounded results, and scrolls sideways" {
   var desk = desk_with("")
   screen = desk.press(table)
@@ -232,7 +187,7 @@ const any_keys: List<Str> = [
   " ",
   "\r",
   "\t",
-  "\x7f",
+  backspace,
   "y",
   "Brio outyielded Cora.",
   "小",
@@ -251,10 +206,10 @@ const any_keys: List<Str> = [
   previous_problem,
   dismiss,
   "Cora beat Brio.",
-  "\x1a",
-  "\x19",
-  "\x1b[5~",
-  "\x1b[6~",
+  undo,
+  redo,
+  page_up,
+  page_down,
 ]
 
 type Side = Int where 0 <= it <= 40
@@ -311,11 +266,6 @@ test "whatever happens, no one's work is lost and the screen follows the results
       return
     }
   }
-}
-
-fn Desk.reload_with(edit self, csv: Str) -> Text {
-  write_results(csv)
-  @press(reload)
 }
 
 test "a warning names a variety that has left, until she sees the results or it's back" {
@@ -384,7 +334,7 @@ test "she's told of just the varieties that have left since she opened the resul
         _ = desk.wait()
       }
       :spoils_results => _ = desk.reload_with("")
-      :presses(pick) => _ = desk.press(["a", "\x7f", "\x1a", save, reload, next_problem][pick % 6])
+      :presses(pick) => _ = desk.press(["a", backspace, undo, save, reload, next_problem][pick % 6])
       :opens_results => {
         _ = desk.press(table)
         seen = Set.of(entries.filter(name => csv.contains(name)))
@@ -427,13 +377,6 @@ test "marks earlier in the report don't put the list, the reasons or Tab out of 
   expect desk.text().ends_with(`by {Avalon vs Brio | Yield (t/ha) | 2}`)
 }
 
-fn Desk.dimmed(edit self, line: Size) -> Text {
-  frame =
-    @session.render((edit provider) => with ui.View = edit provider { show(edit @app, files()) })
-
-  frame.runs()[line].filter(run => run.style.dim).map(run => run.text).join("")
-}
-
 test "a dismissed sentence is dimmed and counted by itself, unless it's false or broken" {
   (sentence, counts, dimmed) = each(
     ("Cora beat Brio.", "1 true  0 not true  0 uncheckable  1 dismissed", "Cora beat Brio.⊘"),
@@ -463,21 +406,8 @@ test "Ctrl-N and Ctrl-P skip a dismissed sentence" {
   }
 }
 
-const dismiss = "\x04"
-const undo = "\x1a"
-const redo = "\x19"
 const alarm = "Disease pressure was lower than in 2025."
 const other_sentences = ` Avalon outyielded Brio. Avalon ({Avalon | Yield (t/ha) | 1} t/ha) will be tested again later this year.`
-
-fn desk_with_control(text: Str) -> Desk {
-  write_results(control_csv)
-  desk_with(text)
-}
-
-fn Desk.listed(self) -> List<Text> {
-  report = @app.editor.report
-  report.problems().map(finding => report.wording(finding))
-}
 
 test "false alarms are dismissed, and stay so after reopening and a reload" {
   var desk = desk_with_control(alarm + other_sentences)
@@ -490,7 +420,7 @@ test "false alarms are dismissed, and stay so after reopening and a reload" {
 
   _ = desk.press(next_problem + dismiss + save + quit)
   expect desk.session.has_quit()
-  var reopened = Desk { app: storage.open(files()), session: ui.Session.new((80, 24)) }
+  var reopened = Desk.open()
   screen = reopened.press("")
   expect screen.contains("1 true  0 not true  0 uncheckable  2 dismissed")
     and screen.contains("None.")
@@ -505,7 +435,7 @@ test "a dismissal is undone and redone, lasts through an edit, and is taken back
   var desk = desk_with_control(alarm + other_sentences)
   expect not desk.press(dismiss + undo).contains("dismissed") and desk.listed()[0] == alarm
   expect desk.press(redo).contains("1 dismissed")
-  expect desk.press("{left}{left}\x7f4").contains("1 dismissed") and desk.listed().size == 1
+  expect desk.press("{left}{left}{backspace}4").contains("1 dismissed") and desk.listed().size == 1
 
   reworded = alarm.replace("2025", "2024")
   _ = desk.press(dismiss + save)
@@ -533,7 +463,7 @@ test "typing goes on after the mark, and is undone apart from it" {
   expect desk.text() == `Cora beat Brio{dismissed} too.`
   _ = desk.press(undo + undo)
   expect desk.text() == `Cora beat Brio{dismissed}`
-  _ = desk.press(each(undo, "\x7f"))
+  _ = desk.press(each(undo, backspace))
   expect desk.text() == "Cora beat Brio" and desk.listed().size == 1
 }
 
