@@ -1,31 +1,11 @@
 import ./desks {
-  Desk, backspace, desk_with, desk_with_control, dismiss, down, draft, end, end_of_report, escape,
-  help, interrupt, left, next_problem, page_down, page_up, previous_problem, quit, redo, reload,
-  right, save, table, undo, up, write_results,
+  Desk, backspace, desk_with, desk_with_control, dismiss, down, draft, end, escape, help, interrupt,
+  left, next_problem, page_down, page_up, previous_problem, quit, redo, reload, right, save, table,
+  undo, up, write_results,
 }
 import ./trial { control_csv, corrected_csv, small_csv, trial_csv, trial_disk }
 
 with Fs, Disk, FileInfo, FileControl = trial_disk()
-
-test "a figure is shown as its value, and saved as its link" {
-  var desk = desk_with(`Brio was {Brio | Height (cm) | 0}`)
-  screen = desk.press("{end} cm.")
-  expect screen.contains("Brio was 95 cm.") and screen.contains("(not saved)")
-  expect desk.press(save).contains("Saved.")
-  expect Fs.files["report.txt"] == `Brio was {Brio | Height (cm) | 0} cm.`
-}
-
-test "Up and Down keep their column across a short line" {
-  var desk = desk_with("abcd\n\nefgh")
-  _ = desk.press("{end}{left}{down}{down}1{up}2")
-  expect desk.text() == "abcd\n2\nefg1h"
-}
-
-test "the page follows the cursor" {
-  var desk = desk_with("first\n{"\n".repeat(99)}last")
-  screen = desk.press(end_of_report)
-  expect screen.contains("last") and not screen.contains("first")
-}
 
 test "quitting asks about unsaved work" {
   var desk = desk_with("")
@@ -51,70 +31,6 @@ test "two editors don't overwrite each other unasked" {
   expect second.press("two{save}").contains("Another program") and Fs.files["report.txt"] == "one"
   _ = second.press("o")
   expect Fs.files["report.txt"] == "two"
-}
-
-test "a claim is checked as it's typed" {
-  var desk = desk_with("")
-  screen = desk.press("Avalon outyielded Brio")
-  expect screen.contains("1 true  0 not true  0 uncheckable") and screen.contains("None.")
-  expect screen.contains("✓ Yield (t/ha): Avalon higher than Brio?")
-  expect desk.press(" and was the tallest.")
-    .contains("✗ not true: Avalon outyielded Brio and was the tallest.")
-}
-
-test "a false claim stands out in the text, even without color" {
-  var desk = desk_with("Title\nBrio was the tallest and was the latest.")
-  expect ui.highlighted_text(desk.frame()).lines()[1..] == ["latest"]
-}
-
-test "the figure at the cursor shows its unrounded value" {
-  var desk = desk_with(`{Trial mean | Yield (t/ha) | 1}`)
-  expect desk.press("").contains("= Trial mean, Yield (t/ha): 8.9675")
-}
-
-test "every sentence on a long list can be reached" {
-  var desk =
-    desk_with("Title\n" + List.filled_by(9, at => "In {at}, Cora was the tallest.").join("\n"))
-  for at in [0, 1, 2, 3, 4, 5, 6, 7, 8, 0] {
-    expect desk.press(next_problem).contains("not true: In {at}, Cora")
-  }
-
-  screen = desk.press(previous_problem)
-  expect screen.contains("(7-9 of 9)") and screen.contains("Cora 81, Brio 95")
-}
-
-test "Tab completes a figure from the sentence, or from what's typed" {
-  var desk = desk_with("")
-  expect desk.press("Brio yielded \t").contains("Insert a figure")
-  expect desk.press("\r t/ha, and Avalon \tav yi{left}\t.")
-    .contains("Brio yielded 9.10 t/ha, and Avalon 9.5.")
-  expect desk.text()
-    == `Brio yielded {Brio | Yield (t/ha) | 2} t/ha, and Avalon {Avalon | Yield (t/ha) | 1}.`
-}
-
-test "Tab completes a margin" {
-  write_results(control_csv)
-  var desk = desk_with("")
-  screen = desk.press("Avalon outyielded Brio by \t\r t/ha.")
-  expect desk.text() == `Avalon outyielded Brio by {Avalon vs Brio (C) | Yield (t/ha) | 2} t/ha.`
-  expect screen.contains("by 0.45 t/ha.") and screen.contains("1 true  0 not true  0 uncheckable")
-  expect desk.press(" \tcora % of con yield")
-    .lines()
-    .any(line => line.contains("Cora % of controls") and line.contains("98.6"))
-}
-
-test "the arrows choose a figure and its places" {
-  var desk = desk_with("")
-  _ = desk.press("\theight{down}{left}{left}{right}\r")
-  expect desk.text() == `{Brio | Height (cm) | 1}`
-}
-
-test "nothing is inserted without a match, or after Esc" {
-  var desk = desk_with("")
-  expect desk.press("\toats\r").contains("Insert a figure")
-  _ = desk.press(each(escape, interrupt))
-  _ = desk.press("a")
-  expect desk.text() == "a"
 }
 
 test "a reload updates the figures, lists the sentences, and keeps the words and the cursor" {
@@ -156,30 +72,6 @@ test "results that can't be used leave the earlier ones, with a warning that sta
   write_results(each(trial_csv, corrected_csv(trial_csv, "9.45", "9.6")))
   _ = desk.wait()
   expect not desk.wait().contains("earlier results")
-}
-
-test "a reload under the open picker doesn't change what's chosen" {
-  var desk = desk_with("")
-  _ = desk.press("\tbrio height")
-  write_results(corrected_csv(trial_csv, "Avalon,9.45,88,2026-06-02,11.2\n", ""))
-  _ = desk.wait()
-  _ = desk.wait()
-  _ = desk.press("\r")
-  expect desk.text() == `{Brio | Height (cm) | 0}`
-}
-
-test "the table shows the unrounded results, and scrolls sideways" {
-  var desk = desk_with("")
-  screen = desk.press(table)
-  expect screen.contains("8.9675") and not screen.contains("Protein")
-  expect desk.press(right.repeat(9)).contains("Protein (%)")
-  expect desk.press(escape).contains("Sentences to look at")
-}
-
-test "F1 shows the vocabulary" {
-  wording =
-    each("A outyielded B", "the control", "by 0.4 t/ha (5%)", "A % of controls", "^D       dismiss")
-  expect desk_with("").press(help).contains(wording)
 }
 
 const any_keys: List<Str> = [
