@@ -46,6 +46,39 @@ fn is_uncheckable(text: Str, loaded: Results) -> Bool {
   verdicts_on(text, loaded).has(:uncheckable)
 }
 
+test "an everyday comparison is uncheckable, whether it's true or false" {
+  text = each(
+    "Cora beat Avalon.",
+    "Avalon beat Cora.",
+    "Cora had the best yield.",
+    "Cora did not differ significantly from Avalon in yield.",
+    "Cora yielded above the trial mean.",
+    "Zora was the top yielder.",
+  )
+  expect verdicts_on(text, small_trial()) == [:uncheckable]
+}
+
+test "an everyday word isn't listed unless it may compare a variety" {
+  text = each("The best plots were sown in October.", "Avalon is described below.")
+  expect verdicts_on(text, small_trial()).is_empty()
+}
+
+test "an everyday comparison doesn't hide a false claim" {
+  text = "Brio was the best, but Cora outyielded Avalon."
+  expect verdicts_on(text, small_trial()) == [:untrue]
+}
+
+test "a variety called Superior isn't a comparison" {
+  loaded = corrected(small_csv, "Cora", "Superior")
+  expect verdicts_on("Avalon outyielded Superior.", loaded) == [:holds]
+  expect verdicts_on("Superior was sown in October.", loaded).is_empty()
+}
+
+test "a word between above or below and its variety doesn't hide the comparison" {
+  text = "Cora ranked below only Avalon. Cora yielded above the control, Brio."
+  expect verdicts_on(text, small_trial()) == [:uncheckable, :uncheckable]
+}
+
 test "every everyday comparison of a variety is uncheckable" {
   name = each("Cora", "101", "A", "x7", "Red Fife", "St. Ives", "Superior")
   rows = each(name, "Elan", "{name} (C),1,1,1\n{name} (D)", "Trial mean,1,1,1\n{name}")

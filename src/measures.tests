@@ -1,5 +1,6 @@
+import ./figures
 import ./results { Results }
-import ./trial { results_of, verdicts_on }
+import ./trial { corrected, results_of, small_csv, verdicts_on }
 
 // Avalon leads Brio in every column.
 fn table_of(headings: [Str]) -> Results {
@@ -8,6 +9,21 @@ fn table_of(headings: [Str]) -> Results {
     ((name, value)) => "{name}{",{value}".repeat(headings.size)}"
   )
   results_of("Variety,{quoted}\n{rows.join("\n")}")
+}
+
+fn with_bare_units(first: Str) -> Results {
+  corrected(small_csv, "Yield (t/ha),Height (cm),Protein (%)", "{first},\"Height, cm\",Protein %")
+}
+
+test "a unit without brackets doesn't hide its column" {
+  loaded = with_bare_units("Yield t/ha")
+  text = "Avalon outyielded Brio. Avalon had the highest yield. Brio was taller than Avalon."
+  expect verdicts_on(text, loaded) == [:holds, :holds, :holds]
+  expect verdicts_on("Cora outyielded Brio.", loaded) == [:untrue]
+  expect figures.render(`{Avalon | Yield t/ha | 1} {Avalon | Yield (t/ha) | 1}`, loaded)
+    == "9.9 [missing]"
+  expect verdicts_on("Avalon outyielded Brio.", with_bare_units("Straw yield t/ha"))
+    == [:uncheckable]
 }
 
 const labels: List<Str> = [

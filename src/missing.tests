@@ -2,7 +2,7 @@
 // depends on the table, so these tests read each sentence both with its results and without them.
 import ./results { Results }
 import ./review
-import ./trial { Outcome, outcome, results_of }
+import ./trial { Outcome, outcome, results_of, verdicts_on }
 
 // A variety's name can look like a number, an article, two sentences or another variety.
 const names: List<Str> = ["Cora", "101", "A", "x7", "Red Fife", "St. Ives", "Avalon 2", "Brio (C2)"]
@@ -154,6 +154,17 @@ test "each kind of name can be read while it's in the table" {
     claims: ["{name} higher Brio: Protein", "Avalon higher Brio+{name}: Yield"],
     passes: true,
   }
+}
+
+test "a result that isn't in the table isn't made up from one that looks like it" {
+  (text, heading) = each(
+    ("Avalon was later than Brio.", "Plant height at 60 DAS (cm)"),
+    ("Avalon had a higher seed yield than Brio.", "Tuber yield"),
+    ("Avalon had a higher maturity score than Brio.", "Days to maturity"),
+    ("Avalon outyielded the trial mean.", "Yield"),
+  )
+  loaded = results_of("Variety,{heading}\nAvalon,9\nBrio,5\nMean (controls),5\nLSD,1")
+  expect verdicts_on(text, loaded) == [:uncheckable]
 }
 
 // Each heading, and a claim that's about it and none of the others.

@@ -62,6 +62,9 @@ pub fn corrected(csv: Str, before: Str, after: Str) -> Results {
   results_of(corrected_csv(csv, before, after))
 }
 
+// A generated result. There are few of them, so that ties are common.
+pub type Tenths = Int where 0 <= it <= 6
+
 pub fn files() -> Paths { Paths { report: "report.txt", results: "results.csv" } }
 
 pub fn trial_disk() -> FakeDisk {
