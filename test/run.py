@@ -11,6 +11,9 @@ import termios
 import threading
 from pathlib import Path
 
+TABLE = "Variety,Yield (t/ha)\nAvalon,9.45\nBrio,9.10\nLSD,0.35\n"
+DISMISS, QUIT, RELOAD, SAVE = "\x04", "\x11", "\x12", "\x13"
+
 report, results = Path("report.txt"), Path("results.csv")
 
 
@@ -31,7 +34,9 @@ class Editor:
             assert select.select([self.keyboard], [], [], 60)[0], (expected, drawn)
             drawn += os.read(self.keyboard, 65536)
 
-    def finish(self):
+    def quit(self):
+        """Returns the exit code."""
+        os.write(self.keyboard, QUIT.encode())
         try:
             while os.read(self.keyboard, 65536):
                 pass
@@ -40,42 +45,58 @@ class Editor:
         return self.process.wait(60)
 
 
-results.write_text("Variety,Yield (t/ha)\nAvalon,9.45\nBrio,9.10\nLSD,0.35\n")
-editor = Editor()
-editor.press("Avalon outyielded Brio.\x13", "Saved.")
-results.write_text(results.read_text().replace("9.45", "9.44"))
-editor.press("", "longer")
-os.write(editor.keyboard, b"\x11")
-assert editor.finish() == 0
-assert report.read_text() == "Avalon outyielded Brio."
+def a_new_report_is_saved_and_follows_the_results():
+    results.write_text(TABLE)
+    editor = Editor()
+    editor.press("Avalon outyielded Brio." + SAVE, "Saved.")
+    results.write_text("Variety,Yield (t/ha)\nAvalon,9.44\nBrio,9.10\nLSD,0.35\n")
+    editor.press("", "longer")
+    assert editor.quit() == 0
+    assert report.read_text() == "Avalon outyielded Brio."
 
-# Closing the terminal keeps what was typed.
-editor = Editor()
-editor.press("*", "saved")
-os.close(editor.keyboard)
-editor.process.send_signal(signal.SIGHUP)
-editor.process.wait(60)
-assert report.read_text() == "*Avalon outyielded Brio."
 
-# The terminal passes Ctrl-D on as a key, and not as the end of the input.
-kept = report.read_text()
-report.write_text("Avalon beat Brio.")
-editor = Editor()
-editor.press("\x04\x13", "Saved.")
-os.write(editor.keyboard, b"\x11")
-assert editor.finish() == 0
-assert report.read_text() == "Avalon beat Brio.{dismissed}"
-report.write_text(kept)
+def closing_the_terminal_keeps_what_was_typed():
+    results.write_text(TABLE)
+    report.write_text("Avalon outyielded Brio.")
+    editor = Editor()
+    editor.press("*", "saved")
+    os.close(editor.keyboard)
+    editor.process.send_signal(signal.SIGHUP)
+    editor.process.wait(60)
+    assert report.read_text() == "*Avalon outyielded Brio."
 
-# Results from a named pipe can only be read once, so the editor mustn't wait to read them again.
-table = results.read_text()
-results.unlink()
-os.mkfifo(results)
-threading.Thread(target=results.write_text, args=[table], daemon=True).start()
-editor = Editor()
-try:
-    editor.press("\x12", "earlier")
-    editor.press("!\x13", "Saved.")
-finally:
-    editor.process.kill()
-assert report.read_text() == "!*Avalon outyielded Brio."
+
+def ctrl_d_is_a_key_and_not_the_end_of_the_input():
+    results.write_text(TABLE)
+    report.write_text("Avalon beat Brio.")
+    editor = Editor()
+    editor.press(DISMISS + SAVE, "Saved.")
+    assert editor.quit() == 0
+    assert report.read_text() == "Avalon beat Brio.{dismissed}"
+
+
+def a_reload_does_not_wait_to_read_a_named_pipe_again():
+    os.mkfifo(results)
+    threading.Thread(target=results.write_text, args=[TABLE], daemon=True).start()
+    report.write_text("Avalon outyielded Brio.")
+    editor = Editor()
+    try:
+        editor.press(RELOAD, "earlier")
+        editor.press("!" + SAVE, "Saved.")
+    finally:
+        editor.process.kill()
+    assert report.read_text() == "!Avalon outyielded Brio."
+
+
+# Each test starts in an empty folder of its own.
+top = Path.cwd()
+for test in [
+    a_new_report_is_saved_and_follows_the_results,
+    closing_the_terminal_keeps_what_was_typed,
+    ctrl_d_is_a_key_and_not_the_end_of_the_input,
+    a_reload_does_not_wait_to_read_a_named_pipe_again,
+]:
+    folder = top / test.__name__
+    folder.mkdir()
+    os.chdir(folder)
+    test()
