@@ -10,7 +10,7 @@ test "the usual ways to write a number are read" {
   expect exact_text(number("100")) == "100" and exact_text(0) == "0"
 }
 
-test "anything else is refused" {
+test "text that isn't a plain number is refused" {
   expect parse(each("", "-", ".", "9.4a", "1,200", "1.2.3", "--1", "-+1", "1e", "e5", "NaN"))
     is none
 }

@@ -8,7 +8,7 @@ fn reading(text: Str, loaded: Results) -> Text {
   brief(read(text, clause, Context {}, loaded) catch doubt { return doubt.reason }, loaded)
 }
 
-test "the ways to say that one yielded more" {
+test "each way to say that one variety yielded more is read alike" {
   text = each(
     "Avalon outyielded Brio.",
     "Avalon (9.4 t/ha) significantly out-yielded the control Brio by 0.3 t/ha.",
@@ -22,7 +22,7 @@ test "the ways to say that one yielded more" {
   expect reading(text, trial()) == "Avalon higher Brio: Yield"
 }
 
-test "the other comparisons" {
+test "each kind of comparison is read with its varieties and its measure" {
   (text, expected) = each(
     ("Brio was outyielded by Avalon.", "Brio lower Avalon: Yield"),
     ("Brio had less protein than the mean.", "Brio lower Trial mean: Protein"),

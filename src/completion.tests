@@ -49,12 +49,12 @@ test "vs or % after part of a name offers gaps and percents" {
   expect links(query, "", control_trial()).map(link => link.markup()) == [expected]
 }
 
-test "they follow the cells, with the sentence's measure first" {
+test "gaps and percents follow the cells, with the sentence's measure first" {
   expect offered("av %", "Brio was taller than ")[..2]
     == [`{Avalon | Protein (%) | 1}`, `{Avalon % vs Brio | Height (cm) | 1}`]
 }
 
-test "none is offered that could never be shown, or before a name is typed" {
+test "no gap or percent is offered that could never be shown, or before a name is typed" {
   query = each("vs", "yield vs", "av vs av", "av vs lsd", "av vs con", "av % of br heading")
   expect offered(query, "").is_empty()
 }
@@ -67,7 +67,7 @@ test "each pair of different names is offered once" {
     == "A1-B1 1, A1-A2 3, A1-A3 (C) 7, A1-controls 7, A2-A1 3, A2-B1 2, A2-A3 (C) 4, A2-controls 4, A3 (C)-A1 7, A3 (C)-B1 6, A3 (C)-A2 4, A3 (C)-controls 0"
 }
 
-test "the last of millions can be reached" {
+test "the last of millions of choices can be reached" {
   rows = List.filled_by(500, at => "Line {at}{",1".repeat(20)}").join("\n")
   loaded = results_of("Variety,{List.filled_by(20, at => "Score {at}").join(",")}\n{rows}")
   found = choices("l %", "", loaded)
@@ -85,7 +85,7 @@ test "after a claim about two varieties and by, their gap comes first" {
   expect links("", text, control_trial())[0].markup() == expected
 }
 
-test "otherwise just the cells are offered" {
+test "just the cells are offered where no claim awaits a gap" {
   text = each(
     "Avalon outyielded Brio ",
     "Dunlin was outyielded by ",

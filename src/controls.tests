@@ -47,7 +47,7 @@ test "the control is read just as its name would be" {
     == outcome(wording.replace("X", "Brio"), control_trial())
 }
 
-test "with none or several, a claim about the control is uncheckable" {
+test "with no control or several, a claim about the control is uncheckable" {
   text = each(mentions).replace("X", "the control")
   expect verdicts_on(text, each(no_control(), two_controls())).has(:uncheckable)
 }
@@ -87,7 +87,7 @@ test "the control can be named after it" {
   expect verdicts_on("Avalon outyielded the control, Brio.", control_trial()) == [:holds]
 }
 
-test "other uses of the word aren't taken for the control" {
+test "“control” in a longer phrase isn't taken for the control" {
   text = each(
     "Avalon outyielded the control mean.",
     "Avalon outyielded the mean of the controls.",

@@ -10,7 +10,7 @@ test "a denial is read across “however”" {
   expect verdicts_on(text, full_trial()).map(found => found.name) == [verdict]
 }
 
-test "it's listed when a reload makes it false" {
+test "an interrupted denial is listed when a reload makes it false" {
   var report =
     Report.new("Avalon did not, however, outyield Brio.", corrected(control_csv, "9.862", "9.7"))
   expect report.problems().is_empty()
@@ -18,7 +18,7 @@ test "it's listed when a reload makes it false" {
   expect report.problems().map(finding => report.status(finding)) == ["no longer true"]
 }
 
-test "a false denial doesn't pass with another interruption" {
+test "a false denial doesn't pass with an interruption such as “on average”" {
   text = each(
     "Brio was not, on average, taller than Cora.",
     "Avalon did not, in 2026, outyield Brio.",
@@ -87,7 +87,7 @@ test "“however” makes no difference to a denial, wherever it stands" {
   expect changed_by(each(", however, ", ",\nhowever, ")) == []
 }
 
-test "any other interruption leaves its verdict alone, or makes it uncheckable" {
+test "an interruption leaves a denial's verdict alone, or makes it uncheckable" {
   interruption = each(
     wordings([", ", "on average|in 2026|in Norfolk|at 88 cm|therefore|though|as yet|so far", ", "])
       + wordings([", ", "in 2025 and in 2026|although drilled early|but Cora did|like Cora", ", "])

@@ -69,7 +69,7 @@ test "where two sentences touch, Ctrl-D is for the one that Ctrl-N went to" {
   expect desk.press(next_problem + dismiss).contains("0 uncheckable  2 dismissed")
 }
 
-test "anywhere else, there's nothing to dismiss" {
+test "outside an uncheckable sentence, there's nothing to dismiss" {
   three = "Avalon outyielded Brio. Brio outyielded Cora. The site was drilled in October."
   (text, at) = each((three, 3), (three, 27), (three, 50), ("", 0), ("{alarm}\n", 41))
   var desk = desk_with_control(text)

@@ -31,7 +31,7 @@ test "an uncheckable claim says what's missing" {
     .ends_with("no other variety.")
 }
 
-test "so does a missing figure" {
+test "a missing figure says whether it lacks its row, its column or its result" {
   expect why(`{Elan | Heading | 0}`, trial()) == "The table has no row for Elan."
   expect why(`{Cora | Oil | 0}`, trial()) == "The table has no column for Oil."
   expect why(`{Cora | Protein (%) | 0}`, trial()) == "Cora has no result for Protein (%)."

@@ -25,7 +25,7 @@ test "a figure is missing if its result, its row or its unit has gone" {
   expect render(`{Avalon | Yield (t/ha) | 1}`, loaded) == "[missing]"
 }
 
-test "other braces are words" {
+test "braces that don't make a whole link are words" {
   text = each(`{}`, `{a | b}`, `{a | b | 7}`, `{ | b | 1}`, `{a | b | 1`, "\{a |\n b | 1}", `}{`)
   expect render(text, trial()) == text
   expect render(`{{Brio | Height (cm) | 0}}`, trial()) == `{95}`

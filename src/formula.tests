@@ -18,7 +18,7 @@ test "a link can be a gap or a percent, from the unrounded results" {
   expect figures.render(link, loaded) == shown and verdicts_on(link, loaded).is_empty()
 }
 
-test "one that can't be worked out is missing, and the explanation says why" {
+test "a gap or a percent that can't be worked out is missing, and the explanation says why" {
   (link, reason) = each(
     (`{Avalon vs Cora | Protein (%) | 1}`, "Cora has no result for Protein (%)."),
     (`{Avalon % of Dunlin | Heading | 0}`, "There's no percent of a date."),
@@ -50,11 +50,11 @@ test "controls is the mean of them all, and needs each one's result" {
   expect figures.render(link, lacking) == "[missing]"
 }
 
-test "a mean can be a side" {
+test "a mean can be one side of a gap" {
   expect figures.render(`{Avalon vs Trial mean | Yield (t/ha) | 3}`, trial()) == "0.483"
 }
 
-test "a real row comes first, even if its result is missing" {
+test "a real row comes before a gap of the same name, even if its result is missing" {
   loaded = results_of("Variety,Yield\nA,9\nB (C),5\nControls,7\nA vs B (C),1\nB (C) vs A,NA")
   text = `{A vs controls | Yield | 0} {A vs B (C) | Yield | 0} {B (C) vs A | Yield | 0}`
   expect figures.render(text, loaded) == "2 1 [missing]"

@@ -87,7 +87,7 @@ test "every everyday comparison of a variety is uncheckable" {
   expect texts.filter(text => not is_uncheckable(text, loaded)) == []
 }
 
-test "a line break doesn't hide one" {
+test "a line break doesn't hide an everyday comparison" {
   loaded = corrected(small_csv, "Cora", each("Cora", "Elan"))
   texts = comparisons().flat_map(text => wrappings(text.replace("X", "Cora")))
   expect texts.filter(text => not is_uncheckable(text, loaded)) == []
@@ -104,7 +104,7 @@ test "above and below are noticed however they lead on to a variety or a mean" {
 }
 
 // Otherwise a reader that listed every sentence would pass the tests above.
-test "the same words aren't listed if they compare no variety" {
+test "words such as “best” and “below” aren't listed if they compare no variety" {
   loaded = results_of(small_csv + each("", "\nTrial mean,9,88,11"))
   text = each(
     "Best results came from early sowing.",
@@ -130,7 +130,7 @@ test "the same words aren't listed if they compare no variety" {
   expect review.findings(text, loaded).is_empty()
 }
 
-test "nor if they're used as a name from the table" {
+test "a word such as “best” isn't listed if it's used as a name from the table" {
   (row, name, text) = each(
     ("Cora", "Top Gun", "Avalon outyielded Top Gun."),
     ("Cora", "Best (C)", "Best was the shortest."),
@@ -157,7 +157,7 @@ test "a name doesn't hide the same word when it compares" {
   expect is_uncheckable(text, loaded)
 }
 
-test "a false claim stays false beside any of them" {
+test "a false claim stays false beside any everyday comparison" {
   loaded = small_trial()
   for text in wordings([
     "Brio was ",

@@ -22,7 +22,7 @@ test "a gap that just meets the threshold is a difference" {
   expect on_yield(pair(avalon, :similar, brio), trial()) is :untrue
 }
 
-test "a gap that only meets it after rounding is not" {
+test "a gap that only meets the threshold after rounding isn't a difference" {
   loaded = corrected(trial_csv, "9.45", "9.4499999999999999")
   expect on_yield(pair(avalon, :higher, brio), loaded) is :untrue
   expect on_yield(pair(avalon, :similar, brio), loaded) is :holds

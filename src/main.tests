@@ -54,7 +54,7 @@ test "a report that isn't text is left alone" {
   expect main() == 2 and has_logged("can't read the report") and Fs.files["report.txt"] == [0xff]
 }
 
-test "it won't start without results that it can use" {
+test "the editor won't start without results that it can use" {
   run_as_written()
   Fs.files["results.csv"] = []
   expect main() == 2 and has_logged("can't use the results: it's empty")
@@ -66,7 +66,7 @@ test "the results can't be the report" {
   expect main() == 2 and has_logged("different files")
 }
 
-test "it says so if there's no terminal" {
+test "the editor says so if there's no terminal" {
   run_as_written()
   Terminal.attached = false
   expect main() == 2 and has_logged("can't use the terminal")
@@ -160,7 +160,7 @@ test "no mark makes --print pass a missing figure" {
   expect Stderr.bytes.contains("uncheckable: Avalon ([missing] t/ha) will be")
 }
 
-test "nor a claim that has lost a result or its threshold" {
+test "no mark makes --print pass a claim that has lost a result or its threshold" {
   sentence = "Avalon outyielded Brio, although disease pressure was lower than in 2025."
   (csv, exit_code) = each(
     (small_csv, 0),

@@ -74,7 +74,7 @@ test "nothing between by and a wrong margin hides it" {
   ) == []
 }
 
-test "nor do brackets, though more words are passed over in them" {
+test "brackets don't hide a wrong margin, though more words are passed over in them" {
   expect passing(
     control_trial(),
     wordings([
@@ -85,7 +85,7 @@ test "nor do brackets, though more words are passed over in them" {
   ) == []
 }
 
-test "nor does anything between a wrong margin and its comparing word" {
+test "nothing between a wrong margin and its comparing word hides it" {
   expect passing(
     control_trial(),
     wordings([
@@ -113,7 +113,7 @@ test "a right number doesn't pass in another unit, or for another measure or cla
   ]) == []
 }
 
-test "other numbers stay unchecked" {
+test "a number that isn't a margin isn't checked" {
   text = each(
     "Avalon outyielded Brio, and the gap was 3 t/ha.",
     "Avalon outyielded Brio (30%).",

@@ -50,7 +50,7 @@ test "a wrong margin is not true" {
   expect verdicts_on(text, control_trial()) == [:untrue]
 }
 
-test "any other margin is uncheckable, and the explanation says why" {
+test "a margin that can't be judged is uncheckable, and the explanation says why" {
   (text, reason) = each(
     ("Brio had 1.2% more protein than Avalon.", "“percentage points”"),
     ("Brio had 1.2 points (10%) more protein than Avalon.", "“percentage points”"),

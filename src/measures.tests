@@ -56,7 +56,7 @@ test "a claim can quote a heading as it's written" {
   expect verdicts_on("Avalon outyielded Brio.", table_of(headings)) == [:uncheckable]
 }
 
-test "no other ending is a unit" {
+test "a heading's ending is only a unit if it's a known one, after a space" {
   heading = each(
     "Yield loss",
     "Yield lb/ac",

@@ -98,7 +98,12 @@ test "no sentence passes because a variety has left the table" {
   }
 }
 
-test "nor does any mix of those wordings" (name: u8, lead: u8, claimed: u8, ends: [u8; 2]) {
+test "no mix of leads, claims and tails passes because a variety has left the table" (
+  name: u8,
+  lead: u8,
+  claimed: u8,
+  ends: [u8; 2],
+) {
   gone = names[name % names.size]
   tail = ends.map(end => tails[end % tails.size]).join("")
   wording = "{leads[lead % leads.size]}{claims[claimed % claims.size]}{tail}."
@@ -202,7 +207,7 @@ test "the trial's mean is never that of a part of it" {
   expect not outcome(text, table_of(part, measures)).passes
 }
 
-test "nor is the mean of a part ever the trial's" {
+test "the mean of a part of the trial is never that of the whole" {
   part = each("Mean (controls)", "Mean of controls", "Control mean", "Control average")
   text = "Avalon outyielded the {part.lower_ascii()}."
   expect outcome(text, table_of(part, measures)).passes

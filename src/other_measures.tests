@@ -46,7 +46,7 @@ fn judged(wording: Str) -> List<Text> {
     .filter(text => verdicts_on(text, loaded) != [:uncheckable])
 }
 
-test "whatever follows either measure, and wherever they stand, it's uncheckable" {
+test "a claim about two measures is uncheckable, wherever they stand and whatever follows them" {
   wording = each(
     "Avalon had the highest M and N.",
     "Avalon had the highest M, and also N.",
@@ -66,7 +66,7 @@ test "whatever follows either measure, and wherever they stand, it's uncheckable
   expect judged(wording) == []
 }
 
-test "nor does a year or a figure hide a measure that leads up to a claim" {
+test "a year or a figure doesn't hide a measure that leads up to a claim" {
   text = each(
     "In straw yield in 2026, Avalon outyielded Brio.",
     "Straw yield in 2026: Avalon outyielded Brio.",

@@ -3,7 +3,7 @@ test "the marks are taken out, and their places kept" {
   expect of("a \{dis{mark}missed} b") == Prose { text: "a  b", marks: [2, 2] }
 }
 
-test "other braces are words" {
+test "braces that don't make an exact mark are words" {
   text = each(`{Dismissed}`, `{ dismissed }`, `{dismissed`, `dismissed}`, "")
   expect of(text) == Prose { text, marks: [] }
 }

@@ -58,6 +58,6 @@ test "a range isn't clear, and nor is a percent that shares its brackets" {
   expect outline(text) == "?"
 }
 
-test "other brackets aren't part of it" {
+test "brackets that hold no second margin aren't part of a quantity" {
   expect outline("1.2 ({each("P < 5%", "12.4% vs. 11.2%", "445 cm", "Table 2")})") == "1.2"
 }

@@ -341,7 +341,7 @@ test "a comparison isn't passed over as an observation" {
   expect claims_in("Brio outyielded KWS Dune and was well ahead of Avalon.", trial()) == ["?"]
 }
 
-test "nor is a variety that has left the table" {
+test "a variety that has left the table isn't passed over as an observation" {
   text = each(
     "Avalon outyielded Brio, which lodged, and Harvest.",
     "Avalon outyielded Brio and 10.1.",

@@ -22,6 +22,13 @@ test "a summary row is known by its label" {
   expect role_of(each("Max", "SE 14", "Meaner", "P")) is :variety
 }
 
+test "a statistic that's spelled out isn't ranked as a variety" {
+  expect role_of(
+    each("Standard error", "Std. Dev.", "Coefficient of variation (%)", "F value", "S.Em±")
+  ) is :statistic
+  expect role_of(each("Means", "Avg.", "Test avg")) is :mean
+}
+
 test "numbers and dates are shown rounded, and kept whole" {
   loaded = trial()
   expect loaded.figure(4, 0, 1) == "9.0" and loaded.unrounded(4, 0) == "8.9675"
@@ -77,11 +84,4 @@ test "any cells are loaded or refused, and what's loaded can be shown" (cells: L
   for row in 0..loaded.rows.size {
     expect (loaded.figure(row, 0, 2) is none) == (loaded.columns[0].value(row) is none)
   }
-}
-
-test "a statistic that's spelled out isn't ranked as a variety" {
-  expect role_of(
-    each("Standard error", "Std. Dev.", "Coefficient of variation (%)", "F value", "S.Em±")
-  ) is :statistic
-  expect role_of(each("Means", "Avg.", "Test avg")) is :mean
 }

@@ -39,6 +39,22 @@ test "a sentence can be wrapped by hand" {
   expect texts(text) == [text]
 }
 
+test "a line break or a point doesn't cut a variety off from its claim" {
+  text = each(
+    "Brio as well as\nAvalon outyielded KWS Dune.",
+    "It is not true that\nAvalon outyielded Brio.",
+    "Brio outyielded KWS Dune by .7 t/ha and Avalon by .4 t/ha.",
+    "KWS Dune was taller than Avalon by 3 in. and Brio by 2 in.",
+  )
+  expect texts(text) == [text]
+}
+
+test "a sentence or an item can still start in lower case" {
+  second = each("x7 fell.", "cv. Brio fell.", "b) Brio fell.")
+  expect texts("Avalon led.{each(" ", "\n")}{second}") == ["Avalon led.", second]
+  expect texts("Avalon led.\n\nit fell.").size == 2
+}
+
 test "a unit goes with its number or its figure" {
   expect terms(`9.4 t/ha {Brio | Height (cm) | 0} cm cm`)
     == [:number, :number, :figure, :number, :number]
@@ -63,20 +79,4 @@ test "a capital A may be a name, unless it's placed like an article" {
 test "any text splits into sentences that don't overlap" (text: Text) {
   found = split(text, Vocabulary.new(trial()))
   for at in 1..found.size { expect found[at - 1].end <= found[at].start }
-}
-
-test "a line break or a point doesn't cut a variety off from its claim" {
-  text = each(
-    "Brio as well as\nAvalon outyielded KWS Dune.",
-    "It is not true that\nAvalon outyielded Brio.",
-    "Brio outyielded KWS Dune by .7 t/ha and Avalon by .4 t/ha.",
-    "KWS Dune was taller than Avalon by 3 in. and Brio by 2 in.",
-  )
-  expect texts(text) == [text]
-}
-
-test "a sentence or an item can still start in lower case" {
-  second = each("x7 fell.", "cv. Brio fell.", "b) Brio fell.")
-  expect texts("Avalon led.{each(" ", "\n")}{second}") == ["Avalon led.", second]
-  expect texts("Avalon led.\n\nit fell.").size == 2
 }

@@ -174,7 +174,7 @@ test "a subject or a stage that isn't in the table is never replaced by one that
 }
 
 // Otherwise a reader that doubted everything would pass the other tests.
-test "true sentences in the same styles pass" {
+test "true sentences that are worded like the false ones pass" {
   text = each(
     "Dunlin was outyielded by both of Brio and Cora.",
     "Dunlin was clearly outyielded by 4.0 t/ha by Brio.",

@@ -49,7 +49,7 @@ test "however a heading adds a word, and wherever it stands before the claim, bo
   expect texts.filter(text => not names_both(text.replace("W", word), loaded)) == []
 }
 
-test "the word can be in the heading's brackets, or in the claim's own clause" {
+test "an added word can be in the heading's brackets, or in the claim's own clause" {
   bracketed = each("Yield (untreated)", "Yield (t/ha, untreated)", "Yield (untreated) (t/ha)")
   text = "In the untreated plots, Avalon had a higher yield than Dunlin."
   expect names_both(text, two_columns("Yield", bracketed))
@@ -57,7 +57,7 @@ test "the word can be in the heading's brackets, or in the claim's own clause" {
   expect names_both("In 2025 Avalon outyielded Dunlin.", with_column("Yield 2025 (t/ha)"))
 }
 
-test "a word doesn't count where an earlier claim uses it to name its measure" {
+test "an added word doesn't count where an earlier claim uses it to name its measure" {
   loaded = with_column("Untreated yield (t/ha)")
   earlier = each(
     "Dunlin had a higher untreated yield than Avalon",
@@ -69,7 +69,7 @@ test "a word doesn't count where an earlier claim uses it to name its measure" {
   expect names_both("Dunlin had an untreated yield of 8.0, but Avalon outyielded Dunlin.", loaded)
 }
 
-test "nor does a small word, a unit, a link or a word from some other heading" {
+test "a small word, a unit, a link or a word from an unrelated heading isn't an added word" {
   (variant, text) = each(
     ("Untreated yield (t/ha)", "Avalon outyielded Dunlin."),
     ("Untreated yield (t/ha)", "Dunlin had a higher untreated yield than Avalon."),
