@@ -13,11 +13,13 @@ pub const up = "\x1b[A"
 pub const down = "\x1b[B"
 pub const right = "\x1b[C"
 pub const left = "\x1b[D"
+pub const home = "\x1b[H"
 pub const end = "\x1b[F"
 pub const end_of_report = "\x1b[1;5F"
 pub const page_up = "\x1b[5~"
 pub const page_down = "\x1b[6~"
 pub const backspace = "\x7f"
+pub const delete = "\x1b[3~"
 pub const escape = "\x1b"
 
 pub const undo = "\x1a"
@@ -31,6 +33,8 @@ pub const help = "\x1bOP"
 pub const save = "\x13"
 pub const quit = "\x11"
 pub const interrupt = "\x03"
+
+pub fn paste(text: Str) -> Text { "\x1b[200~{text}\x1b[201~" }
 
 pub const draft = `Avalon ({Avalon | Yield (t/ha) | 1}) outyielded Brio. Brio was the tallest.`
 

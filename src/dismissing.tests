@@ -1,9 +1,9 @@
 // What the author sees when she dismisses a sentence. dismissals.tests says whose a mark is.
 import ./desks {
   Desk, backspace, desk_with, desk_with_control, dismiss, end, left, next_problem, previous_problem,
-  quit, redo, right, save, undo,
+  quit, redo, right, save, undo, write_results,
 }
-import ./trial { control_csv, corrected_csv, trial_disk }
+import ./trial { control_csv, corrected_csv, demo_csv, trial_disk }
 
 with Fs, Disk, FileInfo, FileControl = trial_disk()
 
@@ -81,6 +81,31 @@ test "a broken link can't be dismissed, and nor can a missing figure" {
   var desk = desk_with(`Cora beat Brio by {Cora | Yield}. It had {Cora | Protein (%) | 1}%.`)
   expect desk.press(dismiss).contains("A broken link can't") and not desk.app.is_modified()
   expect desk.press(end + dismiss).contains("A missing result") and not desk.app.is_modified()
+}
+
+test "Ctrl-D speaks of a missing result before a broken link or a false claim" {
+  (text, notice) = each(
+    (
+      `Cora had {Cora | Protein (%) | 1}% protein and gave {Cora | Yield} t/ha.`,
+      "A broken link can't be dismissed, so mend it first.",
+    ),
+    (
+      "Dunlin outyielded Avalon and had more protein than Cora.",
+      "There's nothing to dismiss here.",
+    ),
+    (
+      `Cora had {Cora | Protein (%) | 1}% and gave {Cora | Yield}, but Brio had the lowest yield.`,
+      "There's nothing to dismiss here.",
+    ),
+  )
+  write_results(demo_csv)
+  var desk = desk_with(text)
+  expect desk.press(dismiss).contains(notice) and desk.text() == text
+
+  _ = desk.reload_with(corrected_csv(demo_csv, "11.83", "NA"))
+  expect desk.press(dismiss)
+    .contains("A missing result or threshold can't be dismissed, since it's no false alarm.")
+  expect desk.text() == text
 }
 
 test "a dismissed sentence is dimmed and counted by itself, unless it's false or broken" {

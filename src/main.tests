@@ -2,7 +2,7 @@
 import sockets { FakeSignals }
 import system { FakeDisk, FakeEnv, FakeLog, FakeStdin, FakeStdout }
 import unix { FakeStderr, FakeTerminal }
-import ./trial { corrected_csv, small_csv, trial_disk }
+import ./trial { corrected_csv, demo_csv, small_csv, trial_disk, unreadable_csv }
 
 with Env = FakeEnv { vars: Map(), arguments: ["report.txt", "results.csv"] },
   Fs, Disk, FileInfo, FileControl = trial_disk(),
@@ -99,6 +99,31 @@ test "--print doesn't pass a sentence whose results have gone, or that it only h
   expect main() == 1 and Stderr.bytes.contains("uncheckable: {sentence}")
 }
 
+test "--print reads a table with bars or tabs, a Genotype column and an HSD" {
+  separator = each("|", "\t")
+  (threshold, exit_code) = each(("0.45", 1), ("0.445", 0))
+  csv = """
+    Breeder|Genotype|Yield (t/ha)
+    North|Avalon|9.862
+    South|Brio|9.417
+    |HSD|{threshold}
+    """
+  text = `Avalon ({Avalon | Yield (t/ha) | 2} t/ha) outyielded Brio.`
+  printed = "Avalon (9.86 t/ha) outyielded Brio."
+  expect run_print(text, csv.replace("|", separator)) == exit_code and Stdout.out == printed
+  expect Stderr.bytes.contains("not true: {printed}") == (exit_code == 1)
+  expect not Stderr.bytes.contains("warning")
+}
+
+test "--print warns of each cell that can't be read, and still passes" {
+  expect run_print("Avalon outyielded Brio.", unreadable_csv()) == 0
+  expect Stderr.bytes == """
+    warning: Cora, Height (cm): “81.7a” can't be read, so it counts as missing.
+    warning: Dunlin, Protein (%): “high” can't be read, so it counts as missing.
+
+    """
+}
+
 test "--print writes a broken link as it is, and lists it" {
   text = each(
     `Avalon yielded {Avalon | Yield (t/ha)} t/ha.`,
@@ -172,4 +197,11 @@ test "no mark makes --print pass a claim that has lost a result or its threshold
   )
   expect run_print(sentence + `{dismissed}`, csv) == exit_code
   expect Stderr.bytes.contains("uncheckable: {sentence}") == (exit_code == 1)
+}
+
+test "a mark hides a claim whose column has gone, unless it has a figure from that column" {
+  (figure, exit_code) = each(("", 0), (` ({Brio (C) | Protein (%) | 1}%)`, 1))
+  text = "Brio{figure} had more protein than Avalon.\{dismissed}"
+  expect run_print(text, corrected_csv(demo_csv, "Protein (%)", "Oil (%)")) == exit_code
+  expect Stderr.bytes.contains("uncheckable: Brio") == (exit_code == 1)
 }

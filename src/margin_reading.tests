@@ -1,7 +1,9 @@
 import ./explain
 import ./judge { Verdict }
 import ./report { Report }
-import ./trial { control_csv, control_trial, corrected, explanation, results_of, verdicts_on, why }
+import ./trial {
+  control_csv, control_trial, corrected, demo_csv, explanation, results_of, verdicts_on, why,
+}
 
 test "a right margin is true" {
   text = each(
@@ -92,6 +94,14 @@ test "the explanation of a wrong margin gives the right number" {
   )
   expect why("Avalon outyielded {margin}.", control_trial())
     .ends_with("The margin between Avalon and {correction}")
+}
+
+test "the margin of a shared ranking has to be right for each of its subjects" {
+  loaded = results_of(demo_csv)
+  expect verdicts_on("Brio and Dunlin were the latest, by at least 3 days.", loaded) == [:holds]
+  exact = "Brio and Dunlin were the latest, by 3 days."
+  expect verdicts_on(exact, loaded) == [:untrue]
+  expect why(exact, loaded).ends_with("The margin between Dunlin and Cora is 6, not 3.")
 }
 
 test "a gap is in its column's own unit" {

@@ -1,5 +1,8 @@
-import ./desks { desk_with, down, end, end_of_report, left, save, up }
-import ./trial { trial_disk }
+import ./desks {
+  delete, desk_with, down, end, end_of_report, home, left, paste, redo, save, undo, up,
+  write_results,
+}
+import ./trial { demo_csv, trial_disk }
 
 with Fs, Disk, FileInfo, FileControl = trial_disk()
 
@@ -9,6 +12,20 @@ test "a figure is shown as its value, and saved as its link" {
   expect screen.contains("Brio was 95 cm.") and screen.contains("(not saved)")
   expect desk.press(save).contains("Saved.")
   expect Fs.files["report.txt"] == `Brio was {Brio | Height (cm) | 0} cm.`
+}
+
+test "a paste is checked, is undone as one edit, and takes the report's line breaks" {
+  write_results(demo_csv)
+  var desk = desk_with("Title\r\n")
+  screen = desk.press(end_of_report + paste("Avalon outyielded Brio.\nCora was the tallest."))
+  expect screen.lines()[0].contains("1 true  1 not true")
+  _ = desk.press(undo)
+  expect desk.text() == "Title\r\n"
+  _ = desk.press(redo)
+  expect desk.text() == "Title\r\nAvalon outyielded Brio.\r\nCora was the tallest."
+
+  expect desk.press("{home}{delete.repeat(4)}Brio{save}").lines()[0].contains("2 true  0 not true")
+  expect Fs.files["report.txt"] == "Title\r\nAvalon outyielded Brio.\r\nBrio was the tallest."
 }
 
 test "Up and Down keep their column across a short line" {

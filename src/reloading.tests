@@ -1,11 +1,17 @@
-// What the author sees when the results change under the editor.
+// What the author sees when the results are loaded, and when they change under the editor.
 import ./desks {
   backspace, desk_with, draft, end, escape, help, next_problem, reload, right, save, table, undo,
   write_results,
 }
-import ./trial { corrected_csv, small_csv, trial_csv, trial_disk }
+import ./trial { corrected_csv, small_csv, trial_csv, trial_disk, unreadable_csv }
 
 with Fs, Disk, FileInfo, FileControl = trial_disk()
+
+test "the editor opens with the table's first warning, and counts the rest" {
+  write_results(unreadable_csv())
+  expect desk_with("Avalon outyielded Brio.").app.notice?.text
+    == "Cora, Height (cm): “81.7a” can't be read, so it counts as missing. (and 1 more)"
+}
 
 test "a reload updates the figures, lists the sentences, and keeps the words and the cursor" {
   var desk = desk_with(draft)

@@ -1,4 +1,4 @@
-import ./trial { Tenths, corrected, results_of, trial, trial_csv, verdicts_on }
+import ./trial { Tenths, corrected, demo_csv, results_of, trial, trial_csv, verdicts_on }
 
 test "each sentence with a claim gets a verdict" {
   text = "It rained. Avalon outyielded Brio. Brio outyielded Cora. Brio had more protein than Cora."
@@ -26,6 +26,11 @@ test "the places that a figure shows make no difference" {
 test "a variety isn't among the highest because it's named with the one that beat it" {
   expect verdicts_on("Avalon and Brio were among the highest yielding.", trial()) == [:untrue]
   expect verdicts_on("Avalon and Cora were among the earliest.", trial()) == [:holds]
+}
+
+test "the rest are all the others, even one that the sentence has already ranked" {
+  text = "Dunlin was later than the rest. Dunlin was the latest, and Brio was later than the rest."
+  expect verdicts_on(text, results_of(demo_csv)) == [:holds, :untrue]
 }
 
 fn cell(value: Tenths?) -> Text {

@@ -38,6 +38,8 @@ pub const control_csv = """
   LSD (5%),0.35,3.8,2,0.45
   """
 
+pub const demo_csv: Str = embed "../demo/results.csv"
+
 pub fn results_of(text: Str) -> Results {
   results_csv.parse(text) catch e { panic("{e.reason}") }
 }
@@ -50,6 +52,11 @@ pub fn control_trial() -> Results { results_of(control_csv) }
 
 // That trial with nothing missing.
 pub fn full_trial() -> Results { corrected(control_csv, "NA", "11.83") }
+
+// The demo's table, with two cells that can't be read.
+pub fn unreadable_csv() -> Text {
+  corrected_csv(corrected_csv(demo_csv, "81.7", "81.7a"), "11.52", "high")
+}
 
 // Returns a table with one piece replaced. A bare `replace` would do nothing if the piece weren't
 // there, and the test would go on with the wrong table.
