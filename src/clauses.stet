@@ -1,5 +1,5 @@
 // Splits a sentence into clauses, in which a list of varieties is one token.
-import ./sentences { Token, has_cue }
+import ./sentences { Token, has_cue, has_word }
 import ./vocabulary { Cue, Joiner }
 import ./words
 
@@ -135,11 +135,10 @@ fn is_aside(text: Str, tokens: [Token]) -> Bool {
   for at, token in tokens {
     is_harmless = match token.term {
       :open | :close | :number | :figure | :filler | :preposition | :of | :by | :to => true
-      :measure(_) => not tokens[..at].any(word => word.spelling(text) == "also")
+      :measure(_) => not has_word(text, tokens[..at], "also")
       :joiner(:comma) => true
       :joiner(_) => tokens.get(at - 1)?.term is some(:number | :figure)
-      :unknown =>
-        token.everyday is some(:setting) or notation.has(text[token.start..token.end].lower_ascii())
+      :unknown => token.everyday is some(:setting) or notation.has(token.spelling(text))
       else => false
     }
 
@@ -155,14 +154,15 @@ const notation: List<Str> = [
 ]
 
 // Any word that ends in "ed" counts, unless it's placed like the one in "the untreated control".
+// That article has to be in lower case, since the "A" of "A lodged" may be a variety.
 pub fn is_verb(text: Str, tokens: [Token], at: Size) -> Bool {
   token = tokens[at]
   match token.term {
     :verb => true
     :cue(cue) => cue.form is :transitive
-    :measure(_) | :unknown => text[token.start..token.end].ends_with("ed")
+    :measure(_) | :unknown => token.written(text).ends_with("ed")
       and not token.is_capitalized
-      and not (at > 0 and text[tokens[at - 1].start..tokens[at - 1].end] is "the" | "a" | "an")
+      and not (at > 0 and tokens[at - 1].written(text) is "the" | "a" | "an")
       and not (tokens.get(at + 1) is some(next) and (next.is_name() or next.term is :noun))
     else => false
   }

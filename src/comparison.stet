@@ -64,9 +64,9 @@ pub fn quoted(text: Str, start: Size, end: Size) -> Text {
 
 fn check_known(text: Str, token: Token) {
   problem = match token.term {
-    :unknown if token.spelling(text) == "control" =>
+    :unknown if token.is_word(text, "control") =>
       "needs just one variety to be marked, as in “Brio (C)”"
-    :unknown if token.spelling(text) == "controls" and token.may_be_name =>
+    :unknown if token.is_word(text, "controls") and token.may_be_name =>
       "needs varieties to be marked, as in “Brio (C)”"
     :unknown | :baseline => "isn't in the table or the vocabulary"
     :ambiguous => "could be more than one row of the table"
@@ -88,7 +88,7 @@ fn check_modifiers(text: Str, tokens: [Token], cue_at: Size, cue: Cue) {
     // "but not Cora and Brio was the tallest" belongs to the claim before.
     if token.term is :negation
         and (at > cue_at
-          or (at == 0 and token.spelling(text) == "not" and is_party(tokens[1]))
+          or (at == 0 and token.is_word(text, "not") and is_party(tokens[1]))
           or tokens[at + 1..].any(later => later.term is :negation | :degree | :all_others)) {
       fail Doubt { reason: "It isn't clear what's being denied." }
     }
@@ -102,7 +102,7 @@ fn has_companion(text: Str, tokens: [Token], cue: Cue) -> Bool {
   is_about_measure = verb_at < tokens.size and named_columns(tokens[..verb_at]) is not none
   if is_about_measure and cue.form is not :likeness { return false }
   for at, token in tokens {
-    if token.spelling(text) != "with" { continue }
+    if not token.is_word(text, "with") { continue }
     next = tokens[at + 1..].first_where(later => later.term is not :filler) else continue
     if is_party(next) or next.term is :noun { return true }
   }

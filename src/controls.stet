@@ -1,13 +1,15 @@
 // Finds where "the control" and "the controls" stand for varieties. Beside a name, as in "the
 // control Brio" and "Brio, the control,", they're only a title.
 import ./sentences { Token }
-import ./words
 
 // `controls` has their rows. Words that fit none of them are like a name that has left the table.
 pub fn resolve(text: Str, take tokens: List<Token>, controls: [Size]) -> List<Token> {
   for at in reverse 1..tokens.size {
-    if tokens[at].term is not :noun | :unknown or not is_the(text, tokens[at - 1]) { continue }
-    word = words.key(text[tokens[at].start..tokens[at].end])
+    if tokens[at].term is not :noun | :unknown or not tokens[at - 1].is_word(text, "the") {
+      continue
+    }
+
+    word = tokens[at].key(text)
     if word is not "control" | "controls" { continue }
 
     // "The control of weeds" is no variety, and the number of "the control 10.1" may be one.
@@ -26,10 +28,6 @@ pub fn resolve(text: Str, take tokens: List<Token>, controls: [Size]) -> List<To
   }
 
   tokens
-}
-
-fn is_the(text: Str, token: Token) -> Bool {
-  text[token.start..token.end].equals_no_case_ascii("the")
 }
 
 // Returns how many tokens only say which variety the control is, as "(Brio)" and ", Brio." do.

@@ -13,7 +13,7 @@ pub fn without_however(text: Str, sentence: [Token]) -> List<Token> {
         and kept.last_items(2) is [comma, word]
         and comma.term is :joiner(:comma)
         and word.term is :filler
-        and word.spelling(text) == "however"
+        and word.is_word(text, "however")
         and are_halves(text, kept[..kept.size - 2], sentence[at + 1..]) {
       kept.truncate(kept.size - 2)
     } else {
@@ -61,7 +61,7 @@ pub fn left_open(text: Str, parts: [Clause]) -> Clause? {
     is_apart = (is_apart or next.is_bare_name()) and next.joiner is not :report
     denial = denial_in(text, parts[at]) else continue
     is_echoed = next.has_verb and next.is_fragment()  // as in "did not, but Cora did, outyield"
-    is_over = (parts[at].last_token().term is :rows(_) and denial[0].spelling(text) != "neither")
+    is_over = (parts[at].last_token().term is :rows(_) and not denial[0].is_word(text, "neither"))
       or (follows_conjunction(text, parts, at + 1)
         and not says_nothing(text, denial)
         and not is_echoed)
@@ -91,7 +91,7 @@ fn denial_in(text: Str, part: Clause) -> List<Token>? {
 fn says_nothing(text: Str, denial: [Token]) -> Bool {
   denial[1..].all(token => match token.term {
     :verb | :degree | :preposition | :number => true
-    :filler => token.spelling(text) != "tested"
+    :filler => not token.is_word(text, "tested")
     else => token.may_be_name
   })
 }
@@ -102,9 +102,9 @@ fn is_complete(text: Str, part: Clause, denial: [Token]) -> Bool {
     else return false
   if head.everyday is some(:observation) { return true }
   part.tokens.get(part.tokens.size - denial.size - 1)?.term is some(:verb)
-    and denial[0].spelling(text) == "no"
+    and denial[0].is_word(text, "no")
     and head.term is :unknown
-    and head.spelling(text) != "longer"
+    and not head.is_word(text, "longer")
 }
 
 // Whether the last part stands between a name and its verb, as in "Avalon, which has no awns,".

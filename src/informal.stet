@@ -73,7 +73,7 @@ fn doubt(text: Str, start: Size, end: Size, kind: Kind) -> Reading {
 fn phrase_ending(text: Str, tokens: [Token]) -> (Size, Kind)? {
   last = tokens[tokens.size - 1]
   if last.term is not :unknown { return none }
-  phrase = try phrases_by_last_word.get(text[last.start..last.end].lower_ascii())
+  phrase = try phrases_by_last_word.get(last.spelling(text))
 
   // The "the" of "the most" may be part of a longer token, such as "one of the".
   size = phrase.parts.size
@@ -98,7 +98,7 @@ fn may_be_variety(text: Str, token: Token, loaded: Results) -> Bool {
 
 fn mentions_mean(text: Str, token: Token) -> Bool {
   token.term is :rows(_) | :ambiguous | :measure(_) | :unknown
-    and results.is_mean(text[token.start..token.end])
+    and results.is_mean(token.written(text))
 }
 
 // After one of these, an unknown word describes what follows, and isn't a verb.
@@ -119,7 +119,7 @@ fn leading_rival(text: Str, ahead: [Token]) -> Token? {
       return token
     }
 
-    word = words.key(text[token.start..token.end])
+    word = token.key(text)
     if determiners.has(word) {
       has_determiner = true
       continue

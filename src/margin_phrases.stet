@@ -2,7 +2,7 @@
 // word. Each becomes one token, which is a number like any other until its claim has been read.
 import ./clauses { Clause }
 import ./everyday
-import ./quantities { Item, Quantity, is_word }
+import ./quantities { Item, Quantity, is_plain_word }
 import ./sentences { Token, has_cue }
 import ./vocabulary { Cue, Term }
 
@@ -26,7 +26,7 @@ pub fn marked(text: Str, sentence: [Token]) -> List<Token> {
       if at > span.from { continue }
       end = sentence[span.to - 1].end
       tokens.push(Token { start: token.start, end, term: :number, margin: span.phrase })
-    } else if has_list and is_word(text, sentence, at, "respectively") {
+    } else if has_list and is_plain_word(text, sentence, at, "respectively") {
       tokens.push(Token { ..token, term: :filler })
     } else {
       tokens.push(token)
@@ -115,7 +115,8 @@ fn after_by(text: Str, tokens: [Token], start: Size, may_set_scene: Bool) -> Spa
 
   // An unknown word may be a unit, as in "(by 3 weeks)".
   if tokens[start..from].any(token => token.term is not :filler)
-      or (next?.term is some(:unknown) and not is_word(text, tokens, span.to, "respectively")) {
+      or (next?.term is some(:unknown)
+        and not is_plain_word(text, tokens, span.to, "respectively")) {
     return Span { from: start, to: span.to, phrase: :unclear }
   }
 
@@ -195,7 +196,7 @@ fn cue_after(text: Str, tokens: [Token], from: Size) -> (Cue, Bool)? {
       :measure(_) if not clauses.is_verb(text, tokens, at) => 1
       :open => try enclosed_size(ahead, token => token.term is not :open | :cue(_))
       :joiner(:comma) => try enclosed_size(ahead, token => token.term is :filler)
-      _ if is_word(text, ahead, 0, "in") and ahead.get(1)?.term is some(:measure(_)) => 1
+      _ if is_plain_word(text, ahead, 0, "in") and ahead.get(1)?.term is some(:measure(_)) => 1
       else => return none
     }
   }

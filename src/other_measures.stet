@@ -3,7 +3,7 @@
 import ./clauses { Clause }
 import ./comparison
 import ./remarks
-import ./sentences { Token }
+import ./sentences { Token, has_word }
 
 // The claim is in the part at `at`, and has been read as being about `column`.
 pub fn find(text: Str, parts: [Clause], at: Size, column: Size) -> Clause? {
@@ -39,7 +39,9 @@ fn after(text: Str, parts: [Clause], at: Size, column: Size) -> Size? {
 
     // "But protein suffered" and the end of "but suffered from rust and lodging" add nothing.
     if part.tokens.first_where(token => is_other(token, column)) is some(measure)
-        and not (part.has_verb and part.joiner is :contrast and not says(text, part.tokens, "also"))
+        and not (part.has_verb
+          and part.joiner is :contrast
+          and not has_word(text, part.tokens, "also"))
         and not (is_past_remark and measure.everyday is some(:observation))
         and is_left_hanging(text, parts, later) {
       return later
@@ -55,15 +57,12 @@ fn is_other(token: Token, column: Size) -> Bool {
   token.term is :measure(columns) and not columns.has(column)
 }
 
-fn says(text: Str, tokens: [Token], word: Str) -> Bool {
-  tokens.any(token => token.spelling(text) == word)
-}
-
 // As in "yielded 9.4 t/ha and had a protein of 12.4%, both higher than Avalon".
 fn sums_up(text: Str, clause: Clause) -> Bool {
   lead = clause.tokens[..clause.cues()[0].0]
   comparison.borrows_measure(clause)
-    and (says(text, lead, "both") or (says(text, lead, "which") and says(text, lead, "were")))
+    and (has_word(text, lead, "both")
+      or (has_word(text, lead, "which") and has_word(text, lead, "were")))
 }
 
 // Returns where the measure is, in a part such as "also in protein" or "with a protein of 11.2%".
@@ -116,7 +115,7 @@ fn has_result(text: Str, tokens: [Token]) -> Bool {
   var follows_in = false
   for token in tokens {
     if token.term is :number | :figure and not follows_in { return true }
-    if token.term is not :filler { follows_in = token.spelling(text) == "in" }
+    if token.term is not :filler { follows_in = token.is_word(text, "in") }
   }
 
   false

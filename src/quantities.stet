@@ -55,7 +55,7 @@ fn item_at(text: Str, tokens: [Token], from: Size) -> Item? {
     }
 
     // A hyphen has no token, so "1-2" is two numbers side by side.
-    is_link = next.term is :to or text[next.start..next.end] is "-" | "–" | "—"
+    is_link = next.term is :to or next.written(text) is "-" | "–" | "—"
     (_, range_end) = quantity_at(text, tokens, item.to + Int(is_link)) else break
     item.to = range_end
     item.is_clear = false
@@ -72,7 +72,7 @@ fn bracketed_at(text: Str, tokens: [Token], from: Size) -> (Quantity, Size)? {
   if tokens.get(from)?.term is not some(:open) { return none }
   var (quantity, close) = try quantity_at(text, tokens, from + 1)
   if quantity.unit.is_empty() {
-    quantity.unit = try everyday_units.first_where(unit => is_word(text, tokens, close, unit))
+    quantity.unit = try everyday_units.first_where(unit => is_plain_word(text, tokens, close, unit))
     close += 1
   }
 
@@ -113,9 +113,10 @@ fn opens_with_percent(text: Str, ahead: [Token]) -> Bool {
 // Returns a quantity, and the position of the token after it.
 fn quantity_at(text: Str, tokens: [Token], from: Size) -> (Quantity, Size)? {
   var hedge: Hedge? = none, at = from
-  if is_word(text, tokens, from, "about") {
+  if is_plain_word(text, tokens, from, "about") {
     (hedge, at) = (:about, from + 1)
-  } else if is_word(text, tokens, from, "at") and is_word(text, tokens, from + 1, "least") {
+  } else if is_plain_word(text, tokens, from, "at")
+      and is_plain_word(text, tokens, from + 1, "least") {
     (hedge, at) = (:at_least, from + 2)
   }
 
@@ -131,27 +132,31 @@ fn is_numeral(text: Str, token: Token) -> Bool {
   token.term is :figure
     or (token.term is :number | :unknown
       and text[token.start].is_digit()
-      and text.bytes[token.start..token.end].all(byte => byte.is_digit() or byte is '.' | ','))
+      and token.written(text).bytes.all(byte => byte.is_digit() or byte is '.' | ','))
 }
 
 fn unit_end(text: Str, tokens: [Token], from: Size) -> Size {
-  var at = from + Int(is_word(text, tokens, from, "percentage"))
-  if is_word(text, tokens, at, "point") or is_word(text, tokens, at, "points") { return at + 1 }
+  var at = from + Int(is_plain_word(text, tokens, from, "percentage"))
+  if is_plain_word(text, tokens, at, "point") or is_plain_word(text, tokens, at, "points") {
+    return at + 1
+  }
+
   at = from
   while tokens.get(at) is some(token) and token.term is :number and not is_numeral(text, token) {
     at += 1
   }
 
   // With nothing after it that it could introduce, "in" is inches.
-  is_inches = is_word(text, tokens, at, "in")
+  is_inches = is_plain_word(text, tokens, at, "in")
     and tokens.get(at + 1)?.term is none | some(:cue(_) | :joiner(_) | :than | :by | :open | :close)
   at + Int(is_inches)
 }
 
-pub fn is_word(text: Str, tokens: [Token], at: Int, word: Str) -> Bool {
+// Whether there's a token at `at`, and it's this word. A variety called Point or About isn't.
+pub fn is_plain_word(text: Str, tokens: [Token], at: Int, word: Str) -> Bool {
   tokens.get(at) is some(token)
     and token.term is not :cue(_) | :rows(_)
-    and text[token.start..token.end].equals_no_case_ascii(word)
+    and token.is_word(text, word)
 }
 
 // Returns each item's quantities. In "at least 0.4 and 0.6 t/ha", both have the hedge and the unit.

@@ -42,7 +42,7 @@ pub fn is_plain_remark(text: Str, clause: Clause) -> Bool {
   first = clause.tokens[0]
   stands_alone(text, clause)
     and strange_words(text, clause).all(word => word.may_be_name and subject.has(word))
-    and not subject.any(word => word.spelling(text) == "not" or echo_words.has(word.spelling(text)))
+    and not subject.any(word => word.is_word(text, "not") or echo_words.has(word.spelling(text)))
     and not predicate.any(
       word => is_party(word) or word.term is :than or is_everyday_name(text, word)
     )
@@ -215,11 +215,11 @@ fn is_echo(text: Str, clause: Clause) -> Bool {
   if rest.size == tokens.size {
     return clause.is_negated()
       and not clause.has_verb
-      and clause.last_token().spelling(text) == "significantly"
+      and clause.last_token().is_word(text, "significantly")
   }
 
   if tokens.any(token => echo_words.has(token.spelling(text)))
-      or clause.last_token().spelling(text) == "too" {
+      or clause.last_token().is_word(text, "too") {
     return not stands_alone(text, clause)
   }
 

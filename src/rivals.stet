@@ -3,6 +3,7 @@
 import ./clauses { Clause, groups }
 import ./comparison { is_party }
 import ./remarks
+import ./sentences { has_word }
 
 // Whether the part at `at`, which has no subject, may be about varieties other than `topic`.
 pub fn may_be_meant(text: Str, parts: [Clause], at: Size, topic: [Size]) -> Bool {
@@ -40,7 +41,7 @@ fn is_in_passing(part: Clause) -> Bool {
 
 fn is_about_both(text: Str, clause: Clause) -> Bool {
   subject = clause.tokens[..clauses.verb_position(text, clause.tokens)]
-  subject.any(token => token.spelling(text) == "both") and (clause.has_verb or subject.size == 1)
+  has_word(text, subject, "both") and (clause.has_verb or subject.size == 1)
 }
 
 // Whether a word such as "and" or "though" comes before a part, and not just a mark.

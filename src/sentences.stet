@@ -20,9 +20,29 @@ pub data Token {
 // Whether it names a row, or may have done in earlier results.
 pub fn Token.is_name(self) -> Bool { @term is :rows(_) or @may_be_name }
 
+// Returns a token's text just as it stands. That's for marks and numbers, and for the few rules in
+// which a capital matters.
+pub fn Token.written(self, text: Str) -> Str { text[@start..@end] }
+
+// Returns that in lower case, with one space between words. It's the usual way to tell which word a
+// token is.
 pub fn Token.spelling(self, text: Str) -> Text {
-  text[@start..@end].words().list().join(" ").lower_ascii()
+  written = @written(text)
+  if not written.bytes.any(byte => byte.is_space()) { return written.lower_ascii() }
+  written.words().list().join(" ").lower_ascii()
 }
+
+// Whether its spelling is this single word. It's quicker than making the spelling.
+pub fn Token.is_word(self, text: Str, word: Str) -> Bool {
+  @written(text).equals_no_case_ascii(word)
+}
+
+pub fn has_word(text: Str, tokens: [Token], word: Str) -> Bool {
+  tokens.any(token => token.is_word(text, word))
+}
+
+// Returns its words as they're looked up. Unlike its spelling, the key of "control's" is "control".
+pub fn Token.key(self, text: Str) -> Text { words.key(@written(text)) }
 
 pub spec fn has_cue(tokens: [Token]) -> Bool {
   any token in tokens { token.term is :cue(_) }
@@ -115,7 +135,7 @@ fn is_unfinished(text: Str, tokens: [Token]) -> Bool {
     :cue(cue) => cue.form is not :superlative
     :rows(_) | :measure(_) | :ambiguous | :all_others | :pronoun | :baseline => false
     :close | :number | :figure => false
-    :joiner(:contrast) => last.spelling(text) != ":"
+    :joiner(:contrast) => not last.is_word(text, ":")
 
     // "Winter wheat" is a title, but "Cora, like" and "It isn't true that" aren't.
     :unknown | :noun => last.spelling(text) is "like" | "unlike" | "that" | "whether"

@@ -76,6 +76,14 @@ test "a capital A may be a name, unless it's placed like an article" {
   expect terms(each("a", "A higher yield", "A significantly lower yield", "A week"))[0] is :filler
 }
 
+test "a spelling evens out case and spacing, and only a key drops a possessive" {
+  text = "So\n  DID the Control's"
+  [echo, _, noun] = split(text, Vocabulary.new(trial()))[0].tokens else panic("it has three tokens")
+  expect echo.written(text) == "So\n  DID" and echo.spelling(text) == "so did"
+  expect noun.is_word(text, "control's") and not noun.is_word(text, "control")
+  expect noun.key(text) == "control"
+}
+
 test "any text splits into sentences that don't overlap" (text: Text) {
   found = split(text, Vocabulary.new(trial()))
   for at in 1..found.size { expect found[at - 1].end <= found[at].start }
