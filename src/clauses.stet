@@ -6,6 +6,7 @@ import ./words
 // `joiner` is what comes between this clause and the one before it.
 pub data Clause { joiner: Joiner, tokens: List<Token>, has_verb: Bool }
 
+// Returns each comparing word, with its position.
 pub fn Clause.cues(self) -> List<(Size, Cue)> {
   claim result.size == @tokens.count(token => token.term is :cue(_))
 
@@ -17,6 +18,31 @@ pub fn Clause.cues(self) -> List<(Size, Cue)> {
   found
 }
 
+pub fn Clause.compares(self) -> Bool { @tokens.any(token => token.term is :cue(_)) }
+
+// Returns the first comparing word of a clause that has one.
+pub fn Clause.cue(self) -> Cue {
+  :cue(cue) = @cue_token().term else panic("that token is a cue")
+  cue
+}
+
+pub fn Clause.cue_token(self) -> read Token { @tokens[@cue_position()] }
+
+pub fn Clause.cue_position(self) -> Size {
+  @tokens.find_where(token => token.term is :cue(_)) else panic("the clause makes a comparison")
+}
+
+// Returns the words before the first verb, and the rest. With no verb, the rest is empty.
+pub fn Clause.cut_at_verb(self, text: Str) -> ([Token], [Token]) {
+  var at: Size = 0
+  while at < @tokens.size and not is_verb(text, @tokens, at) { at += 1 }
+  (@tokens[..at], @tokens[at..])
+}
+
+pub fn Clause.subject(self, text: Str) -> [Token] { @cut_at_verb(text).0 }
+
+pub fn Clause.predicate(self, text: Str) -> [Token] { @cut_at_verb(text).1 }
+
 pub fn Clause.last_token(self) -> Token { @tokens[@tokens.size - 1] }
 
 pub fn Clause.is_negated(self) -> Bool { @tokens.any(token => token.term is :negation) }
@@ -27,7 +53,7 @@ pub fn Clause.has_margin(self) -> Bool { @tokens.any(token => token.margin is no
 // "But Cora did not" is one, though it has a verb.
 pub fn Clause.is_fragment(self) -> Bool {
   is_echo = @tokens.all(token => token.is_name() or token.term is :verb | :negation | :filler)
-  @cues().is_empty() and (is_echo or not @has_verb)
+  not @compares() and (is_echo or not @has_verb)
 }
 
 pub fn Clause.is_bare_name(self) -> Bool {
@@ -80,12 +106,7 @@ pub fn split(text: Str, sentence: [Token]) -> List<Clause> {
       at += 1
     } else if token.term is :rows(_) {
       list = tokens[
-        at
-          ..at + list_size(
-            text,
-            tokens[at..],
-            is_object: clause.has_verb and not clause.cues().is_empty(),
-          )
+        at..at + list_size(text, tokens[at..], is_object: clause.has_verb and clause.compares())
       ]
       clause.tokens.push(Token {
         ..token,
@@ -166,13 +187,6 @@ pub fn is_verb(text: Str, tokens: [Token], at: Size) -> Bool {
       and not (tokens.get(at + 1) is some(next) and (next.is_name() or next.term is :noun))
     else => false
   }
-}
-
-// Returns where the first verb is, or the end if there's none.
-pub fn verb_position(text: Str, tokens: [Token]) -> Size {
-  var at: Size = 0
-  while at < tokens.size and not is_verb(text, tokens, at) { at += 1 }
-  at
 }
 
 // Returns how many tokens make up the list of names that `ahead` starts with, as in "A, B and C".

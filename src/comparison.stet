@@ -41,7 +41,7 @@ pub fn read(text: Str, clause: Clause, context: Context, loaded: Results) -> Com
   [(at, cue)] = clause.cues()
     else fail Doubt { reason: "Put each comparison in a clause of its own." }
   check_modifiers(text, tokens, at, cue)
-  if has_companion(text, tokens, cue) { fail unclear_parties() }
+  if has_companion(text, clause, cue) { fail unclear_parties() }
 
   var stated = if cue.form is :superlative {
     read_superlative(text, tokens, at, cue, context)
@@ -97,9 +97,10 @@ fn check_modifiers(text: Str, tokens: [Token], cue_at: Size, cue: Cue) {
 
 // "With Brio" may add a subject or a rival. It only names the subject if the clause is about a
 // measure, as in "Yield was highest with Brio".
-fn has_companion(text: Str, tokens: [Token], cue: Cue) -> Bool {
-  verb_at = clauses.verb_position(text, tokens)
-  is_about_measure = verb_at < tokens.size and named_columns(tokens[..verb_at]) is not none
+fn has_companion(text: Str, clause: Clause, cue: Cue) -> Bool {
+  tokens = clause.tokens
+  (subject, predicate) = clause.cut_at_verb(text)
+  is_about_measure = not predicate.is_empty() and named_columns(subject) is not none
   if is_about_measure and cue.form is not :likeness { return false }
   for at, token in tokens {
     if not token.is_word(text, "with") { continue }

@@ -31,7 +31,7 @@ fn are_halves(text: Str, before: [Token], ahead: [Token]) -> Bool {
   second = later.first() else return false
   if ahead[0].term is :joiner(_) or has_own_subject(text, second) { return false }
   if ahead[0].term is :negation and before[before.size - 1].term is :joiner(_) { return true }
-  if not first.cues().is_empty() {
+  if first.compares() {
     return first.is_negated() and second.is_fragment() and not remarks.is_aside(second)
   }
 
@@ -84,7 +84,7 @@ fn denial_in(text: Str, part: Clause) -> List<Token>? {
     token => token.term is :negation
       or (token.term is :unknown and other_denials.has(token.spelling(text)))
   )
-  if part.cues().is_empty() { copy part.tokens[at..] } else { none }
+  if not part.compares() { copy part.tokens[at..] } else { none }
 }
 
 // Such as "not have" and "not in 2026".
@@ -116,7 +116,7 @@ fn is_remark_on_subject(text: Str, parts: [Clause], denial: [Token]) -> Bool {
 }
 
 fn has_own_subject(text: Str, clause: Clause) -> Bool {
-  subject = clause.tokens[..clauses.verb_position(text, clause.tokens)]
+  subject = clause.subject(text)
   opening = clause.tokens[0].term
   clause.has_verb and opening is not :alternative and subject.any(token => match token.term {
     :pronoun => true

@@ -65,8 +65,8 @@ fn spans(text: Str, tokens: [Token]) -> List<Span> {
 // The "by" of "but Cora lodged by 30%" isn't a claim's.
 fn is_in_remark(text: Str, token: Token, parts: [Clause]) -> Bool {
   parts.get(parts.partition_point(part => part.tokens[0].start <= token.start) - 1) is some(owner)
-    and owner.cues().is_empty()
-    and owner.tokens.get(clauses.verb_position(text, owner.tokens)) is some(verb)
+    and not owner.compares()
+    and owner.predicate(text).first() is some(verb)
     and verb.start < token.start
 }
 

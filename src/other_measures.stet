@@ -13,7 +13,7 @@ pub fn find(text: Str, parts: [Clause], at: Size, column: Size) -> Clause? {
 fn before(text: Str, parts: [Clause], at: Size, column: Size) -> Size? {
   for earlier in reverse 0..at {
     part = parts[earlier]
-    if not part.cues().is_empty() { break }
+    if part.compares() { break }
     if not part.tokens.any(token => is_other(token, column)) { continue }
     rest = parts[earlier + 1..at + 1]
     starts_list = rest.any(next => next.joiner is :addition)
@@ -35,7 +35,7 @@ fn after(text: Str, parts: [Clause], at: Size, column: Size) -> Size? {
   var is_past_remark = false
   for later in at + 1..parts.size {
     part = parts[later]
-    if not part.cues().is_empty() { break }
+    if part.compares() { break }
 
     // "But protein suffered" and the end of "but suffered from rust and lodging" add nothing.
     if part.tokens.first_where(token => is_other(token, column)) is some(measure)
@@ -59,7 +59,7 @@ fn is_other(token: Token, column: Size) -> Bool {
 
 // As in "yielded 9.4 t/ha and had a protein of 12.4%, both higher than Avalon".
 fn sums_up(text: Str, clause: Clause) -> Bool {
-  lead = clause.tokens[..clause.cues()[0].0]
+  lead = clause.tokens[..clause.cue_position()]
   comparison.borrows_measure(clause)
     and (has_word(text, lead, "both")
       or (has_word(text, lead, "which") and has_word(text, lead, "were")))
@@ -102,9 +102,9 @@ const participles: List<Str> = [
 // The verbs of "protein recorded in 2026", "protein when drilled early" and "protein in plots that
 // were wet" only say which protein.
 fn has_main_verb(text: Str, part: Clause) -> Bool {
-  at = clauses.verb_position(text, part.tokens)
-  verb = part.tokens.get(at) else return false
-  (subject, previous) = (part.tokens[..at], part.tokens[at - 1])
+  (subject, predicate) = part.cut_at_verb(text)
+  verb = predicate.first() else return false
+  previous = subject[subject.size - 1]
   not participles.has(verb.spelling(text))
     and not subject.any(word => word.spelling(text) is "that" | "when")
     and (verb.term is :verb or previous.term is not :preposition | :noun | :unknown)
@@ -123,7 +123,7 @@ fn has_result(text: Str, tokens: [Token]) -> Bool {
 
 // As in "with protein at 11.2% and height at 88 cm".
 fn lists_results(text: Str, previous: Clause, part: Clause) -> Bool {
-  previous.cues().is_empty()
+  not previous.compares()
     and comparison.named_columns(previous.tokens) is not none
     and has_result(text, previous.tokens)
     and clauses.link(text, previous, part) is ["and" | ","]

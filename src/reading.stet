@@ -42,15 +42,15 @@ pub fn read(
     context = Context {
       subjects: implied_subjects(text, parts, at, topic),
       column,
-      may_hide_measure: not clause.cues().is_empty()
+      may_hide_measure: clause.compares()
         and lead_up(parts, at).any(part => remarks.may_name_stage(text, part)),
     }
 
     topic = next_topic(text, parts, at, topic, context.subjects)
     column = sole_column(clause)
     at += 1
-    (cue_at, _) = clause.cues().first() else continue
-    cue = clause.tokens[cue_at]
+    if not clause.compares() { continue }
+    cue = clause.cue_token()
 
     (found, exceptions) = read_in_place(
       text,
@@ -80,7 +80,7 @@ pub fn read(
 // A margin that isn't in a claim's own clause would otherwise go unchecked.
 fn stray_margins(text: Str, parts: [Clause]) -> List<Reading> {
   parts
-    .filter(part => part.has_margin() and part.cues().is_empty())
+    .filter(part => part.has_margin() and not part.compares())
     .flat_map(part => part.tokens.filter(token => token.margin is not none))
     .map(token => {
       reason = "It isn't clear which claim {quoted(text, token.start, token.end)} is the margin of."
@@ -145,7 +145,7 @@ fn with_trailing_margins(take parts: List<Clause>) -> List<Clause> {
   if not parts.any(part => part.has_margin()) { return parts }
   var kept = List<Clause>(), owner: Size? = none
   for at, part in parts {
-    if not part.cues().is_empty() {
+    if part.compares() {
       owner = if at > 0 and describes_previous(part) { none } else { kept.size }
     } else if owner is some(claimed) and is_trailing_margin(part, parts.get(at + 1)) {
       kept[claimed].tokens.extend(part.tokens)
@@ -233,7 +233,7 @@ fn read_in_place(
 
 // Returns the parts before a clause, as far back as the last comparison.
 fn lead_up(parts: [Clause], at: Size) -> [Clause] {
-  start = parts[..at].find_last_where(part => not part.cues().is_empty()) else 0
+  start = parts[..at].find_last_where(part => part.compares()) else 0
   parts[start..at]
 }
 
@@ -256,7 +256,7 @@ fn check_lead_up(text: Str, parts: [Clause], at: Size, column: Size) {
 fn check_asides(text: Str, sentence: [Token], ahead: [Clause], column: Size, loaded: Results) {
   clause = ahead[0]
   if comparison.named_columns(clause.tokens) is not none { return }
-  (_, cue) = clause.cues()[0]
+  cue = clause.cue()
   next = ahead[1..].first_where(part => part.joiner is not :comma or not part.is_fragment())
   start = sentence.partition_point(earlier => earlier.start < clause.tokens[0].start)
   for token in sentence[start..] {
@@ -279,7 +279,7 @@ fn in_doubt(text: Str, part: Clause) -> Doubt {
 // lodged".
 fn sequel(text: Str, parts: [Clause], at: Size) -> List<Clause> {
   var found = List<Clause>(), next = at + 1
-  while next < parts.size and parts[next].cues().is_empty() {
+  while next < parts.size and not parts[next].compares() {
     part = parts[next]
     if part.joiner is :contrast
         and part.tokens is [only]
@@ -442,7 +442,7 @@ fn next_topic(
       and clause.joiner is :comma
       and parts[at - 1].tokens is [name]
       and name.term is :rows(_) {
-    is_harmless = not clause.cues().is_empty() or remarks.only_describes(text, name, clause)
+    is_harmless = clause.compares() or remarks.only_describes(text, name, clause)
     return if is_harmless { topic } else { none }
   }
 

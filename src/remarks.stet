@@ -22,7 +22,7 @@ pub fn is_aside(part: Clause) -> Bool {
 // Whether a clause says something of its own, as "Dunlin lodged" and "Dunlin gave 8.7 t/ha" do.
 // "Dunlin did the same" and "the gap wasn't significant" don't.
 pub fn stands_alone(text: Str, clause: Clause) -> Bool {
-  predicate = clause.tokens[clauses.verb_position(text, clause.tokens)..]
+  predicate = clause.predicate(text)
   head = predicate.first_where(token => token.term is not :verb | :filler | :negation | :degree)
     else return false
   if head.everyday is some(:observation) { return true }
@@ -37,8 +37,7 @@ pub fn stands_alone(text: Str, clause: Clause) -> Bool {
 // Whether a clause after a claim can be passed over. "Was well ahead of Cora" starts like an
 // observation, and the "(late drilled)" of "Cora (late drilled)" may be from a row that has gone.
 pub fn is_plain_remark(text: Str, clause: Clause) -> Bool {
-  verb_at = clauses.verb_position(text, clause.tokens)
-  (subject, predicate) = (clause.tokens[..verb_at], clause.tokens[verb_at..])
+  (subject, predicate) = clause.cut_at_verb(text)
   first = clause.tokens[0]
   stands_alone(text, clause)
     and strange_words(text, clause).all(word => word.may_be_name and subject.has(word))
@@ -201,7 +200,7 @@ pub fn opening_echo(text: Str, parts: [Clause]) -> Clause? {
   for part in parts {
     with_subject = Clause { ..part, tokens: names + part.tokens }
     if is_echo(text, with_subject) { return with_subject }
-    if part.has_verb or not part.cues().is_empty() { break }
+    if part.has_verb or part.compares() { break }
     names.extend(part.tokens.filter(token => token.is_name()))
   }
 
@@ -211,7 +210,7 @@ pub fn opening_echo(text: Str, parts: [Clause]) -> Clause? {
 fn is_echo(text: Str, clause: Clause) -> Bool {
   tokens = clause.tokens
   rest = tokens.filter(token => not is_party(token) and not token.may_be_name)
-  if not clause.cues().is_empty() { return false }
+  if clause.compares() { return false }
   if rest.size == tokens.size {
     return clause.is_negated()
       and not clause.has_verb

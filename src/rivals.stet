@@ -16,7 +16,7 @@ pub fn may_be_meant(text: Str, parts: [Clause], at: Size, topic: [Size]) -> Bool
 
   has_rival =
     not others.is_empty() or remarks.strange_words(text, parts[last]).any(word => word.may_be_name)
-  if not has_rival or clause.cues().is_empty() { return false }
+  if not has_rival or not clause.compares() { return false }
   if clause.has_verb {
     return not is_joined(text, parts, at)
       and (opens_bracket(text, parts, at) or is_bare_passive(text, clause))
@@ -40,7 +40,7 @@ fn is_in_passing(part: Clause) -> Bool {
 }
 
 fn is_about_both(text: Str, clause: Clause) -> Bool {
-  subject = clause.tokens[..clauses.verb_position(text, clause.tokens)]
+  subject = clause.subject(text)
   has_word(text, subject, "both") and (clause.has_verb or subject.size == 1)
 }
 
@@ -56,7 +56,7 @@ fn opens_bracket(text: Str, parts: [Clause], at: Size) -> Bool {
 
 // Such as "also outyielded by Brio".
 fn is_bare_passive(text: Str, clause: Clause) -> Bool {
-  predicate = clause.tokens[clauses.verb_position(text, clause.tokens)..]
+  predicate = clause.predicate(text)
   rival_at = predicate.find_where(is_party) else return false
   predicate[0].term is :cue(_) and predicate[..rival_at].any(token => token.term is :by)
 }
@@ -91,10 +91,10 @@ fn is_in_list(text: Str, parts: [Clause], last: Size, at: Size) -> Bool {
 
 // "Earlier than Brio" can follow "was taller than Cora", but not "yielded more than Cora".
 fn can_share_verb(text: Str, first: Clause, second: Clause) -> Bool {
-  quality = second.cues()[0].1.quality
+  quality = second.cue().quality
   not first.has_verb
     or first.tokens.any(token => token.spelling(text) is "was" | "were" | "is" | "are" | "proved")
     or comparison.named_columns(second.tokens) is not none
     or quality is :anything
-    or quality == first.cues()[0].1.quality
+    or quality == first.cue().quality
 }

@@ -17,7 +17,7 @@ pub fn check(text: Str, sentence: [Token], parts: [Clause], context: Context, lo
   said = words_before(text, sentence, parts)
   if said.is_empty() { return }
   clause = parts[parts.size - 1]
-  (_, cue) = clause.cues()[0]
+  cue = clause.cue()
   for other in loaded.columns {
     heading = words.of(other.name)
     if not heading.any(word => said.has(word)) { continue }
@@ -39,12 +39,12 @@ fn words_before(text: Str, sentence: [Token], parts: [Clause]) -> List<Text> {
   clause = parts[parts.size - 1]
   var used = Set.of(clause.tokens.filter(token => token.term is :rows(_)).map(token => token.start))
   for at, part in parts {
-    if not part.cues().is_empty() or comparison.borrows_measure(parts[at + 1]) {
+    if part.compares() or comparison.borrows_measure(parts[at + 1]) {
       used.extend(part.tokens.filter(token => token.term is :measure(_)).map(token => token.start))
     }
   }
 
-  cue = clause.tokens[clause.cues()[0].0]
+  cue = clause.cue_token()
   sentence[..sentence.partition_point(token => token.start < cue.start)]
     .filter(token => token.term is not :figure and not used.has(token.start))
     .filter(token => token.term is not :number or text[token.start].is_digit())
