@@ -62,7 +62,7 @@ pub fn Clause.is_bare_name(self) -> Bool {
 }
 
 // Returns the words and marks that join two clauses, after any bracket that closes between them.
-pub fn link(text: Str, first: Clause, second: Clause) -> List<Text> {
+pub fn joining_words(text: Str, first: Clause, second: Clause) -> List<Text> {
   start = second.tokens[0].start
   between = words.of(text[min(first.last_token().end, start)..start])
   copy between[1 + (between.find_last_where(word => word is ")" | "]") else -1)..]
@@ -78,7 +78,7 @@ pub fn split(text: Str, sentence: [Token]) -> List<Clause> {
     any clause in result { has_cue(clause.tokens) }
   }
 
-  tokens = without_asides(text, sentence)
+  tokens = without_bracketed_numbers(text, sentence)
   var found = List<Clause>(), clause = Clause { joiner: :contrast, tokens: [], has_verb: false }
   var at: Size = 0
   while at < tokens.size {
@@ -128,14 +128,16 @@ pub fn split(text: Str, sentence: [Token]) -> List<Clause> {
 
 // Drops brackets such as "(9.4 t/ha)" and "(Table 2)", which don't change a claim. A margin in them
 // stays.
-fn without_asides(text: Str, tokens: [Token]) -> List<Token> {
+fn without_bracketed_numbers(text: Str, tokens: [Token]) -> List<Token> {
   claim if has_cue(tokens) { has_cue(result) }
 
   var kept = List<Token>(), opened: Size? = none
   for token in tokens {
     if token.term is :open { opened = kept.size }
     kept.push(token)
-    if token.term is :close and opened.take() is some(start) and is_aside(text, kept[start..]) {
+    if token.term is :close
+        and opened.take() is some(start)
+        and only_gives_numbers(text, kept[start..]) {
       kept.extend(margin_in(kept.split_off(start)))
     }
   }
@@ -144,13 +146,13 @@ fn without_asides(text: Str, tokens: [Token]) -> List<Token> {
 }
 
 // The measure is kept too, since "(by 5% in protein)" isn't a margin of yield.
-fn margin_in(aside: [Token]) -> List<Token> {
-  if aside.all(token => token.margin is none) { return [] }
-  aside.filter(token => token.margin is not none or token.term is :by | :measure(_))
+fn margin_in(bracketed: [Token]) -> List<Token> {
+  if bracketed.all(token => token.margin is none) { return [] }
+  bracketed.filter(token => token.margin is not none or token.term is :by | :measure(_))
 }
 
 // Any other word could be part of the claim, or a name that has left the table.
-fn is_aside(text: Str, tokens: [Token]) -> Bool {
+fn only_gives_numbers(text: Str, tokens: [Token]) -> Bool {
   claim if result { not has_cue(tokens) }
 
   for at, token in tokens {

@@ -181,10 +181,10 @@ fn read_pair(text: Str, tokens: [Token], at: Size, cue: Cue, context: Context) -
 
 // `before` leads up to "outyielded", and `between` from there to the rivals.
 fn is_passive(text: Str, before: [Token], between: [Token]) -> Bool {
-  link = between.last_where(token => token.term is not :filler | :noun | :of)
-  if link?.term is some(:by) { return true }
+  last_word = between.last_where(token => token.term is not :filler | :noun | :of)
+  if last_word?.term is some(:by) { return true }
   lead = before.last_where(token => token.term is :verb | :noun)
-  if link is not none
+  if last_word is not none
       or (lead is some(word) and word.spelling(text) is "was" | "were" | "is" | "are") {
     fail Doubt { reason: "It isn't clear which variety outyielded which." }
   }

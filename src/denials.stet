@@ -127,7 +127,7 @@ fn has_own_subject(text: Str, clause: Clause) -> Bool {
 
 // The "yet" of ", yet had" starts something new, but that of "has not yet had" doesn't.
 fn follows_conjunction(text: Str, parts: [Clause], at: Size) -> Bool {
-  link = clauses.link(text, parts[at - 1], parts[at])
-  (link is [",", "yet"] and not remarks.is_aside(parts[at - 1]))
-    or link.any(word => word is "and" | "&" | "but" | ";")
+  between = clauses.joining_words(text, parts[at - 1], parts[at])
+  (between is [",", "yet"] and not remarks.is_aside(parts[at - 1]))
+    or between.any(word => word is "and" | "&" | "but" | ";")
 }

@@ -20,7 +20,8 @@ fn before(text: Str, parts: [Clause], at: Size, column: Size) -> Size? {
       and rest.any(next => opening_measure(text, next) is not none)
 
     // As in "with a yield of 9.4 t/ha and a protein of 12.4%, Brio was the highest".
-    is_paired = starts_list and part.is_fragment() and clauses.link(text, part, rest[0]) is ["and"]
+    is_paired =
+      starts_list and part.is_fragment() and clauses.joining_words(text, part, rest[0]) is ["and"]
     if is_paired
         or sums_up(text, parts[at])
         or ((starts_list or remarks.is_preamble(part)) and is_left_hanging(text, parts, earlier)) {
@@ -126,5 +127,5 @@ fn lists_results(text: Str, previous: Clause, part: Clause) -> Bool {
   not previous.compares()
     and comparison.named_columns(previous.tokens) is not none
     and has_result(text, previous.tokens)
-    and clauses.link(text, previous, part) is ["and" | ","]
+    and clauses.joining_words(text, previous, part) is ["and" | ","]
 }

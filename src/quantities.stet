@@ -55,8 +55,8 @@ fn item_at(text: Str, tokens: [Token], from: Size) -> Item? {
     }
 
     // A hyphen has no token, so "1-2" is two numbers side by side.
-    is_link = next.term is :to or next.written(text) is "-" | "–" | "—"
-    (_, range_end) = quantity_at(text, tokens, item.to + Int(is_link)) else break
+    is_range_mark = next.term is :to or next.written(text) is "-" | "–" | "—"
+    (_, range_end) = quantity_at(text, tokens, item.to + Int(is_range_mark)) else break
     item.to = range_end
     item.is_clear = false
   }

@@ -7,7 +7,7 @@ import ./sentences { Token }
 
 fn has_number(tokens: [Token]) -> Bool { tokens.any(token => token.term is :number | :figure) }
 
-// Such as ", at 9.4 t/ha" or ", however".
+// Whether a part adds nothing but a number or a filler, as ", at 9.4 t/ha" and ", however" do.
 pub fn is_aside(part: Clause) -> Bool {
   // "By 0.4 and 0.6 t/ha" only adds a number, but "and by 101" may add a rival.
   if part.joiner is :addition and part.tokens[0].term is :by { return false }

@@ -47,11 +47,11 @@ fn is_about_both(text: Str, clause: Clause) -> Bool {
 // Whether a word such as "and" or "though" comes before a part, and not just a mark.
 fn is_joined(text: Str, parts: [Clause], at: Size) -> Bool {
   parts[at].joiner is :addition
-    or clauses.link(text, parts[at - 1], parts[at]).any(word => word[0].is_letter())
+    or clauses.joining_words(text, parts[at - 1], parts[at]).any(word => word[0].is_letter())
 }
 
 fn opens_bracket(text: Str, parts: [Clause], at: Size) -> Bool {
-  clauses.link(text, parts[at - 1], parts[at]).any(mark => mark is "(" | "[")
+  clauses.joining_words(text, parts[at - 1], parts[at]).any(mark => mark is "(" | "[")
 }
 
 // Such as "also outyielded by Brio".
@@ -76,7 +76,7 @@ fn describes_variety(text: Str, clause: Clause) -> Bool {
 
 // Whether the comparisons at `last` and `at` are in a list, which a word such as "and" completes.
 fn is_in_list(text: Str, parts: [Clause], last: Size, at: Size) -> Bool {
-  if clauses.link(text, parts[at - 1], parts[at]) is not ["," | ";"]
+  if clauses.joining_words(text, parts[at - 1], parts[at]) is not ["," | ";"]
       or not can_share_verb(text, parts[last], parts[at]) {
     return false
   }

@@ -202,8 +202,8 @@ fn is_quantity(run: [Word], at: Size, known: Vocabulary) -> Bool {
   if is_year(run, at) or (before == "/" and at >= 2 and is_year(run, at - 2)) { return true }
 
   after = match run[at + 1..] {
-    [link, point, _, ..] if link.text == "vs" and point.text == "." => run[at + 4..]
-    [link, number, ..] if link.text is "and" | "to" | "vs" | "–" and number.is_number() =>
+    [word, point, _, ..] if word.text == "vs" and point.text == "." => run[at + 4..]
+    [word, number, ..] if word.text is "and" | "to" | "vs" | "–" and number.is_number() =>
       run[at + 3..]
     else => run[at + 1..]
   }
