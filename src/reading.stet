@@ -3,6 +3,7 @@
 import ./clauses { Clause, groups }
 import ./comparison { Comparison, Context, Doubt, is_party, quoted }
 import ./denials
+import ./echoes
 import ./judge { Claim }
 import ./margin_phrases
 import ./other_measures
@@ -29,9 +30,7 @@ pub fn read(
   tokens = margin_phrases.marked(text, denials.without_however(text, sentence))
   parts = with_shared_rivals(with_trailing_margins(clauses.split(text, tokens)))
   var readings = List<Reading>(), topic: List<Size>? = none, column: Size? = none, at: Size = 0
-  if follows_claim and remarks.opening_echo(text, parts) is some(part) {
-    readings.push(echo(text, part))
-  }
+  if follows_claim and echoes.find(text, parts) is some(part) { readings.push(echo(text, part)) }
 
   if not compares_varieties(text, sentence) { return readings }
 

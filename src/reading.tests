@@ -1,15 +1,6 @@
 import ./sentences
-import ./trial { brief, corrected, outcome, trial, trial_csv }
+import ./trial { claims_in, corrected, trial, trial_csv }
 import ./vocabulary { Vocabulary }
-
-// Returns each claim in the sentence, or "?" for one that can't be read.
-fn claims_in(text: Str, loaded: Results) -> List<Text> {
-  sentence = sentences.split(text, Vocabulary.new(loaded))[0]
-  read(text, sentence.tokens, loaded).map(reading => match reading.meaning {
-    :clear(found) => brief(found, loaded)
-    :unclear(_) => "?"
-  })
-}
 
 const understood: List<(Str, Str)> = [
   (
@@ -140,56 +131,6 @@ test "a claim isn't checked on one measure if it's introduced by another" {
   loaded = corrected(trial_csv, "Protein (%)", "Straw yield")
   expect claims_in(each("In straw yield,", "Straw yield:") + " Avalon outyielded Brio.", loaded)
     == ["?"]
-}
-
-const echoes: List<Str> = [
-  "Cora did the same",
-  "Cora did likewise",
-  "Cora did so",
-  "Cora did too",
-  "Cora did as well",
-  "Cora also did",
-  "Cora did not",
-  "Cora didn't",
-  "Cora too",
-  "so did Cora",
-  "as did Cora",
-  "likewise Cora",
-  "Cora followed suit",
-  "the same was true of Cora",
-  "the same went for Cora",
-  "this also applied to Cora",
-  "this was not the case for Cora",
-  "the reverse was true for Cora",
-]
-
-test "however a claim is extended or withdrawn later in its sentence, it's in doubt" {
-  claimed = each("Avalon outyielded Brio", "Avalon outyielded Brio, which lodged")
-  sequel = each(
-    echoes + [
-      "Cora did by 0.2 t/ha",
-      "Cora did in 2026",
-      "Cora did in protein",
-      "Cora matched it",
-      "did the same to Cora",
-      "repeated this for protein",
-      "the gap was not significant",
-      "it was a fluke",
-      "Cora did the same when it lodged",
-    ]
-  )
-  joiner = each(", and ", ", but ", "; ")
-  ending = each(".", "; KWS Dune was the shortest.")
-  expect claims_in("{claimed}{joiner}{sequel}{ending}", trial())[0] == "?"
-}
-
-test "whatever echoes a claim in its own sentence does so as the next one too" {
-  echoed = each(
-    echoes + ["so too did Cora", "this was also true of Cora", "and Cora", "but not significantly"]
-  )
-  sentence = "{echoed[..1].upper_ascii()}{echoed[1..]}".replace("Cora", each("Cora", "Elan"))
-  expect outcome("Avalon outyielded Brio. {sentence}.", trial()).claims
-    == ["Avalon higher Brio: Yield", "?"]
 }
 
 test "every word of comparison is noticed when a pronoun or a noun stands for the variety" {

@@ -2,6 +2,7 @@
 // or withdrawing one, so whatever isn't recognized here puts the claim in doubt.
 import ./clauses { Clause }
 import ./comparison { is_party }
+import ./echoes
 import ./everyday
 import ./sentences { Token }
 
@@ -41,7 +42,7 @@ pub fn is_plain_remark(text: Str, clause: Clause) -> Bool {
   first = clause.tokens[0]
   stands_alone(text, clause)
     and strange_words(text, clause).all(word => word.may_be_name and subject.has(word))
-    and not subject.any(word => word.is_word(text, "not") or echo_words.has(word.spelling(text)))
+    and not subject.any(word => word.is_word(text, "not") or echoes.is_echo_word(text, word))
     and not predicate.any(
       word => is_party(word) or word.term is :than or is_everyday_name(text, word)
     )
@@ -177,55 +178,4 @@ pub fn only_describes(text: Str, name: Token, part: Clause) -> Bool {
     and not strange_words(text, part).any(token => token.may_be_name)
     and (first.term is :filler | :which | :preposition | :number | :figure | :noun
       or (not is_bracketed and (part.has_verb or first.everyday is some(:observation))))
-}
-
-const echo_words: List<Str> = [
-  "same", "likewise", "suit", "reverse", "opposite", "so did", "so was", "so were", "as did",
-  "as was", "as were", "did too",
-]
-
-// With nothing else but a name, as in "This was true of Cora", these only point back.
-const pointing_words: List<Str> = [
-  "as well", "too", "true", "case", "applied", "applies", "held", "holds",
-]
-
-// Returns the start of a sentence if it repeats or denies the last one for another variety, as "So
-// did Dunlin" and "Cora, however, did not" do.
-pub fn opening_echo(text: Str, parts: [Clause]) -> Clause? {
-  if parts is [only] and only.joiner is :addition and only.tokens.all(token => token.is_name()) {
-    return only  // as in "And Cora."
-  }
-
-  var names = List<Token>()
-  for part in parts {
-    with_subject = Clause { ..part, tokens: names + part.tokens }
-    if is_echo(text, with_subject) { return with_subject }
-    if part.has_verb or part.compares() { break }
-    names.extend(part.tokens.filter(token => token.is_name()))
-  }
-
-  none
-}
-
-fn is_echo(text: Str, clause: Clause) -> Bool {
-  tokens = clause.tokens
-  rest = tokens.filter(token => not is_party(token) and not token.may_be_name)
-  if clause.compares() { return false }
-  if rest.size == tokens.size {
-    return clause.is_negated()
-      and not clause.has_verb
-      and clause.last_token().is_word(text, "significantly")
-  }
-
-  if tokens.any(token => echo_words.has(token.spelling(text)))
-      or clause.last_token().is_word(text, "too") {
-    return not stands_alone(text, clause)
-  }
-
-  points_back = rest.any(token => pointing_words.has(token.spelling(text)))
-  (clause.has_verb or clause.is_negated()) and rest.all(token => match token.term {
-    :verb | :negation | :alternative | :filler => true
-    :noun | :preposition | :of | :to => points_back
-    else => pointing_words.has(token.spelling(text))
-  })
 }

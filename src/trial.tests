@@ -3,10 +3,13 @@ import system { FakeDisk }
 import ./comparison { Comparison }
 import ./explain
 import ./judge { Verdict }
+import ./reading { Reading }
 import ./results { Results }
 import ./results_csv
 import ./review
+import ./sentences
 import ./storage { Paths }
+import ./vocabulary { Vocabulary }
 
 pub const trial_csv = """
   Variety,Yield (t/ha),Height (cm),Heading,Protein (%)
@@ -106,16 +109,29 @@ pub fn brief(read: Comparison, loaded: Results) -> Text {
   "{subjects} {denial}{read.stated.relation.name} {rivals}: {measure}"
 }
 
+// A claim that can't be read is "?".
+fn brief_reading(found: Reading, loaded: Results) -> Text {
+  match found.meaning {
+    :clear(read) => brief(read, loaded)
+    :unclear(_) => "?"
+  }
+}
+
+// Returns each claim in the first sentence, apart from everyday comparisons.
+pub fn claims_in(text: Str, loaded: Results) -> List<Text> {
+  sentence = sentences.split(text, Vocabulary.new(loaded))[0]
+  reading.read(text, sentence.tokens, loaded).map(found => brief_reading(found, loaded))
+}
+
 // How each claim in a text was read, and whether the text as a whole passes.
 pub data Outcome { claims: List<Text>, passes: Bool }
 
 pub fn outcome(text: Str, loaded: Results) -> Outcome {
   found = review.findings(text, loaded)
   Outcome {
-    claims: found.flat_map(finding => finding.checks.map(check => match check.reading.meaning {
-      :clear(read) => brief(read, loaded)
-      :unclear(_) => "?"
-    })),
+    claims: found.flat_map(
+      finding => finding.checks.map(check => brief_reading(check.reading, loaded))
+    ),
     passes: found.all(finding => finding.verdict() is :holds),
   }
 }
