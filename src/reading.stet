@@ -6,6 +6,7 @@ import ./denials
 import ./echoes
 import ./judge { Claim }
 import ./margin_phrases
+import ./noticing
 import ./other_measures
 import ./remarks { is_aside }
 import ./results { Results }
@@ -32,7 +33,7 @@ pub fn read(
   var readings = List<Reading>(), topic: List<Size>? = none, column: Size? = none, at: Size = 0
   if follows_claim and echoes.find(text, parts) is some(part) { readings.push(echo(text, part)) }
 
-  if not compares_varieties(text, sentence) { return readings }
+  if not noticing.compares_varieties(text, sentence) { return readings }
 
   while at < parts.size {
     invariant readings.size > 0 or every done in 0..at { not has_cue(parts[done].tokens) }
@@ -90,42 +91,6 @@ fn stray_margins(text: Str, parts: [Clause]) -> List<Reading> {
 // It has a word of comparison, and a variety or what may be the name of one that has gone.
 pub spec fn is_plainly_a_claim(sentence: [Token]) -> Bool {
   has_cue(sentence) and any token in sentence { token.term is :rows(_) or token.may_be_name }
-}
-
-// "Sowing was later than usual" and "the latest rain" aren't claims about the table. But a sentence
-// is still one after its varieties and its measure have left the table, so any other comparison
-// counts.
-fn compares_varieties(text: Str, sentence: [Token]) -> Bool {
-  for at, token in sentence {
-    next = sentence.get(at + 1)
-    counts = match token.term {
-      :all_others | :ambiguous => true
-      :than => next?.term is not some(:baseline | :number)
-      :cue(cue) => match cue.form {
-        :transitive => true
-
-        // If there's a "than", it's for that to decide.
-        :comparative => has_stand_in(text, sentence[..at])
-          and not sentence[at..].any(later => later.term is :than)
-        :likeness | :superlative =>
-          not (next is some(word) and word.term is :unknown and word.everyday is some(:setting))
-      }
-      else => false
-    }
-
-    if counts or token.is_name() { return true }
-  }
-
-  false
-}
-
-// Whether the known words that lead up to a comparison have one that may stand for a variety.
-fn has_stand_in(text: Str, before: [Token]) -> Bool {
-  start = before.find_last_where(token => token.term is :unknown | :cue(_)) else 0
-  before[start..].any(
-    token => token.term is :pronoun
-      or token.spelling(text) is "variety" | "cultivar" | "control" | "entry"
-  )
 }
 
 fn echo(text: Str, part: Clause) -> Reading {
