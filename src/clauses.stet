@@ -61,6 +61,12 @@ pub fn Clause.is_bare_name(self) -> Bool {
     and @tokens.all(token => token.is_name() or token.term is :filler | :noun)
 }
 
+// Such as ", which was taller" or ", the tallest variety".
+pub fn Clause.describes_previous(self) -> Bool {
+  @tokens[0].term is :which
+    or (@joiner is :comma and not @has_verb and @cues() is [(_, cue)] and cue.form is :superlative)
+}
+
 // Returns the words and marks that join two clauses, after any bracket that closes between them.
 pub fn joining_words(text: Str, first: Clause, second: Clause) -> List<Text> {
   start = second.tokens[0].start

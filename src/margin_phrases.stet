@@ -208,24 +208,3 @@ fn enclosed_size(ahead: [Token], is_allowed: fn(Token) -> Bool) -> Size? {
   end = 1 + try ahead[1..].find_where(token => token.term == closer or not is_allowed(token))
   if ahead[end].term == closer { end + 1 } else { none }
 }
-
-// Makes "… Brio by 0.4" and "and Cora by 0.6" into "… Brio and Cora by 0.4 and 0.6".
-pub fn with_further_rival(clause: Clause, part: Clause) -> Clause? {
-  rest = part.tokens[part.tokens.find_where(token => token.term is not :filler) else return none..]
-  if part.joiner is not :addition | :comma or rest.size != 3 { return none }
-  (rivals, entries) = try paired_ending(clause.tokens)
-  (more_rivals, more_entries) = try paired_ending(rest)
-
-  var longer = copy clause
-  longer.tokens[clause.tokens.size - 3].term = :rows(rivals + more_rivals)
-  longer.tokens[clause.tokens.size - 1].margin = :listed(entries + more_entries)
-  longer
-}
-
-// Returns the names and the margins that the tokens end with, if there are as many of each.
-fn paired_ending(tokens: [Token]) -> (List<Size>, List<List<Quantity>>)? {
-  [names, by_word, number] = tokens.last_items(3) else return none
-  (:rows(rivals), :by, some(:listed(entries))) =
-    (names.term, by_word.term, number.margin) else return none
-  if rivals.size == entries.size { (rivals, entries) } else { none }
-}

@@ -8,6 +8,7 @@ import ./judge { Claim }
 import ./margin_phrases
 import ./noticing
 import ./other_measures
+import ./regrouping
 import ./remarks { is_aside }
 import ./results { Results }
 import ./rivals
@@ -29,7 +30,7 @@ pub fn read(
   claim if is_plainly_a_claim(sentence) { result.size > 0 }
 
   tokens = margin_phrases.marked(text, denials.without_however(text, sentence))
-  parts = with_shared_rivals(with_trailing_margins(clauses.split(text, tokens)))
+  parts = regrouping.regrouped(clauses.split(text, tokens))
   var readings = List<Reading>(), topic: List<Size>? = none, column: Size? = none, at: Size = 0
   if follows_claim and echoes.find(text, parts) is some(part) { readings.push(echo(text, part)) }
 
@@ -97,64 +98,6 @@ fn echo(text: Str, part: Clause) -> Reading {
   (start, end) = (part.tokens[0].start, part.last_token().end)
   reason = "{quoted(text, start, end)} may repeat the claim before it, so write it out in full."
   Reading { start, end, meaning: :unclear(Doubt { reason }) }
-}
-
-// Moves a margin such as ", by 0.4 t/ha" into the clause of its claim. After "…, which was the
-// tallest," or "but not Cora," it could belong to either claim, so it stays where it is.
-fn with_trailing_margins(take parts: List<Clause>) -> List<Clause> {
-  claim if any part in old parts { has_cue(part.tokens) } {
-    any part in result { has_cue(part.tokens) }
-  }
-
-  if not parts.any(part => part.has_margin()) { return parts }
-  var kept = List<Clause>(), owner: Size? = none
-  for at, part in parts {
-    if part.compares() {
-      owner = if at > 0 and describes_previous(part) { none } else { kept.size }
-    } else if owner is some(claimed) and is_trailing_margin(part, parts.get(at + 1)) {
-      kept[claimed].tokens.extend(part.tokens)
-      continue
-    } else if owner == kept.size - 1
-        and margin_phrases.with_further_rival(kept[kept.size - 1], part) is some(longer) {
-      kept[kept.size - 1] = longer
-      continue
-    } else if part.joiner is not :comma or part.is_negated() {
-      owner = none
-    }
-
-    kept.push(part)
-  }
-
-  kept
-}
-
-// In "; by 5%, Brio was the tallest", the margin leads up to the next claim.
-fn is_trailing_margin(part: Clause, next: Clause?) -> Bool {
-  leads_on = next is some(later) and later.joiner is :comma and not later.is_fragment()
-  part.has_margin()
-    and is_aside(part)
-    and (part.joiner is :comma or (part.joiner is :contrast and not leads_on))
-}
-
-// In "taller and later than Brio", the first clause shares the second's rival.
-fn with_shared_rivals(take parts: List<Clause>) -> List<Clause> {
-  claim if any part in old parts { has_cue(part.tokens) } {
-    any part in result { has_cue(part.tokens) }
-  }
-
-  for at in reverse 1..parts.size {
-    than = parts[at].tokens.find_where(token => token.term is :than) else continue
-    if parts[at - 1].cues() is [(_, cue)]
-        and cue.form is :comparative
-        and not parts[at - 1].tokens.any(token => token.term is :than)
-        and parts[at].cues().size == 1
-        and not parts[at].tokens[..than].any(is_party) {
-      ending = copy parts[at].tokens[than..]
-      parts[at - 1].tokens.append(ending)
-    }
-  }
-
-  parts
 }
 
 // Returns the clause's comparison, and the exceptions that follow it.
@@ -339,7 +282,7 @@ fn implied_subjects(text: Str, parts: [Clause], at: Size, topic: List<Size>?) ->
   // The part whose verb the clause shares, if it has none.
   shared =
     parts[..at].find_last_where(part => part.has_verb and part.tokens[0].term is not :unknown)
-  if describes_previous(clause) {
+  if clause.describes_previous() {
     // In "Brio was, like Cora, not the tallest", that verb is still waiting for it.
     is_awaited = not clause.has_verb
       and shared is some(owner)
@@ -358,15 +301,6 @@ fn implied_subjects(text: Str, parts: [Clause], at: Size, topic: List<Size>?) ->
   is_denied = parts[shared else 0..at].any(part => part.is_negated())
   if is_denied and clause.joiner is :addition and not clause.has_verb { return none }
   if lacks_subject(text, clause) { kept } else { none }
-}
-
-// Such as ", which was taller" or ", the tallest variety".
-fn describes_previous(clause: Clause) -> Bool {
-  clause.tokens[0].term is :which
-    or (clause.joiner is :comma
-      and not clause.has_verb
-      and clause.cues() is [(_, cue)]
-      and cue.form is :superlative)
 }
 
 // Whether the clause goes straight to its verb or its comparison, as "but was later" does.
