@@ -67,6 +67,16 @@ pub fn Clause.describes_previous(self) -> Bool {
     or (@joiner is :comma and not @has_verb and @cues() is [(_, cue)] and cue.form is :superlative)
 }
 
+// One clause with all that's around it, which is how the reader passes a claim. The clause is
+// `parts[at]`. Only `sentence` has the brackets that were dropped from the parts.
+pub data Focus { text: Str, sentence: [Token], parts: [Clause], at: Size }
+
+pub fn Focus.clause(self) -> read Clause { @parts[@at] }
+
+pub fn Focus.before(self) -> [Clause] { @parts[..@at] }
+
+pub fn Focus.after(self) -> [Clause] { @parts[@at + 1..] }
+
 // Returns the words and marks that join two clauses, after any bracket that closes between them.
 pub fn joining_words(text: Str, first: Clause, second: Clause) -> List<Text> {
   start = second.tokens[0].start

@@ -1,5 +1,5 @@
 // Keeps a "not" from being lost when a comma or a word such as "yet" parts it from its comparison.
-import ./clauses { Clause }
+import ./clauses { Clause, Focus }
 import ./remarks
 import ./sentences { Token, has_cue }
 
@@ -48,14 +48,14 @@ fn are_halves(text: Str, before: [Token], ahead: [Token]) -> Bool {
     )
 }
 
-// Returns an earlier part whose denial may be meant for the last of these clauses, as in "was not,
+// Returns an earlier part whose denial may be meant for this clause, as in "was not,
 // on average, taller" and "has not yet outyielded".
-pub fn left_open(text: Str, parts: [Clause]) -> Clause? {
-  last = parts.size - 1
-  if parts[..last].all(part => denial_in(text, part) is none) { return none }
-  var is_apart = has_own_subject(text, parts[last]) or follows_conjunction(text, parts, last)
+pub fn left_open(focus: Focus) -> Clause? {
+  (text, parts) = (focus.text, focus.parts)
+  if focus.before().all(part => denial_in(text, part) is none) { return none }
+  var is_apart = has_own_subject(text, focus.clause()) or follows_conjunction(text, parts, focus.at)
   var has_verb = false
-  for at in reverse 0..last {
+  for at in reverse 0..focus.at {
     next = parts[at + 1]
     has_verb = has_verb or next.has_verb
     is_apart = (is_apart or next.is_bare_name()) and next.joiner is not :report

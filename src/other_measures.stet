@@ -1,16 +1,17 @@
 // Finds a measure beside a claim that the claim may also be about. A number near it isn't enough to
 // rule that out: "with a protein of 11.2%" only gives a result, but "and protein in 2026" doesn't.
-import ./clauses { Clause }
+import ./clauses { Clause, Focus }
 import ./comparison
 import ./remarks
 import ./sentences { Token, has_word }
 
-// The claim is in the part at `at`, and has been read as being about `column`.
-pub fn find(text: Str, parts: [Clause], at: Size, column: Size) -> Clause? {
-  parts[try (before(text, parts, at, column) else after(text, parts, at, column))]
+// The claim has been read as being about `column`.
+pub fn find(focus: Focus, column: Size) -> Clause? {
+  focus.parts[try (before(focus, column) else after(focus, column))]
 }
 
-fn before(text: Str, parts: [Clause], at: Size, column: Size) -> Size? {
+fn before(focus: Focus, column: Size) -> Size? {
+  (text, parts, at) = (focus.text, focus.parts, focus.at)
   for earlier in reverse 0..at {
     part = parts[earlier]
     if part.compares() { break }
@@ -32,7 +33,8 @@ fn before(text: Str, parts: [Clause], at: Size, column: Size) -> Size? {
   none
 }
 
-fn after(text: Str, parts: [Clause], at: Size, column: Size) -> Size? {
+fn after(focus: Focus, column: Size) -> Size? {
+  (text, parts, at) = (focus.text, focus.parts, focus.at)
   var is_past_remark = false
   for later in at + 1..parts.size {
     part = parts[later]

@@ -1,6 +1,6 @@
 // Reads all the comparisons in a sentence. A clause can take its subject and its measure from the
 // ones before it, and the words around it can put it in doubt.
-import ./clauses { Clause, groups }
+import ./clauses { Clause, Focus, groups }
 import ./comparison { Comparison, Context, Doubt, is_party, quoted }
 import ./denials
 import ./echoes
@@ -31,36 +31,30 @@ pub fn read(
 
   tokens = margin_phrases.marked(text, denials.without_however(text, sentence))
   parts = regrouping.regrouped(clauses.split(text, tokens))
-  var readings = List<Reading>(), topic: List<Size>? = none, column: Size? = none, at: Size = 0
+  var readings = List<Reading>()
   if follows_claim and echoes.find(text, parts) is some(part) { readings.push(echo(text, part)) }
-
   if not noticing.compares_varieties(text, sentence) { return readings }
 
-  while at < parts.size {
+  var topic: List<Size>? = none, column: Size? = none
+  for at, clause in parts {
     invariant readings.size > 0 or every done in 0..at { not has_cue(parts[done].tokens) }
 
-    clause = parts[at]
+    focus = Focus { text, sentence, parts, at }
     context = Context {
-      subjects: implied_subjects(text, parts, at, topic),
+      subjects: implied_subjects(focus, topic),
       column,
       may_hide_measure: clause.compares()
-        and lead_up(parts, at).any(part => remarks.may_name_stage(text, part)),
+        and lead_up(focus).any(part => remarks.may_name_stage(text, part)),
     }
 
-    topic = next_topic(text, parts, at, topic, context.subjects)
-    column = sole_column(clause)
-    at += 1
-    if not clause.compares() { continue }
-    cue = clause.cue_token()
+    topic = next_topic(focus, topic, context.subjects)
+    if not clause.compares() {
+      column = sole_column(clause)
+      continue
+    }
 
-    (found, exceptions) = read_in_place(
-      text,
-      sentence,
-      parts,
-      at - 1,
-      context,
-      loaded,
-    ) catch doubt {
+    cue = clause.cue_token()
+    (found, exceptions) = read_in_place(focus, context, loaded) catch doubt {
       readings.push(Reading { start: cue.start, end: cue.end, meaning: :unclear(doubt) })
       column = none
       continue
@@ -101,28 +95,22 @@ fn echo(text: Str, part: Clause) -> Reading {
 }
 
 // Returns the clause's comparison, and the exceptions that follow it.
-fn read_in_place(
-  text: Str,
-  sentence: [Token],
-  parts: [Clause],
-  at: Size,
-  context: Context,
-  loaded: Results,
-) -> (Comparison, List<Reading>) {
-  variants.check(text, sentence, parts[..at + 1], context, loaded)
-  found = comparison.read(text, parts[at], context, loaded)
-  if context.subjects != found.stated.subjects and stray_lead(text, parts, at) is some(lead) {
+fn read_in_place(focus: Focus, context: Context, loaded: Results) -> (Comparison, List<Reading>) {
+  text = focus.text
+  variants.check(focus, context, loaded)
+  found = comparison.read(text, focus.clause(), context, loaded)
+  if context.subjects != found.stated.subjects and stray_lead(focus) is some(lead) {
     fail in_doubt(text, lead)
   }
 
-  if denials.left_open(text, parts[..at + 1]) is some(denial) { fail in_doubt(text, denial) }
-  check_lead_up(text, parts, at, found.column)
-  check_asides(text, sentence, parts[at..], found.column, loaded)
-  if other_measures.find(text, parts, at, found.column) is some(part) { fail in_doubt(text, part) }
+  if denials.left_open(focus) is some(denial) { fail in_doubt(text, denial) }
+  check_lead_up(focus, found.column)
+  check_asides(focus, found.column, loaded)
+  if other_measures.find(focus, found.column) is some(part) { fail in_doubt(text, part) }
 
   var exceptions = List<Reading>(), is_past_remark = false
-  var previous = parts[at].last_token()
-  for part in sequel(text, parts, at) {
+  var previous = focus.clause().last_token()
+  for part in sequel(focus) {
     if remarks.may_add_rival(previous, part) { fail in_doubt(text, part) }
     previous = part.last_token()
     if not part.is_fragment() {
@@ -139,16 +127,17 @@ fn read_in_place(
 }
 
 // Returns the parts before a clause, as far back as the last comparison.
-fn lead_up(parts: [Clause], at: Size) -> [Clause] {
-  start = parts[..at].find_last_where(part => part.compares()) else 0
-  parts[start..at]
+fn lead_up(focus: Focus) -> [Clause] {
+  start = focus.before().find_last_where(part => part.compares()) else 0
+  focus.before()[start..]
 }
 
 // Fails if the words before a clause suggest that it's about some other column.
-fn check_lead_up(text: Str, parts: [Clause], at: Size, column: Size) {
+fn check_lead_up(focus: Focus, column: Size) {
+  (text, parts, at) = (focus.text, focus.parts, focus.at)
   clause = parts[at]
   is_implied = comparison.named_columns(clause.tokens) is none
-  for before in at - lead_up(parts, at).size..at {
+  for before in at - lead_up(focus).size..at {
     part = parts[before]
     if (remarks.sets_measure(part) and sole_column(part) != column)
         or (is_implied and remarks.may_be_lost_heading(text, part, parts[before + 1])) {
@@ -158,13 +147,12 @@ fn check_lead_up(text: Str, parts: [Clause], at: Size, column: Size) {
 }
 
 // Fails if a clause that names no measure has an aside that does, such as "(protein 11.2%)", and
-// the claim could be about that one. `ahead` starts with the clause. Only `sentence` has the
-// brackets.
-fn check_asides(text: Str, sentence: [Token], ahead: [Clause], column: Size, loaded: Results) {
-  clause = ahead[0]
+// the claim could be about that one.
+fn check_asides(focus: Focus, column: Size, loaded: Results) {
+  (text, sentence, clause) = (focus.text, focus.sentence, focus.clause())
   if comparison.named_columns(clause.tokens) is not none { return }
   cue = clause.cue()
-  next = ahead[1..].first_where(part => part.joiner is not :comma or not part.is_fragment())
+  next = focus.after().first_where(part => part.joiner is not :comma or not part.is_fragment())
   start = sentence.partition_point(earlier => earlier.start < clause.tokens[0].start)
   for token in sentence[start..] {
     if next is some(part) and token.start >= part.tokens[0].start { break }
@@ -184,7 +172,8 @@ fn in_doubt(text: Str, part: Clause) -> Doubt {
 // Returns the parts between a clause and the next comparison. A variety that's only named there to
 // introduce a later clause is left out, as Brio and its title are in "…; Brio, the control,
 // lodged".
-fn sequel(text: Str, parts: [Clause], at: Size) -> List<Clause> {
+fn sequel(focus: Focus) -> List<Clause> {
+  (text, parts, at) = (focus.text, focus.parts, focus.at)
   var found = List<Clause>(), next = at + 1
   while next < parts.size and not parts[next].compares() {
     part = parts[next]
@@ -228,9 +217,10 @@ fn exception(part: Clause, found: Comparison) -> Reading? {
 
 // Returns words before a clause that may change whom it's about, such as "Apart from Brio," or the
 // name of a variety that has left the table.
-fn stray_lead(text: Str, parts: [Clause], at: Size) -> Clause? {
+fn stray_lead(focus: Focus) -> Clause? {
+  (text, parts, at) = (focus.text, focus.parts, focus.at)
   clause = parts[at]
-  if remarks.disowning_words(text, parts[..at + 1]) is some(part) { return part }
+  if remarks.disowning_words(focus) is some(part) { return part }
   if subject_left_waiting(parts, at) is some(part) { return part }
   has_list = groups(clause.tokens).first() is some(names) and names.size > 1
   is_ranking = clause.cues().any(((_, cue)) => cue.form is :superlative)
@@ -273,10 +263,11 @@ fn subject_left_waiting(parts: [Clause], at: Size) -> Clause? {
 }
 
 // Returns whom a clause is about if it doesn't say. `topic` is whom the sentence was last about.
-fn implied_subjects(text: Str, parts: [Clause], at: Size, topic: List<Size>?) -> List<Size>? {
+fn implied_subjects(focus: Focus, topic: List<Size>?) -> List<Size>? {
+  (text, parts, at) = (focus.text, focus.parts, focus.at)
   if at == 0 { return none }
   (previous, clause) = (parts[at - 1], parts[at])
-  is_contested = topic is some(subjects) and rivals.may_be_meant(text, parts, at, subjects)
+  is_contested = topic is some(subjects) and rivals.may_be_meant(focus, subjects)
   kept = if is_contested { none } else { topic }
 
   // The part whose verb the clause shares, if it has none.
@@ -316,13 +307,8 @@ fn lacks_subject(text: Str, clause: Clause) -> Bool {
   clauses.is_verb(text, tokens, first) or (tokens[first].term is :cue(_) and not clause.has_verb)
 }
 
-fn next_topic(
-  text: Str,
-  parts: [Clause],
-  at: Size,
-  topic: List<Size>?,
-  implied: List<Size>?,
-) -> List<Size>? {
+fn next_topic(focus: Focus, topic: List<Size>?, implied: List<Size>?) -> List<Size>? {
+  (text, parts, at) = (focus.text, focus.parts, focus.at)
   clause = parts[at]
   if leading_names(text, clause) is some(names) {
     // In "Avalon did, and Cora did, outyield Brio", both are still waiting for the comparison.
@@ -332,7 +318,7 @@ fn next_topic(
       and clause.is_fragment()
       and parts[at - 1].is_fragment()
       and parts[at - 1].tokens[0].is_name()
-    return if not is_shared and stray_lead(text, parts, at) is none { names } else { none }
+    return if not is_shared and stray_lead(focus) is none { names } else { none }
   }
 
   // A remark straight after a name, as in "Avalon, a newcomer, …", doesn't change the subject.

@@ -1,6 +1,6 @@
 // Which words around a claim are known to leave it alone. There's no end to the ways of extending
 // or withdrawing one, so whatever isn't recognized here puts the claim in doubt.
-import ./clauses { Clause }
+import ./clauses { Clause, Focus }
 import ./comparison { is_party }
 import ./echoes
 import ./everyday
@@ -103,10 +103,11 @@ pub fn sets_scene(text: Str, part: Clause) -> Bool {
   }
 }
 
-// Returns words that may disown the last of these clauses, as in "We failed to show that …" and
+// Returns words that may disown a clause, as in "We failed to show that …" and
 // "It's doubtful, however, that …". They reach as far as the next "but".
-pub fn disowning_words(text: Str, parts: [Clause]) -> Clause? {
-  for at in reverse 1..parts.size {
+pub fn disowning_words(focus: Focus) -> Clause? {
+  (text, parts) = (focus.text, focus.parts)
+  for at in reverse 1..=focus.at {
     (previous, part) = (parts[at - 1], parts[at])
     if opens_report(text, part.tokens) or opens_report(text, previous.tokens.last_items(1)) {
       return previous

@@ -1,12 +1,13 @@
 // Tells a remark on a rival, as in "outyielded Dunlin, an earlier variety than Brio", from more
 // about the subject, as in "was taller than Cora, earlier than Brio and later than Dunlin".
-import ./clauses { Clause, groups }
+import ./clauses { Clause, Focus, groups }
 import ./comparison { is_party }
 import ./remarks
 import ./sentences { has_word }
 
-// Whether the part at `at`, which has no subject, may be about varieties other than `topic`.
-pub fn may_be_meant(text: Str, parts: [Clause], at: Size, topic: [Size]) -> Bool {
+// Whether a clause with no subject may be about varieties other than `topic`.
+pub fn may_be_meant(focus: Focus, topic: [Size]) -> Bool {
+  (text, parts, at) = (focus.text, focus.parts, focus.at)
   clause = parts[at]
   last = parts[..at].find_last_where(part => not is_in_passing(part)) else return false
   others = groups(parts[last].tokens).filter(names => names != topic)

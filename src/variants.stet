@@ -1,10 +1,9 @@
 // A variant of a column has its heading with words added, as "Untreated yield" has that of "Yield".
 // One of those words before a claim may mean that it's about the variant.
-import ./clauses { Clause }
+import ./clauses { Clause, Focus }
 import ./comparison { Context, Doubt }
 import ./measures
 import ./results { Results }
-import ./sentences { Token }
 import ./words
 
 const small_words: List<Str> = [
@@ -12,11 +11,10 @@ const small_words: List<Str> = [
   "with", "as", "per", "vs", "is", "was", "were", "had", "did",
 ]
 
-// The last of the parts makes the claim. Only `sentence` has the brackets.
-pub fn check(text: Str, sentence: [Token], parts: [Clause], context: Context, loaded: Results) {
-  said = words_before(text, sentence, parts)
+pub fn check(focus: Focus, context: Context, loaded: Results) {
+  said = words_before(focus)
   if said.is_empty() { return }
-  clause = parts[parts.size - 1]
+  clause = focus.clause()
   cue = clause.cue()
   for other in loaded.columns {
     heading = words.of(other.name)
@@ -35,11 +33,11 @@ pub fn check(text: Str, sentence: [Token], parts: [Clause], context: Context, lo
 }
 
 // Leaves out links, units, the claim's own varieties, and each claim's name for its measure.
-fn words_before(text: Str, sentence: [Token], parts: [Clause]) -> List<Text> {
-  clause = parts[parts.size - 1]
+fn words_before(focus: Focus) -> List<Text> {
+  (text, sentence, clause) = (focus.text, focus.sentence, focus.clause())
   var used = Set.of(clause.tokens.filter(token => token.term is :rows(_)).map(token => token.start))
-  for at, part in parts {
-    if part.compares() or comparison.borrows_measure(parts[at + 1]) {
+  for at, part in focus.parts[..focus.at + 1] {
+    if part.compares() or comparison.borrows_measure(focus.parts[at + 1]) {
       used.extend(part.tokens.filter(token => token.term is :measure(_)).map(token => token.start))
     }
   }
