@@ -61,6 +61,18 @@ pub fn Clause.is_bare_name(self) -> Bool {
     and @tokens.all(token => token.is_name() or token.term is :filler | :noun)
 }
 
+// Whether the clause goes straight to its verb or its comparison, as "but was later" does.
+pub fn Clause.lacks_subject(self, text: Str) -> Bool {
+  first = @tokens.find_where(
+    token => token.term is not :filler | :negation | :degree | :preposition | :among | :number
+      | :figure
+  ) else return true
+
+  // In "but 10.1 was later", the number may be a variety that has gone.
+  if @tokens[0].term is :number and @has_verb { return false }
+  is_verb(text, @tokens, first) or (@tokens[first].term is :cue(_) and not @has_verb)
+}
+
 // Such as ", which was taller" or ", the tallest variety".
 pub fn Clause.describes_previous(self) -> Bool {
   @tokens[0].term is :which

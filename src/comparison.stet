@@ -62,6 +62,11 @@ pub fn quoted(text: Str, start: Size, end: Size) -> Text {
   "“{text[start..end].words().list().join(" ")}”"
 }
 
+pub fn in_doubt(text: Str, part: Clause) -> Doubt {
+  wording = quoted(text, part.tokens[0].start, part.last_token().end)
+  Doubt { reason: "{wording} may be part of the claim, and can't be checked." }
+}
+
 fn check_known(text: Str, token: Token) {
   problem = match token.term {
     :unknown if token.is_word(text, "control") =>

@@ -1,7 +1,7 @@
 // Reads all the comparisons in a sentence. A clause can take its subject and its measure from the
 // ones before it, and the words around it can put it in doubt.
 import ./clauses { Clause, Focus, groups }
-import ./comparison { Comparison, Context, Doubt, is_party, quoted }
+import ./comparison { Comparison, Context, Doubt, in_doubt, quoted }
 import ./denials
 import ./echoes
 import ./judge { Claim }
@@ -9,10 +9,11 @@ import ./margin_phrases
 import ./noticing
 import ./other_measures
 import ./regrouping
-import ./remarks { is_aside }
+import ./remarks
 import ./results { Results }
 import ./rivals
 import ./sentences { Token, has_cue }
+import ./surroundings
 import ./variants
 
 pub type Meaning = clear(Comparison) | unclear(Doubt)
@@ -99,31 +100,12 @@ fn read_in_place(focus: Focus, context: Context, loaded: Results) -> (Comparison
   text = focus.text
   variants.check(focus, context, loaded)
   found = comparison.read(text, focus.clause(), context, loaded)
-  if context.subjects != found.stated.subjects and stray_lead(focus) is some(lead) {
-    fail in_doubt(text, lead)
-  }
-
-  if denials.left_open(focus) is some(denial) { fail in_doubt(text, denial) }
+  surroundings.check_before(focus, keeps_subject: context.subjects == found.stated.subjects)
   check_lead_up(focus, found.column)
   check_asides(focus, found.column, loaded)
   if other_measures.find(focus, found.column) is some(part) { fail in_doubt(text, part) }
-
-  var exceptions = List<Reading>(), is_past_remark = false
-  var previous = focus.clause().last_token()
-  for part in sequel(focus) {
-    if remarks.may_add_rival(previous, part) { fail in_doubt(text, part) }
-    previous = part.last_token()
-    if not part.is_fragment() {
-      if not remarks.is_plain_remark(text, part) { fail in_doubt(text, part) }
-      is_past_remark = true
-    } else if not is_past_remark and exception(part, found) is some(denial) {
-      exceptions.push(denial)
-    } else if not is_aside(part) and not (is_past_remark and remarks.continues_remark(text, part)) {
-      fail in_doubt(text, part)
-    }
-  }
-
-  (found, exceptions)
+  exceptions = surroundings.check_after(focus, found.stated)
+  (found, exceptions.map(part => exception(part, found)))
 }
 
 // Returns the parts before a clause, as far back as the last comparison.
@@ -152,7 +134,8 @@ fn check_asides(focus: Focus, column: Size, loaded: Results) {
   (text, sentence, clause) = (focus.text, focus.sentence, focus.clause())
   if comparison.named_columns(clause.tokens) is not none { return }
   cue = clause.cue()
-  next = focus.after().first_where(part => part.joiner is not :comma or not part.is_fragment())
+  next: read Clause? =
+    focus.after().first_where(part => part.joiner is not :comma or not part.is_fragment())
   start = sentence.partition_point(earlier => earlier.start < clause.tokens[0].start)
   for token in sentence[start..] {
     if next is some(part) and token.start >= part.tokens[0].start { break }
@@ -164,102 +147,13 @@ fn check_asides(focus: Focus, column: Size, loaded: Results) {
   }
 }
 
-fn in_doubt(text: Str, part: Clause) -> Doubt {
-  wording = quoted(text, part.tokens[0].start, part.last_token().end)
-  Doubt { reason: "{wording} may be part of the claim, and can't be checked." }
-}
-
-// Returns the parts between a clause and the next comparison. A variety that's only named there to
-// introduce a later clause is left out, as Brio and its title are in "…; Brio, the control,
-// lodged".
-fn sequel(focus: Focus) -> List<Clause> {
-  (text, parts, at) = (focus.text, focus.parts, focus.at)
-  var found = List<Clause>(), next = at + 1
-  while next < parts.size and not parts[next].compares() {
-    part = parts[next]
-    if part.joiner is :contrast
-        and part.tokens is [only]
-        and only.term is :rows(_)
-        and parts[next..].find_where(later => not later.is_fragment()) is some(size)
-        and parts[next + 1..next + size + 1].all(later => later.joiner is :comma)
-        and parts[next + size].tokens[0].term is not :which
-        and lacks_subject(text, parts[next + size]) {
-      next += size
-    } else {
-      found.push(part)
-      next += 1
-    }
-  }
-
-  found
-}
-
-// Such as "but not Cora".
-fn is_exception(part: Clause) -> Bool {
-  part.joiner is :contrast
-    and part.tokens.filter(token => token.term is not :filler | :than | :to | :by)
-      is [denial, names]
-    and denial.term is :negation
-    and names.term is :rows(_)
-}
-
 // An exception denies of other rivals what `found` says of its own, apart from the margin.
-fn exception(part: Clause, found: Comparison) -> Reading? {
-  if not is_exception(part) or found.stated.is_negated or found.stated.rivals is not :named(_) {
-    return none
-  }
-
+fn exception(part: Clause, found: Comparison) -> Reading {
   stated = Claim { ..found.stated, rivals: :named(groups(part.tokens)[0]), is_negated: true }
-  denial = try part.tokens.first_where(token => token.term is :negation)
+  denial = part.tokens.first_where(token => token.term is :negation)
+    else panic("an exception has a denial")
   meaning = Meaning.clear(Comparison { stated, column: found.column })
   Reading { start: denial.start, end: denial.end, meaning }
-}
-
-// Returns words before a clause that may change whom it's about, such as "Apart from Brio," or the
-// name of a variety that has left the table.
-fn stray_lead(focus: Focus) -> Clause? {
-  (text, parts, at) = (focus.text, focus.parts, focus.at)
-  clause = parts[at]
-  if remarks.disowning_words(focus) is some(part) { return part }
-  if subject_left_waiting(parts, at) is some(part) { return part }
-  has_list = groups(clause.tokens).first() is some(names) and names.size > 1
-  is_ranking = clause.cues().any(((_, cue)) => cue.form is :superlative)
-  for before in reverse 0..at {
-    part = parts[before]
-    joiner = parts[before + 1].joiner
-    if not part.is_fragment() or joiner is :contrast | :report { break }
-    if before > 0
-        and (is_exception(part) or (is_aside(part) and not parts[before - 1].is_fragment())) {
-      break
-    }
-
-    narrows_field =
-      part.tokens[0].term is not :preposition and part.tokens.any(token => token.term is :noun)
-    if joiner is :addition
-        or part.tokens.any(
-          token => is_party(token) or token.term is :negation | :among | :ambiguous
-        )
-        or not remarks.sets_scene(text, part)
-        or (has_list and part.tokens.all(token => token.term is :unknown | :number | :noun))
-        or (is_ranking and narrows_field) {
-      return part
-    }
-  }
-
-  none
-}
-
-// Returns an earlier name that has had a remark but no verb of its own, as Cora has in "Cora, which
-// lodged, and Avalon outyielded Brio".
-fn subject_left_waiting(parts: [Clause], at: Size) -> Clause? {
-  if parts[at].joiner is :contrast | :report { return none }
-  name_at = try parts[..at].find_last_where(part => part.is_bare_name())
-  if name_at + 1 == at { return none }
-  remark = parts[name_at + 1]
-  has_own_verb = parts[name_at + 2..at].any(
-    part => part.has_verb and part.joiner == remark.joiner and part.tokens[0].term is not :which
-  )
-  if has_own_verb or remark.tokens[0].is_name() { none } else { parts[name_at] }
 }
 
 // Returns whom a clause is about if it doesn't say. `topic` is whom the sentence was last about.
@@ -291,20 +185,7 @@ fn implied_subjects(focus: Focus, topic: List<Size>?) -> List<Size>? {
   // In "was not taller and later than Brio", the denial may cover both.
   is_denied = parts[shared else 0..at].any(part => part.is_negated())
   if is_denied and clause.joiner is :addition and not clause.has_verb { return none }
-  if lacks_subject(text, clause) { kept } else { none }
-}
-
-// Whether the clause goes straight to its verb or its comparison, as "but was later" does.
-fn lacks_subject(text: Str, clause: Clause) -> Bool {
-  tokens = clause.tokens
-  first = tokens.find_where(
-    token => token.term is not :filler | :negation | :degree | :preposition | :among | :number
-      | :figure
-  ) else return true
-
-  // In "but 10.1 was later", the number may be a variety that has gone.
-  if tokens[0].term is :number and clause.has_verb { return false }
-  clauses.is_verb(text, tokens, first) or (tokens[first].term is :cue(_) and not clause.has_verb)
+  if clause.lacks_subject(text) { kept } else { none }
 }
 
 fn next_topic(focus: Focus, topic: List<Size>?, implied: List<Size>?) -> List<Size>? {
@@ -318,7 +199,7 @@ fn next_topic(focus: Focus, topic: List<Size>?, implied: List<Size>?) -> List<Si
       and clause.is_fragment()
       and parts[at - 1].is_fragment()
       and parts[at - 1].tokens[0].is_name()
-    return if not is_shared and stray_lead(focus) is none { names } else { none }
+    return if not is_shared and surroundings.stray_lead(focus) is none { names } else { none }
   }
 
   // A remark straight after a name, as in "Avalon, a newcomer, …", doesn't change the subject.
