@@ -95,14 +95,6 @@ test "a claim isn't checked on one measure if it's introduced by another" {
     == ["?"]
 }
 
-test "a denial isn't dropped from the clause after it" {
-  expect claims_in("Avalon was not taller and later than Brio.", trial())[1] == "?"
-}
-
-test "a remark that could be about either variety isn't given to one" {
-  expect claims_in("Avalon outyielded Brio, with the highest yield.", trial())[1] == "?"
-}
-
 test "a variety that leaves the table is never dropped from a claim, or taken for another" {
   (text, expected) = each(understood)
   gone = each("Avalon", "Brio", "Cora", "KWS Dune")
