@@ -2,7 +2,6 @@
 // "second" does before "highest", so this gives up rather than guess.
 import ./clauses { Clause, groups }
 import ./judge { Claim, Relation, Rivals }
-import ./margin_reading
 import ./margins { Margin }
 import ./measures { Quality }
 import ./results { Results }
@@ -15,13 +14,9 @@ pub data Comparison { stated: Claim, column: Size, margins: List<Margin> = [] }
 pub data Doubt { reason: Text }
 
 // What a clause takes from the ones before it, if it doesn't say.
-pub data Context {
-  subjects: List<Size>? = none,
-  column: Size? = none,
-  // What leads up to it has a word that may be a column that has gone.
-  may_hide_measure: Bool = false,
-}
+pub data Context { subjects: List<Size>? = none, column: Size? = none }
 
+// Its margins are left for margin_reading.stet.
 pub fn read(text: Str, clause: Clause, context: Context, loaded: Results) -> Comparison {
   // A clause is only read if it makes one comparison, and has no word that isn't understood.
   claim if succeeds { clause.tokens.count(token => token.term is :cue(_)) == 1 }
@@ -50,12 +45,7 @@ pub fn read(text: Str, clause: Clause, context: Context, loaded: Results) -> Com
   }
 
   stated.is_negated = clause.is_negated()
-  column = choose_column(tokens, cue.quality, context, loaded)
-  Comparison {
-    stated,
-    column,
-    margins: margin_reading.read(text, tokens, cue, stated, loaded.columns[column], loaded),
-  }
+  Comparison { stated, column: choose_column(tokens, cue.quality, context, loaded) }
 }
 
 pub fn quoted(text: Str, start: Size, end: Size) -> Text {
@@ -231,6 +221,12 @@ pub fn named_columns(tokens: [Token]) -> List<Size>? {
   (try mentions.first()).filter(column => mentions.all(mention => mention.has(column)))
 }
 
+// Returns the one column that a part names, unless it has an unknown word that may name another.
+pub fn sole_column(clause: Clause) -> Size? {
+  if clause.tokens.any(token => token.term is :unknown) { return none }
+  if named_columns(clause.tokens) is some([column]) { column } else { none }
+}
+
 // Whether a claim such as "was higher than Brio" has to take its measure from the words before it.
 pub fn borrows_measure(clause: Clause) -> Bool {
   clause.cues() is [(_, cue)] and cue.quality is :anything and named_columns(clause.tokens) is none
@@ -250,16 +246,12 @@ pub fn choose_column(tokens: [Token], quality: Quality, context: Context, loaded
       .filter(column => quality.implies(loaded.columns[column]))
   }
 
-  // After "matured in 280 days", "earlier" mustn't fall to Heading because Maturity has gone.
-  is_guess = named is none and quality is :timing and context.may_hide_measure
-  if candidates is [column] and not is_guess { return column }
-  reason: Text = if not candidates.is_empty() {
-    "Say which: {candidates.map(column => loaded.columns[column].name).join(" or ")}."
-  } else if named is some([]) {
-    "It names more than one measure."
-  } else {
-    "It needs to name {quality.description}."
-  }
+  if candidates is [column] { return column }
+  if not candidates.is_empty() { fail say_which(candidates, loaded) }
+  if named is some([]) { fail Doubt { reason: "It names more than one measure." } }
+  fail Doubt { reason: "It needs to name {quality.description}." }
+}
 
-  fail Doubt { reason }
+pub fn say_which(columns: [Size], loaded: Results) -> Doubt {
+  Doubt { reason: "Say which: {columns.map(column => loaded.columns[column].name).join(" or ")}." }
 }

@@ -1,4 +1,4 @@
-import ./trial { brief, corrected, trial, trial_csv }
+import ./trial { brief, claims_in, corrected, trial, trial_csv }
 import ./vocabulary { Vocabulary }
 
 // Returns how a sentence of one clause is read, or why it can't be.
@@ -79,6 +79,24 @@ test "a comparison that could be taken two ways isn't read" {
     ("The tallest of Brio and Cora was 95 cm.", "whole trial"),
   )
   expect reading(text, trial()).contains(reason)
+}
+
+test "familiar words in another order aren't taken for a familiar claim" {
+  text = each(
+    "Cora lodged but was comparable in yield with Avalon and Brio.",
+    "Avalon and Brio were comparable in yield with the control.",
+    "Cora lodged but had the highest yield compared with Avalon.",
+    "Cora lodged but with Avalon outyielded Brio.",
+    "Avalon was outyielded compared with Brio.",
+    "Avalon yielded more than 120% of Brio.",
+    "Avalon was not the tallest control.",
+  )
+  expect claims_in(text, trial()) == ["?"]
+}
+
+test "a passive isn't turned round" {
+  expect claims_in("Avalon was outyielded by both of the others.", trial())
+    == ["Avalon lower all: Yield"]
 }
 
 test "a measure is only implied if one column fits" {

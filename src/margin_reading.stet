@@ -1,5 +1,6 @@
 // Reads what the margins in a clause say of its claim.
-import ./comparison { Doubt, quoted }
+import ./clauses { Clause }
+import ./comparison { Comparison, Doubt, quoted }
 import ./figures
 import ./fraction { Rounded }
 import ./judge { Claim }
@@ -7,20 +8,13 @@ import ./margins { Margin, Scale, Scope }
 import ./measures
 import ./quantities { Quantity }
 import ./results { Column, Results }
-import ./sentences { Token }
 import ./vocabulary { Cue }
 
-pub fn read(
-  text: Str,
-  tokens: [Token],
-  cue: Cue,
-  stated: Claim,
-  column: Column,
-  loaded: Results,
-) -> List<Margin> {
+pub fn read(text: Str, clause: Clause, claimed: Comparison, loaded: Results) -> List<Margin> {
+  (cue, stated, column) = (clause.cue(), claimed.stated, loaded.columns[claimed.column])
   is_passive = cue.form is :transitive and stated.relation is :lower
   var found = List<Margin>()
-  for token in tokens {
+  for token in clause.tokens {
     phrase = token.margin else continue
     if stated.is_negated or stated.relation is not :higher | :lower {
       fail Doubt {

@@ -2,7 +2,7 @@
 // depends on the table, so these tests read each sentence both with its results and without them.
 import ./results { Results }
 import ./review
-import ./trial { Outcome, outcome, results_of, verdicts_on }
+import ./trial { Outcome, claims_in, outcome, results_of, trial, verdicts_on }
 
 // A variety's name can look like a number, an article, two sentences or another variety.
 const names: List<Str> = ["Cora", "101", "A", "x7", "Red Fife", "St. Ives", "Avalon 2", "Brio (C2)"]
@@ -112,6 +112,18 @@ test "no mix of leads, claims and tails passes because a variety has left the ta
     table_of(gone, measures),
     table_of(none, measures),
   )
+}
+
+test "a variety that was called 101 or A isn't taken for a number or an article" {
+  gone = each("101", "A")
+  text = each(
+    "Avalon outyielded Brio and {gone}.",
+    "Avalon and {gone} outyielded Brio.",
+    "Avalon lodged, but {gone} was taller than Cora.",
+    "{gone}, Avalon and Brio outyielded Cora.",
+    "{gone} was taller than 102.",
+  )
+  expect claims_in(text, trial()) == ["?"]
 }
 
 // M is the measure that leaves, with or without the variety.

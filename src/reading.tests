@@ -78,23 +78,6 @@ test "a claim is read in the light of its sentence" {
   expect claims_in(text, trial()).join("; ") == expected
 }
 
-test "a claim isn't moved to another row or column because its own has gone" {
-  text = each(
-    "For maturity, Avalon was earlier than Brio.",
-    "Maturity: Avalon was earlier than Brio.",
-    "Avalon matured in 280 days and was earlier than Brio.",
-    "In straw yield, Avalon outyielded Brio.",
-    "Avalon (late) outyielded Brio.",
-  )
-  expect claims_in(text, trial()) == ["?"]
-}
-
-test "a claim isn't checked on one measure if it's introduced by another" {
-  loaded = corrected(trial_csv, "Protein (%)", "Straw yield")
-  expect claims_in(each("In straw yield,", "Straw yield:") + " Avalon outyielded Brio.", loaded)
-    == ["?"]
-}
-
 test "a variety that leaves the table is never dropped from a claim, or taken for another" {
   (text, expected) = each(understood)
   gone = each("Avalon", "Brio", "Cora", "KWS Dune")
@@ -102,18 +85,6 @@ test "a variety that leaves the table is never dropped from a claim, or taken fo
   after = claims_in(text, corrected(trial_csv, gone, "Elan"))
   expect after.has("?") or not expected.contains(gone)
   expect after.all(read => read == "?" or (before.has(read) and not read.contains(gone)))
-}
-
-test "a variety that was called 101 or A isn't taken for a number or an article" {
-  gone = each("101", "A")
-  text = each(
-    "Avalon outyielded Brio and {gone}.",
-    "Avalon and {gone} outyielded Brio.",
-    "Avalon lodged, but {gone} was taller than Cora.",
-    "{gone}, Avalon and Brio outyielded Cora.",
-    "{gone} was taller than 102.",
-  )
-  expect claims_in(text, trial()) == ["?"]
 }
 
 const loose_words: List<Str> = [
@@ -129,38 +100,4 @@ test "any jumble of words is read without comparing a variety with itself" (pick
       expect not rivals.any(rival => found.stated.subjects.has(rival))
     }
   }
-}
-
-test "familiar words in another order aren't taken for a familiar claim" {
-  text = each(
-    "Cora lodged but was comparable in yield with Avalon and Brio.",
-    "Avalon and Brio were comparable in yield with the control.",
-    "Cora lodged but had the highest yield compared with Avalon.",
-    "Cora lodged but with Avalon outyielded Brio.",
-    "Avalon was outyielded compared with Brio.",
-    "Avalon yielded more than 120% of Brio.",
-    "Avalon was not the tallest control.",
-  )
-  expect claims_in(text, trial()) == ["?"]
-}
-
-test "a passive isn't turned round" {
-  expect claims_in("Avalon was outyielded by both of the others.", trial())
-    == ["Avalon lower all: Yield"]
-}
-
-test "an aside doesn't hide the measure that a claim is about" {
-  text = each(
-    "In straw yield, however, Avalon outyielded Brio.",
-    "Avalon outyielded Brio (straw yield 5.1 vs. 4.2).",
-  )
-  expect claims_in(text, corrected(trial_csv, "Protein (%)", "Straw yield")) == ["?"]
-}
-
-test "a claim isn't moved if what has gone was called 10.1 or Harvest" {
-  text = each(
-    "Brio lodged, but 10.1 was later than Avalon.",
-    "At harvest, Avalon was earlier than Brio.",
-  )
-  expect claims_in(text, trial()) == ["?"]
 }

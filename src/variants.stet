@@ -1,7 +1,7 @@
 // A variant of a column has its heading with words added, as "Untreated yield" has that of "Yield".
 // One of those words before a claim may mean that it's about the variant.
-import ./clauses { Clause, Focus }
-import ./comparison { Context, Doubt }
+import ./clauses { Focus }
+import ./comparison
 import ./measures
 import ./results { Results }
 import ./words
@@ -11,25 +11,34 @@ const small_words: List<Str> = [
   "with", "as", "per", "vs", "is", "was", "were", "had", "did",
 ]
 
-pub fn check(focus: Focus, context: Context, loaded: Results) {
-  said = words_before(focus)
-  if said.is_empty() { return }
-  clause = focus.clause()
-  cue = clause.cue()
-  for other in loaded.columns {
-    heading = words.of(other.name)
-    if not heading.any(word => said.has(word)) { continue }
+// The words before a claim, and the columns that have one of them in their headings.
+pub type Hints { said: List<Text>, columns: List<Size> }
 
-    // If the claim has no column, reading it will say why.
-    at = comparison.choose_column(clause.tokens, cue.quality, context, loaded) catch _ { return }
-    column = loaded.columns[at]
-    if not measures.label_words(column).all(word => heading.has(word)) { continue }
-    own = words.of(column.name)
-    added = measures.words_but_units(other)
-        .first_where(word => said.has(word) and not own.has(word))
-      else continue
-    fail Doubt { reason: "After “{added}”, it could be about {column.name} or {other.name}." }
+// Returns none if no heading has any of those words.
+pub fn hints_before(focus: Focus, loaded: Results) -> Hints? {
+  said = words_before(focus)
+  if said.is_empty() { return none }
+  var columns = List<Size>()
+  for at, column in loaded.columns {
+    if words.of(column.name).any(word => said.has(word)) { columns.push(at) }
   }
+
+  if columns.is_empty() { none } else { Hints { said, columns } }
+}
+
+// Returns a word that was said, and the variant of a column that adds it.
+pub fn Hints.variant_of(self, at: Size, loaded: Results) -> (Text, Size)? {
+  (label, own) = (measures.label_words(loaded.columns[at]), words.of(loaded.columns[at].name))
+  for other in @columns {
+    heading = words.of(loaded.columns[other].name)
+    if not label.all(word => heading.has(word)) { continue }
+    added = measures.words_but_units(loaded.columns[other])
+        .first_where(word => @said.has(word) and not own.has(word))
+      else continue
+    return (added, other)
+  }
+
+  none
 }
 
 // Leaves out links, units, the claim's own varieties, and each claim's name for its measure.
