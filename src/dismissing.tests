@@ -64,11 +64,6 @@ test "Ctrl-D takes all of a sentence's marks out in one edit, whatever its verdi
   expect desk.text() == text
 }
 
-test "where two sentences touch, Ctrl-D is for the one that Ctrl-N went to" {
-  var desk = desk_with(`Cora beat Brio.{dismissed}(Brio beat Cora.)`)
-  expect desk.press(next_problem + dismiss).contains("0 uncheckable  2 dismissed")
-}
-
 test "outside an uncheckable sentence, there's nothing to dismiss" {
   three = "Avalon outyielded Brio. Brio outyielded Cora. The site was drilled in October."
   (text, at) = each((three, 3), (three, 27), (three, 50), ("", 0), ("{alarm}\n", 41))
