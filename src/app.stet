@@ -1,4 +1,5 @@
 // The state of the interface. There are no ports here.
+import ./at_cursor
 import ./editor { Editor }
 import ./figures
 import ./picker { Picker }
@@ -97,14 +98,12 @@ pub fn App.open_results(edit self) {
 pub fn App.go_to_problem(edit self, forward: Bool) {
   problems = @editor.report.problems()
   if problems.is_empty() { return @tell("No sentence needs a look.") }
-  cursor = @editor.prose_cursor()
-  current: Int? = problems.find_where(finding => finding.start <= cursor < finding.end)
+  current: Int? = at_cursor.to_step_from(problems, @editor.prose_cursor())
   target = if forward { (current else -1) + 1 } else { (current else 0) - 1 }
   @editor.move_to(@editor.report.prose.to_report(problems[target.floor_mod(problems.size)].start))
 }
 
-// Dismisses the sentence at the cursor, or takes its dismissal back. Where two sentences touch, the
-// cursor is in the second.
+// Dismisses the sentence at the cursor, or takes its dismissal back.
 pub fn App.toggle_dismissal(edit self) {
   // Her words, the finished text and every verdict stay as they were.
   spec before = old @editor.report
@@ -114,9 +113,8 @@ pub fn App.toggle_dismissal(edit self) {
   claim @editor.report.findings == before.findings
 
   cursor = @editor.prose_cursor()
-  finding: read Finding? = @editor.report.findings.last_where(each => each.contains(cursor))
-  marked = @editor.report.marked.last_where(each => each.start <= cursor <= each.end)
-  if marked is some(sentence) and sentence.start >= (finding?.start else 0) {
+  finding: read Finding? = at_cursor.to_dismiss(@editor.report, cursor)
+  if at_cursor.to_unmark(@editor.report, cursor) is some(sentence) {
     @editor.remove_marks(sentence)
     @tell("The dismissal is taken back.")
   } else if finding is some(found) and found.lacks_result(@editor.report.loaded) {

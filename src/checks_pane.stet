@@ -2,6 +2,7 @@
 import extra/term_ui as ui
 import extra/tui { Run, Style }
 import ./app { App }
+import ./at_cursor
 import ./explain
 import ./judge { Verdict }
 import ./report { Report }
@@ -38,8 +39,7 @@ fn reasons(app: App) {
     ui.label("= {explain.of_link(link, report.loaded)}{former}", style: Style { color: :cyan })
   }
 
-  cursor = app.editor.prose_cursor()
-  finding = report.findings.first_where(each => each.contains(cursor)) else return
+  finding = at_cursor.to_explain(report, app.editor.prose_cursor()) else return
   for (verdict, line) in explain.lines(finding, report.loaded) {
     ui.text("{explain.mark(verdict)} {line}", style: Style { color: color(verdict) })
   }
@@ -48,8 +48,7 @@ fn reasons(app: App) {
 // Shows the part of the list that has the cursor's sentence, or else its top.
 fn problem_list(app: App, rows: Size) {
   problems = app.editor.report.problems()
-  cursor = app.editor.prose_cursor()
-  current = problems.find_where(finding => finding.contains(cursor)) else 0
+  current = at_cursor.to_scroll_to(problems, app.editor.prose_cursor()) else 0
   first = (current - rows / 2).clamp(0, max(problems.size - rows, 0))
   shown = problems[first..].first_items(rows)
   title: Text = if shown.size < problems.size {
@@ -73,7 +72,7 @@ fn problem_row(app: App, finding: Finding) {
 
   wording = Run {
     text: report.wording(finding),
-    style: Style { reverse: finding.contains(app.editor.prose_cursor()) },
+    style: Style { reverse: at_cursor.touches(finding, app.editor.prose_cursor()) },
   }
 
   ui.styled_text([status, wording], wraps: false)

@@ -19,8 +19,6 @@ pub data Finding {
   has_broken_link: Bool,
 }
 
-pub fn Finding.contains(self, at: Size) -> Bool { @start <= at <= @end }
-
 pub fn Finding.verdict(self) -> Verdict {
   // A sentence passes only if all of it does, and a false claim is never hidden by a doubt.
   claim (result is :holds)
