@@ -6,7 +6,6 @@ import ./picker { Picker }
 import ./reference { TablePosition }
 import ./report { Report }
 import ./results { Results }
-import ./review { Finding }
 
 pub type Mode =
   | writing
@@ -113,21 +112,23 @@ pub fn App.toggle_dismissal(edit self) {
   claim @editor.report.findings == before.findings
 
   cursor = @editor.prose_cursor()
-  finding: read Finding? = at_cursor.to_dismiss(@editor.report, cursor)
   if at_cursor.to_unmark(@editor.report, cursor) is some(sentence) {
     @editor.remove_marks(sentence)
-    @tell("The dismissal is taken back.")
-  } else if finding is some(found) and found.lacks_result(@editor.report.loaded) {
-    @warn("A missing result or threshold can't be dismissed, since it's no false alarm.")
-  } else if finding is some(found) and found.verdict() is :uncheckable {
-    if not found.can_be_dismissed(@editor.report.loaded) {
-      return @warn("A broken link can't be dismissed, so mend it first.")
-    }
+    return @tell("The dismissal is taken back.")
+  }
 
-    @editor.add_mark(found.end)
-    @tell("Dismissed. ^D takes that back.")
-  } else {
-    @tell("There's nothing to dismiss here.")
+  nothing = "There's nothing to dismiss here."
+  finding = at_cursor.to_dismiss(@editor.report, cursor) else return @tell(nothing)
+  match finding.chief_obstacle(@editor.report.loaded) {
+    some(:missing_result) =>
+      @warn("A missing result or threshold can't be dismissed, since it's no false alarm.")
+    some(:broken_link) => @warn("A broken link can't be dismissed, so mend it first.")
+    some(:false_claim) => @tell(nothing)
+    none if finding.verdict() is :holds => @tell(nothing)
+    none => {
+      @editor.add_mark(finding.end)
+      @tell("Dismissed. ^D takes that back.")
+    }
   }
 }
 

@@ -47,7 +47,7 @@ pub spec fn Finding.is_supplied(self, loaded: Results) -> Bool {
 }
 
 // A threshold counts as a result here.
-pub fn Finding.lacks_result(self, loaded: Results) -> Bool {
+fn Finding.lacks_result(self, loaded: Results) -> Bool {
   claim result == not @is_supplied(loaded)
 
   not @missing.is_empty()
@@ -57,9 +57,27 @@ pub fn Finding.lacks_result(self, loaded: Results) -> Bool {
     )
 }
 
-// A false claim, a broken link or a missing result is never a false alarm, so no mark hides one.
+// What keeps a sentence from being dismissed. None of these is ever a false alarm. They go from the
+// quickest to look for to the slowest, and the last that applies is the one that Ctrl-D goes by.
+pub type Obstacle = broken_link | false_claim | missing_result
+
+fn Finding.has(self, obstacle: Obstacle, loaded: Results) -> Bool {
+  match obstacle {
+    :broken_link => @has_broken_link
+    :false_claim => @verdict() is :untrue
+    :missing_result => @lacks_result(loaded)
+  }
+}
+
 pub fn Finding.can_be_dismissed(self, loaded: Results) -> Bool {
-  @verdict() is not :untrue and not @has_broken_link and not @lacks_result(loaded)
+  not Obstacle.all.any(obstacle => @has(obstacle, loaded))
+}
+
+pub fn Finding.chief_obstacle(self, loaded: Results) -> Obstacle? {
+  // Ctrl-D and the list never disagree.
+  claim if @can_be_dismissed(loaded) returns is_allowed { (result is none) == is_allowed }
+
+  Obstacle.all.last_where(obstacle => @has(obstacle, loaded))
 }
 
 fn verdict_on(meaning: Meaning, loaded: Results) -> Verdict {
