@@ -5,6 +5,8 @@ import ./sentences { Token }
 // is still one after its varieties and its measure have left the table, so any other comparison
 // counts.
 pub fn compares_varieties(text: Str, sentence: [Token]) -> Bool {
+  claim if any token in sentence { token.term is :rows(_) or token.may_be_name } { result }
+
   for at, token in sentence {
     next = sentence.get(at + 1)
     counts = match token.term {

@@ -6,6 +6,10 @@ import ./remarks
 import ./sentences { Token, has_cue }
 
 pub fn regrouped(take parts: List<Clause>) -> List<Clause> {
+  claim if any part in old parts { has_cue(part.tokens) } {
+    any part in result { has_cue(part.tokens) }
+  }
+
   with_shared_rivals(with_trailing_margins(parts))
 }
 
