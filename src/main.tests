@@ -99,6 +99,24 @@ test "--print doesn't pass a sentence whose results have gone, or that it only h
   expect main() == 1 and Stderr.bytes.contains("uncheckable: {sentence}")
 }
 
+const demo_correction: Str = embed "../demo/corrected.csv"
+
+test "the example in README.md prints what it shows" {
+  text = "Avalon (\{Avalon | Yield (t/ha) | 1} t/ha) outyielded Brio.\n"
+  if each(true, false) {
+    expect run_print(text, demo_csv) == 0 and Stderr.bytes.is_empty()
+    expect Stdout.out == "Avalon (9.9 t/ha) outyielded Brio.\n"
+  } else {
+    expect run_print(text, demo_correction) == 1
+    expect Stdout.out == "Avalon (9.8 t/ha) outyielded Brio.\n"
+    expect Stderr.bytes == """
+      not true: Avalon (9.8 t/ha) outyielded Brio.
+        ✗ Yield (t/ha): Avalon higher than Brio (C)? Avalon 9.764, Brio (C) 9.417: gap 0.347, threshold 0.35.
+
+      """
+  }
+}
+
 test "--print reads a table with bars or tabs, a Genotype column and an HSD" {
   separator = each("|", "\t")
   (threshold, exit_code) = each(("0.45", 1), ("0.445", 0))
